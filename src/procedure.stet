@@ -1,0 +1,41 @@
+// A procedure, as the parser leaves it. Numbers and pools have separate types, so whatever can be
+// built here makes sense. Runs of operators are lists, so the tree is only as deep as its brackets.
+
+pub type Number =
+  | literal(i32)
+  | total(Pool)
+  | size(Pool)
+  | matches(Pool)              // the most dice that show the same face
+  | chain(Number, List<Term>)  // worked out from left to right
+  | all_of(List<Number>)       // stops at the first that's false
+  | any_of(List<Number>)       // stops at the first that's true
+
+pub data Term { operator: Operator, operand: Number }
+
+pub type Operator = add | subtract | multiply | divide | smaller | larger | compare(Comparison)
+
+pub table Comparison | symbol: Str {
+  equal              | "=="
+  different          | "!="
+  below              | "<"
+  at_most            | "<="
+  above              | ">"
+  at_least           | ">="
+}
+
+pub type Pool =
+  | rolled(count: Number, sides: Number)
+  | joined(List<Pool>)
+  | changed(Pool, List<Change>)
+
+pub type Change =
+  | keep(Choice)
+  | drop(Choice)
+  | reroll(Choice)
+  | reroll_repeatedly(FaceTest)
+  | explode(FaceTest)
+
+// Which of a pool's dice a change is about. Of equal dice, `ranked` chooses the earlier ones.
+pub type Choice = ranked(End, Number) | showing(FaceTest)
+pub type End = highest | lowest
+pub type FaceTest = top_face | compared(Comparison, Number)
