@@ -1,9 +1,21 @@
 // Reads the notation, by recursive descent. README.md describes it.
 import ./dice
-import ./procedure { Change, Choice, Comparison, End, FaceTest, Number, Operator, Pool, Term }
+import ./procedure { Change, Choice, Clause, Comparison, End, FaceTest, Number, Operator }
+import ./procedure { Pool, Procedure, Slot, Statement, Term }
 import ./tokens { Mistake, Token }
 
-type Parser { tokens: List<Token>, at: Size = 0 }
+const keywords = "if else while repeat result pool and or not with keep drop reroll repeatedly "
+  + "explode count highest lowest min max size matches"
+
+type Variable = number(Slot) | pool(Slot)
+
+type Parser {
+  tokens: List<Token>,
+  at: Size = 0,
+  variables: Map<Text, Variable> = Map(),  // the names that are in scope
+  number_slots: Size = 0,
+  pool_slots: Size = 0,
+}
 
 // An expression, before it's known whether a number or a pool is needed.
 type Value = number(Number) | pool(Pool)
@@ -19,11 +31,28 @@ fn chain(take first: Number, operator: Operator, take operand: Number) -> Value 
   :number(:chain(first, [Term { operator, operand }]))
 }
 
-pub fn parse(source: Str) -> Number fails Mistake {
+pub fn parse(source: Str) -> Procedure fails Mistake {
   var parser = Parser { tokens: tokens.split(source) }
-  number = parser.number() catch TooDeep(_) { fail parser.mistake("this is nested too deeply") }
-  if parser.next().kind is not :end { fail parser.expected("the end of the line") }
-  number
+  body = parser.statements(is_outermost: true) catch TooDeep(_) {
+    fail parser.mistake("this is nested too deeply")
+  }
+
+  if parser.next().kind is not :end { fail parser.mistake("this closes no block") }
+  if not always_finishes(body) {
+    fail parser.mistake("a roll could get here without a `result`")
+  }
+
+  Procedure { body, number_slots: parser.number_slots, pool_slots: parser.pool_slots }
+}
+
+fn always_finishes(body: [Statement]) -> Bool {
+  body.any(statement => match statement {
+    :finish(_, _) => true
+    :choose(branches, otherwise) =>
+      branches.all(branch => always_finishes(branch.body)) and always_finishes(otherwise)
+    :repeat_while(clause) => clause.head is :literal(n) and n != 0  // There's no other way out.
+    :set_number(_, _, _) | :set_pool(_, _, _) | :repeat_times(_) => false
+  })
 }
 
 fn Parser.next(self) -> read Token { @tokens[@at] }
@@ -38,7 +67,11 @@ fn Parser.need(edit self, text: Str) {
   if not @eat(text) { fail @expected("`{text}`") }
 }
 
-fn Parser.mistake(self, message: Str) -> Mistake { Mistake { offset: @next().offset, message } }
+fn Parser.mistake_at(self, token: Size, message: Str) -> Mistake {
+  Mistake { offset: @tokens[token].offset, message }
+}
+
+fn Parser.mistake(self, message: Str) -> Mistake { @mistake_at(@at, message) }
 
 fn Parser.expected(self, wanted: Str) -> Mistake {
   found = match @next().kind {
@@ -52,12 +85,144 @@ fn Parser.expected(self, wanted: Str) -> Mistake {
 
 // `start` is the value's first token.
 fn Parser.need_pool(self, take value: Value, start: Size) -> Pool {
-  :pool(pool) = take value else fail Mistake {
-    offset: @tokens[start].offset,
-    message: "this is a number, but dice are needed",
+  match take value {
+    :pool(pool) => pool
+    :number(:variable(_)) => fail @mistake_at(
+      start,
+      "this name holds only a total. To keep its dice, declare it with `pool`",
+    )
+    :number(_) => fail @mistake_at(start, "this is a number, but dice are needed")
+  }
+}
+
+fn Parser.is_at_name(self) -> Bool {
+  @next().kind is :word and not keywords.words().has(@next().text)
+}
+
+fn Parser.text_since(self, start: Size) -> Text { tokens.quote(@tokens[start..@at]) }
+
+fn Parser.skip_line_ends(edit self) {
+  while @next().kind is :line_end { @at += 1 }
+}
+
+fn Parser.is_at_block_end(self) -> Bool { @next().kind is :end or @next().text == "}" }
+
+fn Parser.statements(edit self, is_outermost: Bool) -> List<Statement> {
+  max_depth 100
+
+  var body = List<Statement>()
+  @skip_line_ends()
+  while not @is_at_block_end() {
+    body.push(@statement() else @bare_result(is_outermost))
+    @end_line()
   }
 
-  pool
+  body
+}
+
+fn Parser.end_line(edit self) {
+  if not @is_at_block_end() and @next().kind is not :line_end {
+    fail @expected("the end of the line")
+  }
+
+  @skip_line_ends()
+}
+
+// Returns none if what comes next can only be an expression.
+fn Parser.statement(edit self) -> Statement? {
+  start = @at
+  if @eat("if") { return @branches() }
+  if @eat("while") { return :repeat_while(@clause()) }
+  if @eat("repeat") { return :repeat_times(@clause()) }
+  if @eat("pool") { return @assignment(declares_pool: true) }
+  if @eat("result") {
+    number = @number()
+    return :finish(number, @text_since(start))
+  }
+
+  if @tokens.get(@at + 1)?.text == "=" { @assignment(declares_pool: false) } else { none }
+}
+
+// The last line of a procedure can leave out the word `result`.
+fn Parser.bare_result(edit self, is_outermost: Bool) -> Statement {
+  start = @at
+  number = @number()
+  if @is_at_block_end() or @next().kind is :line_end {
+    if not is_outermost or @tokens[@at..].any(token => token.kind is not :line_end | :end) {
+      fail @mistake_at(start, "this value isn't used. Give it a name, or put `result` before it")
+    }
+  }
+
+  :finish(number, "result {@text_since(start)}")
+}
+
+// A new name comes into scope after its value, so that nothing is read before it's set.
+fn Parser.assignment(edit self, declares_pool: Bool) -> Statement {
+  if not @is_at_name() { fail @expected("a name that isn't a word of the notation") }
+  start = @at
+  name = @next().text
+  known = @variables.get(name)
+  if declares_pool and known is some(:number(_)) { fail @mistake("`{name}` is already a number") }
+
+  @at += 1
+  @need("=")
+  if declares_pool or known is some(:pool(_)) {
+    pool = @pool()
+    slot = if known is some(:pool(slot)) { slot } else { @add_pool(name) }
+    return :set_pool(slot, pool, @text_since(start))
+  }
+
+  number = @number()
+  slot = if known is some(:number(slot)) { slot } else { @add_number(name) }
+  :set_number(slot, number, @text_since(start))
+}
+
+fn Parser.add_number(edit self, name: Str) -> Slot {
+  @variables[name] = :number(@number_slots)
+  @number_slots += 1
+  @number_slots - 1
+}
+
+fn Parser.add_pool(edit self, name: Str) -> Slot {
+  @variables[name] = :pool(@pool_slots)
+  @pool_slots += 1
+  @pool_slots - 1
+}
+
+fn Parser.branches(edit self) -> Statement {
+  var branches: List<Clause> = [@clause()]
+  while @eat_else() {
+    if not @eat("if") { return :choose(branches, @block()) }
+    branches.push(@clause())
+  }
+
+  :choose(branches, [])
+}
+
+// An `else` may be on the line after its brace.
+fn Parser.eat_else(edit self) -> Bool {
+  start = @at
+  @skip_line_ends()
+  if @eat("else") { return true }
+  @at = start
+  false
+}
+
+// Reads what follows an `if`, a `while` or a `repeat` that has just been eaten.
+fn Parser.clause(edit self) -> Clause {
+  start = @at - 1
+  head = @number()
+  text = @text_since(start)
+  Clause { head, text, body: @block() }
+}
+
+fn Parser.block(edit self) -> List<Statement> {
+  @need("\{")
+  outer_variables = @variables
+  body = @statements(is_outermost: false)
+  @variables = outer_variables
+  @need("}")
+  body
 }
 
 fn Parser.number(edit self) -> Number { @expression().into_number() }
@@ -206,10 +371,10 @@ fn Parser.primary(edit self) -> Value {
   if @next().kind is not :die { return count }
 
   @at += 1
-  offset = @next().offset
+  start = @at
   sides = @atom().into_number()
   if sides is :literal(n) and dice.Sides.of(n) is none {
-    fail Mistake { offset, message: "a die has from 1 to {dice.max_sides.with_commas()} sides" }
+    fail @mistake_at(start, "a die has from 1 to {dice.max_sides.with_commas()} sides")
   }
 
   :pool(:rolled(count.into_number(), sides))
@@ -233,7 +398,9 @@ fn Parser.pool_argument(edit self) -> Pool {
   pool
 }
 
-fn Parser.is_at_atom(self) -> Bool { @next().kind is :number or @next().text == "(" }
+fn Parser.is_at_atom(self) -> Bool {
+  @next().kind is :number or @next().text == "(" or @is_at_name()
+}
 
 fn Parser.atom(edit self) -> Value {
   if @eat("(") {
@@ -242,9 +409,21 @@ fn Parser.atom(edit self) -> Value {
     return value
   }
 
+  if @is_at_name() { return @variable() }
   if @next().kind is not :number { fail @expected("a number, dice or a name") }
   whole = @next().text.to_int() else fail @mistake("this number is too large")
   number = i32.of(whole) else fail @mistake("this number is too large")
   @at += 1
   :number(:literal(number))
+}
+
+fn Parser.variable(edit self) -> Value {
+  variable = @variables.get(@next().text) else fail @mistake(
+    "`{@next().text}` has no value here. Set it first, in this block or around it"
+  )
+  @at += 1
+  match variable {
+    :number(slot) => :number(:variable(slot))
+    :pool(slot) => :pool(:variable(slot))
+  }
 }

@@ -4,16 +4,22 @@ fn complaint(source: Str) -> Text {
   "no mistake"
 }
 
+fn number(source: Str) -> Number {
+  procedure = parse(source)
+  [:finish(parsed, _)] = procedure.body else panic("the source is one expression")
+  parsed
+}
+
 test "operators bind as they would in parentheses" {
-  expect parse("1 + 2 * -3 >= 4 and not 5 or 6")
-    == parse("(((1 + (2 * (-3))) >= 4) and (not 5)) or 6")
-  expect parse("d8 with 2d6 reroll 1 * 2") == parse("(1d8 with ((2d6) reroll == 1)) * 2")
-  expect parse("4d6 drop lowest + 1") == parse("(4d6 drop lowest 1) + 1")
-  expect parse("5d10 count >= 8 > 2") == parse("size(5d10 keep >= 8) > 2")
+  expect number("1 + 2 * -3 >= 4 and not 5 or 6")
+    == number("(((1 + (2 * (-3))) >= 4) and (not 5)) or 6")
+  expect number("d8 with 2d6 reroll 1 * 2") == number("(1d8 with ((2d6) reroll == 1)) * 2")
+  expect number("4d6 drop lowest + 1") == number("(4d6 drop lowest 1) + 1")
+  expect number("5d10 count >= 8 > 2") == number("size(5d10 keep >= 8) > 2")
 }
 
 test "a mistake is pointed at" {
-  expect complaint("") == "0: expected a number, dice or a name, but found the end"
+  expect complaint("1 +") == "3: expected a number, dice or a name, but found the end"
   expect complaint("(d6") == "3: expected `)`, but found the end"
   expect complaint("2d0") == "2: a die has from 1 to 100,000 sides"
   expect complaint("2147483648") == "0: this number is too large"
@@ -29,5 +35,32 @@ test "a mistake is pointed at" {
 test "deep nesting is refused, and a long sum isn't" {
   expect complaint("(".repeat(5000)).ends_with("this is nested too deeply")
   expect complaint("not ".repeat(5000)).ends_with("this is nested too deeply")
+  expect complaint("if 1 \{".repeat(5000)).ends_with("this is nested too deeply")
   expect complaint("d6" + " + d6".repeat(5000)) == "no mistake"
+}
+
+test "a name is a number or a pool, and lasts until the end of its block" {
+  expect complaint("pool p = 4d6; p = p drop lowest; x = p; x = x + 1; x") == "no mistake"
+  expect complaint("x = 4d6; x keep highest")
+    == "9: this name holds only a total. To keep its dice, declare it with `pool`"
+  expect complaint("pool p = d6; p = 3; p") == "17: this is a number, but dice are needed"
+  expect complaint("x = 1; pool x = d6; x") == "12: `x` is already a number"
+  expect complaint("size = 1; 1").starts_with("0: expected a name")
+  expect complaint("x = x + 1; x").starts_with("4: `x` has no value here")
+  expect complaint(`if d2 == 1 { x = 1 }; x`).starts_with("22: `x` has no value here")
+}
+
+test "every way through a procedure has to reach a result" {
+  expect complaint("") == "0: a roll could get here without a `result`"
+  expect complaint(`if d2 == 1 { result 1 }`) == "23: a roll could get here without a `result`"
+  expect complaint(`repeat d2 { result 1 }`) == "22: a roll could get here without a `result`"
+  expect complaint("if d2 == 1 \{ result 1 }\nelse \{ result 2 }\n") == "no mistake"
+  expect complaint(`while 1 { if d6 == 6 { result 1 } }`) == "no mistake"
+}
+
+test "only the last line can be a bare value" {
+  expect complaint("d6\n\n") == "no mistake"
+  expect complaint("d6\n+ 3").starts_with("0: this value isn't used")
+  expect complaint(`if 1 { 2 }; 3`).starts_with("7: this value isn't used")
+  expect complaint("result 1 }") == "9: this closes no block"
 }

@@ -1,8 +1,26 @@
 // A procedure, as the parser leaves it. Numbers and pools have separate types, so whatever can be
 // built here makes sense. Runs of operators are lists, so the tree is only as deep as its brackets.
 
+pub data Procedure { body: List<Statement>, number_slots: Size, pool_slots: Size }
+
+// Where a name's value is kept. Numbers and pools are numbered separately.
+pub type Slot = Size
+
+// Each `text` is the source, for explaining a roll.
+pub type Statement =
+  | set_number(slot: Slot, number: Number, text: Text)
+  | set_pool(slot: Slot, pool: Pool, text: Text)
+  | choose(branches: List<Clause>, otherwise: List<Statement>)
+  | repeat_while(Clause)
+  | repeat_times(Clause)
+  | finish(number: Number, text: Text)
+
+// A block, with the condition or the count at its head.
+pub data Clause { head: Number, text: Text, body: List<Statement> }
+
 pub type Number =
   | literal(i32)
+  | variable(Slot)
   | total(Pool)
   | size(Pool)
   | matches(Pool)              // the most dice that show the same face
@@ -25,6 +43,7 @@ pub table Comparison | symbol: Str {
 
 pub type Pool =
   | rolled(count: Number, sides: Number)
+  | variable(Slot)
   | joined(List<Pool>)
   | changed(Pool, List<Change>)
 
