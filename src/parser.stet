@@ -134,13 +134,13 @@ fn Parser.statement(edit self) -> Statement? {
   if @eat("if") { return @branches() }
   if @eat("while") { return :repeat_while(@clause()) }
   if @eat("repeat") { return :repeat_times(@clause()) }
-  if @eat("pool") { return @assignment(declares_pool: true) }
+  if @eat("pool") { return @assignment(start, declares_pool: true) }
   if @eat("result") {
     number = @number()
     return :finish(number, @text_since(start))
   }
 
-  if @tokens.get(@at + 1)?.text == "=" { @assignment(declares_pool: false) } else { none }
+  if @tokens.get(@at + 1)?.text == "=" { @assignment(start, declares_pool: false) } else { none }
 }
 
 // The last line of a procedure can leave out the word `result`.
@@ -157,9 +157,8 @@ fn Parser.bare_result(edit self, is_outermost: Bool) -> Statement {
 }
 
 // A new name comes into scope after its value, so that nothing is read before it's set.
-fn Parser.assignment(edit self, declares_pool: Bool) -> Statement {
+fn Parser.assignment(edit self, start: Size, declares_pool: Bool) -> Statement {
   if not @is_at_name() { fail @expected("a name that isn't a word of the notation") }
-  start = @at
   name = @next().text
   known = @variables.get(name)
   if declares_pool and known is some(:number(_)) { fail @mistake("`{name}` is already a number") }

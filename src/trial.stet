@@ -1,0 +1,27 @@
+// What a trial is given, and how it can end.
+
+// Trials are counted from 1. The limit keeps a count times a rate within 64 bits.
+pub const max_trials = 1_000_000_000_000
+pub type TrialNumber = Int where 1 <= it <= max_trials
+
+// Lanes count passes in 32 bits.
+pub type LoopLimit = Int where 0 <= it <= 1_000_000_000
+
+// The total of the largest pool of the largest dice fits in 32 bits.
+pub type DiceLimit = Int where 1 <= it <= 20_000
+
+pub data Setup {
+  seed: u64 = 1,
+  loop_limit: LoopLimit = 100,   // passes in one trial, over all of its loops and chain reactions
+  dice_limit: DiceLimit = 1000,  // dice in one pool
+}
+
+pub table Stop     | cause: Str {
+  loop_limit       | "the loop limit"
+  dice_limit       | "the dice limit"
+  impossible_die   | "a die with an impossible number of sides"
+  division_by_zero | "a division by zero"
+  overflow         | "a number too large to hold"
+}
+
+pub type Ending = finished(i32) | stopped(Stop)
