@@ -1,0 +1,128 @@
+import sim
+import ./dice { Die }
+import ./parser
+import ./replay
+
+// Checks that each lane has the dice and the ending that its trial has when it's replayed alone.
+// Another batch goes first, to leave its values in the machine.
+fn expect_replays(source: Str, setup: Setup, first: TrialNumber = 1, count: Int = lane_count) {
+  procedure = parser.parse(source)
+  program = steps.compile(procedure)
+  var machine = Machine(program, setup)
+  machine.run(program, 1000, lane_count)
+  machine.lanes.log = []
+  machine.run(program, first, count)
+  expect machine.numbers.is_empty() and machine.masks.is_empty()
+
+  log = machine.lanes.log else panic("it was just set")
+  for lane in 0..count {
+    alone = replay.replay(procedure, setup, first + lane)
+    var rolled = List<Die>()
+    for row in log {
+      if row.faces[lane] > 0 {
+        rolled.push(Die { face: row.faces[lane], sides: row.sides[lane] })
+      }
+    }
+
+    expect (machine.ending(lane), rolled) == (alone.ending, alone.dice)
+  }
+}
+
+const samples: List<Text> = [
+  "4d6 explode 6 keep highest 3",
+  "(d8 explode max with d6 explode max) keep highest",
+  "(2d4 with 2d6 with 2d8) keep lowest 3 reroll highest 2 explode max",
+  "(d10)d10 reroll <= 2 repeatedly explode >= 9 count >= 8",
+  "matches(5d6 reroll != 6) * 100 / (d4 - 2)",
+  "d2 == 1 and d3 > 1 or not d4 < 3",
+  "3d100000 drop lowest * (d3 * 7000) + d(d3 - 1)",
+  "(2147483646 + d2) - (d3 - 2) + (-2147483647 - d2) / (d3 - 2)",
+  `r = d20; if r == 1 { result 0 } else if r < 12 { r = d4 } else { r = 2d8 }; r + d6`,
+  `pool p = 3d6; while matches(p) < 3 { p = p drop lowest with d(d3 + 3) }; p reroll lowest`,
+  `pool p = d4; repeat d12 { p = p with p reroll 1 }; p`,
+  `n = 0; repeat d6 { while d4 > 1 { n = n + 1; if d20 == 1 { result -n } } }; n`,
+]
+
+test "each sample replays alone, under loose and tight limits" {
+  setup = each(Setup { loop_limit: 30, dice_limit: 40 }, Setup { loop_limit: 2, dice_limit: 5 })
+  expect_replays(each(samples), setup)
+}
+
+test "the last trials replay too" {
+  expect_replays(samples[0], Setup {}, trial.max_trials - 2, 3)
+}
+
+// These write random procedures over two numbers, x and y, and two pools, p and q.
+fn any_atom(depth: Int) -> Text {
+  if depth > 0 and Sim.below(3) == 0 { return "({any_number(depth - 1)})" }
+  if Sim.below(30) == 0 {
+    return sim.one_of(["2147483647", "(-2147483647 - 1)", "65536"])
+  }
+
+  sim.one_of(["0", "1", "2", "3", "4", "x", "y", "(d3)", "(d4 - 2)"])
+}
+
+fn any_comparison() -> Text { sim.one_of(["==", "!=", "<", "<=", ">", ">="]) }
+
+fn any_number(depth: Int) -> Text {
+  if depth == 0 { return any_atom(0) }
+  (left, right) = (any_atom(depth), "({any_number(depth - 1)})")
+  match Sim.below(8) {
+    0 | 1 => "{left} {sim.one_of(["+", "-", "*", "/"])} {right}"
+    2 => "{left} {any_comparison()} {right}"
+    3 => "{sim.one_of(["", "not "])}{left} {sim.one_of(["and", "or"])} {right}"
+    4 => "{sim.one_of(["min", "max"])}({left}, {right})"
+    5 => "{sim.one_of(["size", "matches"])}({any_pool(depth - 1)})"
+    else => any_pool(depth - 1)
+  }
+}
+
+fn any_faces(depth: Int) -> Text {
+  if Sim.below(3) == 0 { "max" } else { "{any_comparison()} {any_atom(depth)}" }
+}
+
+fn any_pool(depth: Int) -> Text {
+  if depth == 0 {
+    return sim.one_of(["p", "q", "d2", "3d4", "2d6", "(d4)d3", "2d(d6)"])
+  }
+
+  base = "({any_pool(depth - 1)})"
+  verb = sim.one_of(["keep", "drop", "reroll"])
+  match Sim.below(7) {
+    0 => "{any_atom(depth)} d({any_atom(depth)} + 2)"
+    1 => "{base} with {any_pool(depth - 1)}"
+    2 | 3 => "{base} {verb} {sim.one_of(["highest", "lowest"])} {any_atom(depth)}"
+    4 => "{base} {verb} {any_faces(depth)}"
+    5 => "{base} reroll {any_faces(depth)} repeatedly"
+    else => "{base} explode {any_faces(depth)}"
+  }
+}
+
+fn any_statement(depth: Int) -> Text {
+  match Sim.below(if depth == 0 { 2 } else { 8 }) {
+    0 => "{sim.one_of(["x", "y"])} = {any_number(2)}"
+    1 => "{sim.one_of(["p", "q"])} = {any_pool(2)}"
+    2 => "if {any_number(1)} {any_block(depth)}"
+    3 => "if d3 == 1 {any_block(depth)} else if {any_number(1)} {any_block(depth)} else {any_block(depth)}"
+    4 => "while d2 == 1 and ({any_number(1)}) {any_block(depth)}"
+    5 => "repeat {any_atom(1)} {any_block(depth)}"
+    6 => "if d6 == 1 \{ result {any_number(2)} }"
+    else => "{any_statement(depth - 1)}; {any_statement(depth - 1)}"
+  }
+}
+
+fn any_block(depth: Int) -> Text { "\{ {any_statement(depth - 1)} }" }
+
+test "any procedure replays alone" (seed: u64, first: u32, spare_lanes: u8) {
+  set_time_limit(120s)
+  source = "x = d4; y = d3 - 1; pool p = 2d4; pool q = (y)d6\n{any_statement(2)}\n"
+    + "{any_statement(1)}\nx + 7 * y + 31 * p + 101 * (q reroll lowest)"
+  trace(source)
+  setup = Setup {
+    seed,
+    loop_limit: sim.one_of([0, 3, 12, 12]),
+    dice_limit: sim.one_of([4, 20, 20]),
+  }
+
+  expect_replays(source, setup, Int(first) + 1, lane_count - spare_lanes % lane_count)
+}
