@@ -1,0 +1,55 @@
+// Shares a run's trials among the cores, and adds up how they ended.
+import parallel
+import ./machine { Machine }
+import ./rows { lane_count }
+import ./steps { Program }
+import ./tally { Entry, Tally }
+import ./trial { Setup, TrialNumber }
+
+// There are more shares than cores, to even out the work. The result doesn't depend on this.
+const share_count = 32
+
+// Rolls the trials from 1 to `trials`.
+pub fn roll_trials(program: Program, setup: Setup, trials: TrialNumber) -> Tally {
+  claim result.trials == trials
+
+  shares = parallel.filled_by(
+    share_count,
+    share => roll_share(
+      program,
+      setup,
+      trials_before(share, trials),
+      trials_before(share + 1, trials),
+    ),
+  )
+
+  var tally = Tally()
+  for index, share in shares {
+    invariant tally.trials == trials_before(index, trials)
+
+    tally.merge(share)
+  }
+
+  tally
+}
+
+fn trials_before(share: Int, trials: TrialNumber) -> Int { trials * share / share_count }
+
+// Rolls the trials that come after `start`, up to and including `end`.
+fn roll_share(program: Program, setup: Setup, start: Int, end: Int) -> Tally {
+  require 0 <= start <= end
+  claim result.trials == end - start
+
+  var machine = Machine(program, setup), tally = Tally(), done = start
+  while done < end {
+    count = min(lane_count, end - done)
+    machine.run(program, done + 1, count)
+    for lane in 0..count {
+      tally.add(Entry { ending: machine.ending(lane), count: 1, first_trial: done + 1 + lane })
+    }
+
+    done += count
+  }
+
+  tally
+}

@@ -1,0 +1,43 @@
+import ./parser
+import ./replay
+import ./trial { Ending }
+
+fn tally_for(source: Str, trials: TrialNumber, setup: Setup = Setup {}) -> Tally {
+  roll_trials(steps.compile(parser.parse(source)), setup, trials)
+}
+
+// The sizes leave shares empty, fill their batches exactly, and leave a lane over.
+test "a run counts just what its trials give when they're replayed one by one" {
+  trials = each(1, 31, 2048, 2049, 4200)
+  (source, setup) = ("d4 explode >= 3 / (d4 - 1)", Setup { seed: 9, loop_limit: 2 })
+  procedure = parser.parse(source)
+  endings = List.filled_by(trials, index => replay.replay(procedure, setup, index + 1).ending)
+  entries = tally_for(source, trials, setup).entries
+  expect entries.sum(entry => entry.count) == trials
+  for entry in entries {
+    expect entry.count == endings.count(ending => ending == entry.ending)
+    expect endings.find(entry.ending) == entry.first_trial - 1
+  }
+}
+
+// These odds were worked out by hand. A count may be four standard deviations from them.
+test "well-known rolls have their known odds" {
+  (source, ending, chance): (Str, Ending, F64) = each(
+    ("2d6", :finished(7), 6.0 / 36.0),
+    ("4d6 drop lowest", :finished(13), 172.0 / 1296.0),
+    ("2d20 keep highest", :finished(20), 39.0 / 400.0),
+    ("d6 explode 6", :finished(6), 0.0),
+    ("d6 explode 6", :finished(9), 1.0 / 36.0),
+    ("d6 reroll 1", :finished(1), 1.0 / 36.0),
+    ("d6 reroll <= 2 repeatedly", :finished(3), 1.0 / 4.0),
+    ("3d10 count >= 8", :finished(0), 0.343),
+    ("matches(3d6)", :finished(2), 90.0 / 216.0),
+    ("d2 explode 2", :stopped(:loop_limit), 1.0 / 32.0),
+  )
+
+  limit = if ending is :stopped(_) { 4 } else { 100 }
+  entries = tally_for(source, 20_000, Setup { loop_limit: limit }).entries
+  count = entries.filter(entry => entry.ending == ending).sum(entry => entry.count)
+  expected = 20_000.0 * chance
+  expect (F64(count) - expected).abs() <= 4.0 * (expected * (1.0 - chance)).sqrt()
+}
