@@ -28,7 +28,7 @@ pub fn Tally.new() -> Tally {
 
 pub spec fn Tally.count_of(self, ending: Ending) -> Int { count_in(@entries, ending) }
 
-spec fn count_in(entries: [Entry], ending: Ending) -> Int {
+pub spec fn count_in(entries: [Entry], ending: Ending) -> Int {
   entries.sum(entry => if entry.ending == ending { entry.count } else { 0 })
 }
 

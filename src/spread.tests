@@ -1,0 +1,29 @@
+import ./tally { Entry }
+
+// Makes a spread from each outcome's value and count, and a number of rolls that hit the loop
+// limit.
+pub fn spread_of(counts: [(Int, Int)], stopped: Int = 0) -> Spread {
+  var tally = Tally()
+  for (value, count) in counts {
+    tally.add(Entry { ending: :finished(i32(value)), count, first_trial: tally.trials + 1 })
+  }
+
+  if stopped > 0 {
+    tally.add(Entry {
+      ending: :stopped(:loop_limit),
+      count: stopped,
+      first_trial: tally.trials + 1,
+    })
+  }
+
+  Spread(tally)
+}
+
+test "outcomes are put in order, and stopped rolls are left out of the averages" {
+  spread = spread_of([(10, 1), (-2, 2), (3, 2)], stopped: 50)
+  expect spread.outcomes.map(outcome => (outcome.value, outcome.count))
+    == [(-2, 2), (3, 2), (10, 1)]
+  expect spread.stopped == [Stopped { stop: :loop_limit, count: 50, first_trial: 6 }]
+  expect (spread.trials, spread.finished(), spread.mean()) == (55, 5, 2.4)
+  expect List.filled_by(5, part => spread.quantile(part, 4).value) == [-2, -2, 3, 3, 10]
+}
