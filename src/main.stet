@@ -1,23 +1,30 @@
 // The odds command. This is the only module that reads or prints.
 import cli
 import io
+import ./bands { RowLimit }
 import ./parser
+import ./procedure { Procedure }
 import ./replay
 import ./report
+import ./simulation
+import ./spread { Spread }
+import ./steps
 import ./trial { DiceLimit, LoopLimit, Setup, TrialNumber }
 
 // Finds the odds of a dice procedure, such as "4d6 explode 6 keep highest 3".
 data Options {
   procedure: Text?,
-  file: cli.FileOrDash?,         // read the procedure from a file, or with - from standard input
-  replay: TrialNumber = 1,       // roll only this trial, and explain it
-  seed: u64 = 1,                 // another seed rolls other dice
-  loop_limit: LoopLimit = 100,   // stop a roll that needs more passes of loops and chain reactions
+  file: cli.FileOrDash?,  // read the procedure from a file, or with - from standard input
+  trials: TrialNumber = 1_000_000,  // how many times to roll
+  rows: RowLimit = 50,  // group the outcomes if there are more than this
+  replay: TrialNumber?,  // roll only this trial, and explain it
+  seed: u64 = 1,  // another seed rolls other dice
+  loop_limit: LoopLimit = 100,  // stop a roll that needs more passes of loops and chain reactions
   dice_limit: DiceLimit = 1000,  // stop a roll that has more dice in one pool
 } where (procedure is none) != (file is none), "give either a procedure or --file"
 
 Options is cli.Cli {
-  procedure as "PROCEDURE", file as "-f --file", replay as "--replay TRIAL"
+  procedure as "PROCEDURE", file as "-f --file", trials as "-n --trials", replay as "--replay TRIAL"
 }
 
 fn read_source(options: Options) -> Text {
@@ -25,6 +32,27 @@ fn read_source(options: Options) -> Text {
 
   // A byte that isn't UTF-8 does no harm in a comment, and anywhere else the parser points at it.
   io.reader_or_stdin(options.file?.path()).read_all().utf8_lossy()
+}
+
+fn answer(procedure: Procedure, options: Options) -> Text {
+  setup = Setup {
+    seed: options.seed,
+    loop_limit: options.loop_limit,
+    dice_limit: options.dice_limit,
+  }
+
+  if options.replay is some(trial) {
+    return report.explanation(trial, replay.replay(procedure, setup, trial))
+  }
+
+  spread = Spread(simulation.roll_trials(steps.compile(procedure), setup, options.trials))
+  sections: List<Text> = [
+    report.summary(spread, setup),
+    report.outcome_table(spread, options.rows),
+    report.stopped_rolls(spread),
+  ]
+
+  sections.filter(section => not section.is_empty()).join("\n")
 }
 
 fn main() -> u8 {
@@ -35,13 +63,7 @@ fn main() -> u8 {
     return 1
   }
 
-  setup = Setup {
-    seed: options.seed,
-    loop_limit: options.loop_limit,
-    dice_limit: options.dice_limit,
-  }
-
-  output = report.explanation(options.replay, replay.replay(procedure, setup, options.replay))
+  output = answer(procedure, options)
   io.with_stdout(add => add(output)) catch e { return io.report(3, "odds: output was lost: {e}") }
   0
 }

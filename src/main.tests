@@ -18,6 +18,27 @@ test "a procedure comes from an argument, a file or standard input" with scenari
   })
 }
 
+test "the spread is printed, with the stopped rolls counted apart" with scenarios {
+  with_tool(() => {
+    expect run_command("'d2 explode 2' -n 1000 --loop-limit 2").stdout.starts_with("""
+      1,000 trials with seed 1. Results from 1 to 5, with mean 2.13 and median 1.
+
+      Result  Rolls  Chance  At least
+           1    509  50.90%    87.30%  ████████████████████████████████████
+           3    233  23.30%    36.40%  ████████████████▍
+           5    131  13.10%    13.10%  █████████▎
+
+      Stopped by the loop limit: 127 (12.70%). To see one, add --replay 11
+      """)
+    expect run_command("'d2 explode 2' --loop-limit 2 --replay 11").stdout
+      .starts_with("Trial 11 is stopped by the loop limit:")
+    expect run_command("1/0 -n 1") == CommandResult {
+      stdout: "1 trial with seed 1. None of them finished.\n\n"
+        + "Stopped by a division by zero: 1 (100.00%). To see one, add --replay 1\n",
+    }
+  })
+}
+
 test "the limits can be changed" with scenarios {
   with_tool(() => {
     expect run_command("'d1 explode 1' --replay 7 --loop-limit 1").stdout
@@ -36,7 +57,7 @@ test "a mistake in the procedure exits with 1, and one in the command with 2" wi
 
     expect run_command("-f x")
       == CommandResult { exit_code: 2, stderr: "odds: \"x\": no such file or folder\n" }
-    for arguments in ["", "d6 -f two.dice", "d6 --replay 0", "d6 --dice-limit 20001"] {
+    for arguments in ["", "d6 -f two.dice", "d6 --replay 0", "d6 -n 0", "d6 --dice-limit 20001"] {
       expect run_command(arguments).exit_code == 2
     }
   })

@@ -1,6 +1,74 @@
 // Words and lays out what the command prints.
+import unicode
+import ./bands { Band, RowLimit }
 import ./replay { Replay }
-import ./trial { TrialNumber }
+import ./spread { Spread }
+import ./trial { Setup, TrialNumber }
+
+const bar_width = 36
+
+// A bar's last character, by how many eighths of it are filled.
+const bar_ends: List<Text> = ["", "▏", "▎", "▍", "▌", "▋", "▊", "▉"]
+
+// Only a share that's exactly none or all is shown as 0% or 100%.
+fn percent(count: Int, trials: TrialNumber) -> Text {
+  hundredths = count.mul_div(10_000, trials, :half_up) else panic("a share always fits")
+  if hundredths == 0 and count > 0 { return "<0.01%" }
+  if hundredths == 10_000 and count < trials { return ">99.99%" }
+  "{hundredths / 100}.{(hundredths % 100).zero_pad(2)}%"
+}
+
+fn bar(count: Int, longest: Int) -> Text {
+  eighths = count * bar_width * 8 / longest
+  "█".repeat(eighths / 8) + bar_ends[eighths % 8]
+}
+
+fn label(band: Band) -> Text {
+  if band.low == band.high { "{band.low}" } else { "{band.low} to {band.high}" }
+}
+
+pub fn summary(spread: Spread, setup: Setup) -> Text {
+  heading = "{spread.trials.with_commas()} {if spread.trials == 1 { "trial" } else { "trials" }}"
+    + " with seed {setup.seed}."
+  if spread.outcomes.is_empty() { return "{heading} None of them finished.\n" }
+
+  (low, median, high) = (spread.quantile(0, 2), spread.quantile(1, 2), spread.quantile(2, 2))
+  "{heading} Results from {low.value} to {high.value}, with mean {spread.mean().to_fixed(2)}"
+    + " and median {median.value}.\n"
+}
+
+pub fn outcome_table(spread: Spread, row_limit: RowLimit) -> Text {
+  rows = bands.group(spread.outcomes, row_limit)
+  longest = rows.map(band => band.count).max() else return ""
+  var cells: List<List<Text>> = [["Result", "Rolls", "Chance", "At least"]]
+  var at_least = spread.finished()
+  for band in rows {
+    var line: List<Text> = [
+      label(band),
+      band.count.with_commas(),
+      percent(band.count, spread.trials),
+      percent(at_least, spread.trials),
+    ]
+
+    drawn = bar(band.count, longest)
+    if not drawn.is_empty() { line.push(drawn) }
+    cells.push(line)
+    at_least -= band.count
+  }
+
+  unicode.format_table(cells, [:right, :right, :right, :right])
+}
+
+pub fn stopped_rolls(spread: Spread) -> Text {
+  var text = ""
+  for stopped in spread.stopped {
+    text.add("Stopped by {stopped.stop.cause}: {stopped.count.with_commas()}")
+    text.add(" ({percent(stopped.count, spread.trials)}).")
+    text.add(" To see one, add --replay {stopped.first_trial}\n")
+  }
+
+  text
+}
 
 pub fn explanation(trial: TrialNumber, roll: Replay) -> Text {
   var text = match roll.ending {
