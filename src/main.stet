@@ -9,12 +9,15 @@ import ./report
 import ./simulation
 import ./spread { Spread }
 import ./steps
+import ./targets { Goal, Percentage, Rate }
 import ./trial { DiceLimit, LoopLimit, Setup, TrialNumber }
 
 // Finds the odds of a dice procedure, such as "4d6 explode 6 keep highest 3".
 data Options {
   procedure: Text?,
-  file: cli.FileOrDash?,  // read the procedure from a file, or with - from standard input
+  file: cli.FileOrDash?,  // read the procedure from a file
+  want: List<Rates>,  // success rates to find targets for (default: 90,75,50,25,10)
+  under: Bool,  // a roll succeeds at or under its target, and not at or over it
   trials: TrialNumber = 1_000_000,  // how many times to roll
   rows: RowLimit = 50,  // group the outcomes if there are more than this
   replay: TrialNumber?,  // roll only this trial, and explain it
@@ -24,7 +27,33 @@ data Options {
 } where (procedure is none) != (file is none), "give either a procedure or --file"
 
 Options is cli.Cli {
-  procedure as "PROCEDURE", file as "-f --file", trials as "-n --trials", replay as "--replay TRIAL"
+  procedure as "PROCEDURE",
+  file as "-f --file",
+  want as "-w --want PERCENTS",
+  trials as "-n --trials",
+  replay as "--replay TRIAL"
+}
+
+const usual_rates: List<Rate> = [90, 75, 50, 25, 10]
+
+// Percentages with commas between them, such as 90,62.5%.
+type Rates { rates: List<Rate> }
+
+Rates is Shown {
+  fn text(self) -> Text { @rates.map(rate => rate.text()).join(",") }
+}
+
+Rates is FromText {
+  misfit = "must be percentages from 0 to 100 with up to 4 decimals, such as 90,62.5"
+
+  fn read(text: Str) -> Rates? {
+    var rates = List<Rate>()
+    for part in text.split(',') {
+      rates.push(try Rate.of(try Percentage.read(part.trim().trim_suffix("%"))))
+    }
+
+    Rates { rates }
+  }
 }
 
 fn read_source(options: Options) -> Text {
@@ -46,10 +75,18 @@ fn answer(procedure: Procedure, options: Options) -> Text {
   }
 
   spread = Spread(simulation.roll_trials(steps.compile(procedure), setup, options.trials))
+  goal: Goal = if options.under { :at_most } else { :at_least }
+  rates = if options.want.is_empty() {
+    usual_rates
+  } else {
+    options.want.flat_map(want => want.rates)
+  }
+
   sections: List<Text> = [
     report.summary(spread, setup),
-    report.outcome_table(spread, options.rows),
+    report.outcome_table(spread, goal, options.rows),
     report.stopped_rolls(spread),
+    report.target_table(spread, goal, rates),
   ]
 
   sections.filter(section => not section.is_empty()).join("\n")

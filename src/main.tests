@@ -39,6 +39,26 @@ test "the spread is printed, with the stopped rolls counted apart" with scenario
   })
 }
 
+test "targets are listed from easy to hard, for rolling over or under" with scenarios {
+  with_tool(() => {
+    expect run_command("'d2 explode 2' -n 1000 --loop-limit 2 -w 12.5,90% -w 30").stdout
+      .contains("""
+        Wanted     Target  Succeeds
+           90%  1 or more    87.30%
+           30%  3 or more    36.40%
+         12.5%  5 or more    13.10%
+        Stopped rolls count as failures here. They could add as much as 12.70%.
+        """)
+
+    under = run_command("'d2 explode 2' -n 1000 --loop-limit 2 --under -w 70").stdout
+    expect under.contains("At most\n     1    509  50.90%   50.90%")
+    expect under.contains("70%  3 or less    74.20%")
+    for rates in ["101", "-1", "50,", "half", "0.00001"] {
+      expect run_command("d6 --want={rates}").exit_code == 2
+    }
+  })
+}
+
 test "the limits can be changed" with scenarios {
   with_tool(() => {
     expect run_command("'d1 explode 1' --replay 7 --loop-limit 1").stdout

@@ -3,6 +3,7 @@ import unicode
 import ./bands { Band, RowLimit }
 import ./replay { Replay }
 import ./spread { Spread }
+import ./targets { Goal, Rate }
 import ./trial { Setup, TrialNumber }
 
 const bar_width = 36
@@ -37,23 +38,25 @@ pub fn summary(spread: Spread, setup: Setup) -> Text {
     + " and median {median.value}.\n"
 }
 
-pub fn outcome_table(spread: Spread, row_limit: RowLimit) -> Text {
+pub fn outcome_table(spread: Spread, goal: Goal, row_limit: RowLimit) -> Text {
   rows = bands.group(spread.outcomes, row_limit)
   longest = rows.map(band => band.count).max() else return ""
-  var cells: List<List<Text>> = [["Result", "Rolls", "Chance", "At least"]]
-  var at_least = spread.finished()
+  var cells: List<List<Text>> = [["Result", "Rolls", "Chance", goal.heading]]
+  finished = spread.finished()
+  var below = 0
   for band in rows {
+    meeting = if goal is :at_least { finished - below } else { below + band.count }
     var line: List<Text> = [
       label(band),
       band.count.with_commas(),
       percent(band.count, spread.trials),
-      percent(at_least, spread.trials),
+      percent(meeting, spread.trials),
     ]
 
     drawn = bar(band.count, longest)
     if not drawn.is_empty() { line.push(drawn) }
     cells.push(line)
-    at_least -= band.count
+    below += band.count
   }
 
   unicode.format_table(cells, [:right, :right, :right, :right])
@@ -65,6 +68,27 @@ pub fn stopped_rolls(spread: Spread) -> Text {
     text.add("Stopped by {stopped.stop.cause}: {stopped.count.with_commas()}")
     text.add(" ({percent(stopped.count, spread.trials)}).")
     text.add(" To see one, add --replay {stopped.first_trial}\n")
+  }
+
+  text
+}
+
+// The rates are listed from the easiest to the hardest.
+pub fn target_table(spread: Spread, goal: Goal, rates: [Rate]) -> Text {
+  var cells: List<List<Text>> = [["Wanted", "Target", "Succeeds"]]
+  for rate in reverse rates.sorted() {
+    target = targets.closest(spread, goal, rate) else return ""
+    cells.push([
+      "{rate.text().without_trailing_zeros()}%",
+      "{target.number} {goal.suffix}",
+      percent(target.successes, spread.trials),
+    ])
+  }
+
+  var text = unicode.format_table(cells, [:right, :right, :right])
+  if not spread.stopped.is_empty() {
+    stopped = percent(spread.trials - spread.finished(), spread.trials)
+    text.add("Stopped rolls count as failures here. They could add as much as {stopped}.\n")
   }
 
   text

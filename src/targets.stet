@@ -8,7 +8,10 @@ pub type Rate = Percentage where 0 <= it <= 100
 const certain = 1_000_000
 
 // What a roll has to do to succeed against a target.
-pub type Goal = at_least | at_most
+pub table Goal | heading: Str | suffix: Str {
+  at_least     | "At least"   | "or more"
+  at_most      | "At most"    | "or less"
+}
 
 pub data Target { number: i32, successes: Int }
 
