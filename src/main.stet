@@ -7,18 +7,28 @@ import ./procedure { Procedure }
 import ./replay
 import ./report
 import ./simulation
-import ./spread { Spread }
+import ./spread { Outcome, Spread }
 import ./steps
 import ./targets { Goal, Percentage, Rate }
 import ./trial { DiceLimit, LoopLimit, Setup, TrialNumber }
 
 // Finds the odds of a dice procedure, such as "4d6 explode 6 keep highest 3".
+//
+// Dice:       d20   3d6   (skill + 1)d10   d(step)   d8 with d6
+// Keeping:    keep highest 3   drop lowest   keep >= 5
+// Rerolling:  reroll 1   reroll <= 2 repeatedly   explode 6   explode max
+// Counting:   5d10 count >= 8   size(dice)   matches(dice)
+// Numbers:    + - * /   == != < <= > >=   and or not   min(a, b)   max(a, b)
+// Lines:      x = 2d6   pool dice = 4d6   result x
+// Blocks:     if x > 7 { … } else { … }   while x < 20 { … }   repeat 3 { … }
+//
 data Options {
   procedure: Text?,
   file: cli.FileOrDash?,  // read the procedure from a file
   want: List<Rates>,  // success rates to find targets for (default: 90,75,50,25,10)
   under: Bool,  // a roll succeeds at or under its target, and not at or over it
   trials: TrialNumber = 1_000_000,  // how many times to roll
+  examples: Examples = 3,  // how many rolls to explain, from the lowest to the highest
   rows: RowLimit = 50,  // group the outcomes if there are more than this
   replay: TrialNumber?,  // roll only this trial, and explain it
   seed: u64 = 1,  // another seed rolls other dice
@@ -33,6 +43,11 @@ Options is cli.Cli {
   trials as "-n --trials",
   replay as "--replay TRIAL"
 }
+
+type Examples = Int where it >= 0
+
+// A long chain reaction shouldn't scroll the odds off the screen.
+const max_example_lines = 20
 
 const usual_rates: List<Rate> = [90, 75, 50, 25, 10]
 
@@ -63,6 +78,12 @@ fn read_source(options: Options) -> Text {
   io.reader_or_stdin(options.file?.path()).read_all().utf8_lossy()
 }
 
+fn example(procedure: Procedure, setup: Setup, outcome: Outcome) -> Text {
+  roll = replay.replay(procedure, setup, outcome.first_trial)
+  if roll.ending != :finished(outcome.value) { panic("a trial replays as it was counted") }
+  report.explanation(outcome.first_trial, roll, max_example_lines)
+}
+
 fn answer(procedure: Procedure, options: Options) -> Text {
   setup = Setup {
     seed: options.seed,
@@ -82,12 +103,16 @@ fn answer(procedure: Procedure, options: Options) -> Text {
     options.want.flat_map(want => want.rates)
   }
 
-  sections: List<Text> = [
+  var sections: List<Text> = [
     report.summary(spread, setup),
     report.outcome_table(spread, goal, options.rows),
     report.stopped_rolls(spread),
     report.target_table(spread, goal, rates),
   ]
+
+  for outcome in spread.samples(options.examples) {
+    sections.push(example(procedure, setup, outcome))
+  }
 
   sections.filter(section => not section.is_empty()).join("\n")
 }

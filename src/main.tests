@@ -59,6 +59,29 @@ test "targets are listed from easy to hard, for rolling over or under" with scen
   })
 }
 
+test "each example is what --replay prints for its trial" with scenarios {
+  with_tool(() => {
+    command = "'4d6 explode 6 keep highest 3' --seed 77 -n 2000"
+    examples = run_command(command).stdout.split_text("\nTrial ").list()[1..]
+    expect examples.size == 3
+    for example in examples {
+      trial = example.cut(' ').0
+      expect run_command("{command} --replay {trial}").stdout == "Trial {example}"
+    }
+
+    expect not run_command("{command} --examples 0").stdout.contains("Trial ")
+  })
+}
+
+test "a long example is cut short, and its replay isn't" with scenarios {
+  with_tool(() => {
+    command = `'repeat 15 { x = d6 }; 1' -n 10`
+    expect run_command(command).stdout
+      .ends_with("  … and 12 more lines. To see the whole roll, add --replay 1\n")
+    expect run_command("{command} --replay 1").stdout.ends_with("  result 1\n")
+  })
+}
+
 test "the limits can be changed" with scenarios {
   with_tool(() => {
     expect run_command("'d1 explode 1' --replay 7 --loop-limit 1").stdout

@@ -93,6 +93,11 @@ fn Player.holds(edit self, clause: Clause) -> Bool {
 }
 
 fn Player.told_number(edit self, number: Number, text: Str) -> i32 {
+  if number is :literal(value) {
+    @tell(text)
+    return value
+  }
+
   line = @begin_line(text)
   value = @number(number)
   @end_line(line, "{value}")

@@ -94,12 +94,18 @@ pub fn target_table(spread: Spread, goal: Goal, rates: [Rate]) -> Text {
   text
 }
 
-pub fn explanation(trial: TrialNumber, roll: Replay) -> Text {
+pub fn explanation(trial: TrialNumber, roll: Replay, max_lines: Size? = none) -> Text {
   var text = match roll.ending {
     :finished(result) => "Trial {trial} gives {result}:\n"
     :stopped(stop) => "Trial {trial} is stopped by {stop.cause}:\n"
   }
 
-  for line in roll.story { text.add("  {line}\n") }
+  shown = roll.story.first_items(max_lines else roll.story.size)
+  for line in shown { text.add("  {line}\n") }
+  if shown.size < roll.story.size {
+    hidden = (roll.story.size - shown.size).with_noun("more line", "more lines")
+    text.add("  … and {hidden}. To see the whole roll, add --replay {trial}\n")
+  }
+
   text
 }

@@ -77,3 +77,17 @@ pub fn Spread.quantile(self, part: Int, whole: Int) -> Outcome {
 
   panic("the rank is less than the number of finished rolls")
 }
+
+// Picks up to `count` different outcomes, evenly from the lowest roll to the highest. A single one
+// is the median.
+pub fn Spread.samples(self, count: Int) -> List<Outcome> {
+  require count >= 0
+
+  if @outcomes.is_empty() { return [] }
+  if count == 1 { return [@quantile(1, 2)] }
+  if count >= @outcomes.size { return @outcomes }
+
+  var picked = List.filled_by(count, part => @quantile(part, count - 1))
+  picked.dedup()
+  picked
+}

@@ -27,3 +27,9 @@ test "outcomes are put in order, and stopped rolls are left out of the averages"
   expect (spread.trials, spread.finished(), spread.mean()) == (55, 5, 2.4)
   expect List.filled_by(5, part => spread.quantile(part, 4).value) == [-2, -2, 3, 3, 10]
 }
+
+test "samples run from the lowest outcome to the highest, and don't repeat" {
+  spread = spread_of([(1, 1), (2, 1), (3, 90), (4, 1), (5, 1)])
+  expect List.filled_by(7, count => spread.samples(count).map(outcome => outcome.value))
+    == [[], [3], [1, 5], [1, 3, 5], [1, 3, 5], [1, 2, 3, 4, 5], [1, 2, 3, 4, 5]]
+}
