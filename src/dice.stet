@@ -5,6 +5,7 @@ pub const max_sides = 100_000
 
 pub type Sides = Int where 1 <= it <= max_sides
 
+// A die that has compounded can show more than its sides.
 pub data Die { face: Int, sides: Sides }
 
 // The state of a xoshiro128++ generator. It needs only 32-bit adds, shifts and xors, which every

@@ -57,7 +57,7 @@ pub simd fn Machine.run(edit self, program: Program, first: TrialNumber, count: 
       :load_pool(slot) => @pools.load(@pool_variables[slot], @lanes.active)
       :store_pool(slot) => @pools.store(edit @pool_variables[slot], @lanes.active)
       :join => @pools.join(edit @lanes)
-      :total => @numbers.push(@pools.pop_total())
+      :total => @numbers.push(@pools.pop_total(edit @lanes))
       :size => @numbers.push(@pools.pop_size())
       :matches => @numbers.push(@pools.pop_matches())
       :choose_ranked(end) => @pools.choose_ranked(end, @pop())
@@ -72,6 +72,10 @@ pub simd fn Machine.run(edit self, program: Program, first: TrialNumber, count: 
       :explode(faces) => {
         wanted = @wanted(faces)
         @pools.explode(edit @lanes, wanted)
+      }
+      :compound(faces) => {
+        wanted = @wanted(faces)
+        @pools.compound(edit @lanes, wanted)
       }
       :fork => @masks.push(@lanes.active)
       :narrow(skip_to) => {

@@ -32,6 +32,7 @@ const samples: List<Text> = [
   "4d6 explode 6 keep highest 3",
   "(d8 explode max with d6 explode max) keep highest",
   "(2d4 with 2d6 with 2d8) keep lowest 3 reroll highest 2 explode max",
+  "(3d4 with 2d6) compound >= 3 keep highest 3 reroll max",
   "(d10)d10 reroll <= 2 repeatedly explode >= 9 count >= 8",
   "matches(5d6 reroll != 6) * 100 / (d4 - 2)",
   "d2 == 1 and d3 > 1 or not d4 < 3",
@@ -46,6 +47,13 @@ const samples: List<Text> = [
 test "each sample replays alone, under loose and tight limits" {
   setup = each(Setup { loop_limit: 30, dice_limit: 40 }, Setup { loop_limit: 2, dice_limit: 5 })
   expect_replays(each(samples), setup)
+}
+
+// Each die goes on until it rolls very low. By then a die is often too large, or the total is.
+test "dice that compound until they overflow replay too" {
+  set_time_limit(120s)
+  source = each("3d100000 compound > 4 keep lowest 2", "6d100000 compound > 12")
+  expect_replays(source, Setup { loop_limit: 1_000_000 }, count: 6)
 }
 
 test "the last trials replay too" {
@@ -94,7 +102,7 @@ fn any_pool(depth: Int) -> Text {
     2 | 3 => "{base} {verb} {sim.one_of(["highest", "lowest"])} {any_atom(depth)}"
     4 => "{base} {verb} {any_faces(depth)}"
     5 => "{base} reroll {any_faces(depth)} repeatedly"
-    else => "{base} explode {any_faces(depth)}"
+    else => "{base} {sim.one_of(["explode", "compound"])} {any_faces(depth)}"
   }
 }
 

@@ -16,7 +16,7 @@ import ./trial { DiceLimit, LoopLimit, Setup, TrialNumber }
 //
 // Dice:       d20   3d6   (skill + 1)d10   d(step)   d8 with d6
 // Keeping:    keep highest 3   drop lowest   keep >= 5
-// Rerolling:  reroll 1   reroll <= 2 repeatedly   explode 6   explode max
+// Rerolling:  reroll 1   reroll <= 2 repeatedly   explode 6   compound max
 // Counting:   5d10 count >= 8   size(dice)   matches(dice)
 // Numbers:    + - * /   == != < <= > >=   and or not   min(a, b)   max(a, b)
 // Lines:      x = 2d6   pool dice = 4d6   result x

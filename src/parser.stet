@@ -5,7 +5,7 @@ import ./procedure { Pool, Procedure, Slot, Statement, Term }
 import ./tokens { Mistake, Token }
 
 const keywords = "if else while repeat result pool and or not with keep drop reroll repeatedly "
-  + "explode count highest lowest min max size matches"
+  + "explode compound count highest lowest min max size matches"
 
 type Variable = number(Slot) | pool(Slot)
 
@@ -331,6 +331,7 @@ fn Parser.change(edit self) -> Change? {
   if @eat("keep") { return :keep(@explicit_choice()) }
   if @eat("drop") { return :drop(@explicit_choice()) }
   if @eat("explode") { return :explode(@face_test()) }
+  if @eat("compound") { return :compound(@face_test()) }
   if not @eat("reroll") { return none }
 
   choice = @choice()

@@ -87,11 +87,19 @@ pub simd fn Pools.join(edit self, edit lanes: Lanes) {
   if @dice.size - @start() > lanes.setup.dice_limit { lanes.check_sizes(@sizes()) }
 }
 
-pub simd fn Pools.pop_total(edit self) -> Row {
-  var totals = zeros
+// No face is negative, so a sum of two has wrapped just when it is. `signs` has such sums' bits.
+inline fn stop_wrapped(edit lanes: Lanes, signs: Row) {
+  lanes.stop(rows.compare(:below, signs, zeros), :overflow)
+}
+
+pub simd fn Pools.pop_total(edit self, edit lanes: Lanes) -> Row {
+  var totals = zeros, signs = zeros
   for row in @dice[@start()..] {
     totals = rows.row_of(lane => totals[lane] +% row.faces[lane])
+    signs = rows.either(signs, totals)
   }
+
+  stop_wrapped(edit lanes, signs)
 
   @discard()
   totals
@@ -109,7 +117,7 @@ pub simd fn Pools.pop_matches(edit self) -> Row {
   loop {
     var face = zeros, count = zeros
     for row in @dice[@start()..] {
-      lower = rows.masked(row.faces, rows.compare(:below, row.faces, ceiling))
+      lower = rows.masked(row.faces, rows.compare(:at_most, row.faces, ceiling))
       face = rows.row_of(lane => max(face[lane], lower[lane]))
     }
 
@@ -119,7 +127,7 @@ pub simd fn Pools.pop_matches(edit self) -> Row {
     }
 
     most = rows.row_of(lane => max(most[lane], count[lane]))
-    ceiling = face
+    ceiling = rows.row_of(lane => face[lane] -% 1)
   }
 
   @discard()
@@ -230,5 +238,29 @@ pub simd fn Pools.explode(edit self, edit lanes: Lanes, wanted: Wanted) {
 
     lanes.check_sizes(sizes)
     newest = end
+  }
+}
+
+// After the first round, `chosen` has the dice whose latest roll was wanted.
+pub simd fn Pools.compound(edit self, edit lanes: Lanes, wanted: Wanted) {
+  start = @start()
+  var is_going = @begin_round(edit lanes, wanted, start)
+  while is_going {
+    var going = zeros, signs = zeros
+    for index, edit chosen in @chosen {
+      mask = rows.masked(chosen, lanes.active)
+      if not rows.has_any(mask) { continue }
+      edit row = @dice[start + index]
+      added = lanes.roll(mask, row.sides)
+      sums = rows.row_of(lane => row.faces[lane] +% added[lane])
+      signs = rows.either(signs, sums)
+      row.faces = rows.row_of(lane => max(sums[lane], 0))  // A die that wrapped leaves a gap.
+      chosen = wanted.selects(DiceRow { faces: added, sides: row.sides })
+      going = rows.either(going, chosen)
+    }
+
+    stop_wrapped(edit lanes, signs)
+    lanes.spend_pass(going)
+    is_going = rows.has_any(going)
   }
 }

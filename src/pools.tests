@@ -45,5 +45,5 @@ test "storing a pool leaves the waiting lanes' dice alone" {
   pools.roll(edit lanes, [1; lane_count], [1; lane_count])
   pools.store(edit variable, rows.mask_of(lane => lane < 5))
   pools.load(variable, lanes.active)
-  expect pools.pop_total() == rows.row_of(lane => if lane < 5 { 1 } else { 3 })
+  expect pools.pop_total(edit lanes) == rows.row_of(lane => if lane < 5 { 1 } else { 3 })
 }

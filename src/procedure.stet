@@ -52,7 +52,8 @@ pub type Change =
   | drop(Choice)
   | reroll(Choice)
   | reroll_repeatedly(FaceTest)
-  | explode(FaceTest)
+  | explode(FaceTest)   // each new roll is another die
+  | compound(FaceTest)  // each new roll is added to the die that caused it
 
 // Which of a pool's dice a change is about. Of equal dice, `ranked` chooses the earlier ones.
 pub type Choice = ranked(End, Number) | showing(FaceTest)

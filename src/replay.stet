@@ -120,7 +120,7 @@ fn Player.number(edit self, number: Number) -> i32 fails Stop {
         @tell("{dice.map(die => "{die.face}").join(" + ")} = {total}")
       }
 
-      i32(total)
+      i32.of(total) else fail Stop.overflow
     }
     :size(pool) => {
       size = @pool(pool).size
@@ -223,6 +223,7 @@ fn Player.change(edit self, edit dice: List<Die>, change: Change) {
       }
     }
     :explode(test) => @explode(edit dice, @wanted_faces(test))
+    :compound(test) => @compound(edit dice, @wanted_faces(test))
   }
 }
 
@@ -294,6 +295,24 @@ fn Player.explode(edit self, edit dice: List<Die>, wanted: WantedFaces) {
     dice.extend(added)
     @check_size(dice.size)
     exploding = added.filter(die => wanted.has(die))
+  }
+}
+
+// It's a die's latest roll, and not its running total, that decides whether it goes on.
+fn Player.compound(edit self, edit dice: List<Die>, wanted: WantedFaces) {
+  var latest = copy dice
+  while latest.any(die => wanted.has(die)) {
+    @spend_pass()
+    var told = List<Text>()
+    for index, edit die in dice {
+      if not wanted.has(latest[index]) { continue }
+      latest[index] = @roll(die.sides)
+      told.push("{die.face} + {latest[index].face} makes {die.face + latest[index].face}")
+      die.face += latest[index].face
+    }
+
+    @tell("compound: {told.join(", ")}")
+    if dice.any(die => die.face > i32.max_value()) { fail Stop.overflow }
   }
 }
 

@@ -28,6 +28,7 @@ test "a roll may use its limits up, and is stopped when it needs more" {
   expect ending(`repeat 101 {}; 1`) == :stopped(:loop_limit)
   expect ending(`repeat 10 { repeat 10 {} }; 1`) == :stopped(:loop_limit)
   expect ending("d1 explode 1") == :stopped(:loop_limit)
+  expect ending("d1 compound 1") == :stopped(:loop_limit)
   expect ending("d6 reroll <= 6 repeatedly") == :stopped(:loop_limit)
   expect ending("d1 reroll 1", Setup { loop_limit: 0 }) == :finished(1)
   expect ending("999d1 with d1") == :finished(1000)

@@ -28,6 +28,7 @@ test "well-known rolls have their known odds" {
     ("2d20 keep highest", :finished(20), 39.0 / 400.0),
     ("d6 explode 6", :finished(6), 0.0),
     ("d6 explode 6", :finished(9), 1.0 / 36.0),
+    ("2d6 compound 6 keep highest", :finished(7), 61.0 / 1296.0),
     ("d6 reroll 1", :finished(1), 1.0 / 36.0),
     ("d6 reroll <= 2 repeatedly", :finished(3), 1.0 / 4.0),
     ("3d10 count >= 8", :finished(0), 0.343),

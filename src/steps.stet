@@ -30,6 +30,7 @@ pub type Step =
   | reroll_chosen
   | reroll_repeatedly(Faces)
   | explode(Faces)
+  | compound(Faces)
   // Masks
   | fork                   // saves the mask
   | narrow(skip_to: Size)  // pops a condition, and the lanes where it's false wait
@@ -201,6 +202,7 @@ fn Program.change(edit self, change: Change) {
     :reroll(choice) => [@choice(choice), :reroll_chosen]
     :reroll_repeatedly(test) => [:reroll_repeatedly(@faces(test))]
     :explode(test) => [:explode(@faces(test))]
+    :compound(test) => [:compound(@faces(test))]
   }
 
   @steps.append(steps)

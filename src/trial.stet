@@ -7,7 +7,7 @@ pub type TrialNumber = Int where 1 <= it <= max_trials
 // Lanes count passes in 32 bits.
 pub type LoopLimit = Int where 0 <= it <= 1_000_000_000
 
-// The total of the largest pool of the largest dice fits in 32 bits.
+// A die takes half a kilobyte across the lanes, so this keeps a pool to some megabytes.
 pub type DiceLimit = Int where 1 <= it <= 20_000
 
 pub data Setup {
