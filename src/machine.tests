@@ -40,6 +40,7 @@ const samples: List<Text> = [
   "(2147483646 + d2) - (d3 - 2) + (-2147483647 - d2) / (d3 - 2)",
   `r = d20; if r == 1 { result 0 } else if r < 12 { r = d4 } else { r = 2d8 }; r + d6`,
   `pool p = 3d6; while matches(p) < 3 { p = p drop lowest with d(d3 + 3) }; p reroll lowest`,
+  `pool p = 0d6; repeat 12 { p = (p with d4 with d6) keep highest 2 reroll lowest }; p`,
   `pool p = d4; repeat d12 { p = p with p reroll 1 }; p`,
   `n = 0; repeat d6 { while d4 > 1 { n = n + 1; if d20 == 1 { result -n } } }; n`,
 ]

@@ -1,8 +1,8 @@
 // A stack of pools, in all lanes at once.
 //
 // Lanes can have different numbers of dice, so a pool is a run of rows with gaps. Dropping a die
-// leaves a gap, and a new die goes in a new row. That way no die moves, and each lane sees its own
-// dice in the same order as it would alone.
+// leaves a gap, and a new die goes in a new row. That way each lane sees its own dice in the same
+// order as it would alone.
 import ./dice
 import ./lanes { DiceRow, Lanes }
 import ./procedure { Comparison, End }
@@ -69,6 +69,7 @@ pub simd fn Pools.load(edit self, variable: [DiceRow], active: Mask) {
 
 // Pops a pool into a variable. The waiting lanes keep the dice that they had there.
 pub simd fn Pools.store(edit self, edit variable: List<DiceRow>, active: Mask) {
+  @pack_if_sparse()
   pool = @dice[@start()..]
   variable.grow_to(pool.size, DiceRow { faces: zeros, sides: zeros })
   for index, row in pool {
@@ -79,6 +80,29 @@ pub simd fn Pools.store(edit self, edit variable: List<DiceRow>, active: Mask) {
 
   for edit stored in variable[pool.size..] { stored.faces = rows.without(stored.faces, active) }
   @discard()
+}
+
+// A pool that's changed in a loop gains gaps on each pass. Closing them goes a lane at a time, so
+// it waits until most of the pool is gaps.
+inline fn Pools.pack_if_sparse(edit self) {
+  start = @start()
+  sizes = @sizes()
+  needed = Int(rows.largest(sizes))
+  if @dice.size - start <= 3 * needed { return }
+
+  edit pool = @dice[start..]
+  for lane in 0..lane_count {
+    var packed = 0
+    for index in 0..pool.size {
+      (face, sides) = (pool[index].faces[lane], pool[index].sides[lane])
+      pool[index].faces[lane] = 0
+      pool[packed].faces[lane] = face
+      pool[packed].sides[lane] = sides
+      packed += Int(face > 0)
+    }
+  }
+
+  @dice.truncate(start + needed)
 }
 
 // Makes the top two pools into one.

@@ -47,3 +47,16 @@ test "storing a pool leaves the waiting lanes' dice alone" {
   pools.load(variable, lanes.active)
   expect pools.pop_total(edit lanes) == rows.row_of(lane => if lane < 5 { 1 } else { 3 })
 }
+
+test "a pool that's mostly gaps is packed when it's stored, with its dice in order" {
+  var lanes = all_lanes(1), pools = Pools(), variable = List<DiceRow>()
+  pools.roll(edit lanes, [20; lane_count], [100; lane_count])
+  pools.choose_ranked(:highest, rows.row_of(lane => i32(lane % 4)))
+  pools.filter(keeps_chosen: true)
+  before = pools
+  pools.store(edit variable, lanes.active)
+  expect variable.size == 3
+
+  pools.load(variable, lanes.active)
+  for lane in 0..lane_count { expect pools.faces_in(lane) == before.faces_in(lane) }
+}
