@@ -4,8 +4,8 @@
 pub const max_trials = 1_000_000_000_000
 pub type TrialNumber = Int where 1 <= it <= max_trials
 
-// Lanes count passes in 32 bits.
-pub type LoopLimit = Int where 0 <= it <= 1_000_000_000
+// A replay holds the explanation of every pass in memory.
+pub type LoopLimit = Int where 0 <= it <= 1_000_000
 
 // A die takes half a kilobyte across the lanes, so this keeps a pool to some megabytes.
 pub type DiceLimit = Int where 1 <= it <= 20_000

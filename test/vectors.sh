@@ -1,0 +1,27 @@
+#!/bin/sh
+# The other tests run vector code a lane at a time. On an optimized build, this checks the real
+# instructions: a run's counts have to be those of its trials, replayed one by one.
+set -eu
+examples=$(dirname "$0")/../examples
+
+# With 2,100 trials, each share of the work has a full batch and part of another.
+check() {
+  "$PROGRAM" "$@" -n 2100 --rows 2100 --examples 0 | tr -d , | awk '
+    /^Wanted/ { exit }
+    $1 ~ /^-?[0-9]+$/ && $2 ~ /^[0-9]+$/ { print $2, "gives", $1 }
+    /^Stopped by/ { split($0, parts, ": "); print parts[2] + 0, "is s" substr(parts[1], 2) }
+  ' | sort > together
+
+  for trial in $(seq 2100); do "$PROGRAM" "$@" --replay "$trial"; done |
+    sed -n 's/^Trial [0-9]* \(.*\):$/\1/p' | sort | uniq -c | sed 's/^ *//' | sort > alone
+
+  test -s alone
+  diff together alone
+}
+
+check --file "$examples/attack.dice" --seed 18446744073709551615
+check --file "$examples/push-your-luck.dice" --loop-limit 3
+check --loop-limit 9 --dice-limit 9 '
+  pool p = (d4)d8 explode max with 2d6 compound >= 5
+  repeat d4 { p = p keep highest 2 with 2d(d10) reroll 2 repeatedly }
+  (p drop lowest) * (d3 * 20000000) / (d8 - 3)'
