@@ -82,6 +82,13 @@ test "a long example is cut short, and its replay isn't" with scenarios {
   })
 }
 
+test "outcomes are grouped to fit the rows" with scenarios {
+  with_tool(() => {
+    rows = run_command("d100 -n 10000 --rows 4").stdout
+    expect rows.contains("\n  1 to 50  ") and rows.contains("\n51 to 100  ")
+  })
+}
+
 test "the limits can be changed" with scenarios {
   with_tool(() => {
     expect run_command("'d1 explode 1' --replay 7 --loop-limit 1").stdout
@@ -98,6 +105,8 @@ test "a mistake in the procedure exits with 1, and one in the command with 2" wi
       stderr: "odds: line 1: expected a number, dice or a name, but found `*`\n  2d6 + * 3\n        ^\n",
     }
 
+    expect run_command("''").stderr
+      == "odds: line 1: a roll could get here without a `result`\n  \n  ^\n"
     expect run_command("-f x")
       == CommandResult { exit_code: 2, stderr: "odds: \"x\": no such file or folder\n" }
     for arguments in ["", "d6 -f two.dice", "d6 --replay 0", "d6 -n 0", "d6 --dice-limit 20001"] {

@@ -23,6 +23,9 @@ test "a mistake is pointed at" {
   expect complaint("(d6") == "3: expected `)`, but found the end"
   expect complaint("2d0") == "2: a die has from 1 to 100,000 sides"
   expect complaint("2147483648") == "0: this number is too large"
+  expect complaint("9".repeat(30)) == "0: this number is too large"
+  expect complaint("1 +\n2")
+    == "3: expected a number, dice or a name, but found the end of the line"
   expect complaint("d6 with 3") == "8: this is a number, but dice are needed"
   expect complaint("max(3d6)") == "7: expected `,` and another number, but found `)`"
   expect complaint("1 < 2 < 3") == "6: expected the end of the line, but found `<`"

@@ -27,5 +27,10 @@ expect_text err 'line 1: expected'
 expect_exit 2 "$PROGRAM" --file missing
 expect_text err 'no such file or folder'
 
+if [ -w /dev/full ]; then
+  expect_exit 3 sh -c '"$PROGRAM" d6 -n 10 > /dev/full'
+  expect_text err 'output was lost'
+fi
+
 expect_exit 0 "$PROGRAM" --help
 expect_text out usage
