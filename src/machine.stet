@@ -3,24 +3,23 @@ import ./lanes { DiceRow, Lanes }
 import ./pools { Pools, Wanted }
 import ./procedure { Operator }
 import ./rows { Lane, Mask, Row, lane_count, zeros }
-import ./steps { Faces, Program }
+import ./steps { Faces, Operand, Program, Register }
 import ./trial { Ending, Setup, TrialNumber }
 
 // A machine is used for many batches, so that its lists are only allocated once. Its variables
 // needn't be cleared in between, since the parser lets nothing be read before it's set.
 pub type Machine {
   lanes: Lanes,
-  numbers: List<Row> = [],
   pools: Pools = Pools(),
   masks: List<Mask> = [],
-  number_variables: List<Row>,
+  registers: List<Row>,
   pool_variables: List<List<DiceRow>>,
 }
 
 pub fn Machine.new(program: Program, setup: Setup) -> Machine {
   Machine {
     lanes: Lanes(setup),
-    number_variables: List.filled(program.number_slots, zeros),
+    registers: List.filled(program.registers, zeros),
     pool_variables: List.filled(program.pool_slots, List<DiceRow>()),
   }
 }
@@ -37,30 +36,30 @@ pub simd fn Machine.run(edit self, program: Program, first: TrialNumber, count: 
   while program.steps.get(next) is some(step) {
     next += 1
     match step {
-      :push(value) => @numbers.push([value; lane_count])
-      :load_number(slot) => @numbers.push(@number_variables[slot])
-      :store_number(slot) => {
-        values = @pop()
-        @number_variables[slot] = rows.blend(@lanes.active, values, @number_variables[slot])
+      :set(into, value) => @store(into, @read(value))
+      :apply(into, operator, left, right) => {
+        (lefts, rights) = (@read(left), @read(right))
+        values = apply(edit @lanes, operator, lefts, rights)
+        @store(into, values)
       }
-      :apply(operator) => {
-        right = @pop()
-        left = @pop()
-        @numbers.push(apply(edit @lanes, operator, left, right))
-      }
-      :finish => @lanes.finish(@pop())
-      :roll => {
-        sides = @pop()
-        counts = @pop()
-        @pools.roll(edit @lanes, counts, sides)
+      :finish => @lanes.finish(@registers[program.result])
+      :roll(size, sides) => {
+        (counts, all_sides) = (@read(size), @read(sides))
+        @pools.roll(edit @lanes, counts, all_sides)
       }
       :load_pool(slot) => @pools.load(@pool_variables[slot], @lanes.active)
       :store_pool(slot) => @pools.store(edit @pool_variables[slot], @lanes.active)
       :join => @pools.join(edit @lanes)
-      :total => @numbers.push(@pools.pop_total(edit @lanes))
-      :size => @numbers.push(@pools.pop_size())
-      :matches => @numbers.push(@pools.pop_matches())
-      :choose_ranked(end) => @pools.choose_ranked(end, @pop())
+      :measure(into, measure) => {
+        values = match measure {
+          :total => @pools.pop_total(edit @lanes)
+          :size => @pools.pop_size()
+          :matches => @pools.pop_matches()
+        }
+
+        @store(into, values)
+      }
+      :choose_ranked(end, size) => @pools.choose_ranked(end, @read(size))
       :choose_showing(faces) => @pools.choose_showing(@wanted(faces))
       :keep_chosen => @pools.filter(keeps_chosen: true)
       :drop_chosen => @pools.filter(keeps_chosen: false)
@@ -78,29 +77,38 @@ pub simd fn Machine.run(edit self, program: Program, first: TrialNumber, count: 
         @pools.compound(edit @lanes, wanted)
       }
       :fork => @masks.push(@lanes.active)
-      :narrow(skip_to) => {
-        holds = rows.compare(:different, @pop(), zeros)
+      :narrow(comparison, left, right) => {
+        holds = rows.compare(comparison, @read(left), @read(right))
         @lanes.activate(rows.masked(@lanes.active, holds))
-        if not rows.has_any(@lanes.active) { next = skip_to }
       }
-      :switch(skip_to) => {
+      :switch => {
         saved = @masks.last() else panic("a switch follows a fork")
         @lanes.activate(rows.without(saved, @lanes.active))
-        if not rows.has_any(@lanes.active) { next = skip_to }
       }
       :rejoin => @lanes.activate(@masks.pop() else panic("a rejoin follows a fork"))
+      :forget => _ = @masks.pop()
       :spend_pass => @lanes.spend_pass(@lanes.active)
+      :skip_if_idle(target) => if not rows.has_any(@lanes.active) { next = target }
       :jump(target) => next = target
     }
   }
 }
 
-inline fn Machine.pop(edit self) -> Row { @numbers.pop() else panic("a step needs a number") }
+inline fn Machine.read(self, operand: Operand) -> Row {
+  match operand {
+    :constant(value) => [value; lane_count]
+    :register(register) => @registers[register]
+  }
+}
 
-inline fn Machine.wanted(edit self, faces: Faces) -> Wanted {
+inline fn Machine.store(edit self, into: Register, values: Row) {
+  @registers[into] = rows.blend(@lanes.active, values, @registers[into])
+}
+
+inline fn Machine.wanted(self, faces: Faces) -> Wanted {
   match faces {
     :top_face => :top_face
-    :compared(comparison) => :compared(comparison, @pop())
+    :compared(comparison, operand) => :compared(comparison, @read(operand))
   }
 }
 

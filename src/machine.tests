@@ -12,7 +12,7 @@ fn expect_replays(source: Str, setup: Setup, first: TrialNumber = 1, count: Int 
   machine.run(program, 1000, lane_count)
   machine.lanes.log = []
   machine.run(program, first, count)
-  expect machine.numbers.is_empty() and machine.masks.is_empty()
+  expect machine.masks.is_empty()
 
   log = machine.lanes.log else panic("it was just set")
   for lane in 0..count {

@@ -1,29 +1,30 @@
-// Compiles a procedure into masked steps, for a machine with a stack each of numbers, pools and
-// masks.
+// Compiles a procedure into masked steps, for a machine with registers for numbers, and a stack
+// each of pools and masks.
 //
 // All lanes go through the same steps. A condition doesn't choose a path: it narrows the mask, and
 // the other lanes wait until the paths rejoin. Steps are only skipped when no lane needs them.
 import ./procedure { Change, Choice, Clause, Comparison, End, FaceTest, Number, Operator, Pool }
-import ./procedure { Procedure, Slot, Statement }
+import ./procedure { Procedure, Slot, Statement, Term }
 
-pub data Program { steps: List<Step>, number_slots: Size, pool_slots: Size }
+// The first registers are the procedure's variables. Then comes the result, and then scratch space.
+pub data Program { steps: List<Step>, result: Register, registers: Size, pool_slots: Size }
 
+pub type Register = Size
+pub type Operand = constant(i32) | register(Register)
+
+// A step only changes a register in the active lanes.
 pub type Step =
   // Numbers
-  | push(i32)
-  | load_number(Slot)
-  | store_number(Slot)
-  | apply(Operator)
+  | set(into: Register, value: Operand)
+  | apply(into: Register, operator: Operator, left: Operand, right: Operand)
   | finish
   // Pools
-  | roll  // pops the sides, and then the count
+  | roll(count: Operand, sides: Operand)
   | load_pool(Slot)
   | store_pool(Slot)
   | join
-  | total
-  | size
-  | matches
-  | choose_ranked(End)  // pops how many
+  | measure(into: Register, measure: Measure)
+  | choose_ranked(End, Operand)
   | choose_showing(Faces)
   | keep_chosen
   | drop_chosen
@@ -32,195 +33,241 @@ pub type Step =
   | explode(Faces)
   | compound(Faces)
   // Masks
-  | fork                   // saves the mask
-  | narrow(skip_to: Size)  // pops a condition, and the lanes where it's false wait
-  | switch(skip_to: Size)  // runs the saved lanes that have been waiting, and the rest wait
-  | rejoin                 // restores the saved mask
+  | fork  // saves the mask
+  | narrow(Comparison, Operand, Operand)  // the lanes where this is false wait
+  | switch  // the saved lanes that were waiting run, and the rest wait
+  | rejoin  // restores the saved mask
+  | forget  // drops the saved mask
   | spend_pass
-  | jump(Size)
+  | skip_if_idle(to: Size)
+  | jump(to: Size)
 
-// A step with `compared` pops the number to compare with.
-pub type Faces = top_face | compared(Comparison)
+pub type Measure = total | size | matches
+pub type Faces = top_face | compared(Comparison, Operand)
 
 pub fn compile(procedure: Procedure) -> Program {
-  var program = Program {
-    steps: [],
-    number_slots: procedure.number_slots,
+  result = procedure.number_slots
+  var compiler = Compiler { result, registers: result + 1 }
+  compiler.block(procedure.body, result + 1)
+  Program {
+    steps: compiler.steps,
+    result,
+    registers: compiler.registers,
     pool_slots: procedure.pool_slots,
   }
-
-  program.block(procedure.body)
-  program
 }
 
-fn Program.block(edit self, body: [Statement]) {
+// Its methods may use any register from their `free` on as scratch space.
+type Compiler { steps: List<Step> = [], result: Register, registers: Size }
+
+fn Compiler.block(edit self, body: [Statement], free: Register) {
   for statement in body {
     match statement {
-      :set_number(slot, number, _) => {
-        @number(number)
-        @steps.push(:store_number(slot))
-      }
+      :set_number(slot, number, _) => @assign(slot, number, free)
       :set_pool(slot, pool, _) => {
-        @pool(pool)
+        @pool(pool, free)
         @steps.push(:store_pool(slot))
       }
-      :choose(branches, otherwise) => @branches(branches, otherwise)
+      :choose(branches, otherwise) => @branches(branches, otherwise, free)
       :repeat_while(clause) => {
         @steps.push(:fork)
         top = @steps.size
-        @number(clause.head)
-        @close_loop(top, clause.body)
+        @narrow(clause.head, true, free)
+        @close_loop(top, clause.body, free)
       }
-      :repeat_times(clause) => @repeat_times(clause)
+      :repeat_times(clause) => @repeat_times(clause, free)
       :finish(number, _) => {
-        @number(number)
+        @assign(@result, number, free)
         @steps.push(:finish)
       }
     }
   }
 }
 
+fn Compiler.assign(edit self, into: Register, number: Number, free: Register) {
+  value = @number_into(into, number, free)
+  if value != :register(into) { @steps.push(:set(into, value)) }
+}
+
 // Adds a step whose target isn't known yet, as a jump that's replaced later. Returns its position.
-fn Program.leave_room(edit self) -> Size {
+fn Compiler.leave_room(edit self) -> Size {
   @steps.push(:jump(0))
   @steps.size - 1
 }
 
-// Adds a variable that the procedure can't name.
-fn Program.add_scratch(edit self) -> Slot {
-  @number_slots += 1
-  @number_slots - 1
-}
-
 // Each `else if` is nested in the `else` before it, so they all rejoin at the end.
-fn Program.branches(edit self, branches: [Clause], otherwise: [Statement]) {
-  var switches = List<Size>()
-  for branch in branches {
+fn Compiler.branches(edit self, branches: [Clause], otherwise: [Statement], free: Register) {
+  var exits = List<Size>()
+  for index, branch in branches {
     @steps.push(:fork)
-    @number(branch.head)
-    narrow = @leave_room()
-    @block(branch.body)
-    @steps[narrow] = :narrow(@steps.size)
-    switches.push(@leave_room())
+    @narrow(branch.head, true, free)
+    var skip = @leave_room()
+    @block(branch.body, free)
+    if index < branches.size - 1 or not otherwise.is_empty() {
+      @steps[skip] = :skip_if_idle(@steps.size)
+      @steps.push(:switch)
+      skip = @leave_room()
+    }
+
+    exits.push(skip)
   }
 
-  @block(otherwise)
-  for switch in reverse switches {
-    @steps[switch] = :switch(@steps.size)
+  @block(otherwise, free)
+  for exit in reverse exits {
+    @steps[exit] = :skip_if_idle(@steps.size)
     @steps.push(:rejoin)
   }
 }
 
 // Follows a loop's condition, which begins at `top`. The mask shrinks until every lane has left.
-fn Program.close_loop(edit self, top: Size, body: [Statement]) {
-  narrow = @leave_room()
+fn Compiler.close_loop(edit self, top: Size, body: [Statement], free: Register) {
+  exit = @leave_room()
   @steps.push(:spend_pass)
-  @block(body)
+  @block(body, free)
   @steps.push(:jump(top))
-  @steps[narrow] = :narrow(@steps.size)
+  @steps[exit] = :skip_if_idle(@steps.size)
   @steps.push(:rejoin)
 }
 
-// This counts up, since counting down from a very negative number would overflow.
-fn Program.repeat_times(edit self, clause: Clause) {
-  times = @add_scratch()
-  pass = @add_scratch()
-  @number(clause.head)
-  @steps.extend([:store_number(times), :push(0), :store_number(pass), :fork])
+fn Compiler.repeat_times(edit self, clause: Clause, free: Register) {
+  left = Operand.register(free)
+  @assign(free, clause.head, free + 1)
+  @steps.push(:fork)
 
   top = @steps.size
-  @steps.extend([:load_number(pass), :push(1), :apply(:add), :store_number(pass)])
-  @steps.extend([:load_number(pass), :load_number(times), :apply(:compare(:at_most))])
-  @close_loop(top, clause.body)
+  @steps.extend([:narrow(:above, left, :constant(0)), :apply(free, :subtract, left, :constant(1))])
+  @close_loop(top, clause.body, free + 1)
 }
 
-fn Program.number(edit self, number: Number) {
-  match number {
-    :literal(value) => @steps.push(:push(value))
-    :variable(slot) => @steps.push(:load_number(slot))
-    :total(pool) => @measure(pool, :total)
-    :size(pool) => @measure(pool, :size)
-    :matches(pool) => @measure(pool, :matches)
-    :chain(first, terms) => {
-      @number(first)
-      for term in terms {
-        @number(term.operand)
-        @steps.push(:apply(term.operator))
-      }
+// Leaves active only the lanes where the condition is as wanted. A lane waits as soon as its answer
+// is settled, so that it doesn't roll the later conditions' dice.
+fn Compiler.narrow(edit self, condition: Number, is_wanted: Bool, free: Register) {
+  match condition {
+    :all_of(parts) if is_wanted => for part in parts { @narrow(part, true, free) }
+    :any_of(parts) if not is_wanted => for part in parts { @narrow(part, false, free) }
+    :all_of(_) | :any_of(_) => {
+      @steps.push(:fork)
+      @narrow(condition, not is_wanted, free)
+      @steps.extend([:switch, :forget])
     }
-    :all_of(conditions) => @short_circuit(conditions, goes_on_if: true)
-    :any_of(conditions) => @short_circuit(conditions, goes_on_if: false)
+    :chain(negated, [Term { operator: :compare(:equal), operand: :literal(0) }]) =>
+      @narrow(negated, not is_wanted, free)
+    :chain(left, [Term { operator: :compare(comparison), operand: right }]) =>
+      @compare(if is_wanted { comparison } else { opposite(comparison) }, left, right, free)
+    else => @compare(if is_wanted { :different } else { :equal }, condition, :literal(0), free)
   }
 }
 
-fn Program.measure(edit self, pool: Pool, step: Step) {
-  @pool(pool)
-  @steps.push(step)
+table opposite(comparison: Comparison) -> Comparison {
+  :equal     => :different
+  :different => :equal
+  :below     => :at_least
+  :at_most   => :above
+  :above     => :at_most
+  :at_least  => :below
 }
 
-// A lane waits once its answer is settled, so that it doesn't roll the later conditions' dice. Only
-// the lanes that get past every condition have their answer changed.
-fn Program.short_circuit(edit self, conditions: [Number], goes_on_if: Bool) {
-  answer = @add_scratch()
-  @steps.extend([:push(i32(not goes_on_if)), :store_number(answer), :fork])
+fn Compiler.compare(
+  edit self,
+  comparison: Comparison,
+  left: Number,
+  right: Number,
+  free: Register,
+) {
+  first = @number(left, free)
+  second = @number(right, free + 1)
+  @steps.push(:narrow(comparison, first, second))
+}
 
-  var narrows = List<Size>()
-  for condition in conditions {
-    @number(condition)
-    if not goes_on_if { @steps.extend([:push(0), :apply(:compare(:equal))]) }
-    narrows.push(@leave_room())
+// Returns where the number's value will be. If it has to be worked out, that's in `free`.
+fn Compiler.number(edit self, number: Number, free: Register) -> Operand {
+  @number_into(free, number, free + 1)
+}
+
+// Only the last step changes `into`, so that may be a variable that the number uses.
+fn Compiler.number_into(edit self, into: Register, number: Number, free: Register) -> Operand {
+  @registers = max(@registers, into + 1)
+  match number {
+    :literal(value) => return :constant(value)
+    :variable(slot) => return :register(slot)
+    :chain(first, terms) => return @chain(into, first, terms, free)
+    :total(pool) => @measure(into, pool, :total, free)
+    :size(pool) => @measure(into, pool, :size, free)
+    :matches(pool) => @measure(into, pool, :matches, free)
+    :all_of(_) | :any_of(_) => {
+      @steps.push(:fork)
+      @narrow(number, true, free)
+      @steps.extend([:set(into, :constant(1)), :switch, :set(into, :constant(0)), :rejoin])
+    }
   }
 
-  @steps.extend([:push(i32(goes_on_if)), :store_number(answer)])
-  for narrow in narrows { @steps[narrow] = :narrow(@steps.size) }
-  @steps.extend([:rejoin, :load_number(answer)])
+  :register(into)
 }
 
-fn Program.pool(edit self, pool: Pool) {
+fn Compiler.chain(
+  edit self,
+  into: Register,
+  first: Number,
+  terms: [Term],
+  free: Register,
+) -> Operand {
+  var left = @number(first, free)
+  for index, term in terms {
+    right = @number(term.operand, if left == :register(free) { free + 1 } else { free })
+    target = if index == terms.size - 1 { into } else { free }
+    @steps.push(:apply(target, term.operator, left, right))
+    left = :register(target)
+  }
+
+  left
+}
+
+fn Compiler.measure(edit self, into: Register, pool: Pool, measure: Measure, free: Register) {
+  @pool(pool, free)
+  @steps.push(:measure(into, measure))
+}
+
+fn Compiler.pool(edit self, pool: Pool, free: Register) {
   match pool {
-    :rolled(count, sides) => {
-      @number(count)
-      @number(sides)
-      @steps.push(:roll)
+    :rolled(count_number, sides_number) => {
+      count = @number(count_number, free)
+      sides = @number(sides_number, free + 1)
+      @steps.push(:roll(count, sides))
     }
     :variable(slot) => @steps.push(:load_pool(slot))
     :joined(parts) => for index, part in parts {
-      @pool(part)
+      @pool(part, free)
       if index > 0 { @steps.push(:join) }
     }
     :changed(base, changes) => {
-      @pool(base)
-      for change in changes { @change(change) }
+      @pool(base, free)
+      for change in changes { @change(change, free) }
     }
   }
 }
 
-fn Program.change(edit self, change: Change) {
+fn Compiler.change(edit self, change: Change, free: Register) {
   steps: List<Step> = match change {
-    :keep(choice) => [@choice(choice), :keep_chosen]
-    :drop(choice) => [@choice(choice), :drop_chosen]
-    :reroll(choice) => [@choice(choice), :reroll_chosen]
-    :reroll_repeatedly(test) => [:reroll_repeatedly(@faces(test))]
-    :explode(test) => [:explode(@faces(test))]
-    :compound(test) => [:compound(@faces(test))]
+    :keep(choice) => [@choice(choice, free), :keep_chosen]
+    :drop(choice) => [@choice(choice, free), :drop_chosen]
+    :reroll(choice) => [@choice(choice, free), :reroll_chosen]
+    :reroll_repeatedly(test) => [:reroll_repeatedly(@faces(test, free))]
+    :explode(test) => [:explode(@faces(test, free))]
+    :compound(test) => [:compound(@faces(test, free))]
   }
 
   @steps.append(steps)
 }
 
 // Adds the steps for the choice's number, and returns the step that uses it.
-fn Program.choice(edit self, choice: Choice) -> Step {
+fn Compiler.choice(edit self, choice: Choice, free: Register) -> Step {
   match choice {
-    :showing(test) => :choose_showing(@faces(test))
-    :ranked(end, count) => {
-      @number(count)
-      :choose_ranked(end)
-    }
+    :showing(test) => :choose_showing(@faces(test, free))
+    :ranked(end, count) => :choose_ranked(end, @number(count, free))
   }
 }
 
-fn Program.faces(edit self, test: FaceTest) -> Faces {
+fn Compiler.faces(edit self, test: FaceTest, free: Register) -> Faces {
   :compared(comparison, number) = test else return :top_face
-  @number(number)
-  :compared(comparison)
+  :compared(comparison, @number(number, free))
 }

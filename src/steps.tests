@@ -4,24 +4,51 @@ fn steps(source: Str) -> List<Step> { compile(parser.parse(source)).steps }
 
 test "a pool is rolled, changed and added up" {
   expect steps("4d6 explode max keep highest 3") == [
-    :push(4),
-    :push(6),
-    :roll,
+    :roll(:constant(4), :constant(6)),
     :explode(:top_face),
-    :push(3),
-    :choose_ranked(:highest),
+    :choose_ranked(:highest, :constant(3)),
     :keep_chosen,
-    :total,
+    :measure(0, :total),
     :finish,
   ]
 }
 
+const if_one = Step.narrow(:different, :constant(1), :constant(0))
+
 test "a branch narrows the mask, and the other branch gets the rest" {
-  expect steps(`if 1 { result 2 } else { result 3 }`)
-    == [:fork, :push(1), :narrow(5), :push(2), :finish, :switch(8), :push(3), :finish, :rejoin]
+  expect steps(`if 1 { result 2 } else { result 3 }`) == [
+    :fork,
+    if_one,
+    :skip_if_idle(5),
+    :set(0, :constant(2)),
+    :finish,
+    :switch,
+    :skip_if_idle(9),
+    :set(0, :constant(3)),
+    :finish,
+    :rejoin,
+  ]
 }
 
 test "a loop goes round until no lane is left in it" {
-  expect steps(`while 1 { result 2 }`)
-    == [:fork, :push(1), :narrow(7), :spend_pass, :push(2), :finish, :jump(1), :rejoin]
+  expect steps(`while 1 { result 2 }`) == [
+    :fork,
+    if_one,
+    :skip_if_idle(7),
+    :spend_pass,
+    :set(0, :constant(2)),
+    :finish,
+    :jump(1),
+    :rejoin,
+  ]
+}
+
+test "`or` finds the lanes where neither side holds, and runs the others" {
+  expect steps(`if 1 < 2 or not 3 > 4 {}; 0`)[1..6] == [
+    :fork,
+    :narrow(:at_least, :constant(1), :constant(2)),
+    :narrow(:above, :constant(3), :constant(4)),
+    :switch,
+    :forget,
+  ]
 }
