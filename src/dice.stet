@@ -12,10 +12,10 @@ pub data Die { face: Int, sides: Sides }
 // vector unit has.
 pub data Stream { a: u32, b: u32, c: u32, d: u32 }
 
-const golden_gamma: u64 = 0x9e37_79b9_7f4a_7c15
+pub const golden_gamma: u64 = 0x9e37_79b9_7f4a_7c15
 
 // The output function of SplitMix64.
-inline fn mix(state: u64) -> u64 {
+pub inline fn mix(state: u64) -> u64 {
   first = (state ^ (state >> 30)) *% 0xbf58_476d_1ce4_e5b9
   second = (first ^ (first >> 27)) *% 0x94d0_49bb_1331_11eb
   second ^ (second >> 31)

@@ -1,31 +1,37 @@
 // Runs a program's steps on a batch of trials, one in each lane.
-import ./lanes { DiceRow, Lanes }
-import ./pools { Pools, Wanted }
-import ./procedure { Operator }
-import ./rows { Lane, Mask, Row, lane_count, zeros }
-import ./steps { Faces, Operand, Program, Register }
+import ./lanes { Lanes }
+import ./measures
+import ./pools { DiceRow, Pools, Wanted }
+import ./registers { Registers }
+import ./rows { Lane, Mask, lane_count }
+import ./steps { Faces, Measure, Program, Register }
 import ./trial { Ending, Setup, TrialNumber }
 
 // A machine is used for many batches, so that its lists are only allocated once. Its variables
 // needn't be cleared in between, since the parser lets nothing be read before it's set.
 pub type Machine {
   lanes: Lanes,
+  registers: Registers,
+  result: Register,
   pools: Pools = Pools(),
-  masks: List<Mask> = [],
-  registers: List<Row>,
   pool_variables: List<List<DiceRow>>,
+  masks: List<Mask> = [],
 }
 
 pub fn Machine.new(program: Program, setup: Setup) -> Machine {
   Machine {
     lanes: Lanes(setup),
-    registers: List.filled(program.registers, zeros),
+    registers: Registers(program.registers),
+    result: program.result,
     pool_variables: List.filled(program.pool_slots, List<DiceRow>()),
   }
 }
 
 // How a trial of the last batch ended.
-pub inline fn Machine.ending(self, lane: Lane) -> Ending { @lanes.ending(lane) }
+pub inline fn Machine.ending(self, lane: Lane) -> Ending {
+  if @lanes.stop_in(lane) is some(stop) { return :stopped(stop) }
+  :finished(rows.get(@registers.rows[@result], lane))
+}
 
 // Rolls `count` trials, from `first` on, of the program that the machine was made for.
 pub simd fn Machine.run(edit self, program: Program, first: TrialNumber, count: Int) {
@@ -33,33 +39,21 @@ pub simd fn Machine.run(edit self, program: Program, first: TrialNumber, count: 
 
   @lanes.begin(first, count)
   var next: Size = 0
-  while program.steps.get(next) is some(step) {
+  while next < program.steps.size {
     next += 1
-    match step {
-      :set(into, value) => @store(into, @read(value))
-      :apply(into, operator, left, right) => {
-        (lefts, rights) = (@read(left), @read(right))
-        values = apply(edit @lanes, operator, lefts, rights)
-        @store(into, values)
-      }
-      :finish => @lanes.finish(@registers[program.result])
-      :roll(size, sides) => {
-        (counts, all_sides) = (@read(size), @read(sides))
-        @pools.roll(edit @lanes, counts, all_sides)
-      }
+    match program.steps[next - 1] {
+      :set(into, value) => @registers.set(into, @lanes.active, value)
+      :apply(into, operator, left, right) =>
+        @registers.apply(edit @lanes, into, operator, left, right)
+      :finish => @lanes.finish()
+      :roll(size, sides) =>
+        @pools.roll(edit @lanes, @registers.numbers(size), @registers.numbers(sides))
       :load_pool(slot) => @pools.load(@pool_variables[slot], @lanes.active)
-      :store_pool(slot) => @pools.store(edit @pool_variables[slot], @lanes.active)
+      :store_pool(slot) => @pools.store(edit @pool_variables[slot], @lanes)
       :join => @pools.join(edit @lanes)
-      :measure(into, measure) => {
-        values = match measure {
-          :total => @pools.pop_total(edit @lanes)
-          :size => @pools.pop_size()
-          :matches => @pools.pop_matches()
-        }
-
-        @store(into, values)
-      }
-      :choose_ranked(end, size) => @pools.choose_ranked(end, @read(size))
+      :measure(into, measure) => @measure(into, measure)
+      :choose_ranked(end, size) =>
+        @pools.choose_ranked(@lanes.active, end, @registers.numbers(size))
       :choose_showing(faces) => @pools.choose_showing(@wanted(faces))
       :keep_chosen => @pools.filter(keeps_chosen: true)
       :drop_chosen => @pools.filter(keeps_chosen: false)
@@ -77,10 +71,8 @@ pub simd fn Machine.run(edit self, program: Program, first: TrialNumber, count: 
         @pools.compound(edit @lanes, wanted)
       }
       :fork => @masks.push(@lanes.active)
-      :narrow(comparison, left, right) => {
-        holds = rows.compare(comparison, @read(left), @read(right))
-        @lanes.activate(rows.masked(@lanes.active, holds))
-      }
+      :narrow(comparison, left, right) =>
+        @lanes.activate(@registers.compare(comparison, @lanes.active, left, right))
       :switch => {
         saved = @masks.last() else panic("a switch follows a fork")
         @lanes.activate(rows.without(saved, @lanes.active))
@@ -94,56 +86,21 @@ pub simd fn Machine.run(edit self, program: Program, first: TrialNumber, count: 
   }
 }
 
-inline fn Machine.read(self, operand: Operand) -> Row {
-  match operand {
-    :constant(value) => [value; lane_count]
-    :register(register) => @registers[register]
-  }
-}
-
-inline fn Machine.store(edit self, into: Register, values: Row) {
-  @registers[into] = rows.blend(@lanes.active, values, @registers[into])
-}
-
 inline fn Machine.wanted(self, faces: Faces) -> Wanted {
   match faces {
     :top_face => :top_face
-    :compared(comparison, operand) => :compared(comparison, @read(operand))
+    :compared(comparison, operand) => :compared(comparison, @registers.numbers(operand))
   }
 }
 
-inline fn apply(edit lanes: Lanes, operator: Operator, left: Row, right: Row) -> Row {
-  match operator {
-    :add => {
-      sums = rows.row_of(lane => left[lane] +% right[lane])
-      lanes.stop(wrapped(left, right, sums), :overflow)
-      sums
-    }
-    :subtract => {
-      differences = rows.row_of(lane => left[lane] -% right[lane])
-      lanes.stop(wrapped(differences, right, left), :overflow)
-      differences
-    }
-    :multiply => {
-      products = rows.row_of(lane => left[lane] *% right[lane])
-      lanes.stop(rows.mask_of(lane => Int(left[lane]) * right[lane] != products[lane]), :overflow)
-      products
-    }
-    :divide => divide(edit lanes, left, right)
-    :smaller => rows.row_of(lane => min(left[lane], right[lane]))
-    :larger => rows.row_of(lane => max(left[lane], right[lane]))
-    :compare(comparison) => rows.masked(rows.compare(comparison, left, right), [1; lane_count])
+inline fn Machine.measure(edit self, into: Register, measure: Measure) {
+  pool = @pools.top()
+  edit answers = @registers.rows[into]
+  match measure {
+    :total => @lanes.stop(measures.total(pool, @lanes.active, edit answers), :overflow)
+    :size => measures.size(pool, @lanes.active, edit answers)
+    :matches => measures.matches(pool, @lanes.active, edit answers)
   }
-}
 
-// Selects the lanes where adding `a` and `b` wrapped, which gives a sum with the sign of neither.
-inline fn wrapped(a: Row, b: Row, sums: Row) -> Mask {
-  rows.mask_of(lane => ((a[lane] ^ sums[lane]) & (b[lane] ^ sums[lane])) < 0)
-}
-
-// Vector units can't divide integers, so this goes a lane at a time.
-inline fn divide(edit lanes: Lanes, left: Row, right: Row) -> Row {
-  lanes.stop(rows.compare(:equal, right, zeros), :division_by_zero)
-  lanes.stop(rows.mask_of(lane => (left[lane] == i32.min_value()) & (right[lane] == -1)), :overflow)
-  rows.row_of(lane => if lanes.active[lane] == 0 { 0 } else { left[lane].floor_div(right[lane]) })
+  @pools.discard()
 }

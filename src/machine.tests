@@ -1,30 +1,27 @@
 import sim
-import ./dice { Die }
+import ./dice { Stream }
+import ./generators
 import ./parser
 import ./replay
+import ./vectors { width }
 
-// Checks that each lane has the dice and the ending that its trial has when it's replayed alone.
-// Another batch goes first, to leave its values in the machine.
+// Checks that each lane has the ending that its trial has when it's replayed alone, and has drawn
+// just as many dice from the trial's stream. Another batch goes first, to leave its values in the
+// machine.
 fn expect_replays(source: Str, setup: Setup, first: TrialNumber = 1, count: Int = lane_count) {
   procedure = parser.parse(source)
   program = steps.compile(procedure)
   var machine = Machine(program, setup)
-  machine.run(program, 1000, lane_count)
-  machine.lanes.log = []
+  machine.run(program, 1000, max(count, 64))
   machine.run(program, first, count)
   expect machine.masks.is_empty()
 
-  log = machine.lanes.log else panic("it was just set")
   for lane in 0..count {
     alone = replay.replay(procedure, setup, first + lane)
-    var rolled = List<Die>()
-    for row in log {
-      if row.faces[lane] > 0 {
-        rolled.push(Die { face: row.faces[lane], sides: row.sides[lane] })
-      }
-    }
-
-    expect (machine.ending(lane), rolled) == (alone.ending, alone.dice)
+    var stream = Stream(setup.seed, u64(first + lane))
+    for _ in alone.dice { stream = stream.next() }
+    expect machine.ending(lane) == alone.ending
+    expect generators.stream_in(machine.lanes.streams[lane / width], lane % width) == stream
   }
 }
 
@@ -133,5 +130,5 @@ test "any procedure replays alone" (seed: u64, first: u32, spare_lanes: u8) {
     dice_limit: sim.one_of([4, 20, 20]),
   }
 
-  expect_replays(source, setup, Int(first) + 1, lane_count - spare_lanes % lane_count)
+  expect_replays(source, setup, Int(first) + 1, 64 - spare_lanes % 64)
 }

@@ -4,207 +4,244 @@
 // leaves a gap, and a new die goes in a new row. That way each lane sees its own dice in the same
 // order as it would alone.
 import ./dice
-import ./lanes { DiceRow, Lanes }
+import ./lanes { Lanes }
+import ./measures
 import ./procedure { Comparison, End }
-import ./rows { Mask, Row, lane_count, zeros }
+import ./rows { Group, Mask, Numbers, Row, nobody }
+import ./vectors { Picks, Vector, width, zero }
+
+// One die for each lane that's `present`. The others have a gap, and their faces mean nothing.
+pub data DiceRow { present: Mask, faces: Box<Row>, sides: Numbers }
 
 pub type Pools {
   dice: List<DiceRow> = [],
-  starts: List<Size> = [],  // where each pool's rows begin
-  chosen: List<Mask> = [],  // which dice the last choice picked, for each row of the top pool
+  starts: List<Size> = [],     // where each pool's rows begin
+  chosen: List<Mask> = [],     // which dice the last choice picked, for each row of the top pool
+  spare: List<Box<Row>> = [],  // rows to use again
 }
 
-pub type Wanted = top_face | compared(Comparison, Row)
+pub type Wanted = top_face | compared(Comparison, Numbers)
 
 pub fn Pools.new() -> Pools { Pools {} }
 
 inline fn Pools.start(self) -> Size { @starts.last() else panic("a step needs a pool") }
 
-inline fn Pools.discard(edit self) {
-  @dice.truncate(@start())
+pub inline fn Pools.top(self) -> [DiceRow] { @dice[@start()..] }
+
+pub fn Pools.discard(edit self) {
+  start = @start()
+  while @dice.size > start and @dice.pop() is some(row) { @spare.push(take row.faces) }
   _ = @starts.pop()
 }
 
-inline fn present(row: DiceRow) -> Mask { rows.mask_of(lane => row.faces[lane] > 0) }
+fn Pools.new_row(edit self) -> Box<Row> { @spare.pop() else Box.of(rows.zeros) }
 
-inline fn Wanted.selects(self, row: DiceRow) -> Mask {
-  mask = match self {
-    :top_face => rows.compare(:equal, row.faces, row.sides)
-    :compared(comparison, values) => rows.compare(comparison, row.faces, values)
+pub inline fn Wanted.picks(
+  self,
+  group: Group,
+  among: Picks,
+  faces: Vector,
+  sides: Vector,
+) -> Picks {
+  match self {
+    :top_face => vectors.compare(:equal, among, faces, sides)
+    :compared(comparison, values) => vectors.compare(comparison, among, faces, values.at(group))
   }
-
-  rows.masked(mask, present(row))
 }
 
-inline fn Pools.sizes(self) -> Row {
-  var sizes = zeros
-  for row in @dice[@start()..] { rows.count_up(edit sizes, present(row)) }
-  sizes
+simd fn Wanted.selects(self, row: DiceRow) -> Mask {
+  faces = row.faces
+  match self {
+    :top_face => rows.compare(:equal, row.present, group => (faces[group], row.sides.at(group)))
+    :compared(comparison, values) =>
+      rows.compare(comparison, row.present, group => (faces[group], values.at(group)))
+  }
+}
+
+// Narrows a mask to the lanes whose number passes a test.
+inline fn lanes_where(mask: Mask, numbers: Numbers, passes: fn(i32) -> Bool) -> Mask {
+  match numbers {
+    :same(value) => if passes(value) { mask } else { nobody }
+    :varied(row) => rows.select(
+      mask,
+      (group, picks) => vectors.pick_among(picks, lane => passes(row[group][lane])),
+    )
+  }
 }
 
 // Pushes a pool of new dice.
-pub simd fn Pools.roll(edit self, edit lanes: Lanes, counts: Row, sides: Row) {
-  lanes.stop(
-    rows.mask_of(lane => (sides[lane] < 1) | (sides[lane] > dice.max_sides)),
-    :impossible_die,
-  )
-  lanes.check_sizes(counts)
+pub simd fn Pools.roll(edit self, edit lanes: Lanes, counts: Numbers, sides: Numbers) {
+  limit = i32(lanes.setup.dice_limit)
+  lanes.stop(lanes_where(lanes.active, sides, n => (n < 1) | (n > dice.max_sides)), :impossible_die)
+  lanes.stop(lanes_where(lanes.active, counts, n => n > limit), :dice_limit)
 
   @starts.push(@dice.size)
-  wanted = rows.masked(counts, lanes.active)
-  for rolled in 0..rows.largest(wanted) {
-    faces = lanes.roll(rows.mask_of(lane => wanted[lane] > rolled), sides)
-    @dice.push(DiceRow { faces, sides })
+  var wanting = lanes.active
+  for rolled in 0..limit {
+    wanting = lanes_where(wanting, counts, n => n > rolled)
+    if not rows.has_any(wanting) { break }
+    @add_die(edit lanes, wanting, sides)
   }
+}
+
+// Adds a new die to the top pool, in the selected lanes.
+simd fn Pools.add_die(edit self, edit lanes: Lanes, mask: Mask, sides: Numbers) {
+  var faces = @new_row()
+  edit streams = lanes.streams
+  rows.each_group(mask, (group, picks) => {
+    faces[group] = streams[group].roll(picks, sides.at(group))
+  })
+
+  @dice.push(DiceRow { present: mask, faces, sides })
 }
 
 // Pushes the active lanes' dice from a variable.
 pub simd fn Pools.load(edit self, variable: [DiceRow], active: Mask) {
   @starts.push(@dice.size)
   for row in variable {
-    faces = rows.masked(row.faces, active)
-    if rows.has_any(faces) { @dice.push(DiceRow { faces, sides: row.sides }) }
+    present = rows.both(row.present, active)
+    if not rows.has_any(present) { continue }
+    var faces = @new_row()
+    rows.each_group(present, (group, _) => { faces[group] = row.faces[group] })
+    @dice.push(DiceRow { present, faces, sides: row.sides })
   }
 }
 
 // Pops a pool into a variable. The waiting lanes keep the dice that they had there.
-pub simd fn Pools.store(edit self, edit variable: List<DiceRow>, active: Mask) {
-  @pack_if_sparse()
-  pool = @dice[@start()..]
-  variable.grow_to(pool.size, DiceRow { faces: zeros, sides: zeros })
-  for index, row in pool {
-    edit stored = variable[index]
-    stored.faces = rows.blend(active, row.faces, stored.faces)
-    stored.sides = rows.blend(active, row.sides, stored.sides)
+pub simd fn Pools.store(edit self, edit variable: List<DiceRow>, lanes: Lanes) {
+  @pack_if_sparse(lanes.active)
+  waiting = rows.without(lanes.running, lanes.active)
+  for edit stored in variable { stored.present = rows.both(stored.present, waiting) }
+
+  start = @start()
+  while variable.size < @dice.size - start {
+    variable.push(DiceRow { present: nobody, faces: @new_row(), sides: :same(1) })
   }
 
-  for edit stored in variable[pool.size..] { stored.faces = rows.without(stored.faces, active) }
+  for index, edit row in @dice[start..] {
+    edit stored = variable[index]
+    if rows.has_any(stored.present) { stored.fill_gaps(row) } else { swap(edit stored, edit row) }
+  }
+
   @discard()
+}
+
+inline fn DiceRow.fill_gaps(edit self, added: DiceRow) {
+  rows.update(edit @faces, added.present, group => added.faces[group])
+  if @sides != added.sides {
+    var sides = rows.zeros
+    rows.update(edit sides, @present, group => @sides.at(group))
+    rows.update(edit sides, added.present, group => added.sides.at(group))
+    @sides = :varied(Frozen.of(sides))
+  }
+
+  @present = rows.either(@present, added.present)
 }
 
 // A pool that's changed in a loop gains gaps on each pass. Closing them goes a lane at a time, so
-// it waits until most of the pool is gaps.
-inline fn Pools.pack_if_sparse(edit self) {
-  start = @start()
-  sizes = @sizes()
-  needed = Int(rows.largest(sizes))
-  if @dice.size - start <= 3 * needed { return }
+// it waits until the pool is long, and most of it is gaps.
+inline fn Pools.pack_if_sparse(edit self, active: Mask) {
+  if @top().size <= 8 { return }
 
-  edit pool = @dice[start..]
-  for lane in 0..lane_count {
-    var packed = 0
-    for index in 0..pool.size {
-      (face, sides) = (pool[index].faces[lane], pool[index].sides[lane])
-      pool[index].faces[lane] = 0
-      pool[packed].faces[lane] = face
-      pool[packed].sides[lane] = sides
-      packed += Int(face > 0)
-    }
+  var sizes = rows.zeros, needed = i32(0)
+  measures.size(@top(), active, edit sizes)
+  rows.each_group(active, (group, _) => { needed = max(needed, vectors.largest(sizes[group])) })
+  if @top().size > 3 * Int(needed) { @pack(active, needed) }
+}
+
+simd fn Pools.pack(edit self, active: Mask, needed: Size) {
+  var packed =
+    List.filled_by(needed, _ => DiceRow { present: nobody, faces: @new_row(), sides: :same(1) })
+  var sides = List.filled(needed, rows.zeros), sizes = [0; rows.lane_count]
+  for row in @top() {
+    rows.each_lane(rows.both(row.present, active), lane => {
+      (index, group, place) = (sizes[lane], lane / width, lane % width)
+      packed[index].present[group] |= u16(1) << place
+      packed[index].faces[group][place] = row.faces[group][place]
+      sides[index][group][place] = row.sides.at(group)[place]
+      sizes[lane] += 1
+    })
   }
 
-  @dice.truncate(start + needed)
+  @discard()
+  @starts.push(@dice.size)
+  for index, edit row in packed { row.sides = :varied(Frozen.of(sides[index])) }
+  @dice.append(packed)
 }
 
 // Makes the top two pools into one.
-pub simd fn Pools.join(edit self, edit lanes: Lanes) {
+pub fn Pools.join(edit self, edit lanes: Lanes) {
   _ = @starts.pop()
-  if @dice.size - @start() > lanes.setup.dice_limit { lanes.check_sizes(@sizes()) }
+  @check_size(edit lanes)
 }
 
-// No face is negative, so a sum of two has wrapped just when it is. `signs` has such sums' bits.
-inline fn stop_wrapped(edit lanes: Lanes, signs: Row) {
-  lanes.stop(rows.compare(:below, signs, zeros), :overflow)
+// Stops the lanes that have too many dice in the top pool.
+fn Pools.check_size(self, edit lanes: Lanes) {
+  if @top().size <= lanes.setup.dice_limit { return }
+
+  var sizes = rows.zeros
+  measures.size(@top(), lanes.active, edit sizes)
+  lanes.check_sizes(sizes)
 }
 
-pub simd fn Pools.pop_total(edit self, edit lanes: Lanes) -> Row {
-  var totals = zeros, signs = zeros
-  for row in @dice[@start()..] {
-    totals = rows.row_of(lane => totals[lane] +% row.faces[lane])
-    signs = rows.either(signs, totals)
-  }
-
-  stop_wrapped(edit lanes, signs)
-
-  @discard()
-  totals
-}
-
-pub simd fn Pools.pop_size(edit self) -> Row {
-  sizes = @sizes()
-  @discard()
-  sizes
-}
-
-// Pops a pool, and returns the most dice that show one face. Each lane goes down its own faces.
-pub simd fn Pools.pop_matches(edit self) -> Row {
-  var most = zeros, ceiling: Row = [i32.max_value(); lane_count]
-  loop {
-    var face = zeros, count = zeros
-    for row in @dice[@start()..] {
-      lower = rows.masked(row.faces, rows.compare(:at_most, row.faces, ceiling))
-      face = rows.row_of(lane => max(face[lane], lower[lane]))
-    }
-
-    if not rows.has_any(face) { break }
-    for row in @dice[@start()..] {
-      rows.count_up(edit count, Wanted.compared(:equal, face).selects(row))
-    }
-
-    most = rows.row_of(lane => max(most[lane], count[lane]))
-    ceiling = rows.row_of(lane => face[lane] -% 1)
-  }
-
-  @discard()
-  most
-}
-
-pub simd fn Pools.choose_showing(edit self, wanted: Wanted) {
+pub fn Pools.choose_showing(edit self, wanted: Wanted) {
   @chosen.clear()
   for row in @dice[@start()..] { @chosen.push(wanted.selects(row)) }
 }
 
 // Chooses each lane's `counts` highest or lowest dice. Nothing is sorted: a lane finds the score of
 // the last die that gets in, and takes the dice above that, and the first of those that equal it.
-pub simd fn Pools.choose_ranked(edit self, end: End, counts: Row) {
+pub simd fn Pools.choose_ranked(edit self, active: Mask, end: End, counts: Numbers) {
   pool = @dice[@start()..]
-  var face_bits = zeros
-  for row in pool { face_bits = rows.either(face_bits, row.faces) }
-  ceiling = rows.largest(face_bits)  // No face is above this.
-
-  // `chosen` holds the scores at first. They're from 1 to the ceiling, and a gap scores 0.
   @chosen.clear()
-  for row in pool {
-    flipped = rows.masked(rows.row_of(lane => ceiling +% 1 -% row.faces[lane]), present(row))
-    @chosen.push(if end is :highest { row.faces } else { flipped })
+  @chosen.grow_to(pool.size, nobody)
+
+  var column = List<Vector>()
+  rows.each_group(active, (group, _) => {
+    measures.copy_column(pool, active, group, edit column)
+    wanted = counts.at(group)
+    ceiling = score(edit column, end)
+    cutoffs = find_cutoffs(column, wanted, ceiling.bit_width())
+    var taken = zero
+    for scores in column {
+      vectors.count_up(edit taken, vectors.pick(lane => scores[lane] > cutoffs[lane]))
+    }
+
+    for index, scores in column {
+      ties = vectors.pick(
+        lane => scores[lane] == cutoffs[lane] and scores[lane] > 0 and taken[lane] < wanted[lane]
+      )
+      vectors.count_up(edit taken, ties)
+      @chosen[index][group] = ties | vectors.pick(lane => scores[lane] > cutoffs[lane])
+    }
+  })
+}
+
+// Turns faces into scores, from 1 to the ceiling that it returns. A gap scores 0.
+inline fn score(edit column: [Vector], end: End) -> i32 {
+  var highest = zero
+  for faces in column { highest = vectors.larger(highest, faces) }
+  ceiling = vectors.largest(highest)
+  if end is :highest { return ceiling }
+
+  for edit faces in column {
+    faces = vectors.of(lane => if faces[lane] > 0 { ceiling -% faces[lane] +% 1 } else { 0 })
   }
 
-  cutoffs = find_cutoffs(@chosen, counts, ceiling.bit_width())
-  var taken = zeros
-  for scores in @chosen {
-    rows.count_up(edit taken, rows.compare(:above, scores, cutoffs))
-  }
-
-  for edit scores in @chosen {
-    ties = rows.mask_of(
-      lane => (scores[lane] == cutoffs[lane]) & (scores[lane] > 0) & (taken[lane] < counts[lane])
-    )
-
-    rows.count_up(edit taken, ties)
-    scores = rows.either(rows.compare(:above, scores, cutoffs), ties)
-  }
+  ceiling
 }
 
 // Returns the highest score that at least `counts` dice reach, or 0. It's found a bit at a time.
-inline fn find_cutoffs(scores: [Row], counts: Row, bits: Int) -> Row {
-  var cutoffs = zeros
+inline fn find_cutoffs(column: [Vector], counts: Vector, bits: Int) -> Vector {
+  var cutoffs = zero
   for bit in reverse 0..bits {
-    guesses = rows.either(cutoffs, [i32(1) << bit; lane_count])
-    var reached = zeros
-    for row in scores {
-      rows.count_up(edit reached, rows.compare(:at_least, row, guesses))
+    guesses = vectors.either(cutoffs, vectors.all(i32(1) << bit))
+    var reached = zero
+    for scores in column {
+      vectors.count_up(edit reached, vectors.pick(lane => scores[lane] >= guesses[lane]))
     }
 
-    cutoffs = rows.blend(rows.compare(:at_least, reached, counts), guesses, cutoffs)
+    vectors.update(edit cutoffs, vectors.pick(lane => reached[lane] >= counts[lane]), guesses)
   }
 
   cutoffs
@@ -214,28 +251,29 @@ inline fn find_cutoffs(scores: [Row], counts: Row, bits: Int) -> Row {
 pub simd fn Pools.filter(edit self, keeps_chosen: Bool) {
   start = @start()
   for index, chosen in @chosen {
-    edit faces = @dice[start + index].faces
-    faces = if keeps_chosen { rows.masked(faces, chosen) } else { rows.without(faces, chosen) }
+    edit present = @dice[start + index].present
+    present = if keeps_chosen { chosen } else { rows.without(present, chosen) }
   }
 }
 
 pub simd fn Pools.reroll_chosen(edit self, edit lanes: Lanes) {
   start = @start()
   for index, chosen in @chosen {
-    mask = rows.masked(chosen, lanes.active)
-    if not rows.has_any(mask) { continue }
     edit row = @dice[start + index]
-    row.faces = rows.blend(mask, lanes.roll(mask, row.sides), row.faces)
+    rows.each_group(rows.both(chosen, lanes.active), (group, picks) => {
+      faces = lanes.streams[group].roll(picks, row.sides.at(group))
+      vectors.update(edit row.faces[group], picks, faces)
+    })
   }
 }
 
 // Chooses the wanted dice from row `from` on, and counts a pass in the lanes that have any. Returns
 // false when there are none, and the chain reaction is over in every lane.
-inline fn Pools.begin_round(edit self, edit lanes: Lanes, wanted: Wanted, from: Size) -> Bool {
-  var going = zeros
+simd fn Pools.begin_round(edit self, edit lanes: Lanes, wanted: Wanted, from: Size) -> Bool {
+  var going = nobody
   @chosen.clear()
   for row in @dice[from..] {
-    mask = rows.masked(wanted.selects(row), lanes.active)
+    mask = rows.both(wanted.selects(row), lanes.active)
     going = rows.either(going, mask)
     @chosen.push(mask)
   }
@@ -244,20 +282,20 @@ inline fn Pools.begin_round(edit self, edit lanes: Lanes, wanted: Wanted, from: 
   rows.has_any(going)
 }
 
-pub simd fn Pools.reroll_repeatedly(edit self, edit lanes: Lanes, wanted: Wanted) {
+pub fn Pools.reroll_repeatedly(edit self, edit lanes: Lanes, wanted: Wanted) {
   while @begin_round(edit lanes, wanted, @start()) { @reroll_chosen(edit lanes) }
 }
 
 pub simd fn Pools.explode(edit self, edit lanes: Lanes, wanted: Wanted) {
-  var newest = @start(), sizes = @sizes()
+  var newest = @start(), sizes = rows.zeros
+  measures.size(@top(), lanes.active, edit sizes)
   while @begin_round(edit lanes, wanted, newest) {
     end = @dice.size
-    for index, chosen in @chosen {
-      mask = rows.masked(chosen, lanes.active)
+    for index in newest..end {
+      mask = rows.both(@chosen[index - newest], lanes.active)
       if not rows.has_any(mask) { continue }
-      sides = @dice[newest + index].sides
-      @dice.push(DiceRow { faces: lanes.roll(mask, sides), sides })
-      rows.count_up(edit sizes, mask)
+      @add_die(edit lanes, mask, @dice[index].sides)
+      rows.each_group(mask, (group, picks) => vectors.count_up(edit sizes[group], picks))
     }
 
     lanes.check_sizes(sizes)
@@ -270,20 +308,22 @@ pub simd fn Pools.compound(edit self, edit lanes: Lanes, wanted: Wanted) {
   start = @start()
   var is_going = @begin_round(edit lanes, wanted, start)
   while is_going {
-    var going = zeros, signs = zeros
+    var going = nobody, wrapped = nobody
     for index, edit chosen in @chosen {
-      mask = rows.masked(chosen, lanes.active)
-      if not rows.has_any(mask) { continue }
       edit row = @dice[start + index]
-      added = lanes.roll(mask, row.sides)
-      sums = rows.row_of(lane => row.faces[lane] +% added[lane])
-      signs = rows.either(signs, sums)
-      row.faces = rows.row_of(lane => max(sums[lane], 0))  // A die that wrapped leaves a gap.
-      chosen = wanted.selects(DiceRow { faces: added, sides: row.sides })
+      chosen = rows.select(rows.both(chosen, lanes.active), (group, picks) => {
+        sides = row.sides.at(group)
+        added = lanes.streams[group].roll(picks, sides)
+        vectors.add_to(edit row.faces[group], picks, added)
+        wrapped[group] |= vectors.compare(:below, picks, row.faces[group], zero)
+        wanted.picks(group, picks, added, sides)
+      })
+
       going = rows.either(going, chosen)
     }
 
-    stop_wrapped(edit lanes, signs)
+    lanes.stop(wrapped, :overflow)
+    going = rows.both(going, lanes.active)
     lanes.spend_pass(going)
     is_going = rows.has_any(going)
   }

@@ -1,66 +1,108 @@
-// Rows of numbers, one for each lane. These helpers are inlined into `simd` functions, where each
-// becomes a few vector instructions.
-//
-// A lane that's waiting still computes, on whatever it holds, and its answer is thrown away. So
-// arithmetic on rows wraps, and an overflow that matters is looked for separately.
+// Rows of numbers, one for each lane of a batch, and masks that select some of the lanes. A *group*
+// is the lanes of one vector, and work is skipped in a group whose lanes are all waiting.
+import masks
 import ./procedure { Comparison }
+import ./vectors { Picks, Vector, width }
 
-// This is several vectors wide, so that they share the cost of reading each step.
-pub const lane_count = 64
+// A batch is wide enough to share the cost of reading a step, and its rows still fit the nearest
+// cache.
+pub const group_count = 32
+pub const lane_count = group_count * width
 
+pub type Group = Int where 0 <= it < group_count
 pub type Lane = Int where 0 <= it < lane_count
-pub type Row = [i32; lane_count]
+pub type Row = [Vector; group_count]
+pub type Mask = [Picks; group_count]
 
-// A row that has all of its bits set in the lanes that it selects, and is 0 in the others.
-pub type Mask = Row
+pub const zeros: Row = [vectors.zero; group_count]
+pub const nobody: Mask = [0; group_count]
 
-pub const zeros: Row = [0; lane_count]
+// A number for each lane, which is usually the same in all of them.
+pub type Numbers = same(i32) | varied(Frozen<Row>)
 
-pub inline fn row_of(value_in: fn(Lane) -> i32) -> Row {
-  var row = zeros
-  for lane in 0..lane_count { row[lane] = value_in(lane) }
-  row
-}
-
-pub inline fn mask_of(selects: fn(Lane) -> Bool) -> Mask {
-  row_of(lane => if selects(lane) { -1 } else { 0 })
-}
-
-pub inline fn masked(row: Row, mask: Mask) -> Row { row_of(lane => row[lane] & mask[lane]) }
-
-pub inline fn without(row: Row, mask: Mask) -> Row { row_of(lane => row[lane] & ~mask[lane]) }
-
-pub inline fn either(a: Mask, b: Mask) -> Mask { row_of(lane => a[lane] | b[lane]) }
-
-pub inline fn blend(mask: Mask, selected: Row, others: Row) -> Row {
-  row_of(lane => if mask[lane] < 0 { selected[lane] } else { others[lane] })
-}
-
-// Adds one in the selected lanes, whose mask is -1.
-pub inline fn count_up(edit counts: Row, mask: Mask) {
-  for lane in 0..lane_count { counts[lane] = counts[lane] -% mask[lane] }
-}
-
-// Returns whether any lane isn't 0.
-pub inline fn has_any(row: Row) -> Bool {
-  var bits = i32(0)
-  for lane in 0..lane_count { bits |= row[lane] }
-  bits != 0
-}
-
-pub inline fn largest(row: Row) -> i32 {
-  var most = i32.min_value()
-  for lane in 0..lane_count { most = max(most, row[lane]) }
-  most
-}
-
-pub inline fn compare(comparison: Comparison, left: Row, right: Row) -> Mask {
-  match comparison {
-    :equal => mask_of(lane => left[lane] == right[lane])
-    :different => mask_of(lane => left[lane] != right[lane])
-    :below => mask_of(lane => left[lane] < right[lane])
-    :at_most => mask_of(lane => left[lane] <= right[lane])
-    :above => mask_of(lane => left[lane] > right[lane])
-    :at_least => mask_of(lane => left[lane] >= right[lane])
+pub inline fn Numbers.at(self, group: Group) -> Vector {
+  match self {
+    :same(value) => vectors.all(value)
+    :varied(row) => row[group]
   }
+}
+
+pub inline fn mask_of(picks_in: fn(Group) -> Picks) -> Mask {
+  var mask = nobody
+  for group in 0..group_count { mask[group] = picks_in(group) }
+  mask
+}
+
+pub inline fn both(a: Mask, b: Mask) -> Mask { mask_of(group => a[group] & b[group]) }
+
+pub inline fn either(a: Mask, b: Mask) -> Mask { mask_of(group => a[group] | b[group]) }
+
+pub inline fn without(a: Mask, b: Mask) -> Mask { mask_of(group => a[group] & ~b[group]) }
+
+pub inline fn has(mask: Mask, lane: Lane) -> Bool { vectors.has(mask[lane / width], lane % width) }
+
+pub inline fn get(row: Row, lane: Lane) -> i32 { row[lane / width][lane % width] }
+
+// Returns a bit for each group that has a selected lane.
+inline fn groups(mask: Mask) -> u32 { masks.bitmask_x32(group => mask[group] != 0) }
+
+pub inline fn has_any(mask: Mask) -> Bool { groups(mask) != 0 }
+
+// Visits the groups that have a selected lane.
+pub inline fn each_group(mask: Mask, visit: fn(Group, Picks)) {
+  var left = groups(mask)
+  while left != 0 {
+    group: Group = left.trailing_zeros()
+    left &= left - 1
+    visit(group, mask[group])
+  }
+}
+
+pub inline fn each_lane(mask: Mask, visit: fn(Lane)) {
+  each_group(mask, (group, picks) => {
+    var left = picks
+    while left != 0 {
+      visit(group * width + left.trailing_zeros())
+      left &= left - 1
+    }
+  })
+}
+
+// Makes a mask from what `narrow` picks in each group that has a selected lane.
+pub inline fn select(mask: Mask, narrow: fn(Group, Picks) -> Picks) -> Mask {
+  var selected = nobody
+  each_group(mask, (group, picks) => { selected[group] = narrow(group, picks) })
+  selected
+}
+
+// Changes only the selected lanes.
+pub inline fn update(edit row: Row, mask: Mask, values_in: fn(Group) -> Vector) {
+  each_group(mask, (group, picks) => vectors.update(edit row[group], picks, values_in(group)))
+}
+
+// Narrows a mask to the lanes where a comparison holds. Each case gets a loop of its own.
+pub inline fn compare(
+  comparison: Comparison,
+  mask: Mask,
+  pair_in: fn(Group) -> (Vector, Vector),
+) -> Mask {
+  match comparison {
+    :equal => compare_by(:equal, mask, pair_in)
+    :different => compare_by(:different, mask, pair_in)
+    :below => compare_by(:below, mask, pair_in)
+    :at_most => compare_by(:at_most, mask, pair_in)
+    :above => compare_by(:above, mask, pair_in)
+    :at_least => compare_by(:at_least, mask, pair_in)
+  }
+}
+
+inline fn compare_by(
+  comparison: Comparison,
+  mask: Mask,
+  pair_in: fn(Group) -> (Vector, Vector),
+) -> Mask {
+  select(mask, (group, picks) => {
+    (left, right) = pair_in(group)
+    vectors.compare(comparison, picks, left, right)
+  })
 }

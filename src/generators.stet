@@ -1,0 +1,79 @@
+// The streams of dice.stet, for a vector of trials at once.
+import ./dice { golden_gamma }
+import ./vectors { Picks, Vector, width, xor }
+
+// A Stream in each lane. It keeps `b ^ c` in place of c, and d from before its rotation, so that
+// each word's last operation is an xor. That can be masked at no cost.
+pub type Generator { a: Vector, b: Vector, b_xor_c: Vector, unrotated_d: Vector }
+
+pub const idle = Generator {
+  a: vectors.zero,
+  b: vectors.zero,
+  b_xor_c: vectors.zero,
+  unrotated_d: vectors.zero,
+}
+
+// Makes the streams of one trial after another.
+pub type Seeder { positions: [u64; width] }
+
+pub inline fn Seeder.new(seed: u64, first_trial: u64) -> Seeder {
+  start = dice.mix(seed) +% (first_trial *% 2 +% 1) *% golden_gamma
+  var positions = [u64(0); width]
+  for lane in 0..width { positions[lane] = start +% u64(lane) *% 2 *% golden_gamma }
+  Seeder { positions }
+}
+
+pub inline fn Seeder.next(edit self) -> Generator {
+  var low = [u64(0); width], high = [u64(0); width]
+  for lane in 0..width { low[lane] = dice.mix(@positions[lane]) }
+  for lane in 0..width { high[lane] = dice.mix(@positions[lane] +% golden_gamma) }
+  for lane in 0..width {
+    @positions[lane] = @positions[lane] +% golden_gamma *% (2 * width)
+  }
+
+  b = vectors.of(lane => i32.wrap(low[lane] >> 32))
+  Generator {
+    a: vectors.of(lane => i32.wrap(low[lane])),
+    b,
+    b_xor_c: xor(b, vectors.of(lane => i32.wrap(high[lane]))),
+    unrotated_d: rotate(vectors.of(lane => i32.wrap(high[lane] >> 32)), 32 - 11),
+  }
+}
+
+inline fn rotate(vector: Vector, by: Int) -> Vector {
+  vectors.of(lane => i32.wrap(u32.wrap(vector[lane]).rotate_left(by)))
+}
+
+// Returns 32 random bits in the picked lanes. The other lanes' streams mustn't move, or a trial's
+// dice would depend on its neighbors.
+pub inline fn Generator.draw(edit self, picks: Picks) -> Vector {
+  d = rotate(@unrotated_d, 11)
+  bits = vectors.add(rotate(vectors.add(@a, d), 7), @a)
+  b = copy @b
+  vectors.update(edit @unrotated_d, picks, xor(b, d))
+  vectors.update(edit @b, picks, xor(@a, @b_xor_c))
+  vectors.update(edit @b_xor_c, picks, xor(b, vectors.of(lane => b[lane] <<% 9)))
+  vectors.update(edit @a, picks, xor(@a, @unrotated_d))
+  bits
+}
+
+// Returns one less than each lane's `face_for`. A vector unit multiplies every other lane to 64
+// bits, so this does the even lanes and then the odd ones.
+pub inline fn faces_from_zero(bits: Vector, sides: Vector) -> Vector {
+  var even = [u64(0); width / 2], odd = [u64(0); width / 2], faces = vectors.zero
+  for at in 0..width / 2 { even[at] = product(bits[2 * at], sides[2 * at]) }
+  for at in 0..width / 2 { odd[at] = product(bits[2 * at + 1], sides[2 * at + 1]) }
+  for at in 0..width / 2 {
+    faces[2 * at] = i32.wrap(even[at] >> 32)
+    faces[2 * at + 1] = i32.wrap(odd[at] >> 32)
+  }
+
+  faces
+}
+
+inline fn product(a: i32, b: i32) -> u64 { u64(u32.wrap(a)) * u64(u32.wrap(b)) }
+
+// Rolls a die in the picked lanes.
+pub inline fn Generator.roll(edit self, picks: Picks, sides: Vector) -> Vector {
+  vectors.add(faces_from_zero(@draw(picks), sides), vectors.all(1))
+}

@@ -1,0 +1,76 @@
+// Sixteen lanes' numbers. These helpers are inlined into `simd` functions, where each becomes a
+// vector instruction or two.
+//
+// A lane that's waiting still computes, on whatever it holds, and its answer is thrown away. So
+// arithmetic on vectors wraps, and an overflow that matters is looked for separately.
+import masks { Lane16 }
+import ./procedure { Comparison }
+
+pub const width = 16
+
+pub type Vector = [i32; width]
+
+// A bit for each of a vector's lanes.
+pub type Picks = u16
+
+pub const zero: Vector = [0; width]
+
+pub inline fn of(value_in: fn(Lane16) -> i32) -> Vector {
+  var vector = zero
+  for lane in 0..width { vector[lane] = value_in(lane) }
+  vector
+}
+
+pub inline fn all(value: i32) -> Vector { of(_ => value) }
+
+pub inline fn pick(selects: fn(Lane16) -> Bool) -> Picks { masks.bitmask_x16(selects) }
+
+pub inline fn has(picks: Picks, lane: Lane16) -> Bool { ((picks >> lane) & 1) != 0 }
+
+pub inline fn pick_among(picks: Picks, selects: fn(Lane16) -> Bool) -> Picks {
+  pick(lane => has(picks, lane) and selects(lane))
+}
+
+// Changes only the picked lanes. If that takes one operation, it's one masked instruction.
+pub inline fn update(edit vector: Vector, picks: Picks, values: Vector) {
+  vector = of(lane => if has(picks, lane) { values[lane] } else { vector[lane] })
+}
+
+pub inline fn masked(vector: Vector, picks: Picks) -> Vector {
+  of(lane => if has(picks, lane) { vector[lane] } else { 0 })
+}
+
+pub inline fn add(a: Vector, b: Vector) -> Vector { of(lane => a[lane] +% b[lane]) }
+
+pub inline fn subtract(a: Vector, b: Vector) -> Vector { of(lane => a[lane] -% b[lane]) }
+
+pub inline fn either(a: Vector, b: Vector) -> Vector { of(lane => a[lane] | b[lane]) }
+
+pub inline fn xor(a: Vector, b: Vector) -> Vector { of(lane => a[lane] ^ b[lane]) }
+
+pub inline fn smaller(a: Vector, b: Vector) -> Vector { of(lane => min(a[lane], b[lane])) }
+
+pub inline fn larger(a: Vector, b: Vector) -> Vector { of(lane => max(a[lane], b[lane])) }
+
+pub inline fn add_to(edit totals: Vector, picks: Picks, values: Vector) {
+  update(edit totals, picks, add(totals, values))
+}
+
+pub inline fn count_up(edit counts: Vector, picks: Picks) { add_to(edit counts, picks, all(1)) }
+
+pub inline fn largest(vector: Vector) -> i32 {
+  var most = i32.min_value()
+  for lane in 0..width { most = max(most, vector[lane]) }
+  most
+}
+
+pub inline fn compare(comparison: Comparison, picks: Picks, left: Vector, right: Vector) -> Picks {
+  match comparison {
+    :equal => pick_among(picks, lane => left[lane] == right[lane])
+    :different => pick_among(picks, lane => left[lane] != right[lane])
+    :below => pick_among(picks, lane => left[lane] < right[lane])
+    :at_most => pick_among(picks, lane => left[lane] <= right[lane])
+    :above => pick_among(picks, lane => left[lane] > right[lane])
+    :at_least => pick_among(picks, lane => left[lane] >= right[lane])
+  }
+}
