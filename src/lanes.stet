@@ -10,7 +10,10 @@ pub type Lanes {
   pub readonly setup: Setup,
   pub readonly active: Mask = nobody,  // taking part in the current step. The others wait
   pub readonly running: Mask = nobody,  // with a trial that hasn't ended
-  stopped: List<Mask> = List.filled(Stop.all.size, nobody),  // for each Stop
+  pub readonly finished: Mask = nobody,  // with a result
+  pub readonly stopped: List<Mask> = List.filled(Stop.all.size, nobody),  // for each Stop
+  first_trial: TrialNumber = 1,
+  next_trial: Int = 1,
   passes: Box<Row> = Box.of(rows.zeros),
   pub streams: Box<[Generator; group_count]> = Box.of([generators.idle; group_count]),
 }
@@ -28,7 +31,8 @@ pub simd fn Lanes.begin(edit self, first: TrialNumber, count: Int) {
     @passes[group] = vectors.zero
   }
 
-  (@active, @running) = (fresh, fresh)
+  (@first_trial, @next_trial) = (first, first + count)
+  (@active, @running, @finished) = (fresh, fresh, nobody)
   @stopped.fill(nobody)
 }
 
@@ -37,6 +41,7 @@ pub inline fn Lanes.activate(edit self, mask: Mask) { @active = rows.both(mask, 
 
 // Ends the active lanes' trials.
 pub inline fn Lanes.finish(edit self) {
+  @finished = rows.either(@finished, @active)
   @running = rows.without(@running, @active)
   @active = nobody
 }
@@ -68,7 +73,10 @@ pub simd fn Lanes.check_sizes(edit self, sizes: Row) {
   @stop(rows.compare(:above, @active, group => (sizes[group], limit)), :dice_limit)
 }
 
-pub inline fn Lanes.stop_in(self, lane: Lane) -> Stop? {
-  if rows.has(@running, lane) { panic("the parser lets no roll end without a result") }
-  Stop.all[try @stopped.find_where(mask => rows.has(mask, lane))]
+pub inline fn Lanes.trial(self, lane: Lane) -> TrialNumber { @first_trial + lane }
+
+// Returns the earliest trial in the selected lanes, or if there's none, the next that will begin.
+pub simd fn Lanes.earliest(self, mask: Mask) -> Int {
+  group = mask.find_where(picks => picks != 0) else return @next_trial
+  @trial(group * width + mask[group].trailing_zeros())
 }

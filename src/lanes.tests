@@ -1,3 +1,14 @@
+import ./trial { Ending }
+
+// Returns every ending that a lane would be counted under.
+pub fn endings(lanes: Lanes, results: Row, lane: Lane) -> List<Ending> {
+  var found = Stop.all
+    .filter(stop => rows.has(lanes.stopped[Int(stop)], lane))
+    .map(stop => Ending.stopped(stop))
+  if rows.has(lanes.finished, lane) { found.push(:finished(rows.get(results, lane))) }
+  found
+}
+
 fn first_lanes(count: Int) -> Mask {
   rows.mask_of(group => vectors.pick(lane => group * width + lane < count))
 }
@@ -13,8 +24,9 @@ test "a lane that has ended waits, and keeps its ending" {
   lanes.activate(everyone)
   lanes.stop(everyone, :overflow)
 
-  expect lanes.stop_in(0) == :loop_limit
-  expect lanes.stop_in(1) is none
-  expect lanes.stop_in(2) == :overflow
+  results = [vectors.all(7); group_count]
+  expect endings(lanes, results, 0) == [:stopped(:loop_limit)]
+  expect endings(lanes, results, 1) == [:finished(7)]
+  expect endings(lanes, results, 2) == [:stopped(:overflow)]
   expect lanes.active == nobody
 }

@@ -1,4 +1,5 @@
 // Runs a program's steps on a batch of trials, one in each lane.
+import ./histogram { Histogram }
 import ./lanes { Lanes }
 import ./measures
 import ./pools { DiceRow, Pools, Wanted }
@@ -27,10 +28,9 @@ pub fn Machine.new(program: Program, setup: Setup) -> Machine {
   }
 }
 
-// How a trial of the last batch ended.
-pub inline fn Machine.ending(self, lane: Lane) -> Ending {
-  if @lanes.stop_in(lane) is some(stop) { return :stopped(stop) }
-  :finished(rows.get(@registers.rows[@result], lane))
+// Counts the trials that ended in the last run.
+pub inline fn Machine.count(self, edit histogram: Histogram) {
+  histogram.add(@lanes, @registers.rows[@result])
 }
 
 // Rolls `count` trials, from `first` on, of the program that the machine was made for.

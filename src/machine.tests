@@ -20,7 +20,8 @@ fn expect_replays(source: Str, setup: Setup, first: TrialNumber = 1, count: Int 
     alone = replay.replay(procedure, setup, first + lane)
     var stream = Stream(setup.seed, u64(first + lane))
     for _ in alone.dice { stream = stream.next() }
-    expect machine.ending(lane) == alone.ending
+    expect lanes.endings(machine.lanes, machine.registers.rows[program.result], lane)
+      == [alone.ending]
     expect generators.stream_in(machine.lanes.streams[lane / width], lane % width) == stream
   }
 }

@@ -48,6 +48,12 @@ inline fn groups(mask: Mask) -> u32 { masks.bitmask_x32(group => mask[group] != 
 
 pub inline fn has_any(mask: Mask) -> Bool { groups(mask) != 0 }
 
+pub inline fn count(mask: Mask) -> Int {
+  var total = u16(0)
+  for group in 0..group_count { total += u16(mask[group].count_ones()) }
+  total
+}
+
 // Visits the groups that have a selected lane.
 pub inline fn each_group(mask: Mask, visit: fn(Group, Picks)) {
   var left = groups(mask)

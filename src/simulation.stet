@@ -1,5 +1,6 @@
 // Shares a run's trials among the cores, and adds up how they ended.
 import parallel
+import ./histogram { Histogram }
 import ./machine { Machine }
 import ./rows { lane_count }
 import ./steps { Program }
@@ -40,16 +41,15 @@ fn roll_share(program: Program, setup: Setup, start: Int, end: Int) -> Tally {
   require 0 <= start <= end
   claim result.trials == end - start
 
-  var machine = Machine(program, setup), tally = Tally(), done = start
+  var machine = Machine(program, setup), histogram = Histogram(), done = start
   while done < end {
     count = min(lane_count, end - done)
     machine.run(program, done + 1, count)
-    for lane in 0..count {
-      tally.add(Entry { ending: machine.ending(lane), count: 1, first_trial: done + 1 + lane })
-    }
-
+    machine.count(edit histogram)
     done += count
   }
 
+  tally = histogram.into_tally()
+  if tally.trials != end - start { panic("every trial is counted once") }
   tally
 }

@@ -39,7 +39,7 @@ inline fn hint_key(ending: Ending) -> Size {
   }
 }
 
-// Trials have to be added in order, for `first_trial` to be the first.
+// Trials may be added in any order.
 pub inline fn Tally.add(edit self, added: Entry) {
   claim @trials == old @trials + added.count
 
@@ -56,7 +56,13 @@ pub inline fn Tally.add(edit self, added: Entry) {
     @hints[key] = at
   }
 
-  if at == @entries.size { @entries.push(added) } else { @entries[at].count += added.count }
+  if at == @entries.size {
+    @entries.push(added)
+  } else {
+    @entries[at].count += added.count
+    if added.first_trial < @entries[at].first_trial { @entries[at].first_trial = added.first_trial }
+  }
+
   @trials += added.count
 }
 

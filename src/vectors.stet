@@ -21,7 +21,7 @@ pub inline fn of(value_in: fn(Lane16) -> i32) -> Vector {
   vector
 }
 
-pub inline fn all(value: i32) -> Vector { of(_ => value) }
+pub inline fn all(value: i32) -> Vector { [value; width] }
 
 pub inline fn pick(selects: fn(Lane16) -> Bool) -> Picks { masks.bitmask_x16(selects) }
 
