@@ -57,6 +57,10 @@ pub inline fn Generator.draw(edit self, picks: Picks) -> Vector {
   bits
 }
 
+pub inline fn reaching(picks: Picks, bits: Vector, lowest: u32) -> Picks {
+  vectors.pick_among(picks, lane => u32.wrap(bits[lane]) >= lowest)
+}
+
 // Returns one less than each lane's `face_for`. A vector unit multiplies every other lane to 64
 // bits, so this does the even lanes and then the odd ones.
 pub inline fn faces_from_zero(bits: Vector, sides: Vector) -> Vector {

@@ -1,4 +1,5 @@
 // Runs a program's steps on a batch of trials, one in each lane.
+import ./cup { Cup }
 import ./histogram { Histogram }
 import ./lanes { Lanes }
 import ./measures
@@ -14,14 +15,15 @@ pub type Machine {
   lanes: Lanes,
   registers: Registers,
   result: Register,
+  cup: Cup = Cup(),
   pools: Pools = Pools(),
   pool_variables: List<List<DiceRow>>,
   masks: List<Mask> = [],
 }
 
-pub fn Machine.new(program: Program, setup: Setup) -> Machine {
+pub fn Machine.new(program: Program) -> Machine {
   Machine {
-    lanes: Lanes(setup),
+    lanes: Lanes(program.setup),
     registers: Registers(program.registers),
     result: program.result,
     pool_variables: List.filled(program.pool_slots, List<DiceRow>()),
@@ -45,6 +47,14 @@ pub simd fn Machine.run(edit self, program: Program, first: TrialNumber, count: 
       :set(into, value) => @registers.set(into, @lanes.active, value)
       :apply(into, operator, left, right) =>
         @registers.apply(edit @lanes, into, operator, left, right)
+      :roll_handful(into, size, handful, bonus) => {
+        match size {
+          :constant(dice) => @cup.fill(edit @lanes, dice)
+          :register(row) => @cup.fill_each(edit @lanes, @registers.rows[row])
+        }
+
+        @cup.roll(edit @lanes, handful, bonus, edit @registers.rows[into])
+      }
       :finish => @lanes.finish()
       :roll(size, sides) =>
         @pools.roll(edit @lanes, @registers.numbers(size), @registers.numbers(sides))

@@ -10,8 +10,8 @@ import ./vectors { width }
 // machine.
 fn expect_replays(source: Str, setup: Setup, first: TrialNumber = 1, count: Int = lane_count) {
   procedure = parser.parse(source)
-  program = steps.compile(procedure)
-  var machine = Machine(program, setup)
+  program = steps.compile(procedure, setup)
+  var machine = Machine(program)
   machine.run(program, 1000, max(count, 64))
   machine.run(program, first, count)
   expect machine.masks.is_empty()
@@ -132,4 +132,36 @@ test "any procedure replays alone" (seed: u64, first: u32, spare_lanes: u8) {
   }
 
   expect_replays(source, setup, Int(first) + 1, 64 - spare_lanes % 64)
+}
+
+// Writes a pool that's a handful, or nearly one.
+fn any_handful() -> Text {
+  sides = sim.one_of([2, 3, 6, 6, 10, 100_000])
+  (low, high) = (1 + Sim.below(sides), sides - Sim.below(2) * Sim.below(sides))
+  parts: List<Text> = [
+    "{sim.one_of(["0", "1", "2", "4", "7", "13", "(d6 - 2)", "(d4 + 8)", "(d20)"])}d{sides}",
+    sim.one_of(["", "", "reroll 1", "reroll <= {low}", "reroll < {low} repeatedly"]),
+    sim.one_of(["", "explode max", "explode >= {high}", "compound {sides}", "compound >= {high}"]),
+    sim.one_of([
+      "",
+      "count {any_comparison()} {high}",
+      "keep highest {Sim.below(7)}",
+      "drop lowest {Sim.below(4)}",
+    ]),
+  ]
+
+  parts.join(" ")
+}
+
+test "any handful replays alone, while other lanes wait" (seed: u64) {
+  set_time_limit(120s)
+  source = "x = {any_handful()}; if d3 > 1 \{ x = ({any_handful()}) + {Sim.below(3)} }; x"
+  trace(source)
+  setup = Setup {
+    seed,
+    loop_limit: sim.one_of([1, 3, 20, 20]),
+    dice_limit: sim.one_of([5, 14, 40, 40]),
+  }
+
+  expect_replays(source, setup, count: 40)
 }

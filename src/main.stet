@@ -95,7 +95,7 @@ fn answer(procedure: Procedure, options: Options) -> Text {
     return report.explanation(trial, replay.replay(procedure, setup, trial))
   }
 
-  spread = Spread(simulation.roll_trials(steps.compile(procedure), setup, options.trials))
+  spread = Spread(simulation.roll_trials(steps.compile(procedure, setup), options.trials))
   goal: Goal = if options.under { :at_most } else { :at_least }
   rates = if options.want.is_empty() {
     usual_rates

@@ -11,17 +11,12 @@ import ./trial { Setup, TrialNumber }
 const share_count = 32
 
 // Rolls the trials from 1 to `trials`.
-pub fn roll_trials(program: Program, setup: Setup, trials: TrialNumber) -> Tally {
+pub fn roll_trials(program: Program, trials: TrialNumber) -> Tally {
   claim result.trials == trials
 
   shares = parallel.filled_by(
     share_count,
-    share => roll_share(
-      program,
-      setup,
-      trials_before(share, trials),
-      trials_before(share + 1, trials),
-    ),
+    share => roll_share(program, trials_before(share, trials), trials_before(share + 1, trials)),
   )
 
   var tally = Tally()
@@ -37,11 +32,11 @@ pub fn roll_trials(program: Program, setup: Setup, trials: TrialNumber) -> Tally
 fn trials_before(share: Int, trials: TrialNumber) -> Int { trials * share / share_count }
 
 // Rolls the trials that come after `start`, up to and including `end`.
-fn roll_share(program: Program, setup: Setup, start: Int, end: Int) -> Tally {
+fn roll_share(program: Program, start: Int, end: Int) -> Tally {
   require 0 <= start <= end
   claim result.trials == end - start
 
-  var machine = Machine(program, setup), histogram = Histogram(), done = start
+  var machine = Machine(program), histogram = Histogram(), done = start
   while done < end {
     count = min(lane_count, end - done)
     machine.run(program, done + 1, count)

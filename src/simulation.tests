@@ -3,7 +3,7 @@ import ./replay
 import ./trial { Ending }
 
 fn tally_for(source: Str, trials: TrialNumber, setup: Setup = Setup {}) -> Tally {
-  roll_trials(steps.compile(parser.parse(source)), setup, trials)
+  roll_trials(steps.compile(parser.parse(source), setup), trials)
 }
 
 // The sizes leave shares empty, fill their batches exactly, and leave a lane over.

@@ -3,11 +3,19 @@
 //
 // All lanes go through the same steps. A condition doesn't choose a path: it narrows the mask, and
 // the other lanes wait until the paths rejoin. Steps are only skipped when no lane needs them.
+import ./handfuls { Handful }
+import ./trial { Setup }
 import ./procedure { Change, Choice, Clause, Comparison, End, FaceTest, Number, Operator, Pool }
 import ./procedure { Procedure, Slot, Statement, Term }
 
 // The first registers are the procedure's variables. Then comes the result, and then scratch space.
-pub data Program { steps: List<Step>, result: Register, registers: Size, pool_slots: Size }
+pub data Program {
+  setup: Setup,
+  steps: List<Step>,
+  result: Register,
+  registers: Size,
+  pool_slots: Size,
+}
 
 pub type Register = Size
 pub type Operand = constant(i32) | register(Register)
@@ -17,6 +25,7 @@ pub type Step =
   // Numbers
   | set(into: Register, value: Operand)
   | apply(into: Register, operator: Operator, left: Operand, right: Operand)
+  | roll_handful(into: Register, count: Operand, handful: Handful, bonus: i32)
   | finish
   // Pools
   | roll(count: Operand, sides: Operand)
@@ -45,11 +54,12 @@ pub type Step =
 pub type Measure = total | size | matches
 pub type Faces = top_face | compared(Comparison, Operand)
 
-pub fn compile(procedure: Procedure) -> Program {
+pub fn compile(procedure: Procedure, setup: Setup) -> Program {
   result = procedure.number_slots
-  var compiler = Compiler { result, registers: result + 1 }
+  var compiler = Compiler { setup, result, registers: result + 1 }
   compiler.block(procedure.body, result + 1)
   Program {
+    setup,
     steps: compiler.steps,
     result,
     registers: compiler.registers,
@@ -58,7 +68,7 @@ pub fn compile(procedure: Procedure) -> Program {
 }
 
 // Its methods may use any register from their `free` on as scratch space.
-type Compiler { steps: List<Step> = [], result: Register, registers: Size }
+type Compiler { setup: Setup, steps: List<Step> = [], result: Register, registers: Size }
 
 fn Compiler.block(edit self, body: [Statement], free: Register) {
   for statement in body {
@@ -187,6 +197,12 @@ fn Compiler.number(edit self, number: Number, free: Register) -> Operand {
 // Only the last step changes `into`, so that may be a variable that the number uses.
 fn Compiler.number_into(edit self, into: Register, number: Number, free: Register) -> Operand {
   @registers = max(@registers, into + 1)
+  if handfuls.recognize(number, @setup) is some((count, handful)) {
+    size = @number(count, free)
+    @steps.push(:roll_handful(into, size, handful, 0))
+    return :register(into)
+  }
+
   match number {
     :literal(value) => return :constant(value)
     :variable(slot) => return :register(slot)

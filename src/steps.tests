@@ -1,12 +1,12 @@
 import ./parser
 
-fn steps(source: Str) -> List<Step> { compile(parser.parse(source)).steps }
+fn steps(source: Str) -> List<Step> { compile(parser.parse(source), Setup {}).steps }
 
 test "a pool is rolled, changed and added up" {
-  expect steps("4d6 explode max keep highest 3") == [
+  expect steps("4d6 explode max keep lowest 3") == [
     :roll(:constant(4), :constant(6)),
     :explode(:top_face),
-    :choose_ranked(:highest, :constant(3)),
+    :choose_ranked(:lowest, :constant(3)),
     :keep_chosen,
     :measure(0, :total),
     :finish,

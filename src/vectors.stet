@@ -13,6 +13,7 @@ pub type Vector = [i32; width]
 // A bit for each of a vector's lanes.
 pub type Picks = u16
 
+pub const everyone: Picks = 0xffff
 pub const zero: Vector = [0; width]
 
 pub inline fn of(value_in: fn(Lane16) -> i32) -> Vector {
@@ -57,6 +58,12 @@ pub inline fn add_to(edit totals: Vector, picks: Picks, values: Vector) {
 }
 
 pub inline fn count_up(edit counts: Vector, picks: Picks) { add_to(edit counts, picks, all(1)) }
+
+pub inline fn smallest(vector: Vector) -> i32 {
+  var least = i32.max_value()
+  for lane in 0..width { least = min(least, vector[lane]) }
+  least
+}
 
 pub inline fn largest(vector: Vector) -> i32 {
   var most = i32.min_value()

@@ -1,0 +1,114 @@
+// Recognizes the commonest kind of pool, which can be scored as it's rolled, with no dice kept.
+//
+// A handful is some dice of one size, whose low faces may be rerolled, and whose high faces may
+// then explode or compound. Its dice are all alike, so only the number that are due in each round
+// matters. And faces rise with their random bits, so a test of a face can be made on the bits.
+import ./dice { Sides }
+import ./procedure { Change, Choice, FaceTest, Number, Pool }
+import ./trial { Setup }
+
+pub data Handful { sides: Sides, reroll: Reroll?, chain: Chain?, score: Score }
+
+pub data Reroll { below_bits: u32, repeats: Bool }
+pub data Chain { from_bits: u32, compounds: Bool }
+
+pub const max_kept = 5
+
+pub type Kept = Int where 1 <= it <= max_kept
+pub type Score = total | count(Cut) | best(Kept)
+
+// The faces on one side of the bits where a face begins.
+pub type Cut = below(bits: u32) | from(bits: u32)
+
+// Returns the number of dice and their Handful, if that's what a number is.
+pub fn recognize(number: Number, setup: Setup) -> (Number, Handful)? {
+  match number {
+    :total(:rolled(count, sides)) => (count, try describe(count, sides, [], false, setup))
+    :total(:changed(:rolled(count, sides), changes))
+      | :size(:changed(:rolled(count, sides), changes)) =>
+        (count, try describe(count, sides, changes, number is :size(_), setup))
+    else => none
+  }
+}
+
+fn constant(number: Number) -> Int? {
+  if number is :literal(value) { Int(value) } else { none }
+}
+
+fn describe(
+  count: Number,
+  sides_number: Number,
+  changes: [Change],
+  is_counted: Bool,
+  setup: Setup,
+) -> Handful? {
+  sides = try Sides.of(try constant(sides_number))
+  var handful = Handful { sides, reroll: none, chain: none, score: :total }, left = changes
+  if left.first() is some(:reroll(:showing(test)) | :reroll_repeatedly(test)) {
+    :below(below_bits) = try cut(test, sides) else return none
+    handful.reroll = Reroll { below_bits, repeats: left[0] is :reroll_repeatedly(_) }
+    left = left[1..]
+  }
+
+  if left.first() is some(:explode(test) | :compound(test)) {
+    :from(from_bits) = try cut(test, sides) else return none
+    handful.chain = Chain { from_bits, compounds: left[0] is :compound(_) }
+    left = left[1..]
+  }
+
+  handful.score = match left {
+    [:keep(:showing(test))] if is_counted and handful.chain?.compounds != true =>
+      :count(try cut(test, sides))
+    _ if is_counted => return none
+    [] => :total
+    [:keep(:ranked(:highest, kept))] => :best(try Kept.of(try constant(kept)))
+    [:drop(:ranked(:lowest, dropped))] if handful.chain?.compounds != false =>
+      :best(try Kept.of((try constant(count)) - (try constant(dropped))))
+    else => return none
+  }
+
+  // Compounding dice can only be ranked round by round if those that go on are tied.
+  if handful.score is :best(_) and handful.chain is some(chain) and chain.compounds {
+    if chain.from_bits != first_bits(sides, sides) { return none }
+  }
+
+  if handful.largest_score(setup) > i32.max_value() { none } else { handful }
+}
+
+// No trial's score gets above this, even on its way to being stopped.
+pub fn Handful.largest_score(self, setup: Setup) -> Int {
+  rounds = match @chain {
+    none => 1
+    some(chain) => if chain.compounds { setup.loop_limit + 1 } else { 2 }
+  }
+
+  setup.dice_limit * @sides * rounds
+}
+
+// Returns none unless the test divides the faces into a low run and a high one.
+fn cut(test: FaceTest, sides: Sides) -> Cut? {
+  (comparison, face): (procedure.Comparison, Int) = match test {
+    :top_face => (:at_least, sides)
+    :compared(comparison, number) => (comparison, try constant(number))
+  }
+
+  (is_high, boundary) = match comparison {
+    :at_least => (true, face)
+    :above => (true, face + 1)
+    :below => (false, face)
+    :at_most => (false, face + 1)
+    :equal | :different if face == sides => (comparison is :equal, face)
+    :equal | :different if face == 1 => (comparison is :different, 2)
+    :equal | :different => return none
+  }
+
+  if boundary < 2 or boundary > sides { return none }
+  if is_high { :from(first_bits(boundary, sides)) } else { :below(first_bits(boundary, sides)) }
+}
+
+// Returns the lowest bits that give a face.
+fn first_bits(face: Int, sides: Sides) -> u32 {
+  require 1 <= face <= sides
+
+  u32(((face - 1) * (1 << 32)).ceil_div(sides))
+}
