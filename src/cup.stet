@@ -42,18 +42,16 @@ pub simd fn Cup.fill_each(edit self, edit lanes: Lanes, counts: Row) {
   (@fewest, @is_even) = (vectors.smallest(fewest), false)
 }
 
-// Rolls the dice that the cup was filled with, and gives the active lanes their scores plus a
-// bonus.
-pub fn Cup.roll(edit self, edit lanes: Lanes, handful: Handful, bonus: i32, edit scores: Row) {
+// Rolls the dice that the cup was filled with, and gives the active lanes their scores.
+pub fn Cup.roll(edit self, edit lanes: Lanes, handful: Handful, edit scores: Row) {
   match handful.score {
-    :total =>
-      @roll_all(edit lanes, handful, Total { sides: i32(handful.sides) }, bonus, edit scores)
-    :count(cut) => @roll_all(edit lanes, handful, Count(cut), bonus, edit scores)
-    :best(1) => @roll_best<1>(edit lanes, handful, bonus, edit scores)
-    :best(2) => @roll_best<2>(edit lanes, handful, bonus, edit scores)
-    :best(3) => @roll_best<3>(edit lanes, handful, bonus, edit scores)
-    :best(4) => @roll_best<4>(edit lanes, handful, bonus, edit scores)
-    :best(_) => @roll_best<max_kept>(edit lanes, handful, bonus, edit scores)
+    :total => @roll_all(edit lanes, handful, Total { sides: i32(handful.sides) }, edit scores)
+    :count(cut) => @roll_all(edit lanes, handful, Count(cut), edit scores)
+    :best(1) => @roll_best<1>(edit lanes, handful, edit scores)
+    :best(2) => @roll_best<2>(edit lanes, handful, edit scores)
+    :best(3) => @roll_best<3>(edit lanes, handful, edit scores)
+    :best(4) => @roll_best<4>(edit lanes, handful, edit scores)
+    :best(_) => @roll_best<max_kept>(edit lanes, handful, edit scores)
   }
 }
 
@@ -62,29 +60,22 @@ simd fn Cup.roll_all(
   edit lanes: Lanes,
   handful: Handful,
   scorer: any Scorer,
-  bonus: i32,
   edit scores: Row,
 ) {
-  @roll_and_reroll(edit lanes, handful, scorer, bonus, edit scores)
+  @roll_and_reroll(edit lanes, handful, scorer, edit scores)
   while rows.has_any(@chaining) { @chain_round(edit lanes, handful, scorer, edit scores) }
 }
 
-simd fn Cup.roll_best<kept>(
-  edit self,
-  edit lanes: Lanes,
-  handful: Handful,
-  bonus: i32,
-  edit scores: Row,
-) {
+simd fn Cup.roll_best<kept>(edit self, edit lanes: Lanes, handful: Handful, edit scores: Row) {
   (best, sides) = (Best<kept> {}, i32(handful.sides))
   if handful.chain?.compounds != true {
-    @roll_all(edit lanes, handful, best, bonus, edit scores)
+    @roll_all(edit lanes, handful, best, edit scores)
     return @add_best<kept>(lanes.active, sides, edit scores)
   }
 
   // The dice that compound are tied, and above all the others. So the best dice add up to the best
   // rolls of each round, and a round with few enough dice needn't be ranked at all.
-  @roll_and_reroll(edit lanes, handful, best, bonus, edit scores)
+  @roll_and_reroll(edit lanes, handful, best, edit scores)
   @add_best<kept>(lanes.active, sides, edit scores)
   crowded = rows.compare(:above, @chaining, group => (@chained[group], vectors.all(i32(kept))))
   @chaining = rows.without(@chaining, crowded)
@@ -125,18 +116,17 @@ inline fn Cup.roll_and_reroll<S: Scorer>(
   edit lanes: Lanes,
   handful: Handful,
   scorer: S,
-  bonus: i32,
   edit scores: Row,
 ) {
   reroll = handful.reroll else {
     if handful.chain is none {
-      return @first_round<S, nothing>(edit lanes, handful, scorer, bonus, edit scores)
+      return @first_round<S, nothing>(edit lanes, handful, scorer, edit scores)
     }
 
-    return @first_round<S, chains>(edit lanes, handful, scorer, bonus, edit scores)
+    return @first_round<S, chains>(edit lanes, handful, scorer, edit scores)
   }
 
-  @first_round<S, chains_and_rerolls>(edit lanes, handful, scorer, bonus, edit scores)
+  @first_round<S, chains_and_rerolls>(edit lanes, handful, scorer, edit scores)
   while rows.has_any(@rerolling) {
     if reroll.repeats {
       lanes.spend_pass(@rerolling)
@@ -203,7 +193,6 @@ simd fn Cup.first_round<S: Scorer, watched>(
   edit lanes: Lanes,
   handful: Handful,
   scorer: S,
-  bonus: i32,
   edit scores: Row,
 ) {
   hint.no_inline()
@@ -220,7 +209,7 @@ simd fn Cup.first_round<S: Scorer, watched>(
 
     lanes.streams[group] = hand.stream
     @sizes[group] = counts
-    vectors.update(edit scores[group], picks, vectors.all(bonus))
+    vectors.update(edit scores[group], picks, vectors.all(handful.bonus))
     @end_round(group, picks, hand, counts, edit scores)
   })
 }

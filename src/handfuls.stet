@@ -4,10 +4,10 @@
 // then explode or compound. Its dice are all alike, so only the number that are due in each round
 // matters. And faces rise with their random bits, so a test of a face can be made on the bits.
 import ./dice { Sides }
-import ./procedure { Change, Choice, FaceTest, Number, Pool }
+import ./procedure { Change, Choice, FaceTest, Number, Comparison, Term }
 import ./trial { Setup }
 
-pub data Handful { sides: Sides, reroll: Reroll?, chain: Chain?, score: Score }
+pub data Handful { sides: Sides, reroll: Reroll?, chain: Chain?, score: Score, bonus: i32 = 0 }
 
 pub data Reroll { below_bits: u32, repeats: Bool }
 pub data Chain { from_bits: u32, compounds: Bool }
@@ -27,8 +27,36 @@ pub fn recognize(number: Number, setup: Setup) -> (Number, Handful)? {
     :total(:changed(:rolled(count, sides), changes))
       | :size(:changed(:rolled(count, sides), changes)) =>
         (count, try describe(count, sides, changes, number is :size(_), setup))
+    :chain(first, terms) => {
+      (count, handful) = try recognize(first, setup)
+      (count, try handful.plus(terms, setup))
+    }
     else => none
   }
+}
+
+// Takes in terms such as `+ 3`.
+fn Handful.plus(self, terms: [Term], setup: Setup) -> Handful? {
+  var handful = self
+  for term in terms {
+    :literal(value) = term.operand else return none
+    handful.bonus = match term.operator {
+      :add => try handful.bonus.checked_add(value)
+      :subtract => try handful.bonus.checked_sub(value)
+      else => return none
+    }
+
+    if handful.largest_score(setup) + handful.bonus > i32.max_value() { return none }
+  }
+
+  handful
+}
+
+// Returns the bits that pass a condition such as `d20 + 5 >= 13`, which is about one plain die.
+pub fn recognize_check(left: Number, comparison: Comparison, right: Number, setup: Setup) -> Cut? {
+  (:literal(1), die) = try recognize(left, setup) else return none
+  Handful { reroll: none, chain: none, score: :total, .. } = die else return none
+  cut_at(comparison, (try constant(right)) - die.bonus, die.sides)
 }
 
 fn constant(number: Number) -> Int? {
@@ -75,8 +103,8 @@ fn describe(
   if handful.largest_score(setup) > i32.max_value() { none } else { handful }
 }
 
-// No trial's score gets above this, even on its way to being stopped.
-pub fn Handful.largest_score(self, setup: Setup) -> Int {
+// No trial's score gets above this before its bonus, even on its way to being stopped.
+fn Handful.largest_score(self, setup: Setup) -> Int {
   rounds = match @chain {
     none => 1
     some(chain) => if chain.compounds { setup.loop_limit + 1 } else { 2 }
@@ -85,13 +113,15 @@ pub fn Handful.largest_score(self, setup: Setup) -> Int {
   setup.dice_limit * @sides * rounds
 }
 
-// Returns none unless the test divides the faces into a low run and a high one.
 fn cut(test: FaceTest, sides: Sides) -> Cut? {
-  (comparison, face): (procedure.Comparison, Int) = match test {
-    :top_face => (:at_least, sides)
-    :compared(comparison, number) => (comparison, try constant(number))
+  match test {
+    :top_face => cut_at(:at_least, sides, sides)
+    :compared(comparison, number) => cut_at(comparison, try constant(number), sides)
   }
+}
 
+// Returns none unless the comparison divides the faces into a low run and a high one.
+fn cut_at(comparison: Comparison, face: Int, sides: Sides) -> Cut? {
   (is_high, boundary) = match comparison {
     :at_least => (true, face)
     :above => (true, face + 1)

@@ -1,6 +1,8 @@
 // A batch of trials, one in each lane: their streams, which of them are taking part in the current
 // step, and how they ended.
+import hint
 import ./generators { Generator, Seeder }
+import ./handfuls { Cut }
 import ./rows { Lane, Mask, Row, group_count, lane_count, nobody }
 import ./trial { Setup, Stop, TrialNumber }
 import ./vectors { width }
@@ -38,6 +40,20 @@ pub simd fn Lanes.begin(edit self, first: TrialNumber, count: Int) {
 
 // Makes the selected lanes the active ones, apart from those whose trials have ended.
 pub inline fn Lanes.activate(edit self, mask: Mask) { @active = rows.both(mask, @running) }
+
+// Rolls a die in the active lanes, and makes those wait where it's on the wrong side of the cut.
+pub simd fn Lanes.narrow_by_die(edit self, cut: Cut) {
+  hint.no_inline()
+  :from(boundary) | :below(boundary) = cut
+  high = rows.select(@active, (group, picks) => {
+    var stream = @streams[group]
+    bits = stream.draw(picks)
+    @streams[group] = stream
+    generators.reaching(picks, bits, boundary)
+  })
+
+  @active = if cut is :from(_) { high } else { rows.without(@active, high) }
+}
 
 // Ends the active lanes' trials.
 pub inline fn Lanes.finish(edit self) {

@@ -47,13 +47,13 @@ pub simd fn Machine.run(edit self, program: Program, first: TrialNumber, count: 
       :set(into, value) => @registers.set(into, @lanes.active, value)
       :apply(into, operator, left, right) =>
         @registers.apply(edit @lanes, into, operator, left, right)
-      :roll_handful(into, size, handful, bonus) => {
+      :roll_handful(into, size, handful) => {
         match size {
           :constant(dice) => @cup.fill(edit @lanes, dice)
           :register(row) => @cup.fill_each(edit @lanes, @registers.rows[row])
         }
 
-        @cup.roll(edit @lanes, handful, bonus, edit @registers.rows[into])
+        @cup.roll(edit @lanes, handful, edit @registers.rows[into])
       }
       :finish => @lanes.finish()
       :roll(size, sides) =>
@@ -83,6 +83,7 @@ pub simd fn Machine.run(edit self, program: Program, first: TrialNumber, count: 
       :fork => @masks.push(@lanes.active)
       :narrow(comparison, left, right) =>
         @lanes.activate(@registers.compare(comparison, @lanes.active, left, right))
+      :narrow_by_die(cut) => @lanes.narrow_by_die(cut)
       :switch => {
         saved = @masks.last() else panic("a switch follows a fork")
         @lanes.activate(rows.without(saved, @lanes.active))

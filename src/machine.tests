@@ -33,6 +33,8 @@ const samples: List<Text> = [
   "(3d4 with 2d6) compound >= 3 keep highest 3 reroll max",
   "(d10)d10 reroll <= 2 repeatedly explode >= 9 count >= 8",
   "matches(5d6 reroll != 6) * 100 / (d4 - 2)",
+  `armor = 13; edge = -2; if d20 + 5 - edge >= armor or d6 - 1 < 2 { result d8 + armor }; edge d6`,
+  "d6 + 2147483643 - 5",
   "d2 == 1 and d3 > 1 or not d4 < 3",
   "3d100000 drop lowest * (d3 * 7000) + d(d3 - 1)",
   "(2147483646 + d2) - (d3 - 2) + (-2147483647 - d2) / (d3 - 2)",
@@ -74,12 +76,13 @@ fn any_comparison() -> Text { sim.one_of(["==", "!=", "<", "<=", ">", ">="]) }
 fn any_number(depth: Int) -> Text {
   if depth == 0 { return any_atom(0) }
   (left, right) = (any_atom(depth), "({any_number(depth - 1)})")
-  match Sim.below(8) {
+  match Sim.below(9) {
     0 | 1 => "{left} {sim.one_of(["+", "-", "*", "/"])} {right}"
     2 => "{left} {any_comparison()} {right}"
     3 => "{sim.one_of(["", "not "])}{left} {sim.one_of(["and", "or"])} {right}"
     4 => "{sim.one_of(["min", "max"])}({left}, {right})"
     5 => "{sim.one_of(["size", "matches"])}({any_pool(depth - 1)})"
+    6 => "d{1 + Sim.below(6)} {sim.one_of(["+", "-"])} {any_atom(0)} {any_comparison()} {left}"
     else => any_pool(depth - 1)
   }
 }

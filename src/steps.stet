@@ -3,7 +3,8 @@
 //
 // All lanes go through the same steps. A condition doesn't choose a path: it narrows the mask, and
 // the other lanes wait until the paths rejoin. Steps are only skipped when no lane needs them.
-import ./handfuls { Handful }
+import ./constants
+import ./handfuls { Cut, Handful }
 import ./trial { Setup }
 import ./procedure { Change, Choice, Clause, Comparison, End, FaceTest, Number, Operator, Pool }
 import ./procedure { Procedure, Slot, Statement, Term }
@@ -25,7 +26,7 @@ pub type Step =
   // Numbers
   | set(into: Register, value: Operand)
   | apply(into: Register, operator: Operator, left: Operand, right: Operand)
-  | roll_handful(into: Register, count: Operand, handful: Handful, bonus: i32)
+  | roll_handful(into: Register, count: Operand, handful: Handful)
   | finish
   // Pools
   | roll(count: Operand, sides: Operand)
@@ -44,6 +45,7 @@ pub type Step =
   // Masks
   | fork  // saves the mask
   | narrow(Comparison, Operand, Operand)  // the lanes where this is false wait
+  | narrow_by_die(Cut)  // rolls a die, and the lanes where it fails wait
   | switch  // the saved lanes that were waiting run, and the rest wait
   | rejoin  // restores the saved mask
   | forget  // drops the saved mask
@@ -57,7 +59,7 @@ pub type Faces = top_face | compared(Comparison, Operand)
 pub fn compile(procedure: Procedure, setup: Setup) -> Program {
   result = procedure.number_slots
   var compiler = Compiler { setup, result, registers: result + 1 }
-  compiler.block(procedure.body, result + 1)
+  compiler.block(constants.fold(procedure), result + 1)
   Program {
     setup,
     steps: compiler.steps,
@@ -184,6 +186,10 @@ fn Compiler.compare(
   right: Number,
   free: Register,
 ) {
+  if handfuls.recognize_check(left, comparison, right, @setup) is some(cut) {
+    return @steps.push(:narrow_by_die(cut))
+  }
+
   first = @number(left, free)
   second = @number(right, free + 1)
   @steps.push(:narrow(comparison, first, second))
@@ -199,7 +205,7 @@ fn Compiler.number_into(edit self, into: Register, number: Number, free: Registe
   @registers = max(@registers, into + 1)
   if handfuls.recognize(number, @setup) is some((count, handful)) {
     size = @number(count, free)
-    @steps.push(:roll_handful(into, size, handful, 0))
+    @steps.push(:roll_handful(into, size, handful))
     return :register(into)
   }
 
