@@ -40,6 +40,36 @@ pub inline fn Seeder.next(edit self) -> Generator {
   }
 }
 
+// New streams, word by word, so that they can be dealt from any position. `size` leaves room to
+// read a whole vector after the last.
+pub type Deck<size> { words: [[i32; size]; 4] }
+
+pub fn Deck.new<size>() -> Deck<size> { Deck { words: [[0; size]; 4] } }
+
+pub inline fn Deck.put(edit self, at: Size, generator: Generator) {
+  require at + width <= size
+
+  for lane in 0..width { @words[0][at + lane] = generator.a[lane] }
+  for lane in 0..width { @words[1][at + lane] = generator.b[lane] }
+  for lane in 0..width { @words[2][at + lane] = generator.b_xor_c[lane] }
+  for lane in 0..width { @words[3][at + lane] = generator.unrotated_d[lane] }
+}
+
+// Gives each picked lane the stream at `at` plus its rank.
+pub inline fn Deck.deal(self, at: Size, ranks: Vector, picks: Picks, edit generator: Generator) {
+  require at + width <= size
+
+  vectors.update(edit generator.a, picks, @word(0, at, ranks))
+  vectors.update(edit generator.b, picks, @word(1, at, ranks))
+  vectors.update(edit generator.b_xor_c, picks, @word(2, at, ranks))
+  vectors.update(edit generator.unrotated_d, picks, @word(3, at, ranks))
+}
+
+inline fn Deck.word(self, word: Size, at: Size, ranks: Vector) -> Vector {
+  next = vectors.of(lane => @words[word][at + lane])
+  vectors.of(lane => next[Int(ranks[lane] & (width - 1))])
+}
+
 inline fn rotate(vector: Vector, by: Int) -> Vector {
   vectors.of(lane => i32.wrap(u32.wrap(vector[lane]).rotate_left(by)))
 }

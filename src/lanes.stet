@@ -1,7 +1,7 @@
 // A batch of trials, one in each lane: their streams, which of them are taking part in the current
 // step, and how they ended.
 import hint
-import ./generators { Generator, Seeder }
+import ./generators { Deck, Generator, Seeder }
 import ./handfuls { Cut }
 import ./rows { Lane, Mask, Row, group_count, lane_count, nobody }
 import ./trial { Setup, Stop, TrialNumber }
@@ -14,28 +14,53 @@ pub type Lanes {
   pub readonly running: Mask = nobody,  // with a trial that hasn't ended
   pub readonly finished: Mask = nobody,  // with a result
   pub readonly stopped: List<Mask> = List.filled(Stop.all.size, nobody),  // for each Stop
-  first_trial: TrialNumber = 1,
   next_trial: Int = 1,
+  trials: Box<Row> = Box.of(rows.zeros),  // the low 32 bits of each one's number
+  deck: Box<Deck<lane_count + width>> = Box.of(Deck<lane_count + width>()),
   passes: Box<Row> = Box.of(rows.zeros),
   pub streams: Box<[Generator; group_count]> = Box.of([generators.idle; group_count]),
 }
 
 pub fn Lanes.new(setup: Setup) -> Lanes { Lanes { setup } }
 
-// Begins `count` trials, from `first` on. Any lanes that are left over wait throughout.
-pub simd fn Lanes.begin(edit self, first: TrialNumber, count: Int) {
-  require 0 <= count <= lane_count
+// Begins `count` trials, from `first` on, in lanes that aren't running one, and makes those the
+// active lanes. The trials that are running have to be the latest before `first`.
+pub simd fn Lanes.begin(edit self, first: Int, count: Size) {
+  require count <= lane_count - rows.count(@running)
 
-  fresh = rows.mask_of(group => u16((1 << (count - group * width).clamp(0, width)) - 1))
+  hint.no_inline()
+  @active = rows.first_lanes(rows.without(rows.everyone, @running), count)
+  if rows.has_any(@running) { @fill_gaps(first, count) } else { @fill(first, count) }
+  @next_trial = first + count
+  (@running, @finished) = (rows.either(@running, @active), nobody)
+  @stopped.fill(nobody)
+}
+
+inline fn Lanes.fill(edit self, first: Int, count: Size) {
   var seeder = Seeder(@setup.seed, u64(first))
+  var trials = vectors.of(lane => i32.wrap(first) +% i32(lane))
   for group in 0..count.ceil_div(width) {
     @streams[group] = seeder.next()
-    @passes[group] = vectors.zero
+    (@trials[group], @passes[group]) = (trials, vectors.zero)
+    trials = vectors.add(trials, vectors.all(width))
   }
+}
 
-  (@first_trial, @next_trial) = (first, first + count)
-  (@active, @running, @finished) = (fresh, fresh, nobody)
-  @stopped.fill(nobody)
+// Seeding costs as much as several dice, so it's done in full vectors, which are then dealt out.
+inline fn Lanes.fill_gaps(edit self, first: Int, count: Size) {
+  var seeder = Seeder(@setup.seed, u64(first)), dealt: Size = 0
+  for at in 0..count by width { @deck.put(at, seeder.next()) }
+  rows.each_group(@active, (group, picks) => {
+    ranks = vectors.ranks(picks)
+    @deck.deal(dealt, ranks, picks, edit @streams[group])
+    vectors.update(
+      edit @trials[group],
+      picks,
+      vectors.add(ranks, vectors.all(i32.wrap(first + dealt))),
+    )
+    vectors.update(edit @passes[group], picks, vectors.zero)
+    dealt += picks.count_ones()
+  })
 }
 
 // Makes the selected lanes the active ones, apart from those whose trials have ended.
@@ -89,10 +114,19 @@ pub simd fn Lanes.check_sizes(edit self, sizes: Row) {
   @stop(rows.compare(:above, @active, group => (sizes[group], limit)), :dice_limit)
 }
 
-pub inline fn Lanes.trial(self, lane: Lane) -> TrialNumber { @first_trial + lane }
+// A trial spends a pass each time that others begin around it, so the loop limit keeps its age
+// within 31 bits.
+pub inline fn Lanes.trial(self, lane: Lane) -> TrialNumber {
+  @next_trial - Int(i32.wrap(@next_trial) -% rows.get(@trials, lane))
+}
 
 // Returns the earliest trial in the selected lanes, or if there's none, the next that will begin.
 pub simd fn Lanes.earliest(self, mask: Mask) -> Int {
-  group = mask.find_where(picks => picks != 0) else return @next_trial
-  @trial(group * width + mask[group].trailing_zeros())
+  var oldest = vectors.zero
+  rows.each_group(mask, (group, picks) => {
+    ages = vectors.subtract(vectors.all(i32.wrap(@next_trial)), @trials[group])
+    vectors.update(edit oldest, picks, vectors.larger(oldest, ages))
+  })
+
+  @next_trial - Int(vectors.largest(oldest))
 }

@@ -35,11 +35,17 @@ pub inline fn Machine.count(self, edit histogram: Histogram) {
   histogram.add(@lanes, @registers.rows[@result])
 }
 
-// Rolls `count` trials, from `first` on, of the program that the machine was made for.
-pub simd fn Machine.run(edit self, program: Program, first: TrialNumber, count: Int) {
-  require 0 <= count <= lane_count
+// The number of trials that have begun and not ended.
+pub simd fn Machine.running(self) -> Size { rows.count(@lanes.running) }
 
+// Begins `count` more trials, from `first` on, of the program that the machine was made for. Trials
+// may be left running in its main loop, and the next run goes on with them.
+pub simd fn Machine.run(edit self, program: Program, first: Int, count: Size) {
   @lanes.begin(first, count)
+
+  // Refilling has a cost, so it waits until a quarter of the lanes have left the main loop.
+  few = rows.count(@lanes.running) * 3 / 4
+  var newcomers = rows.nobody
   var next: Size = 0
   while next < program.steps.size {
     next += 1
@@ -90,11 +96,23 @@ pub simd fn Machine.run(edit self, program: Program, first: TrialNumber, count: 
       }
       :rejoin => @lanes.activate(@masks.pop() else panic("a rejoin follows a fork"))
       :forget => _ = @masks.pop()
+      :resume => {
+        newcomers = copy @lanes.active
+        @lanes.activate(rows.without(@lanes.running, newcomers))
+      }
+      :admit => @lanes.activate(rows.either(@lanes.active, replace(edit newcomers, rows.nobody)))
+      :loop_or_pause(top) => if rows.count(@lanes.active) > few {
+        next = top
+      } else {
+        @lanes.activate(rows.without(@lanes.running, @lanes.active))
+      }
       :spend_pass => @lanes.spend_pass(@lanes.active)
       :skip_if_idle(target) => if not rows.has_any(@lanes.active) { next = target }
       :jump(target) => next = target
     }
   }
+
+  if rows.has_any(@lanes.active) { panic("the parser lets no roll end without a result") }
 }
 
 inline fn Machine.wanted(self, faces: Faces) -> Wanted {

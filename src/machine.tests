@@ -5,25 +5,39 @@ import ./parser
 import ./replay
 import ./vectors { width }
 
-// Checks that each lane has the ending that its trial has when it's replayed alone, and has drawn
-// just as many dice from the trial's stream. Another batch goes first, to leave its values in the
-// machine.
-fn expect_replays(source: Str, setup: Setup, first: TrialNumber = 1, count: Int = lane_count) {
+// Checks that each trial ends once, as it does when it's replayed alone, and has drawn just as many
+// dice from its stream. With `at_once` lanes in use, later trials take over from earlier ones.
+fn expect_replays(
+  source: Str,
+  setup: Setup,
+  first: TrialNumber = 1,
+  count: Int = 2 * lane_count,
+  at_once: Int = lane_count,
+) {
   procedure = parser.parse(source)
   program = steps.compile(procedure, setup)
-  var machine = Machine(program)
-  machine.run(program, 1000, max(count, 64))
-  machine.run(program, first, count)
-  expect machine.masks.is_empty()
+  var machine = Machine(program), begun = 0, ended = List<Int>()
+  while begun < count or machine.running() > 0 {
+    added = min(at_once - machine.running(), count - begun)
+    machine.run(program, first + begun, added)
+    begun += added
+    expect machine.masks.is_empty()
 
-  for lane in 0..count {
-    alone = replay.replay(procedure, setup, first + lane)
-    var stream = Stream(setup.seed, u64(first + lane))
-    for _ in alone.dice { stream = stream.next() }
-    expect lanes.endings(machine.lanes, machine.registers.rows[program.result], lane)
-      == [alone.ending]
-    expect generators.stream_in(machine.lanes.streams[lane / width], lane % width) == stream
+    for lane in 0..at_once {
+      endings = lanes.endings(machine.lanes, machine.registers.rows[program.result], lane)
+      if endings.is_empty() { continue }
+
+      number = machine.lanes.trial(lane)
+      alone = replay.replay(procedure, setup, number)
+      var stream = Stream(setup.seed, u64(number))
+      for _ in alone.dice { stream = stream.next() }
+      expect endings == [alone.ending]
+      expect generators.stream_in(machine.lanes.streams[lane / width], lane % width) == stream
+      ended.push(number)
+    }
   }
+
+  expect ended.sorted() == List.filled_by(count, index => first + index)
 }
 
 const samples: List<Text> = [
@@ -59,6 +73,11 @@ test "dice that compound until they overflow replay too" {
 
 test "the last trials replay too" {
   expect_replays(samples[0], Setup {}, trial.max_trials - 2, 3)
+}
+
+test "a trial keeps its number when later ones pass 32 bits" {
+  first = each((1 << 31) - 20, (1 << 32) - 20)
+  expect_replays(`n = 0; while d4 > 1 { n = n + 1 }; n`, Setup {}, first, 60, 16)
 }
 
 // These write random procedures over two numbers, x and y, and two pools, p and q.
@@ -125,7 +144,13 @@ fn any_block(depth: Int) -> Text { "\{ {any_statement(depth - 1)} }" }
 
 test "any procedure replays alone" (seed: u64, first: u32, spare_lanes: u8) {
   set_time_limit(120s)
-  source = "x = d4; y = d3 - 1; pool p = 2d4; pool q = (y)d6\n{any_statement(2)}\n"
+  shared = any_statement(0)
+  middle = sim.one_of([
+    any_statement(2),
+    any_statement(2),
+    "{shared}; while d3 > 1 \{ {any_statement(1)}; {shared} }",
+  ])
+  source = "x = d4; y = d3 - 1; pool p = 2d4; pool q = (y)d6\n{middle}\n"
     + "{any_statement(1)}\nx + 7 * y + 31 * p + 101 * (q reroll lowest)"
   trace(source)
   setup = Setup {
@@ -134,7 +159,7 @@ test "any procedure replays alone" (seed: u64, first: u32, spare_lanes: u8) {
     dice_limit: sim.one_of([4, 20, 20]),
   }
 
-  expect_replays(source, setup, Int(first) + 1, 64 - spare_lanes % 64)
+  expect_replays(source, setup, Int(first) + 1, 80, 48 - spare_lanes % 48)
 }
 
 // Writes a pool that's a handful, or nearly one.

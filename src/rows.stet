@@ -15,6 +15,7 @@ pub type Row = [Vector; group_count]
 pub type Mask = [Picks; group_count]
 
 pub const zeros: Row = [vectors.zero; group_count]
+pub const everyone: Mask = [vectors.everyone; group_count]
 pub const nobody: Mask = [0; group_count]
 
 // A number for each lane, which is usually the same in all of them.
@@ -52,6 +53,18 @@ pub inline fn count(mask: Mask) -> Int {
   var total = u16(0)
   for group in 0..group_count { total += u16(mask[group].count_ones()) }
   total
+}
+
+// Returns the first `wanted` lanes that a mask selects.
+pub inline fn first_lanes(mask: Mask, wanted: Size) -> Mask {
+  if count(mask) <= wanted { return mask }
+
+  var left = wanted
+  select(mask, (_, picks) => {
+    taken = vectors.compare(:below, picks, vectors.ranks(picks), vectors.all(i32(left)))
+    left -= taken.count_ones()
+    taken
+  })
 }
 
 // Visits the groups that have a selected lane.

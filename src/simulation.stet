@@ -36,12 +36,12 @@ fn roll_share(program: Program, start: Int, end: Int) -> Tally {
   require 0 <= start <= end
   claim result.trials == end - start
 
-  var machine = Machine(program), histogram = Histogram(), done = start
-  while done < end {
-    count = min(lane_count, end - done)
-    machine.run(program, done + 1, count)
+  var machine = Machine(program), histogram = Histogram(), begun = start
+  while begun < end or machine.running() > 0 {
+    count = min(lane_count - machine.running(), end - begun)
+    machine.run(program, begun + 1, count)
     machine.count(edit histogram)
-    done += count
+    begun += count
   }
 
   tally = histogram.into_tally()

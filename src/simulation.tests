@@ -8,13 +8,23 @@ fn tally_for(source: Str, trials: TrialNumber, setup: Setup = Setup {}) -> Tally
 
 // The sizes leave shares empty, fill their batches exactly, and leave a lane over.
 test "a run counts just what its trials give when they're replayed one by one" {
-  trials = each(1, 31, 2048, 2049, 4200)
+  trials = each(1, 31, 2048, 2049, 4200, share_count * lane_count, share_count * lane_count + 1)
   (source, setup) = ("d4 explode >= 3 / (d4 - 1)", Setup { seed: 9, loop_limit: 2 })
+  expect_replayed(tally_for(source, trials, setup), source, setup, trials)
+}
+
+test "each ending keeps its first trial, though trials end out of order" {
+  source = `n = 0; while d6 > 1 { n = n + 1 }; d40 / (d20 > 1 or n < 5)`
+  setup = Setup { seed: u64(each(1..4)), loop_limit: 15 }
+  tally = roll_share(steps.compile(parser.parse(source), setup), 0, 3000)
+  expect_replayed(tally, source, setup, 3000)
+}
+
+fn expect_replayed(tally: Tally, source: Str, setup: Setup, trials: TrialNumber) {
   procedure = parser.parse(source)
   endings = List.filled_by(trials, index => replay.replay(procedure, setup, index + 1).ending)
-  entries = tally_for(source, trials, setup).entries
-  expect entries.sum(entry => entry.count) == trials
-  for entry in entries {
+  expect tally.entries.sum(entry => entry.count) == trials
+  for entry in tally.entries {
     expect entry.count == endings.count(ending => ending == entry.ending)
     expect endings.find(entry.ending) == entry.first_trial - 1
   }

@@ -50,6 +50,7 @@ pub fn Spread.new(tally: Tally) -> Spread {
   }
 
   outcomes.sort_by(outcome => outcome.value)
+  stopped.sort_by(each => each.first_trial)
   Spread { trials: tally.trials, outcomes, stopped }
 }
 

@@ -33,3 +33,12 @@ test "samples run from the lowest outcome to the highest, and don't repeat" {
   expect List.filled_by(7, count => spread.samples(count).map(outcome => outcome.value))
     == [[], [3], [1, 5], [1, 3, 5], [1, 3, 5], [1, 2, 3, 4, 5], [1, 2, 3, 4, 5]]
 }
+
+test "stopped rolls are listed by their first trials, whichever was counted first" {
+  var tally = Tally()
+  tally.add(Entry { ending: :stopped(:overflow), count: 1, first_trial: 2 })
+  tally.add(Entry { ending: :stopped(:loop_limit), count: 1, first_trial: 3 })
+  tally.add(Entry { ending: :stopped(:loop_limit), count: 1, first_trial: 1 })
+  expect Spread(tally).stopped.map(stopped => (stopped.stop, stopped.first_trial))
+    == [(:loop_limit, 1), (:overflow, 2)]
+}

@@ -52,6 +52,10 @@ pub type Step =
   | spend_pass
   | skip_if_idle(to: Size)
   | jump(to: Size)
+  // The main loop
+  | resume                    // the new trials wait, and those that were paused run
+  | admit                     // the new trials join them
+  | loop_or_pause(top: Size)  // if few lanes are still active, they pause and the others run
 
 pub type Measure = total | size | matches
 pub type Faces = top_face | compared(Comparison, Operand)
@@ -59,7 +63,7 @@ pub type Faces = top_face | compared(Comparison, Operand)
 pub fn compile(procedure: Procedure, setup: Setup) -> Program {
   result = procedure.number_slots
   var compiler = Compiler { setup, result, registers: result + 1 }
-  compiler.block(constants.fold(procedure), result + 1)
+  compiler.procedure(constants.fold(procedure), result + 1)
   Program {
     setup,
     steps: compiler.steps,
@@ -71,6 +75,67 @@ pub fn compile(procedure: Procedure, setup: Setup) -> Program {
 
 // Its methods may use any register from their `free` on as scratch space.
 type Compiler { setup: Setup, steps: List<Step> = [], result: Register, registers: Size }
+
+// The *main loop* is the last outermost one that some trials may need more passes of than others.
+// A batch doesn't wait for its slowest trials there. They pause, while the other lanes finish and
+// begin new trials, which then join them.
+fn Compiler.procedure(edit self, body: [Statement], free: Register) {
+  main = body.find_last_where(is_uneven_loop) else return @block(body, free)
+  before = body[..main]
+  match body[main] {
+    :repeat_while(clause) => {
+      shared = shared_ending(before, clause.body)
+      @block(before[..main - shared], free)
+      top = @open_main_loop(clause.body[..clause.body.size - shared], free)
+      @block(before[main - shared..], free)
+      @narrow(clause.head, true, free)
+      @steps.push(:loop_or_pause(top))
+    }
+    :repeat_times(clause) => {
+      @block(before, free)
+      @assign(free, clause.head, free + 1)
+      top = @open_main_loop(clause.body, free + 1)
+      @count_down(free)
+      @steps.push(:loop_or_pause(top))
+    }
+    else => panic("a loop was found here")
+  }
+
+  @block(body[main + 1..], free)
+}
+
+fn is_uneven_loop(statement: Statement) -> Bool {
+  statement is :repeat_while(_)
+    or (statement is :repeat_times(clause) and clause.head is not :literal(_))
+}
+
+// In `x = d6; while x == 6 { …; x = d6 }`, old trials and new ones can roll `x` together. This
+// returns how many such lines two blocks end with.
+fn shared_ending(first: [Statement], second: [Statement]) -> Size {
+  most = min(first.size, second.size)
+  for shared in 0..most {
+    is_same = match (first[first.size - 1 - shared], second[second.size - 1 - shared]) {
+      (:set_number(slot, a, _), :set_number(other, b, _)) => slot == other and a == b
+      (:set_pool(slot, a, _), :set_pool(other, b, _)) => slot == other and a == b
+      else => false
+    }
+
+    if not is_same { return shared }
+  }
+
+  most
+}
+
+// The body comes first, since trials pause just after the condition. Returns where it begins.
+fn Compiler.open_main_loop(edit self, body: [Statement], free: Register) -> Size {
+  @steps.push(:resume)
+  top = @leave_room()
+  @steps.push(:spend_pass)
+  @block(body, free)
+  @steps[top] = :skip_if_idle(@steps.size)
+  @steps.push(:admit)
+  top
+}
 
 fn Compiler.block(edit self, body: [Statement], free: Register) {
   for statement in body {
@@ -142,13 +207,20 @@ fn Compiler.close_loop(edit self, top: Size, body: [Statement], free: Register) 
 }
 
 fn Compiler.repeat_times(edit self, clause: Clause, free: Register) {
-  left = Operand.register(free)
   @assign(free, clause.head, free + 1)
   @steps.push(:fork)
 
   top = @steps.size
-  @steps.extend([:narrow(:above, left, :constant(0)), :apply(free, :subtract, left, :constant(1))])
+  @count_down(free)
   @close_loop(top, clause.body, free + 1)
+}
+
+fn Compiler.count_down(edit self, counter: Register) {
+  left = Operand.register(counter)
+  @steps.extend([
+    :narrow(:above, left, :constant(0)),
+    :apply(counter, :subtract, left, :constant(1)),
+  ])
 }
 
 // Leaves active only the lanes where the condition is as wanted. A lane waits as soon as its answer

@@ -30,16 +30,29 @@ test "a branch narrows the mask, and the other branch gets the rest" {
   ]
 }
 
-test "a loop goes round until no lane is left in it" {
-  expect steps(`while 1 { result 2 }`) == [
+test "an inner loop goes round until no lane is left in it" {
+  expect steps(`if 1 { while 1 { result 2 } }; 0`)[3..11] == [
     :fork,
     if_one,
-    :skip_if_idle(7),
+    :skip_if_idle(10),
     :spend_pass,
     :set(0, :constant(2)),
     :finish,
-    :jump(1),
+    :jump(4),
     :rejoin,
+  ]
+}
+
+test "new trials join the main loop, at the lines that they share with it" {
+  expect steps(`x = 5; while 1 { x = 6; x = 5 }`) == [
+    :resume,
+    :skip_if_idle(4),
+    :spend_pass,
+    :set(0, :constant(6)),
+    :admit,
+    :set(0, :constant(5)),
+    if_one,
+    :loop_or_pause(1),
   ]
 }
 

@@ -32,6 +32,11 @@ pub inline fn pick_among(picks: Picks, selects: fn(Lane16) -> Bool) -> Picks {
   pick(lane => has(picks, lane) and selects(lane))
 }
 
+// Returns how many picked lanes come before each lane.
+pub inline fn ranks(picks: Picks) -> Vector {
+  of(lane => i32((u32(picks) & ((u32(1) << lane) - 1)).count_ones()))
+}
+
 // Changes only the picked lanes. If that takes one operation, it's one masked instruction.
 pub inline fn update(edit vector: Vector, picks: Picks, values: Vector) {
   vector = of(lane => if has(picks, lane) { values[lane] } else { vector[lane] })
