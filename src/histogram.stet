@@ -1,5 +1,6 @@
 // Counts how batches of trials ended. Common results are counted a vector at a time, on pages, and
 // only the rest go to the tally one by one.
+import hint
 import ./lanes { Lanes }
 import ./rows { Group, Mask, Row, group_count }
 import ./tally { Entry, Tally }
@@ -67,6 +68,7 @@ pub fn Histogram.into_tally(take self) -> Tally {
 
 // Counts those of the selected results that belong here, and leaves the others selected.
 simd fn Page.add(edit self, results: Row, edit left: Mask) {
+  hint.no_inline()
   (base, counted) = (@base, @counted)
   var carries = rows.zeros
   for group in 0..group_count {

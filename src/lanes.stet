@@ -99,6 +99,7 @@ pub inline fn Lanes.stop(edit self, mask: Mask, stop: Stop) {
 
 // Counts a pass of a loop in the selected lanes, and stops those that had none left.
 pub simd fn Lanes.spend_pass(edit self, mask: Mask) {
+  hint.no_inline()
   limit = vectors.all(i32(@setup.loop_limit))
   over = rows.select(mask, (group, picks) => {
     vectors.count_up(edit @passes[group], picks)
@@ -110,6 +111,7 @@ pub simd fn Lanes.spend_pass(edit self, mask: Mask) {
 
 // Stops the lanes whose pools have too many dice.
 pub simd fn Lanes.check_sizes(edit self, sizes: Row) {
+  hint.no_inline()
   limit = vectors.all(i32(@setup.dice_limit))
   @stop(rows.compare(:above, @active, group => (sizes[group], limit)), :dice_limit)
 }

@@ -4,6 +4,7 @@ import ./histogram { Histogram }
 import ./lanes { Lanes }
 import ./measures
 import ./pools { DiceRow, Pools, Wanted }
+import ./procedure { Slot }
 import ./registers { Registers }
 import ./rows { Lane, Mask, lane_count }
 import ./steps { Faces, Measure, Program, Register }
@@ -67,7 +68,7 @@ pub simd fn Machine.run(edit self, program: Program, first: Int, count: Size) {
       :load_pool(slot) => @pools.load(@pool_variables[slot], @lanes.active)
       :store_pool(slot) => @pools.store(edit @pool_variables[slot], @lanes)
       :join => @pools.join(edit @lanes)
-      :measure(into, measure) => @measure(into, measure)
+      :measure(into, measure, variable) => @measure(into, measure, variable)
       :choose_ranked(end, size) =>
         @pools.choose_ranked(@lanes.active, end, @registers.numbers(size))
       :choose_showing(faces) => @pools.choose_showing(@wanted(faces))
@@ -122,14 +123,22 @@ inline fn Machine.wanted(self, faces: Faces) -> Wanted {
   }
 }
 
-inline fn Machine.measure(edit self, into: Register, measure: Measure) {
-  pool = @pools.top()
-  edit answers = @registers.rows[into]
+inline fn Machine.measure(edit self, into: Register, measure: Measure, variable: Slot?) {
+  pool = if variable is some(slot) { @pool_variables[slot][..] } else { @pools.top() }
+  active = @lanes.active
   match measure {
-    :total => @lanes.stop(measures.total(pool, @lanes.active, edit answers), :overflow)
-    :size => measures.size(pool, @lanes.active, edit answers)
-    :matches => measures.matches(pool, @lanes.active, edit answers)
+    :total => @lanes.stop(measures.total(pool, active, edit @registers.rows[into]), :overflow)
+    :total_kept(end, kept) => @lanes.stop(
+      measures.total_kept(pool, end, kept, active, edit @registers.rows[into]),
+      :overflow,
+    )
+    :size => measures.size(pool, active, edit @registers.rows[into])
+    :count(faces) => {
+      wanted = @wanted(faces)
+      measures.count(pool, wanted, active, edit @registers.rows[into])
+    }
+    :matches => measures.matches(pool, active, edit @registers.rows[into])
   }
 
-  @pools.discard()
+  if variable is none { @pools.discard() }
 }

@@ -48,6 +48,7 @@ const samples: List<Text> = [
   "(d10)d10 reroll <= 2 repeatedly explode >= 9 count >= 8",
   "matches(5d6 reroll != 6) * 100 / (d4 - 2)",
   `armor = 13; edge = -2; if d20 + 5 - edge >= armor or d6 - 1 < 2 { result d8 + armor }; edge d6`,
+  "matches(d4 with (d20 + 5)d6) + (4d6 with d8) count != 3",
   "d6 + 2147483643 - 5",
   "d2 == 1 and d3 > 1 or not d4 < 3",
   "3d100000 drop lowest * (d3 * 7000) + d(d3 - 1)",

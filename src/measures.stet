@@ -1,24 +1,81 @@
 // Works out a number from a pool. Each function changes its answers only in the selected lanes.
-import ./pools { DiceRow }
+import hint
+import ./handfuls { Kept, max_kept }
+import ./pools { DiceRow, Wanted }
+import ./procedure { Comparison, End }
+import ./scorers { Best, Scorer }
 import ./rows { Group, Mask, Row }
-import ./vectors { Vector, zero }
+import ./vectors { Picks, Vector, zero }
 
-// Returns the lanes whose totals overflowed. No face is negative, so a sum of two has wrapped just
-// when it is.
+// Gives each small size of pool its own copy of a loop, in which the dice are unrolled.
+inline fn by_size(pool: [DiceRow], measure: fn(Size)) {
+  match pool.size {
+    2 => measure(2)
+    3 => measure(3)
+    4 => measure(4)
+    5 => measure(5)
+    else => measure(pool.size)
+  }
+}
+
+// No face is negative, so a sum of two has wrapped just when it is. `signs` has such sums' bits.
+data Sum { totals: Vector = zero, signs: Vector = zero }
+
+inline fn Sum.add(edit self, picks: Picks, faces: Vector) {
+  vectors.add_to(edit @totals, picks, faces)
+  @signs = vectors.either(@signs, @totals)
+}
+
+// Returns the lanes that overflowed.
+inline fn Sum.store(self, picks: Picks, edit answers: Vector) -> Picks {
+  vectors.update(edit answers, picks, @totals)
+  vectors.compare(:below, picks, @signs, zero)
+}
+
+// Returns the lanes whose totals overflowed.
 pub simd fn total(pool: [DiceRow], mask: Mask, edit answers: Row) -> Mask {
+  hint.no_inline()
+  var overflows = rows.nobody
+  by_size(pool, dice => rows.each_group(mask, (group, picks) => {
+    var sum = Sum {}
+    for at in 0..dice { sum.add(pool[at].present[group], pool[at].faces[group]) }
+    overflows[group] = sum.store(picks, edit answers[group])
+  }))
+
+  overflows
+}
+
+// Adds up only the highest or lowest dice, and returns the lanes where that overflowed.
+pub fn total_kept(pool: [DiceRow], end: End, kept: Kept, mask: Mask, edit answers: Row) -> Mask {
+  match kept {
+    1 => total_of<1>(pool, end, mask, edit answers)
+    2 => total_of<2>(pool, end, mask, edit answers)
+    3 => total_of<3>(pool, end, mask, edit answers)
+    4 => total_of<4>(pool, end, mask, edit answers)
+    else => total_of<max_kept>(pool, end, mask, edit answers)
+  }
+}
+
+simd fn total_of<kept>(pool: [DiceRow], end: End, mask: Mask, edit answers: Row) -> Mask {
   rows.select(mask, (group, picks) => {
-    var totals = zero, signs = zero
+    var best = Best<kept> {}, sum = Sum {}
     for row in pool {
-      vectors.add_to(edit totals, row.present[group], row.faces[group])
-      signs = vectors.either(signs, totals)
+      best.add(row.present[group], turned(row.faces[group], end), max_kept)
     }
 
-    vectors.update(edit answers[group], picks, totals)
-    vectors.compare(:below, picks, signs, zero)
+    for place in 0..kept { sum.add(vectors.everyone, turned(best.highest[place], end)) }
+    sum.store(picks, edit answers[group])
   })
 }
 
+// Best ranks numbers without their signs, so negating the faces puts the lowest first, and gaps
+// last.
+inline fn turned(faces: Vector, end: End) -> Vector {
+  if end is :lowest { vectors.subtract(zero, faces) } else { faces }
+}
+
 pub simd fn size(pool: [DiceRow], mask: Mask, edit answers: Row) {
+  hint.no_inline()
   rows.update(edit answers, mask, group => {
     var sizes = zero
     for row in pool { vectors.count_up(edit sizes, row.present[group]) }
@@ -26,13 +83,94 @@ pub simd fn size(pool: [DiceRow], mask: Mask, edit answers: Row) {
   })
 }
 
+// Counts the dice that show a wanted face.
+pub simd fn count(pool: [DiceRow], wanted: Wanted, mask: Mask, edit answers: Row) {
+  hint.no_inline()
+  if wanted is :compared(comparison, :same(value)) {
+    (first, length) = run_of_faces(comparison, value)
+    return by_size(pool, dice => rows.update(edit answers, mask, group => {
+      var counts = zero
+      for at in 0..dice {
+        faces = pool[at].faces[group]
+        vectors.count_up(
+          edit counts,
+          vectors.pick_among(
+            pool[at].present[group],
+            lane => u32.wrap(faces[lane]) -% first < length,
+          ),
+        )
+      }
+
+      counts
+    }))
+  }
+
+  rows.update(edit answers, mask, group => {
+    var counts = zero
+    for row in pool {
+      vectors.count_up(
+        edit counts,
+        wanted.picks(group, row.present[group], row.faces[group], row.sides.at(group)),
+      )
+    }
+
+    counts
+  })
+}
+
+// Returns the first face that passes a comparison, and how many in a row do. The run may wrap.
+fn run_of_faces(comparison: Comparison, value: i32) -> (u32, u32) {
+  face = u32(max(value, 0))
+  match comparison {
+    :equal => (face, 1)
+    :different => (face + 1, u32.max_value())
+    :below => (0, face)
+    :at_most => (0, face + 1)
+    :above => (face + 1, 1 << 31)
+    :at_least => (face, 1 << 31)
+  }
+}
+
+// Above this many dice, it's quicker to go through their faces than their pairs.
+const max_paired = 16
+
 // Finds the most dice that show one face.
 pub simd fn matches(pool: [DiceRow], mask: Mask, edit answers: Row) {
+  hint.no_inline()
+  if pool.size <= max_paired {
+    return by_size(
+      pool,
+      dice => rows.update(edit answers, mask, group => matches_by_pair(pool, dice, group)),
+    )
+  }
+
   var column = List<Vector>()
   rows.update(edit answers, mask, group => {
     copy_column(pool, mask, group, edit column)
     matches_by_face(column)
   })
+}
+
+inline fn matches_by_pair(pool: [DiceRow], dice: Size, group: Group) -> Vector {
+  var most = zero
+  for at in 0..dice {
+    var same = vectors.all(1)
+    for later in at + 1..dice {
+      vectors.count_up(
+        edit same,
+        vectors.compare(
+          :equal,
+          pool[later].present[group],
+          pool[at].faces[group],
+          pool[later].faces[group],
+        ),
+      )
+    }
+
+    vectors.update(edit most, pool[at].present[group], vectors.larger(most, same))
+  }
+
+  most
 }
 
 // Copies a group's faces, to go through them several times. A gap or a waiting lane gets 0.
@@ -47,7 +185,7 @@ pub inline fn copy_column(pool: [DiceRow], mask: Mask, group: Group, edit column
 inline fn matches_by_face(column: [Vector]) -> Vector {
   var most = zero, ceiling = vectors.all(i32.max_value())
   loop {
-    var face = zero, count = zero
+    var face = zero, same = zero
     for faces in column {
       lower = vectors.pick(lane => faces[lane] <= ceiling[lane])
       vectors.update(edit face, lower, vectors.larger(face, faces))
@@ -56,10 +194,10 @@ inline fn matches_by_face(column: [Vector]) -> Vector {
     found = vectors.pick(lane => face[lane] > 0)
     if found == 0 { return most }
     for faces in column {
-      vectors.count_up(edit count, vectors.compare(:equal, found, faces, face))
+      vectors.count_up(edit same, vectors.compare(:equal, found, faces, face))
     }
 
-    most = vectors.larger(most, count)
+    most = vectors.larger(most, same)
     ceiling = vectors.subtract(face, vectors.all(1))
   }
 }

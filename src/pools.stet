@@ -3,6 +3,7 @@
 // Lanes can have different numbers of dice, so a pool is a run of rows with gaps. Dropping a die
 // leaves a gap, and a new die goes in a new row. That way each lane sees its own dice in the same
 // order as it would alone.
+import hint
 import ./dice
 import ./lanes { Lanes }
 import ./measures
@@ -50,6 +51,7 @@ pub inline fn Wanted.picks(
 }
 
 simd fn Wanted.selects(self, row: DiceRow) -> Mask {
+  hint.no_inline()
   faces = row.faces
   match self {
     :top_face => rows.compare(:equal, row.present, group => (faces[group], row.sides.at(group)))
@@ -71,6 +73,7 @@ inline fn lanes_where(mask: Mask, numbers: Numbers, passes: fn(i32) -> Bool) -> 
 
 // Pushes a pool of new dice.
 pub simd fn Pools.roll(edit self, edit lanes: Lanes, counts: Numbers, sides: Numbers) {
+  hint.no_inline()
   limit = i32(lanes.setup.dice_limit)
   lanes.stop(lanes_where(lanes.active, sides, n => (n < 1) | (n > dice.max_sides)), :impossible_die)
   lanes.stop(lanes_where(lanes.active, counts, n => n > limit), :dice_limit)
@@ -86,6 +89,7 @@ pub simd fn Pools.roll(edit self, edit lanes: Lanes, counts: Numbers, sides: Num
 
 // Adds a new die to the top pool, in the selected lanes.
 simd fn Pools.add_die(edit self, edit lanes: Lanes, mask: Mask, sides: Numbers) {
+  hint.no_inline()
   var faces = @new_row()
   edit streams = lanes.streams
   rows.each_group(mask, (group, picks) => {
@@ -97,6 +101,7 @@ simd fn Pools.add_die(edit self, edit lanes: Lanes, mask: Mask, sides: Numbers) 
 
 // Pushes the active lanes' dice from a variable.
 pub simd fn Pools.load(edit self, variable: [DiceRow], active: Mask) {
+  hint.no_inline()
   @starts.push(@dice.size)
   for row in variable {
     present = rows.both(row.present, active)
@@ -109,6 +114,7 @@ pub simd fn Pools.load(edit self, variable: [DiceRow], active: Mask) {
 
 // Pops a pool into a variable. The waiting lanes keep the dice that they had there.
 pub simd fn Pools.store(edit self, edit variable: List<DiceRow>, lanes: Lanes) {
+  hint.no_inline()
   @pack_if_sparse(lanes.active)
   waiting = rows.without(lanes.running, lanes.active)
   for edit stored in variable { stored.present = rows.both(stored.present, waiting) }
@@ -150,6 +156,7 @@ inline fn Pools.pack_if_sparse(edit self, active: Mask) {
 }
 
 simd fn Pools.pack(edit self, active: Mask, needed: Size) {
+  hint.no_inline()
   var packed =
     List.filled_by(needed, _ => DiceRow { present: nobody, faces: @new_row(), sides: :same(1) })
   var sides = List.filled(needed, rows.zeros), sizes = [0; rows.lane_count]
@@ -192,6 +199,7 @@ pub fn Pools.choose_showing(edit self, wanted: Wanted) {
 // Chooses each lane's `counts` highest or lowest dice. Nothing is sorted: a lane finds the score of
 // the last die that gets in, and takes the dice above that, and the first of those that equal it.
 pub simd fn Pools.choose_ranked(edit self, active: Mask, end: End, counts: Numbers) {
+  hint.no_inline()
   pool = @dice[@start()..]
   @chosen.clear()
   @chosen.grow_to(pool.size, nobody)
@@ -257,6 +265,7 @@ pub simd fn Pools.filter(edit self, keeps_chosen: Bool) {
 }
 
 pub simd fn Pools.reroll_chosen(edit self, edit lanes: Lanes) {
+  hint.no_inline()
   start = @start()
   for index, chosen in @chosen {
     edit row = @dice[start + index]
@@ -287,6 +296,7 @@ pub fn Pools.reroll_repeatedly(edit self, edit lanes: Lanes, wanted: Wanted) {
 }
 
 pub simd fn Pools.explode(edit self, edit lanes: Lanes, wanted: Wanted) {
+  hint.no_inline()
   var newest = @start(), sizes = rows.zeros
   measures.size(@top(), lanes.active, edit sizes)
   while @begin_round(edit lanes, wanted, newest) {
@@ -305,6 +315,7 @@ pub simd fn Pools.explode(edit self, edit lanes: Lanes, wanted: Wanted) {
 
 // After the first round, `chosen` has the dice whose latest roll was wanted.
 pub simd fn Pools.compound(edit self, edit lanes: Lanes, wanted: Wanted) {
+  hint.no_inline()
   start = @start()
   var is_going = @begin_round(edit lanes, wanted, start)
   while is_going {

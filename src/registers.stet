@@ -1,4 +1,5 @@
 // The machine's numbers, and the arithmetic on them.
+import hint
 import ./lanes { Lanes }
 import ./procedure { Comparison, Operator }
 import ./rows { Group, Mask, Numbers, Row, group_count }
@@ -37,6 +38,7 @@ pub inline fn Registers.numbers(self, operand: Operand) -> Numbers {
 }
 
 pub simd fn Registers.set(edit self, into: Register, mask: Mask, value: Operand) {
+  hint.no_inline()
   _ = @combine(into, mask, value, value, (_, values, _) => (values, 0))
 }
 
@@ -48,6 +50,7 @@ pub simd fn Registers.compare(
   left: Operand,
   right: Operand,
 ) -> Mask {
+  hint.no_inline()
   (first, second) = (@source(left, 0), @source(right, 1))
   all = @rows[..]
   rows.compare(comparison, mask, group => (first.at(all, group), second.at(all, group)))
@@ -80,6 +83,7 @@ pub simd fn Registers.apply(
   left: Operand,
   right: Operand,
 ) {
+  hint.no_inline()
   if operator is :divide {
     lanes.stop(@compare(:equal, lanes.active, right, :constant(0)), :division_by_zero)
   }

@@ -4,7 +4,7 @@
 // All lanes go through the same steps. A condition doesn't choose a path: it narrows the mask, and
 // the other lanes wait until the paths rejoin. Steps are only skipped when no lane needs them.
 import ./constants
-import ./handfuls { Cut, Handful }
+import ./handfuls { Cut, Handful, Kept }
 import ./trial { Setup }
 import ./procedure { Change, Choice, Clause, Comparison, End, FaceTest, Number, Operator, Pool }
 import ./procedure { Procedure, Slot, Statement, Term }
@@ -33,7 +33,7 @@ pub type Step =
   | load_pool(Slot)
   | store_pool(Slot)
   | join
-  | measure(into: Register, measure: Measure)
+  | measure(into: Register, measure: Measure, variable: Slot?)  // of a variable, or pops a pool
   | choose_ranked(End, Operand)
   | choose_showing(Faces)
   | keep_chosen
@@ -57,7 +57,7 @@ pub type Step =
   | admit                     // the new trials join them
   | loop_or_pause(top: Size)  // if few lanes are still active, they pause and the others run
 
-pub type Measure = total | size | matches
+pub type Measure = total | total_kept(End, Kept) | size | count(Faces) | matches
 pub type Faces = top_face | compared(Comparison, Operand)
 
 pub fn compile(procedure: Procedure, setup: Setup) -> Program {
@@ -316,9 +316,35 @@ fn Compiler.chain(
   left
 }
 
+// If the last change only keeps some dice, the measure can often do that as it goes.
 fn Compiler.measure(edit self, into: Register, pool: Pool, measure: Measure, free: Register) {
-  @pool(pool, free)
-  @steps.push(:measure(into, measure))
+  if pool is :changed(base, changes) and changes.last() is some(:keep(choice)) {
+    earlier = changes[..changes.size - 1]
+    if measure is :size and choice is :showing(test) {
+      variable = @pool_to_read(base, earlier, free)
+      faces = @faces(test, free)
+      return @steps.push(:measure(into, :count(faces), variable))
+    }
+
+    if measure is :total
+        and choice is :ranked(end, :literal(count))
+        and Kept.of(count) is some(kept) {
+      variable = @pool_to_read(base, earlier, free)
+      return @steps.push(:measure(into, :total_kept(end, kept), variable))
+    }
+  }
+
+  variable = @pool_to_read(pool, [], free)
+  @steps.push(:measure(into, measure, variable))
+}
+
+// Returns a variable that can be read where it is. Any other pool is put on the stack.
+fn Compiler.pool_to_read(edit self, base: Pool, changes: [Change], free: Register) -> Slot? {
+  if base is :variable(slot) and changes.is_empty() { return slot }
+
+  @pool(base, free)
+  for change in changes { @change(change, free) }
+  none
 }
 
 fn Compiler.pool(edit self, pool: Pool, free: Register) {

@@ -6,9 +6,7 @@ test "a pool is rolled, changed and added up" {
   expect steps("4d6 explode max keep lowest 3") == [
     :roll(:constant(4), :constant(6)),
     :explode(:top_face),
-    :choose_ranked(:lowest, :constant(3)),
-    :keep_chosen,
-    :measure(0, :total),
+    :measure(0, :total_kept(:lowest, 3), none),
     :finish,
   ]
 }
