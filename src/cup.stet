@@ -4,15 +4,15 @@ import hint
 import ./generators { Generator }
 import ./handfuls { Handful, max_kept }
 import ./lanes { Lanes }
-import ./rows { Mask, Row, group_count, nobody }
-import ./scorers { Best, Count, Highest, Scorer, Total }
+import ./rows { Group, Mask, Row, group_count, nobody }
+import ./scorers { Best, Count, Gathered, Scorer, Total, nothing_gathered }
 import ./vectors { Picks, Vector, everyone, zero }
 
 pub type Cup {
   due: Box<Row> = Box.of(rows.zeros),      // dice to roll in the first round, or to reroll
   chained: Box<Row> = Box.of(rows.zeros),  // dice to roll in the chain reaction's next round
   sizes: Box<Row> = Box.of(rows.zeros),
-  highest: Box<[Highest; group_count]> = Box.of([[zero; max_kept]; group_count]),
+  gathered: Box<[Gathered; group_count]> = Box.of([nothing_gathered; group_count]),
   fewest: i32 = 0,       // Every active lane starts with this many dice.
   is_even: Bool = true,  // None starts with more, and `due` isn't filled in.
   rerolling: Mask = nobody,
@@ -46,7 +46,10 @@ pub simd fn Cup.fill_each(edit self, edit lanes: Lanes, counts: Row) {
 pub fn Cup.roll(edit self, edit lanes: Lanes, handful: Handful, edit scores: Row) {
   match handful.score {
     :total => @roll_all(edit lanes, handful, Total { sides: i32(handful.sides) }, edit scores)
-    :count(cut) => @roll_all(edit lanes, handful, Count(cut), edit scores)
+    :count(:from(boundary)) =>
+      @roll_all(edit lanes, handful, Count { boundary, counts_high: true }, edit scores)
+    :count(:below(boundary)) =>
+      @roll_all(edit lanes, handful, Count { boundary, counts_high: false }, edit scores)
     :best(1) => @roll_best<1>(edit lanes, handful, edit scores)
     :best(2) => @roll_best<2>(edit lanes, handful, edit scores)
     :best(3) => @roll_best<3>(edit lanes, handful, edit scores)
@@ -55,54 +58,58 @@ pub fn Cup.roll(edit self, edit lanes: Lanes, handful: Handful, edit scores: Row
   }
 }
 
-simd fn Cup.roll_all(
+simd fn Cup.roll_all<S: Scorer>(
   edit self,
   edit lanes: Lanes,
   handful: Handful,
-  scorer: any Scorer,
+  scorer: S,
   edit scores: Row,
 ) {
-  @roll_and_reroll(edit lanes, handful, scorer, edit scores)
-  while rows.has_any(@chaining) { @chain_round(edit lanes, handful, scorer, edit scores) }
+  if handful.reroll is none and handful.chain is none {
+    return @only_round(edit lanes, handful, scorer, edit scores)
+  }
+
+  @roll_and_reroll(edit lanes, handful, scorer)
+  while rows.has_any(@chaining) { @chain_round(edit lanes, handful, scorer) }
+  bonus = vectors.all(handful.bonus)
+  rows.update(edit scores, lanes.active, group => vectors.add(@score(scorer, group), bonus))
+}
+
+inline fn Cup.score(self, scorer: any Scorer, group: Group) -> Vector {
+  scorer.score(@gathered[group], @sizes[group])
 }
 
 simd fn Cup.roll_best<kept>(edit self, edit lanes: Lanes, handful: Handful, edit scores: Row) {
-  (best, sides) = (Best<kept> {}, i32(handful.sides))
-  if handful.chain?.compounds != true {
-    @roll_all(edit lanes, handful, best, edit scores)
-    return @add_best<kept>(lanes.active, sides, edit scores)
-  }
+  sides = i32(handful.sides)
+  best = Best<kept> { sides }
+  if handful.chain?.compounds != true { return @roll_all(edit lanes, handful, best, edit scores) }
 
   // The dice that compound are tied, and above all the others. So the best dice add up to the best
-  // rolls of each round, and a round with few enough dice needn't be ranked at all.
-  @roll_and_reroll(edit lanes, handful, best, edit scores)
-  @add_best<kept>(lanes.active, sides, edit scores)
-  crowded = rows.compare(:above, @chaining, group => (@chained[group], vectors.all(i32(kept))))
-  @chaining = rows.without(@chaining, crowded)
-  while rows.has_any(@chaining) {
-    @chain_round(edit lanes, handful, Total { sides }, edit scores)
-  }
+  // rolls of each round, and once few enough are going on, they needn't be ranked at all.
+  rows.update(edit scores, lanes.active, _ => vectors.all(handful.bonus))
+  @roll_and_reroll(edit lanes, handful, best)
+  @empty_into(edit scores, lanes.active, best)
 
+  crowded = rows.compare(:above, @chaining, group => (@chained[group], vectors.all(i32(kept))))
+  sparse = rows.without(@chaining, crowded)
   @chaining = crowded
   while rows.has_any(@chaining) {
-    rolling = copy @chaining
-    rows.each_group(rolling, (group, _) => {
-      (@sizes[group], @highest[group]) = (zero, [zero; max_kept])
-    })
-
-    @chain_round(edit lanes, handful, best, edit scores)
-    @add_best<kept>(rolling, sides, edit scores)
+    @chain_round(edit lanes, handful, best)
+    @empty_into(edit scores, crowded, best)
   }
+
+  @chaining = sparse
+  while rows.has_any(@chaining) { @chain_round(edit lanes, handful, Total { sides }) }
+  @empty_into(edit scores, sparse, Total { sides })
 }
 
-simd fn Cup.add_best<kept>(self, mask: Mask, sides: i32, edit scores: Row) {
+// Adds to the scores, and clears what their groups had gathered.
+simd fn Cup.empty_into(edit self, edit scores: Row, mask: Mask, scorer: any Scorer) {
   hint.no_inline()
   rows.each_group(mask, (group, picks) => {
-    vectors.add_to(
-      edit scores[group],
-      picks,
-      scorers.best_total<kept>(@highest[group], sides, @sizes[group]),
-    )
+    vectors.add_to(edit scores[group], picks, @score(scorer, group))
+    scorers.copy_used(scorer, nothing_gathered, edit @gathered[group])
+    @sizes[group] = zero
   })
 }
 
@@ -116,76 +123,131 @@ inline fn Cup.roll_and_reroll<S: Scorer>(
   edit lanes: Lanes,
   handful: Handful,
   scorer: S,
-  edit scores: Row,
 ) {
-  reroll = handful.reroll else {
-    if handful.chain is none {
-      return @first_round<S, nothing>(edit lanes, handful, scorer, edit scores)
-    }
+  reroll = handful.reroll else return @first_round<S, chains>(edit lanes, handful, scorer)
+  @first_round<S, chains_and_rerolls>(edit lanes, handful, scorer)
+  if not reroll.repeats { return @reroll_round<S, chains>(edit lanes, handful, scorer) }
 
-    return @first_round<S, chains>(edit lanes, handful, scorer, edit scores)
-  }
-
-  @first_round<S, chains_and_rerolls>(edit lanes, handful, scorer, edit scores)
   while rows.has_any(@rerolling) {
-    if reroll.repeats {
-      lanes.spend_pass(@rerolling)
-      @reroll_round<S, chains_and_rerolls>(edit lanes, handful, scorer, edit scores)
-    } else {
-      @reroll_round<S, chains>(edit lanes, handful, scorer, edit scores)
-    }
+    lanes.spend_pass(@rerolling)
+    @reroll_round<S, chains_and_rerolls>(edit lanes, handful, scorer)
   }
 }
 
-// One group's dice in one round.
-type Hand<S: Scorer, watched> {
-  stream: Generator,
-  scorer: S,
-  limits: Limits,
-  standing: Vector = zero,  // dice that won't be rerolled
-  chained: Vector = zero,
-}
+// How many of a round's dice won't be rerolled, and how many of those start a chain.
+data Marks { standing: Vector, chained: Vector }
 
 // A die stands if its bits reach `stands_from`, and starts a chain if they're above `chains_above`.
-data Limits { stands_from: u32, chains_above: u32 }
+data Round<S: Scorer, watched> { scorer: S, stands_from: u32, chains_above: u32 }
 
-inline fn Limits.new(handful: Handful) -> Limits {
-  Limits {
+inline fn round_for<S: Scorer, watched>(handful: Handful, scorer: S) -> Round<S, watched> {
+  Round {
+    scorer,
     stands_from: handful.reroll?.below_bits else 0,
     chains_above: if handful.chain is some(chain) { chain.from_bits - 1 } else { u32.max_value() },
   }
 }
 
-inline fn Hand.roll(edit self, picks: Picks, earlier: Int = max_kept) {
-  bits = @stream.draw(picks)
+inline fn Round.roll(
+  self,
+  edit stream: Generator,
+  edit gathered: Gathered,
+  edit marks: Marks,
+  picks: Picks,
+  earlier: Int = max_kept,
+) {
+  bits = stream.draw(picks)
   var standing = picks
   if watched == chains_and_rerolls {
-    standing = generators.reaching(picks, bits, @limits.stands_from)
-    vectors.count_up(edit @standing, standing)
+    standing = generators.reaching(picks, bits, @stands_from)
+    vectors.count_up(edit marks.standing, standing)
   }
 
   if watched != nothing {
-    high = vectors.pick_among(standing, lane => u32.wrap(bits[lane]) > @limits.chains_above)
-    vectors.count_up(edit @chained, high)
+    high = vectors.pick_among(standing, lane => u32.wrap(bits[lane]) > @chains_above)
+    vectors.count_up(edit marks.chained, high)
   }
 
-  @scorer.add(standing, bits, earlier)
-}
-
-// Rolls the same number of dice in each of the picked lanes.
-inline fn Hand.roll_even(edit self, picks: Picks, count: i32) {
-  for _ in 0..count { @roll(picks) }
+  @scorer.add(edit gathered, standing, bits, earlier)
 }
 
 // Rolls until each picked lane has its count, when each has `rolled` dice already.
-inline fn Hand.roll_rest(edit self, picks: Picks, counts: Vector, rolled: i32) {
-  var done = vectors.all(rolled)
-  loop {
-    wanting = vectors.compare(:above, picks, counts, done)
-    if wanting == 0 { break }
-    @roll(wanting)
-    done = vectors.add(done, vectors.all(1))
+inline fn Round.roll_rest(
+  self,
+  edit stream: Generator,
+  edit gathered: Gathered,
+  edit marks: Marks,
+  picks: Picks,
+  counts: Vector,
+  rolled: i32,
+) {
+  var left = vectors.masked(vectors.subtract(counts, vectors.all(rolled)), picks)
+  while vectors.pick(lane => left[lane] > 0) != 0 {
+    @roll(edit stream, edit gathered, edit marks, vectors.pick(lane => left[lane] > 0))
+    left = vectors.subtract(left, vectors.all(1))
   }
+}
+
+// Rolls the dice that the cup was filled with, and passes on each group's hand and counts.
+inline fn roll_filled<S: Scorer, watched>(
+  round: Round<S, watched>,
+  edit stream: Generator,
+  edit gathered: Gathered,
+  edit marks: Marks,
+  picks: Picks,
+  fewest: i32,
+  is_even: Bool,
+  due: Vector,
+) -> Vector {
+  for earlier in 0..max_kept {
+    if earlier < round.scorer.vectors_used() - 1 and earlier < fewest {
+      round.roll(edit stream, edit gathered, edit marks, picks, earlier)
+    }
+  }
+
+  for _ in round.scorer.vectors_used() - 1..Int(fewest) {
+    round.roll(edit stream, edit gathered, edit marks, picks)
+  }
+
+  var counts = vectors.all(fewest)
+  if not is_even {
+    counts = due
+    round.roll_rest(edit stream, edit gathered, edit marks, picks, counts, fewest)
+  }
+
+  counts
+}
+
+simd fn Cup.only_round<S: Scorer>(
+  self,
+  edit lanes: Lanes,
+  handful: Handful,
+  scorer: S,
+  edit scores: Row,
+) {
+  hint.no_inline()
+  round = round_for<S, nothing>(handful, scorer)
+  (fewest, is_even, bonus) = (@fewest, @is_even, vectors.all(handful.bonus))
+  rows.each_group(lanes.active, (group, picks) => {
+    var stream = lanes.streams[group], gathered = [[i32(0); vectors.width]; max_kept]
+    var marks = Marks { standing: vectors.all(0), chained: vectors.all(0) }
+    counts = roll_filled(
+      round,
+      edit stream,
+      edit gathered,
+      edit marks,
+      picks,
+      fewest,
+      is_even,
+      @due[group],
+    )
+    lanes.streams[group] = stream
+    vectors.update(
+      edit scores[group],
+      picks,
+      vectors.add(round.scorer.score(gathered, counts), bonus),
+    )
+  })
 }
 
 simd fn Cup.first_round<S: Scorer, watched>(
@@ -193,24 +255,27 @@ simd fn Cup.first_round<S: Scorer, watched>(
   edit lanes: Lanes,
   handful: Handful,
   scorer: S,
-  edit scores: Row,
 ) {
   hint.no_inline()
-  (limits, fewest, is_even) = (Limits(handful), @fewest, @is_even)
+  round = round_for<S, watched>(handful, scorer)
+  (fewest, is_even) = (@fewest, @is_even)
   (@rerolling, @chaining) = (nobody, nobody)
   rows.each_group(lanes.active, (group, picks) => {
-    var hand = Hand<S, watched> { stream: lanes.streams[group], scorer, limits }
-    var counts = vectors.all(fewest)
-    hand.roll_even(picks, fewest)
-    if not is_even {
-      counts = @due[group]
-      hand.roll_rest(picks, counts, fewest)
-    }
-
-    lanes.streams[group] = hand.stream
+    var stream = lanes.streams[group], gathered = [[i32(0); vectors.width]; max_kept]
+    var marks = Marks { standing: vectors.all(0), chained: vectors.all(0) }
+    counts = roll_filled(
+      round,
+      edit stream,
+      edit gathered,
+      edit marks,
+      picks,
+      fewest,
+      is_even,
+      @due[group],
+    )
+    lanes.streams[group] = stream
     @sizes[group] = counts
-    vectors.update(edit scores[group], picks, vectors.all(handful.bonus))
-    @end_round(group, picks, hand, counts, edit scores)
+    @put_down(round, group, picks, gathered, marks, counts)
   })
 }
 
@@ -219,50 +284,41 @@ simd fn Cup.reroll_round<S: Scorer, watched>(
   edit lanes: Lanes,
   handful: Handful,
   scorer: S,
-  edit scores: Row,
 ) {
   hint.no_inline()
-  limits = Limits(handful)
+  round = round_for<S, watched>(handful, scorer)
   rows.each_group(rows.both(replace(edit @rerolling, nobody), lanes.active), (group, picks) => {
-    var hand = Hand<S, watched> {
-      stream: lanes.streams[group],
-      scorer,
-      limits,
-      chained: @chained[group],
-    }
-
+    var stream = lanes.streams[group], gathered = [[i32(0); vectors.width]; max_kept]
+    var marks = Marks { standing: vectors.all(0), chained: vectors.all(0) }
+    marks.chained = @chained[group]
+    scorers.copy_used(scorer, @gathered[group], edit gathered)
     counts = copy @due[group]
-    hand.scorer.resume(@highest[group])
-    hand.roll(picks)
-    hand.roll_rest(picks, counts, 1)
-    lanes.streams[group] = hand.stream
-    @end_round(group, picks, hand, counts, edit scores)
+    round.roll(edit stream, edit gathered, edit marks, picks)
+    round.roll_rest(edit stream, edit gathered, edit marks, picks, counts, 1)
+    lanes.streams[group] = stream
+    @put_down(round, group, lanes.active[group], gathered, marks, counts)
   })
 }
 
-simd fn Cup.chain_round<S: Scorer>(
-  edit self,
-  edit lanes: Lanes,
-  handful: Handful,
-  scorer: S,
-  edit scores: Row,
-) {
+// A lane that isn't `chaining` keeps its count of chained dice for later.
+simd fn Cup.chain_round<S: Scorer>(edit self, edit lanes: Lanes, handful: Handful, scorer: S) {
   hint.no_inline()
-  limits = Limits(handful)
+  round = round_for<S, chains>(handful, scorer)
   lanes.spend_pass(@chaining)
   var largest = zero
   rows.each_group(rows.both(replace(edit @chaining, nobody), lanes.active), (group, picks) => {
-    var hand = Hand<S, chains> { stream: lanes.streams[group], scorer, limits }
+    var stream = lanes.streams[group], gathered = [[i32(0); vectors.width]; max_kept]
+    var marks = Marks { standing: vectors.all(0), chained: vectors.all(0) }
     counts = copy @chained[group]
-    hand.scorer.resume(@highest[group])
-    hand.roll(picks)
-    hand.roll_rest(picks, counts, 1)
-    lanes.streams[group] = hand.stream
+    marks.chained = counts
+    vectors.update(edit marks.chained, picks, zero)
+    scorers.copy_used(scorer, @gathered[group], edit gathered)
+    round.roll(edit stream, edit gathered, edit marks, picks)
+    round.roll_rest(edit stream, edit gathered, edit marks, picks, counts, 1)
+    lanes.streams[group] = stream
     vectors.add_to(edit @sizes[group], picks, counts)
     largest = vectors.larger(largest, @sizes[group])
-    vectors.update(edit hand.chained, ~picks, counts)
-    @end_round(group, picks, hand, counts, edit scores)
-    @chaining[group] &= picks
+    @put_down(round, group, picks, gathered, marks, counts)
   })
 
   if handful.chain?.compounds == false and vectors.largest(largest) > lanes.setup.dice_limit {
@@ -270,25 +326,22 @@ simd fn Cup.chain_round<S: Scorer>(
   }
 }
 
-inline fn Cup.end_round<S: Scorer, watched>(
+// Saves what the next round needs.
+inline fn Cup.put_down<S: Scorer, watched>(
   edit self,
-  group: rows.Group,
+  round: Round<S, watched>,
+  group: Group,
   picks: Picks,
-  hand: Hand<S, watched>,
+  gathered: Gathered,
+  marks: Marks,
   counts: Vector,
-  edit scores: Row,
 ) {
-  var standing = counts
   if watched == chains_and_rerolls {
-    standing = hand.standing
-    @due[group] = vectors.subtract(counts, standing)
-    @rerolling[group] = vectors.compare(:above, picks, counts, standing)
+    @due[group] = vectors.subtract(counts, marks.standing)
+    @rerolling[group] = vectors.compare(:above, picks, counts, marks.standing)
   }
 
-  if watched != nothing {
-    @chained[group] = hand.chained
-    @chaining[group] = vectors.pick(lane => hand.chained[lane] > 0)
-  }
-
-  hand.scorer.end_round(picks, standing, edit scores[group], edit @highest[group])
+  @chained[group] = marks.chained
+  @chaining[group] = vectors.compare(:above, picks, marks.chained, zero)
+  scorers.copy_used(round.scorer, gathered, edit @gathered[group])
 }

@@ -1,6 +1,6 @@
 // The streams of dice.stet, for a vector of trials at once.
 import ./dice { golden_gamma }
-import ./vectors { Picks, Vector, width, xor }
+import ./vectors { Picks, Vector, blend, width, xor }
 
 // A Stream in each lane. It keeps `b ^ c` in place of c, and d from before its rotation, so that
 // each word's last operation is an xor. That can be masked at no cost.
@@ -77,13 +77,17 @@ inline fn rotate(vector: Vector, by: Int) -> Vector {
 // Returns 32 random bits in the picked lanes. The other lanes' streams mustn't move, or a trial's
 // dice would depend on its neighbors.
 pub inline fn Generator.draw(edit self, picks: Picks) -> Vector {
+  (a, b, b_xor_c) = (vectors.load(@a), vectors.load(@b), vectors.load(@b_xor_c))
   d = rotate(@unrotated_d, 11)
-  bits = vectors.add(rotate(vectors.add(@a, d), 7), @a)
-  b = copy @b
-  vectors.update(edit @unrotated_d, picks, xor(b, d))
-  vectors.update(edit @b, picks, xor(@a, @b_xor_c))
-  vectors.update(edit @b_xor_c, picks, xor(b, vectors.of(lane => b[lane] <<% 9)))
-  vectors.update(edit @a, picks, xor(@a, @unrotated_d))
+  unrotated_d = blend(picks, xor(b, d), @unrotated_d)
+  bits = vectors.add(rotate(vectors.add(a, d), 7), a)
+  self = Generator {
+    b: blend(picks, xor(a, b_xor_c), b),
+    b_xor_c: blend(picks, xor(b, vectors.of(lane => b[lane] <<% 9)), b_xor_c),
+    a: blend(picks, xor(a, unrotated_d), a),
+    unrotated_d,
+  }
+
   bits
 }
 

@@ -3,7 +3,7 @@ import hint
 import ./handfuls { Kept, max_kept }
 import ./pools { DiceRow, Wanted }
 import ./procedure { Comparison, End }
-import ./scorers { Best, Scorer }
+import ./scorers
 import ./rows { Group, Mask, Row }
 import ./vectors { Picks, Vector, zero }
 
@@ -58,17 +58,21 @@ pub fn total_kept(pool: [DiceRow], end: End, kept: Kept, mask: Mask, edit answer
 
 simd fn total_of<kept>(pool: [DiceRow], end: End, mask: Mask, edit answers: Row) -> Mask {
   rows.select(mask, (group, picks) => {
-    var best = Best<kept> {}, sum = Sum {}
+    var best = scorers.nothing_gathered, sum = Sum {}
     for row in pool {
-      best.add(row.present[group], turned(row.faces[group], end), max_kept)
+      scorers.rank(
+        edit best,
+        kept,
+        vectors.masked(turned(row.faces[group], end), row.present[group]),
+      )
     }
 
-    for place in 0..kept { sum.add(vectors.everyone, turned(best.highest[place], end)) }
+    for place in 0..kept { sum.add(vectors.everyone, turned(best[place], end)) }
     sum.store(picks, edit answers[group])
   })
 }
 
-// Best ranks numbers without their signs, so negating the faces puts the lowest first, and gaps
+// Numbers are ranked without their signs, so negating the faces puts the lowest first, and gaps
 // last.
 inline fn turned(faces: Vector, end: End) -> Vector {
   if end is :lowest { vectors.subtract(zero, faces) } else { faces }

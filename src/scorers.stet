@@ -1,112 +1,92 @@
 // Scores a handful's dice as they're rolled, in one group of lanes.
 import ./generators
-import ./handfuls { Cut, max_kept }
+import ./handfuls { max_kept }
 import ./vectors { Picks, Vector, zero }
 
-// The random bits of each lane's highest dice so far, from the highest down. A place that no die
-// has filled is 0.
-pub type Highest = [Vector; max_kept]
+// What a group has gathered from its dice so far. It starts as zeros, and a scorer uses its first
+// few vectors.
+pub type Gathered = [Vector; max_kept]
 
-// A scorer starts each round empty, and adds that round's dice to the lanes' scores at its end.
 pub trait Scorer: Plain {
-  // Picks up what an earlier round left.
-  resume(edit self, highest: Highest)
-
   // At most `earlier` dice have come before this one, or else that's `max_kept`.
-  add(edit self, picks: Picks, bits: Vector, earlier: Int)
+  add(self, edit gathered: Gathered, picks: Picks, bits: Vector, earlier: Int)
 
-  // `added` is how many dice each of the picked lanes has added.
-  end_round(self, picks: Picks, added: Vector, edit scores: Vector, edit highest: Highest)
+  // `sizes` is how many dice each lane has added.
+  score(self, gathered: Gathered, sizes: Vector) -> Vector
+
+  vectors_used(self) -> Int
 }
 
-pub data Total { sides: i32, sum: Vector = zero }
+pub data Total { sides: i32 }
 
 pub Total is Scorer {
-  inline fn resume(edit self, _highest: Highest) {}
-
-  inline fn add(edit self, picks: Picks, bits: Vector, _earlier: Int) {
-    vectors.add_to(edit @sum, picks, generators.faces_from_zero(bits, vectors.all(@sides)))
+  inline fn add(self, edit gathered: Gathered, picks: Picks, bits: Vector, _earlier: Int) {
+    vectors.add_to(edit gathered[0], picks, generators.faces_from_zero(bits, vectors.all(@sides)))
   }
 
-  inline fn end_round(
-    self,
-    picks: Picks,
-    added: Vector,
-    edit scores: Vector,
-    edit _highest: Highest,
-  ) {
-    vectors.add_to(edit scores, picks, vectors.add(@sum, added))
+  inline fn score(self, gathered: Gathered, sizes: Vector) -> Vector {
+    vectors.add(gathered[0], sizes)
   }
+
+  inline fn vectors_used(self) -> Int { 1 }
 }
 
-pub type Count { from_bits: u32, counts_low: Bool, high: Vector = zero }
-
-pub fn Count.new(cut: Cut) -> Count {
-  match cut {
-    :from(from_bits) => Count { from_bits, counts_low: false }
-    :below(from_bits) => Count { from_bits, counts_low: true }
-  }
-}
+// Counts the dice whose bits reach a boundary, or else the others.
+pub data Count { boundary: u32, counts_high: Bool }
 
 pub Count is Scorer {
-  inline fn resume(edit self, _highest: Highest) {}
-
-  inline fn add(edit self, picks: Picks, bits: Vector, _earlier: Int) {
-    vectors.count_up(edit @high, generators.reaching(picks, bits, @from_bits))
+  inline fn add(self, edit gathered: Gathered, picks: Picks, bits: Vector, _earlier: Int) {
+    vectors.count_up(edit gathered[0], generators.reaching(picks, bits, @boundary))
   }
 
-  inline fn end_round(
-    self,
-    picks: Picks,
-    added: Vector,
-    edit scores: Vector,
-    edit _highest: Highest,
-  ) {
-    if @counts_low {
-      vectors.add_to(edit scores, picks, vectors.subtract(added, @high))
+  inline fn score(self, gathered: Gathered, sizes: Vector) -> Vector {
+    vectors.of(lane => if @counts_high {
+      gathered[0][lane]
     } else {
-      vectors.add_to(edit scores, picks, @high)
-    }
+      sizes[lane] -% gathered[0][lane]
+    })
   }
+
+  inline fn vectors_used(self) -> Int { 1 }
 }
 
-// This only ranks the dice. `best_total` scores them, once they're all in.
-pub data Best<kept> { highest: [Vector; kept] = [zero; kept] }
+// Gathers the bits of the highest dice, and only works out those faces.
+pub data Best<kept> { sides: i32 }
 
 pub Best<kept> is Scorer {
-  inline fn resume(edit self, highest: Highest) {
-    for place in 0..kept { @highest[place] = highest[place] }
+  inline fn add(self, edit gathered: Gathered, picks: Picks, bits: Vector, earlier: Int) {
+    rank(edit gathered, min(kept, earlier + 1), vectors.masked(bits, picks))
   }
 
-  inline fn add(edit self, picks: Picks, bits: Vector, earlier: Int) {
-    var passed = vectors.masked(bits, picks)
+  inline fn score(self, gathered: Gathered, sizes: Vector) -> Vector {
+    var total = vectors.smaller(sizes, vectors.all(i32(kept)))
     for place in 0..kept {
-      if place <= earlier {
-        held = copy @highest[place]
-        @highest[place] =
-          vectors.of(lane => i32.wrap(max(u32.wrap(held[lane]), u32.wrap(passed[lane]))))
-        passed = vectors.of(lane => i32.wrap(min(u32.wrap(held[lane]), u32.wrap(passed[lane]))))
-      }
+      total = vectors.add(total, generators.faces_from_zero(gathered[place], vectors.all(@sides)))
+    }
+
+    total
+  }
+
+  inline fn vectors_used(self) -> Int { kept }
+}
+
+// Puts unsigned numbers among the first `places` vectors, which run from the highest down.
+pub inline fn rank(edit highest: Gathered, places: Int, added: Vector) {
+  var passed = added
+  for place in 0..max_kept {
+    if place < places {
+      held = copy highest[place]
+      highest[place] =
+        vectors.of(lane => i32.wrap(max(u32.wrap(held[lane]), u32.wrap(passed[lane]))))
+      passed = vectors.of(lane => i32.wrap(min(u32.wrap(held[lane]), u32.wrap(passed[lane]))))
     }
   }
+}
 
-  inline fn end_round(
-    self,
-    _picks: Picks,
-    _added: Vector,
-    edit _scores: Vector,
-    edit highest: Highest,
-  ) {
-    for place in 0..kept { highest[place] = @highest[place] }
+pub inline fn copy_used(scorer: any Scorer, from: Gathered, edit to: Gathered) {
+  for at in 0..max_kept {
+    if at < scorer.vectors_used() { to[at] = from[at] }
   }
 }
 
-// Returns the total of the `kept` highest dice, when the lanes have `sizes` dice.
-pub inline fn best_total<kept>(highest: Highest, sides: i32, sizes: Vector) -> Vector {
-  var total = vectors.smaller(sizes, vectors.all(i32(kept)))
-  for place in 0..kept {
-    total = vectors.add(total, generators.faces_from_zero(highest[place], vectors.all(sides)))
-  }
-
-  total
-}
+pub const nothing_gathered: Gathered = [zero; max_kept]

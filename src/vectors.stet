@@ -37,9 +37,17 @@ pub inline fn ranks(picks: Picks) -> Vector {
   of(lane => i32((u32(picks) & ((u32(1) << lane) - 1)).count_ones()))
 }
 
-// Changes only the picked lanes. If that takes one operation, it's one masked instruction.
+// Reads a vector into a register. A plain name for it would read memory at each use.
+pub inline fn load(vector: Vector) -> Vector { of(lane => vector[lane]) }
+
+// If `picked` takes one operation to work out, this is one masked instruction.
+pub inline fn blend(picks: Picks, picked: Vector, others: Vector) -> Vector {
+  of(lane => if has(picks, lane) { picked[lane] } else { others[lane] })
+}
+
+// Changes only the picked lanes.
 pub inline fn update(edit vector: Vector, picks: Picks, values: Vector) {
-  vector = of(lane => if has(picks, lane) { values[lane] } else { vector[lane] })
+  vector = blend(picks, values, vector)
 }
 
 pub inline fn masked(vector: Vector, picks: Picks) -> Vector {
