@@ -17,11 +17,13 @@ pub type Lanes {
   next_trial: Int = 1,
   trials: Box<Row> = Box.of(rows.zeros),  // the low 32 bits of each one's number
   deck: Box<Deck<lane_count + width>> = Box.of(Deck<lane_count + width>()),
-  passes: Box<Row> = Box.of(rows.zeros),
+  passes_left: List<Mask>,  // in binary, with a mask for each digit, from the lowest
   pub streams: Box<[Generator; group_count]> = Box.of([generators.idle; group_count]),
 }
 
-pub fn Lanes.new(setup: Setup) -> Lanes { Lanes { setup } }
+pub fn Lanes.new(setup: Setup) -> Lanes {
+  Lanes { setup, passes_left: List.filled(setup.loop_limit.bit_width(), nobody) }
+}
 
 // Begins `count` trials, from `first` on, in lanes that aren't running one, and makes those the
 // active lanes. The trials that are running have to be the latest before `first`.
@@ -31,6 +33,14 @@ pub simd fn Lanes.begin(edit self, first: Int, count: Size) {
   hint.no_inline()
   @active = rows.first_lanes(rows.without(rows.everyone, @running), count)
   if rows.has_any(@running) { @fill_gaps(first, count) } else { @fill(first, count) }
+  for place, edit digit in @passes_left {
+    digit = if ((@setup.loop_limit >> place) & 1) == 1 {
+      rows.either(digit, @active)
+    } else {
+      rows.without(digit, @active)
+    }
+  }
+
   @next_trial = first + count
   (@running, @finished) = (rows.either(@running, @active), nobody)
   @stopped.fill(nobody)
@@ -41,7 +51,7 @@ inline fn Lanes.fill(edit self, first: Int, count: Size) {
   var trials = vectors.of(lane => i32.wrap(first) +% i32(lane))
   for group in 0..count.ceil_div(width) {
     @streams[group] = seeder.next()
-    (@trials[group], @passes[group]) = (trials, vectors.zero)
+    @trials[group] = trials
     trials = vectors.add(trials, vectors.all(width))
   }
 }
@@ -58,7 +68,6 @@ inline fn Lanes.fill_gaps(edit self, first: Int, count: Size) {
       picks,
       vectors.add(ranks, vectors.all(i32.wrap(first + dealt))),
     )
-    vectors.update(edit @passes[group], picks, vectors.zero)
     dealt += picks.count_ones()
   })
 }
@@ -99,14 +108,13 @@ pub inline fn Lanes.stop(edit self, mask: Mask, stop: Stop) {
 
 // Counts a pass of a loop in the selected lanes, and stops those that had none left.
 pub simd fn Lanes.spend_pass(edit self, mask: Mask) {
-  hint.no_inline()
-  limit = vectors.all(i32(@setup.loop_limit))
-  over = rows.select(mask, (group, picks) => {
-    vectors.count_up(edit @passes[group], picks)
-    vectors.compare(:above, picks, @passes[group], limit)
-  })
+  var borrowing = mask
+  for edit digit in @passes_left {
+    digit = rows.mask_of(group => digit[group] ^ borrowing[group])
+    borrowing = rows.both(borrowing, digit)
+  }
 
-  @stop(over, :loop_limit)
+  @stop(borrowing, :loop_limit)
 }
 
 // Stops the lanes whose pools have too many dice.

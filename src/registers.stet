@@ -6,29 +6,19 @@ import ./rows { Group, Mask, Numbers, Row, group_count }
 import ./steps { Operand, Register }
 import ./vectors { Picks, Vector }
 
-// Two more rows follow the program's registers, for the constants of the current step.
+// A spare row follows the program's registers, for a constant on the left of an operator.
 pub type Registers { pub rows: List<Row> }
 
 pub fn Registers.new(count: Size) -> Registers {
-  Registers { rows: List.filled(count + 2, rows.zeros) }
+  Registers { rows: List.filled(count + 1, rows.zeros) }
 }
 
-// Where an operand's vectors are. A constant has just one, which all the groups share, so one loop
-// serves both kinds of operand without a branch.
-data Source { row: Size, group_bits: Group }
+inline fn Registers.row_for(edit self, operand: Operand, mask: Mask) -> Register {
+  if operand is :register(row) { return row }
 
-inline fn Registers.source(edit self, operand: Operand, spare: Size) -> Source {
-  match operand {
-    :register(row) => Source { row, group_bits: group_count - 1 }
-    :constant(value) => {
-      row = @rows.size - 1 - spare
-      @rows[row][0] = vectors.all(value)
-      Source { row, group_bits: 0 }
-    }
-  }
+  @set(@rows.size - 1, mask, operand)
+  @rows.size - 1
 }
-
-inline fn Source.at(self, all: [Row], group: Group) -> Vector { all[@row][group & @group_bits] }
 
 pub inline fn Registers.numbers(self, operand: Operand) -> Numbers {
   match operand {
@@ -39,7 +29,13 @@ pub inline fn Registers.numbers(self, operand: Operand) -> Numbers {
 
 pub simd fn Registers.set(edit self, into: Register, mask: Mask, value: Operand) {
   hint.no_inline()
-  _ = @combine(into, mask, value, value, (_, values, _) => (values, 0))
+  edit all = @rows[..]
+  match value {
+    :constant(number) => rows.update(edit all[into], mask, _ => vectors.all(number))
+    :register(from) => rows.sweep(mask, (group, picks) => {
+      vectors.update(edit all[into][group], picks, vectors.load(all[from][group]))
+    })
+  }
 }
 
 // Narrows a mask to the lanes where the comparison holds.
@@ -51,9 +47,16 @@ pub simd fn Registers.compare(
   right: Operand,
 ) -> Mask {
   hint.no_inline()
-  (first, second) = (@source(left, 0), @source(right, 1))
-  all = @rows[..]
-  rows.compare(comparison, mask, group => (first.at(all, group), second.at(all, group)))
+  first = @row_for(left, mask)
+  lefts = @rows[first]
+  match right {
+    :constant(number) =>
+      rows.compare(comparison, mask, group => (lefts[group], vectors.all(number)))
+    :register(second) => {
+      rights = @rows[second]
+      rows.compare(comparison, mask, group => (lefts[group], rights[group]))
+    }
+  }
 }
 
 // `operate` returns its answers, and the lanes where they're wrong. This returns all of those
@@ -66,13 +69,21 @@ inline fn Registers.combine(
   right: Operand,
   operate: fn(Picks, Vector, Vector) -> (Vector, Picks),
 ) -> Mask {
-  (first, second) = (@source(left, 0), @source(right, 1))
+  first = @row_for(left, mask)
   edit all = @rows[..]
-  rows.select(mask, (group, picks) => {
-    (answers, wrong) = operate(picks, first.at(all, group), second.at(all, group))
-    vectors.update(edit all[into][group], picks, answers)
-    wrong
-  })
+  match right {
+    :constant(number) => rows.sweep_select(mask, (group, picks) => {
+      (answers, wrong) = operate(picks, vectors.load(all[first][group]), vectors.all(number))
+      vectors.update(edit all[into][group], picks, answers)
+      wrong
+    })
+    :register(second) => rows.sweep_select(mask, (group, picks) => {
+      (answers, wrong) =
+        operate(picks, vectors.load(all[first][group]), vectors.load(all[second][group]))
+      vectors.update(edit all[into][group], picks, answers)
+      wrong
+    })
+  }
 }
 
 pub simd fn Registers.apply(
@@ -112,7 +123,8 @@ pub simd fn Registers.apply(
 
 // Picks the lanes where adding `a` and `b` wrapped, which gives a sum with the sign of neither.
 inline fn wrapped(a: Vector, b: Vector, sums: Vector) -> Picks {
-  vectors.pick(lane => ((a[lane] ^ sums[lane]) & (b[lane] ^ sums[lane])) < 0)
+  signs = vectors.of(lane => (a[lane] ^ sums[lane]) & (b[lane] ^ sums[lane]))
+  vectors.pick(lane => signs[lane] < 0)
 }
 
 inline fn multiply(a: Vector, b: Vector) -> (Vector, Picks) {

@@ -77,6 +77,19 @@ pub inline fn each_group(mask: Mask, visit: fn(Group, Picks)) {
   }
 }
 
+// Visits at least the groups that have a selected lane. It goes four at a time, which is quicker
+// for work of only a few instructions.
+pub inline fn sweep(mask: Mask, visit: fn(Group, Picks)) {
+  var left = groups(mask)
+  left |= left >> 1
+  left = (left | (left >> 2)) & 0x1111_1111
+  while left != 0 {
+    first = left.trailing_zeros() & (group_count - 4)
+    left &= left - 1
+    for next in 0..4 { visit(first + next, mask[first + next]) }
+  }
+}
+
 pub inline fn each_lane(mask: Mask, visit: fn(Lane)) {
   each_group(mask, (group, picks) => {
     var left = picks
@@ -94,9 +107,16 @@ pub inline fn select(mask: Mask, narrow: fn(Group, Picks) -> Picks) -> Mask {
   selected
 }
 
+// The same, by a sweep.
+pub inline fn sweep_select(mask: Mask, narrow: fn(Group, Picks) -> Picks) -> Mask {
+  var selected = nobody
+  sweep(mask, (group, picks) => { selected[group] = narrow(group, picks) })
+  selected
+}
+
 // Changes only the selected lanes.
 pub inline fn update(edit row: Row, mask: Mask, values_in: fn(Group) -> Vector) {
-  each_group(mask, (group, picks) => vectors.update(edit row[group], picks, values_in(group)))
+  sweep(mask, (group, picks) => vectors.update(edit row[group], picks, values_in(group)))
 }
 
 // Narrows a mask to the lanes where a comparison holds. Each case gets a loop of its own.
@@ -120,7 +140,7 @@ inline fn compare_by(
   mask: Mask,
   pair_in: fn(Group) -> (Vector, Vector),
 ) -> Mask {
-  select(mask, (group, picks) => {
+  sweep_select(mask, (group, picks) => {
     (left, right) = pair_in(group)
     vectors.compare(comparison, picks, left, right)
   })

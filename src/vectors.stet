@@ -32,9 +32,12 @@ pub inline fn pick_among(picks: Picks, selects: fn(Lane16) -> Bool) -> Picks {
   pick(lane => has(picks, lane) and selects(lane))
 }
 
+const earlier_lanes: Vector = of(lane => i32((1 << lane) - 1))
+
 // Returns how many picked lanes come before each lane.
 pub inline fn ranks(picks: Picks) -> Vector {
-  of(lane => i32((u32(picks) & ((u32(1) << lane) - 1)).count_ones()))
+  earlier = of(lane => i32(picks) & earlier_lanes[lane])
+  of(lane => i32(u32.wrap(earlier[lane]).count_ones()))
 }
 
 // Reads a vector into a register. A plain name for it would read memory at each use.
