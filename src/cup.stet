@@ -4,17 +4,18 @@ import hint
 import ./generators { Generator }
 import ./handfuls { Handful, max_kept }
 import ./lanes { Lanes }
+import ./rounds { Marks, Round, chains, chains_and_rerolls, nothing }
 import ./rows { Group, Mask, Row, group_count, nobody }
-import ./scorers { Best, Count, Gathered, Scorer, Total, nothing_gathered }
+import ./scorers { Best, Count, Gathered, Scorer, Total }
 import ./vectors { Picks, Vector, everyone, zero }
 
 pub type Cup {
   due: Box<Row> = Box.of(rows.zeros),      // dice to roll in the first round, or to reroll
   chained: Box<Row> = Box.of(rows.zeros),  // dice to roll in the chain reaction's next round
   sizes: Box<Row> = Box.of(rows.zeros),
-  gathered: Box<[Gathered; group_count]> = Box.of([nothing_gathered; group_count]),
-  fewest: i32 = 0,       // Every active lane starts with this many dice.
-  is_even: Bool = true,  // None starts with more, and `due` isn't filled in.
+  gathered: Box<[Gathered; group_count]> = Box.of([scorers.empty(); group_count]),
+  fewest: i32 = 0,                   // Every active lane starts with this many dice.
+  most: [i32; group_count]? = none,  // in each group, if the lanes start with different numbers
   rerolling: Mask = nobody,
   chaining: Mask = nobody,
 }
@@ -24,22 +25,20 @@ pub fn Cup.new() -> Cup { Cup {} }
 // Gives every active lane the same number of dice to roll.
 pub inline fn Cup.fill(edit self, edit lanes: Lanes, count: i32) {
   if count > lanes.setup.dice_limit { lanes.stop(lanes.active, :dice_limit) }
-  (@fewest, @is_even) = (max(count, 0), true)
+  (@fewest, @most) = (max(count, 0), none)
 }
 
 pub simd fn Cup.fill_each(edit self, edit lanes: Lanes, counts: Row) {
   hint.no_inline()
-  var fewest = vectors.all(i32.max_value()), most = zero
-  edit due = @due
+  lanes.check_sizes(counts)
+  var fewest = vectors.all(i32.max_value()), most = [i32(0); group_count]
   rows.each_group(lanes.active, (group, picks) => {
     wanted = vectors.masked(vectors.larger(counts[group], zero), picks)
     vectors.update(edit fewest, picks, vectors.smaller(fewest, wanted))
-    most = vectors.larger(most, wanted)
-    due[group] = wanted
+    (@due[group], most[group]) = (wanted, vectors.largest(wanted))
   })
 
-  if vectors.largest(most) > lanes.setup.dice_limit { lanes.check_sizes(counts) }
-  (@fewest, @is_even) = (vectors.smallest(fewest), false)
+  (@fewest, @most) = (vectors.smallest(fewest), most)
 }
 
 // Rolls the dice that the cup was filled with, and gives the active lanes their scores.
@@ -108,15 +107,10 @@ simd fn Cup.empty_into(edit self, edit scores: Row, mask: Mask, scorer: any Scor
   hint.no_inline()
   rows.each_group(mask, (group, picks) => {
     vectors.add_to(edit scores[group], picks, @score(scorer, group))
-    scorers.copy_used(scorer, nothing_gathered, edit @gathered[group])
+    scorers.copy_used(scorer, scorers.empty(), edit @gathered[group])
     @sizes[group] = zero
   })
 }
-
-// What a round looks out for. Each gets its own copy of the code.
-const nothing = 0
-const chains = 1
-const chains_and_rerolls = 2
 
 inline fn Cup.roll_and_reroll<S: Scorer>(
   edit self,
@@ -124,95 +118,36 @@ inline fn Cup.roll_and_reroll<S: Scorer>(
   handful: Handful,
   scorer: S,
 ) {
-  reroll = handful.reroll else return @first_round<S, chains>(edit lanes, handful, scorer)
-  @first_round<S, chains_and_rerolls>(edit lanes, handful, scorer)
-  if not reroll.repeats { return @reroll_round<S, chains>(edit lanes, handful, scorer) }
+  last = rounds.of<S, chains>(handful, scorer)
+  reroll = handful.reroll else return @first_round(edit lanes, last)
+
+  round = rounds.of<S, chains_and_rerolls>(handful, scorer)
+  @first_round(edit lanes, round)
+  if not reroll.repeats { return @reroll_round(edit lanes, last) }
 
   while rows.has_any(@rerolling) {
     lanes.spend_pass(@rerolling)
-    @reroll_round<S, chains_and_rerolls>(edit lanes, handful, scorer)
+    @reroll_round(edit lanes, round)
   }
 }
 
-// How many of a round's dice won't be rerolled, and how many of those start a chain.
-data Marks { standing: Vector, chained: Vector }
-
-// A die stands if its bits reach `stands_from`, and starts a chain if they're above `chains_above`.
-data Round<S: Scorer, watched> { scorer: S, stands_from: u32, chains_above: u32 }
-
-inline fn round_for<S: Scorer, watched>(handful: Handful, scorer: S) -> Round<S, watched> {
-  Round {
-    scorer,
-    stands_from: handful.reroll?.below_bits else 0,
-    chains_above: if handful.chain is some(chain) { chain.from_bits - 1 } else { u32.max_value() },
-  }
-}
-
-inline fn Round.roll(
+// Rolls the dice that the cup was filled with, and returns how many each lane had.
+inline fn Cup.roll_filled<S: Scorer, watched>(
   self,
-  edit stream: Generator,
-  edit gathered: Gathered,
-  edit marks: Marks,
-  picks: Picks,
-  earlier: Int = max_kept,
-) {
-  bits = stream.draw(picks)
-  var standing = picks
-  if watched == chains_and_rerolls {
-    standing = generators.reaching(picks, bits, @stands_from)
-    vectors.count_up(edit marks.standing, standing)
-  }
-
-  if watched != nothing {
-    high = vectors.pick_among(standing, lane => u32.wrap(bits[lane]) > @chains_above)
-    vectors.count_up(edit marks.chained, high)
-  }
-
-  @scorer.add(edit gathered, standing, bits, earlier)
-}
-
-// Rolls until each picked lane has its count, when each has `rolled` dice already.
-inline fn Round.roll_rest(
-  self,
-  edit stream: Generator,
-  edit gathered: Gathered,
-  edit marks: Marks,
-  picks: Picks,
-  counts: Vector,
-  rolled: i32,
-) {
-  var left = vectors.masked(vectors.subtract(counts, vectors.all(rolled)), picks)
-  while vectors.pick(lane => left[lane] > 0) != 0 {
-    @roll(edit stream, edit gathered, edit marks, vectors.pick(lane => left[lane] > 0))
-    left = vectors.subtract(left, vectors.all(1))
-  }
-}
-
-// Rolls the dice that the cup was filled with, and passes on each group's hand and counts.
-inline fn roll_filled<S: Scorer, watched>(
   round: Round<S, watched>,
   edit stream: Generator,
   edit gathered: Gathered,
   edit marks: Marks,
+  group: Group,
   picks: Picks,
-  fewest: i32,
-  is_even: Bool,
-  due: Vector,
 ) -> Vector {
-  for earlier in 0..max_kept {
-    if earlier < round.scorer.vectors_used() - 1 and earlier < fewest {
-      round.roll(edit stream, edit gathered, edit marks, picks, earlier)
+  round.roll_first(edit stream, edit gathered, edit marks, picks, @fewest)
+  var counts = vectors.all(@fewest)
+  if @most is some(most) {
+    counts = @due[group]
+    for had in @fewest..most[group] {
+      round.roll(edit stream, edit gathered, edit marks, vectors.pick(lane => counts[lane] > had))
     }
-  }
-
-  for _ in round.scorer.vectors_used() - 1..Int(fewest) {
-    round.roll(edit stream, edit gathered, edit marks, picks)
-  }
-
-  var counts = vectors.all(fewest)
-  if not is_even {
-    counts = due
-    round.roll_rest(edit stream, edit gathered, edit marks, picks, counts, fewest)
   }
 
   counts
@@ -226,53 +161,26 @@ simd fn Cup.only_round<S: Scorer>(
   edit scores: Row,
 ) {
   hint.no_inline()
-  round = round_for<S, nothing>(handful, scorer)
-  (fewest, is_even, bonus) = (@fewest, @is_even, vectors.all(handful.bonus))
+  (round, bonus) = (rounds.of<S, nothing>(handful, scorer), vectors.all(handful.bonus))
   rows.each_group(lanes.active, (group, picks) => {
-    var stream = lanes.streams[group], gathered = [[i32(0); vectors.width]; max_kept]
-    var marks = Marks { standing: vectors.all(0), chained: vectors.all(0) }
-    counts = roll_filled(
-      round,
-      edit stream,
-      edit gathered,
-      edit marks,
-      picks,
-      fewest,
-      is_even,
-      @due[group],
-    )
+    var stream = lanes.streams[group], gathered = scorers.empty(), marks = Marks()
+    counts = @roll_filled(round, edit stream, edit gathered, edit marks, group, picks)
     lanes.streams[group] = stream
-    vectors.update(
-      edit scores[group],
-      picks,
-      vectors.add(round.scorer.score(gathered, counts), bonus),
-    )
+    score = scorer.score(gathered, counts)
+    vectors.update(edit scores[group], picks, vectors.add(score, bonus))
   })
 }
 
 simd fn Cup.first_round<S: Scorer, watched>(
   edit self,
   edit lanes: Lanes,
-  handful: Handful,
-  scorer: S,
+  round: Round<S, watched>,
 ) {
   hint.no_inline()
-  round = round_for<S, watched>(handful, scorer)
-  (fewest, is_even) = (@fewest, @is_even)
   (@rerolling, @chaining) = (nobody, nobody)
   rows.each_group(lanes.active, (group, picks) => {
-    var stream = lanes.streams[group], gathered = [[i32(0); vectors.width]; max_kept]
-    var marks = Marks { standing: vectors.all(0), chained: vectors.all(0) }
-    counts = roll_filled(
-      round,
-      edit stream,
-      edit gathered,
-      edit marks,
-      picks,
-      fewest,
-      is_even,
-      @due[group],
-    )
+    var stream = lanes.streams[group], gathered = scorers.empty(), marks = Marks()
+    counts = @roll_filled(round, edit stream, edit gathered, edit marks, group, picks)
     lanes.streams[group] = stream
     @sizes[group] = counts
     @put_down(round, group, picks, gathered, marks, counts)
@@ -282,19 +190,15 @@ simd fn Cup.first_round<S: Scorer, watched>(
 simd fn Cup.reroll_round<S: Scorer, watched>(
   edit self,
   edit lanes: Lanes,
-  handful: Handful,
-  scorer: S,
+  round: Round<S, watched>,
 ) {
   hint.no_inline()
-  round = round_for<S, watched>(handful, scorer)
   rows.each_group(rows.both(replace(edit @rerolling, nobody), lanes.active), (group, picks) => {
-    var stream = lanes.streams[group], gathered = [[i32(0); vectors.width]; max_kept]
-    var marks = Marks { standing: vectors.all(0), chained: vectors.all(0) }
+    var stream = lanes.streams[group], gathered = scorers.empty(), marks = Marks()
+    counts = vectors.load(@due[group])
     marks.chained = @chained[group]
-    scorers.copy_used(scorer, @gathered[group], edit gathered)
-    counts = copy @due[group]
-    round.roll(edit stream, edit gathered, edit marks, picks)
-    round.roll_rest(edit stream, edit gathered, edit marks, picks, counts, 1)
+    scorers.copy_used(round.scorer, @gathered[group], edit gathered)
+    round.roll_each(edit stream, edit gathered, edit marks, picks, counts)
     lanes.streams[group] = stream
     @put_down(round, group, lanes.active[group], gathered, marks, counts)
   })
@@ -303,25 +207,23 @@ simd fn Cup.reroll_round<S: Scorer, watched>(
 // A lane that isn't `chaining` keeps its count of chained dice for later.
 simd fn Cup.chain_round<S: Scorer>(edit self, edit lanes: Lanes, handful: Handful, scorer: S) {
   hint.no_inline()
-  round = round_for<S, chains>(handful, scorer)
+  round = rounds.of<S, chains>(handful, scorer)
   lanes.spend_pass(@chaining)
   var largest = zero
   rows.each_group(rows.both(replace(edit @chaining, nobody), lanes.active), (group, picks) => {
-    var stream = lanes.streams[group], gathered = [[i32(0); vectors.width]; max_kept]
-    var marks = Marks { standing: vectors.all(0), chained: vectors.all(0) }
-    counts = copy @chained[group]
-    marks.chained = counts
-    vectors.update(edit marks.chained, picks, zero)
+    var stream = lanes.streams[group], gathered = scorers.empty(), marks = Marks()
+    counts = vectors.load(@chained[group])
+    sizes = vectors.blend(picks, vectors.add(@sizes[group], counts), @sizes[group])
+    (@sizes[group], largest) = (sizes, vectors.larger(largest, sizes))
+    marks.chained = vectors.blend(picks, zero, counts)
     scorers.copy_used(scorer, @gathered[group], edit gathered)
-    round.roll(edit stream, edit gathered, edit marks, picks)
-    round.roll_rest(edit stream, edit gathered, edit marks, picks, counts, 1)
+    round.roll_each(edit stream, edit gathered, edit marks, picks, counts)
     lanes.streams[group] = stream
-    vectors.add_to(edit @sizes[group], picks, counts)
-    largest = vectors.larger(largest, @sizes[group])
     @put_down(round, group, picks, gathered, marks, counts)
   })
 
-  if handful.chain?.compounds == false and vectors.largest(largest) > lanes.setup.dice_limit {
+  limit = i32(lanes.setup.dice_limit)
+  if handful.chain?.compounds == false and vectors.pick(lane => largest[lane] > limit) != 0 {
     lanes.check_sizes(@sizes)
   }
 }

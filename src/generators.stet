@@ -98,15 +98,14 @@ pub inline fn reaching(picks: Picks, bits: Vector, lowest: u32) -> Picks {
 // Returns one less than each lane's `face_for`. A vector unit multiplies every other lane to 64
 // bits, so this does the even lanes and then the odd ones.
 pub inline fn faces_from_zero(bits: Vector, sides: Vector) -> Vector {
-  var even = [u64(0); width / 2], odd = [u64(0); width / 2], faces = vectors.zero
+  var even = [u64(0); width / 2], odd = [u64(0); width / 2]
   for at in 0..width / 2 { even[at] = product(bits[2 * at], sides[2 * at]) }
   for at in 0..width / 2 { odd[at] = product(bits[2 * at + 1], sides[2 * at + 1]) }
-  for at in 0..width / 2 {
-    faces[2 * at] = i32.wrap(even[at] >> 32)
-    faces[2 * at + 1] = i32.wrap(odd[at] >> 32)
-  }
-
-  faces
+  vectors.of(lane => if lane % 2 == 0 {
+    i32.wrap(even[lane / 2] >> 32)
+  } else {
+    i32.wrap(odd[lane / 2] >> 32)
+  })
 }
 
 inline fn product(a: i32, b: i32) -> u64 { u64(u32.wrap(a)) * u64(u32.wrap(b)) }

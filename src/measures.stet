@@ -58,7 +58,7 @@ pub fn total_kept(pool: [DiceRow], end: End, kept: Kept, mask: Mask, edit answer
 
 simd fn total_of<kept>(pool: [DiceRow], end: End, mask: Mask, edit answers: Row) -> Mask {
   rows.select(mask, (group, picks) => {
-    var best = scorers.nothing_gathered, sum = Sum {}
+    var best = scorers.empty(), sum = Sum {}
     for row in pool {
       scorers.rank(
         edit best,

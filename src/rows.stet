@@ -1,6 +1,7 @@
 // Rows of numbers, one for each lane of a batch, and masks that select some of the lanes. A *group*
 // is the lanes of one vector, and work is skipped in a group whose lanes are all waiting.
 import masks
+import cpu/simd512
 import ./procedure { Comparison }
 import ./vectors { Picks, Vector, width }
 
@@ -45,7 +46,10 @@ pub inline fn has(mask: Mask, lane: Lane) -> Bool { vectors.has(mask[lane / widt
 pub inline fn get(row: Row, lane: Lane) -> i32 { row[lane / width][lane % width] }
 
 // Returns a bit for each group that has a selected lane.
-inline fn groups(mask: Mask) -> u32 { masks.bitmask_x32(group => mask[group] != 0) }
+inline fn groups(mask: Mask) -> u32 {
+  simd512.enable()  // in each `simd` function that goes through groups
+  masks.bitmask_x32(group => mask[group] != 0)
+}
 
 pub inline fn has_any(mask: Mask) -> Bool { groups(mask) != 0 }
 

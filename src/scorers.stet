@@ -89,4 +89,4 @@ pub inline fn copy_used(scorer: any Scorer, from: Gathered, edit to: Gathered) {
   }
 }
 
-pub const nothing_gathered: Gathered = [zero; max_kept]
+pub inline fn empty() -> Gathered { [[0; vectors.width]; max_kept] }
