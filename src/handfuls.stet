@@ -52,12 +52,24 @@ fn Handful.plus(self, terms: [Term], setup: Setup) -> Handful? {
   handful
 }
 
+// Dice such as `2d6 + 3`, whose total is positive, and which can't stop a trial.
+pub data PlainDice { count: i32, sides: i32, bonus: i32 }
+
+pub fn recognize_plain(number: Number, setup: Setup) -> PlainDice? {
+  (:literal(count), handful) = try recognize(number, setup) else return none
+  if not handful.is_plain() or count < 1 or count > setup.dice_limit { return none }
+  if Int(count) + handful.bonus < 1 { return none }
+  PlainDice { count, sides: i32(handful.sides), bonus: handful.bonus }
+}
+
 // Returns the bits that pass a condition such as `d20 + 5 >= 13`, which is about one plain die.
 pub fn recognize_check(left: Number, comparison: Comparison, right: Number, setup: Setup) -> Cut? {
   (:literal(1), die) = try recognize(left, setup) else return none
-  Handful { reroll: none, chain: none, score: :total, .. } = die else return none
+  if not die.is_plain() { return none }
   cut_at(comparison, (try constant(right)) - die.bonus, die.sides)
 }
+
+fn Handful.is_plain(self) -> Bool { @reroll is none and @chain is none and @score is :total }
 
 fn constant(number: Number) -> Int? {
   if number is :literal(value) { Int(value) } else { none }

@@ -62,6 +62,8 @@ pub simd fn Machine.run(edit self, program: Program, first: Int, count: Size) {
 
         @cup.roll(edit @lanes, handful, edit @registers.rows[into])
       }
+      :add_dice(into, from, dice, subtracts) =>
+        @registers.add_dice(edit @lanes, into, from, dice, subtracts)
       :finish => @lanes.finish()
       :roll(size, sides) =>
         @pools.roll(edit @lanes, @registers.numbers(size), @registers.numbers(sides))

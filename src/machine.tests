@@ -50,6 +50,7 @@ const samples: List<Text> = [
   `armor = 13; edge = -2; if d20 + 5 - edge >= armor or d6 - 1 < 2 { result d8 + armor }; edge d6`,
   "matches(d4 with (d20 + 5)d6) + (4d6 with d8) count != 3",
   "d6 + 2147483643 - 5",
+  "x = 2147483630 + d6; x = x + (2d6 + 3); -x - (d8 + 1) - (d4 - 3)",
   "d2 == 1 and d3 > 1 or not d4 < 3",
   "3d100000 drop lowest * (d3 * 7000) + d(d3 - 1)",
   "(2147483646 + d2) - (d3 - 2) + (-2147483647 - d2) / (d3 - 2)",

@@ -1,7 +1,7 @@
 // Works out a number from a pool. Each function changes its answers only in the selected lanes.
 import hint
 import ./handfuls { Kept, max_kept }
-import ./pools { DiceRow, Wanted }
+import ./pools { DiceRow, FaceRun, Wanted }
 import ./procedure { Comparison, End }
 import ./scorers
 import ./rows { Group, Mask, Row }
@@ -91,18 +91,11 @@ pub simd fn size(pool: [DiceRow], mask: Mask, edit answers: Row) {
 pub simd fn count(pool: [DiceRow], wanted: Wanted, mask: Mask, edit answers: Row) {
   hint.no_inline()
   if wanted is :compared(comparison, :same(value)) {
-    (first, length) = run_of_faces(comparison, value)
+    run = FaceRun(comparison, value)
     return by_size(pool, dice => rows.update(edit answers, mask, group => {
       var counts = zero
       for at in 0..dice {
-        faces = pool[at].faces[group]
-        vectors.count_up(
-          edit counts,
-          vectors.pick_among(
-            pool[at].present[group],
-            lane => u32.wrap(faces[lane]) -% first < length,
-          ),
-        )
+        vectors.count_up(edit counts, run.picks(pool[at].present[group], pool[at].faces[group]))
       }
 
       counts
@@ -120,19 +113,6 @@ pub simd fn count(pool: [DiceRow], wanted: Wanted, mask: Mask, edit answers: Row
 
     counts
   })
-}
-
-// Returns the first face that passes a comparison, and how many in a row do. The run may wrap.
-fn run_of_faces(comparison: Comparison, value: i32) -> (u32, u32) {
-  face = u32(max(value, 0))
-  match comparison {
-    :equal => (face, 1)
-    :different => (face + 1, u32.max_value())
-    :below => (0, face)
-    :at_most => (0, face + 1)
-    :above => (face + 1, 1 << 31)
-    :at_least => (face, 1 << 31)
-  }
 }
 
 // Above this many dice, it's quicker to go through their faces than their pairs.

@@ -50,6 +50,36 @@ pub inline fn Wanted.picks(
   }
 }
 
+// `length` faces in a row. The run may wrap around, so one test serves for every comparison.
+pub type FaceRun { first: u32, length: u32 }
+
+pub inline fn FaceRun.picks(self, among: Picks, faces: Vector) -> Picks {
+  vectors.pick_among(among, lane => u32.wrap(faces[lane]) -% @first < @length)
+}
+
+pub fn FaceRun.new(comparison: Comparison, value: i32) -> FaceRun {
+  face = u32(max(value, 0))
+  (first, length): (u32, u32) = match comparison {
+    :equal => (face, 1)
+    :different => (face + 1, u32.max_value())
+    :below => (0, face)
+    :at_most => (0, face + 1)
+    :above => (face + 1, 1 << 31)
+    :at_least => (face, 1 << 31)
+  }
+
+  FaceRun { first, length }
+}
+
+// Returns the wanted faces of a die, if they're the same in every lane.
+inline fn Wanted.run(self, sides: i32) -> FaceRun? {
+  match self {
+    :top_face => FaceRun(:equal, sides)
+    :compared(comparison, :same(value)) => FaceRun(comparison, value)
+    :compared(_, :varied(_)) => none
+  }
+}
+
 simd fn Wanted.selects(self, row: DiceRow) -> Mask {
   hint.no_inline()
   faces = row.faces
@@ -91,12 +121,20 @@ pub simd fn Pools.roll(edit self, edit lanes: Lanes, counts: Numbers, sides: Num
 simd fn Pools.add_die(edit self, edit lanes: Lanes, mask: Mask, sides: Numbers) {
   hint.no_inline()
   var faces = @new_row()
-  edit streams = lanes.streams
-  rows.each_group(mask, (group, picks) => {
-    faces[group] = streams[group].roll(picks, sides.at(group))
-  })
+  match sides {
+    :same(size) => roll_row(edit lanes, mask, edit faces, _ => vectors.all(size))
+    :varied(sizes) => roll_row(edit lanes, mask, edit faces, group => sizes[group])
+  }
 
   @dice.push(DiceRow { present: mask, faces, sides })
+}
+
+inline fn roll_row(edit lanes: Lanes, mask: Mask, edit faces: Row, sides_in: fn(Group) -> Vector) {
+  rows.each_group(mask, (group, picks) => {
+    var stream = lanes.streams[group]
+    faces[group] = stream.roll(picks, sides_in(group))
+    lanes.streams[group] = stream
+  })
 }
 
 // Pushes the active lanes' dice from a variable.
@@ -319,23 +357,61 @@ pub simd fn Pools.compound(edit self, edit lanes: Lanes, wanted: Wanted) {
   start = @start()
   var is_going = @begin_round(edit lanes, wanted, start)
   while is_going {
-    var going = nobody, wrapped = nobody
+    var going = nobody, signs = zero
     for index, edit chosen in @chosen {
       edit row = @dice[start + index]
-      chosen = rows.select(rows.both(chosen, lanes.active), (group, picks) => {
-        sides = row.sides.at(group)
-        added = lanes.streams[group].roll(picks, sides)
-        vectors.add_to(edit row.faces[group], picks, added)
-        wrapped[group] |= vectors.compare(:below, picks, row.faces[group], zero)
-        wanted.picks(group, picks, added, sides)
-      })
+      mask = rows.both(chosen, lanes.active)
+      if row.sides is :same(size) and wanted.run(size) is some(run) {
+        chosen = row.compound(
+          edit lanes,
+          mask,
+          edit signs,
+          _ => vectors.all(size),
+          (_, picks, added) => run.picks(picks, added),
+        )
+      } else {
+        sides = copy row.sides
+        chosen = row.compound(
+          edit lanes,
+          mask,
+          edit signs,
+          group => sides.at(group),
+          (group, picks, added) => wanted.picks(group, picks, added, sides.at(group)),
+        )
+      }
 
       going = rows.either(going, chosen)
     }
 
-    lanes.stop(wrapped, :overflow)
+    if vectors.pick(lane => signs[lane] < 0) != 0 {
+      for row in @top() {
+        lanes.stop(Wanted.compared(:below, :same(0)).selects(row), :overflow)
+      }
+    }
+
     going = rows.both(going, lanes.active)
     lanes.spend_pass(going)
     is_going = rows.has_any(going)
   }
+}
+
+// Adds a roll to the selected dice, and returns those whose roll is wanted. A die that wraps is
+// negative, and `signs` gathers the bits of them all.
+inline fn DiceRow.compound(
+  edit self,
+  edit lanes: Lanes,
+  mask: Mask,
+  edit signs: Vector,
+  sides_in: fn(Group) -> Vector,
+  wants: fn(Group, Picks, Vector) -> Picks,
+) -> Mask {
+  rows.select(mask, (group, picks) => {
+    var stream = lanes.streams[group], faces = vectors.load(@faces[group])
+    added = stream.roll(picks, sides_in(group))
+    vectors.add_to(edit faces, picks, added)
+    lanes.streams[group] = stream
+    @faces[group] = faces
+    vectors.update(edit signs, picks, vectors.either(signs, faces))
+    wants(group, picks, added)
+  })
 }

@@ -1,5 +1,7 @@
 // The machine's numbers, and the arithmetic on them.
 import hint
+import ./generators
+import ./handfuls { PlainDice }
 import ./lanes { Lanes }
 import ./procedure { Comparison, Operator }
 import ./rows { Group, Mask, Numbers, Row, group_count }
@@ -119,6 +121,55 @@ pub simd fn Registers.apply(
   }
 
   lanes.stop(overflows, :overflow)
+}
+
+// Rolls some dice and adds them to a number, or subtracts them, as damage does.
+pub simd fn Registers.add_dice(
+  edit self,
+  edit lanes: Lanes,
+  into: Register,
+  from: Register,
+  dice: PlainDice,
+  subtracts: Bool,
+) {
+  hint.no_inline()
+
+  // The dice are positive, so a number has wrapped just when it's moved the wrong way.
+  overflows = if subtracts {
+    @move_by_dice(edit lanes, into, from, dice, vectors.subtract, :above)
+  } else {
+    @move_by_dice(edit lanes, into, from, dice, vectors.add, :below)
+  }
+
+  lanes.stop(overflows, :overflow)
+}
+
+inline fn Registers.move_by_dice(
+  edit self,
+  edit lanes: Lanes,
+  into: Register,
+  from: Register,
+  dice: PlainDice,
+  move: fn(Vector, Vector) -> Vector,
+  wrong_way: Comparison,
+) -> Mask {
+  require into < @rows.size, from < @rows.size
+
+  (sides, lowest) = (vectors.all(dice.sides), vectors.all(dice.count + dice.bonus))
+  edit all = @rows[..]
+  rows.select(lanes.active, (group, picks) => {
+    var stream = lanes.streams[group]
+    var total = vectors.add(lowest, generators.faces_from_zero(stream.draw(picks), sides))
+    for _ in 1..dice.count {
+      total = vectors.add(total, generators.faces_from_zero(stream.draw(picks), sides))
+    }
+
+    lanes.streams[group] = stream
+    before = vectors.load(all[from][group])
+    after = vectors.blend(picks, move(before, total), all[into][group])
+    all[into][group] = after
+    vectors.compare(wrong_way, picks, after, before)
+  })
 }
 
 // Picks the lanes where adding `a` and `b` wrapped, which gives a sum with the sign of neither.

@@ -4,7 +4,7 @@
 // All lanes go through the same steps. A condition doesn't choose a path: it narrows the mask, and
 // the other lanes wait until the paths rejoin. Steps are only skipped when no lane needs them.
 import ./constants
-import ./handfuls { Cut, Handful, Kept }
+import ./handfuls { Cut, Handful, Kept, PlainDice }
 import ./trial { Setup }
 import ./procedure { Change, Choice, Clause, Comparison, End, FaceTest, Number, Operator, Pool }
 import ./procedure { Procedure, Slot, Statement, Term }
@@ -27,6 +27,7 @@ pub type Step =
   | set(into: Register, value: Operand)
   | apply(into: Register, operator: Operator, left: Operand, right: Operand)
   | roll_handful(into: Register, count: Operand, handful: Handful)
+  | add_dice(into: Register, from: Register, dice: PlainDice, subtracts: Bool)
   | finish
   // Pools
   | roll(count: Operand, sides: Operand)
@@ -307,9 +308,16 @@ fn Compiler.chain(
 ) -> Operand {
   var left = @number(first, free)
   for index, term in terms {
-    right = @number(term.operand, if left == :register(free) { free + 1 } else { free })
     target = if index == terms.size - 1 { into } else { free }
-    @steps.push(:apply(target, term.operator, left, right))
+    if term.operator is :add | :subtract
+        and left is :register(from)
+        and handfuls.recognize_plain(term.operand, @setup) is some(dice) {
+      @steps.push(:add_dice(target, from, dice, term.operator is :subtract))
+    } else {
+      right = @number(term.operand, if left == :register(free) { free + 1 } else { free })
+      @steps.push(:apply(target, term.operator, left, right))
+    }
+
     left = :register(target)
   }
 
