@@ -1,5 +1,6 @@
 // The odds command. This is the only module that reads or prints.
 import cli
+import cores
 import io
 import ./bands { RowLimit }
 import ./parser
@@ -95,7 +96,8 @@ fn answer(procedure: Procedure, options: Options) -> Text {
     return report.explanation(trial, replay.replay(procedure, setup, trial))
   }
 
-  spread = Spread(simulation.roll_trials(steps.compile(procedure, setup), options.trials))
+  spread =
+    Spread(simulation.roll_trials(steps.compile(procedure, setup), options.trials, cores.count()))
   goal: Goal = if options.under { :at_most } else { :at_least }
   rates = if options.want.is_empty() {
     usual_rates

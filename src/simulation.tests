@@ -1,14 +1,14 @@
 import ./parser
 import ./replay
-import ./trial { Ending }
+import ./trial { Ending, Setup }
 
 fn tally_for(source: Str, trials: TrialNumber, setup: Setup = Setup {}) -> Tally {
-  roll_trials(steps.compile(parser.parse(source), setup), trials)
+  roll_trials(steps.compile(parser.parse(source), setup), trials, cores: 2)
 }
 
-// The sizes leave shares empty, fill their batches exactly, and leave a lane over.
+// The sizes leave cores idle, fill their batches exactly, and leave a lane over.
 test "a run counts just what its trials give when they're replayed one by one" {
-  trials = each(1, 31, 2048, 2049, 4200, share_count * lane_count, share_count * lane_count + 1)
+  trials = each(1, 31, 2048, 2049, 4200)
   (source, setup) = ("d4 explode >= 3 / (d4 - 1)", Setup { seed: 9, loop_limit: 2 })
   expect_replayed(tally_for(source, trials, setup), source, setup, trials)
 }
@@ -16,8 +16,9 @@ test "a run counts just what its trials give when they're replayed one by one" {
 test "each ending keeps its first trial, though trials end out of order" {
   source = `n = 0; while d6 > 1 { n = n + 1 }; d40 / (d20 > 1 or n < 5)`
   setup = Setup { seed: u64(each(1..4)), loop_limit: 15 }
-  tally = roll_share(steps.compile(parser.parse(source), setup), 0, 3000)
-  expect_replayed(tally, source, setup, 3000)
+  worker =
+    Share { start: 0, end: 3000, worker: none }.roll(steps.compile(parser.parse(source), setup))
+  expect_replayed(worker.histogram.into_tally(), source, setup, 3000)
 }
 
 fn expect_replayed(tally: Tally, source: Str, setup: Setup, trials: TrialNumber) {
