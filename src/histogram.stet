@@ -1,5 +1,5 @@
 // Counts how batches of trials ended. Common results are counted a vector at a time, on pages, and
-// only the rest go to the tally one by one.
+// the rest one by one, in a slot if they have one, and otherwise in the tally.
 import hint
 import ./lanes { Lanes }
 import ./rows { Group, Mask, Row, group_count }
@@ -10,7 +10,7 @@ import ./vectors { Vector, xor, zero }
 // A page counts the results from its base on, each in one bit of a lane.
 const page_size = 32
 
-// The pages are emptied and chosen again after at most this many batches.
+// The pages and slots are emptied and chosen again after at most this many batches.
 const max_period = 1024
 
 // Enough binary digits for a lane's count in one period.
@@ -26,9 +26,17 @@ type Page {
   digits: Box<[Vector; digit_count]> = Box.of([zero; digit_count]),
 }
 
+const slot_count = 1024
+
+// A result's slot is at its low bits. An unused one has a result that doesn't belong there.
+data Slot { result: i32, count: u32 = 0 }
+
+inline fn slot_for(result: i32) -> Size { Int(result) & (slot_count - 1) }
+
 pub type Histogram {
   tally: Tally = Tally(),
   pages: List<Page> = [],
+  slots: List<Slot> = List.filled_by(slot_count, at => Slot { result: i32(at + 1) }),
   period: Size = 1,   // It doubles, as more is known about the results.
   batches: Size = 0,  // in this period
 }
@@ -39,12 +47,15 @@ pub fn Histogram.new() -> Histogram { Histogram {} }
 pub simd fn Histogram.add(edit self, lanes: Lanes, results: Row) {
   var left = lanes.finished
   for edit page in @pages { page.add(results, edit left) }
+  edit slots = @slots[..slot_count]
   rows.each_lane(left, lane => {
-    @tally.add(Entry {
-      ending: :finished(rows.get(results, lane)),
-      count: 1,
-      first_trial: lanes.trial(lane),
-    })
+    result = rows.get(results, lane)
+    edit slot = slots[slot_for(result)]
+    if slot.result == result {
+      slot.count += 1
+    } else {
+      @tally.add(Entry { ending: :finished(result), count: 1, first_trial: lanes.trial(lane) })
+    }
   })
 
   for index, stopped in lanes.stopped {
@@ -62,7 +73,7 @@ pub simd fn Histogram.add(edit self, lanes: Lanes, results: Row) {
 
 pub fn Histogram.into_tally(take self) -> Tally {
   var histogram = take self
-  histogram.empty_pages()
+  histogram.flush()
   take histogram.tally
 }
 
@@ -104,8 +115,8 @@ inline fn add_bits(edit digit: Vector, a: Vector, b: Vector) -> Vector {
   carries
 }
 
-// A page only has results whose first trial is already in the tally, so no later one replaces it.
-simd fn Histogram.empty_pages(edit self) {
+// Moves the counts from the pages and slots to the tally.
+simd fn Histogram.flush(edit self) {
   for edit page in @pages {
     for offset in 0..page_size {
       bit = i32.wrap(1 << offset)
@@ -114,17 +125,23 @@ simd fn Histogram.empty_pages(edit self) {
         count += vectors.pick(lane => (digit[lane] & bit) != 0).count_ones() << place
       }
 
-      if count > 0 {
-        @tally.add(Entry {
-          ending: :finished(page.base + i32(offset)),
-          count,
-          first_trial: trial.max_trials,
-        })
-      }
+      if count > 0 { add_known(edit @tally, page.base + i32(offset), count) }
     }
 
     page.digits.fill(zero)
   }
+
+  for edit slot in @slots {
+    if slot.count > 0 {
+      add_known(edit @tally, slot.result, replace(edit slot.count, 0))
+    }
+  }
+}
+
+// Pages and slots only have results whose first trial is in the tally, and this leaves that alone.
+fn add_known(edit counts: Tally, result: i32, count: Int) {
+  hint.no_inline()
+  counts.add(Entry { ending: :finished(result), count, first_trial: trial.max_trials })
 }
 
 // With more endings than this, looking through them in each period would cost more than it saved.
@@ -132,7 +149,7 @@ const max_endings_to_search = 4096
 
 // Every trial before `uncounted` has been counted.
 fn Histogram.begin_period(edit self, uncounted: Int) {
-  @empty_pages()
+  @flush()
   (@batches, @period) = (0, min(2 * @period, max_period))
   if @tally.entries.size > max_endings_to_search { return }
 
@@ -141,6 +158,13 @@ fn Histogram.begin_period(edit self, uncounted: Int) {
     if entry.ending is :finished(result) and entry.first_trial < uncounted {
       known.push(Known { result, count: entry.count })
     }
+  }
+
+  // Of two results that want a slot, the commoner gets it. Rare ones would only make it hard for
+  // the processor to guess whether a result has one.
+  known.sort_by(each => each.count)
+  for each in known {
+    if each.count >= 5 { @slots[slot_for(each.result)].result = each.result }
   }
 
   known.sort_by(each => each.result)

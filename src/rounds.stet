@@ -44,8 +44,7 @@ pub inline fn Round.roll(
   }
 
   if watched != nothing {
-    high = vectors.pick_among(standing, lane => u32.wrap(bits[lane]) > @chains_above)
-    vectors.count_up(edit marks.chained, high)
+    vectors.count_where(edit marks.chained, standing, lane => u32.wrap(bits[lane]) > @chains_above)
   }
 
   @scorer.add(edit gathered, standing, bits, earlier)

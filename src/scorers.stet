@@ -36,7 +36,7 @@ pub data Count { boundary: u32, counts_high: Bool }
 
 pub Count is Scorer {
   inline fn add(self, edit gathered: Gathered, picks: Picks, bits: Vector, _earlier: Int) {
-    vectors.count_up(edit gathered[0], generators.reaching(picks, bits, @boundary))
+    vectors.count_where(edit gathered[0], picks, lane => u32.wrap(bits[lane]) >= @boundary)
   }
 
   inline fn score(self, gathered: Gathered, sizes: Vector) -> Vector {

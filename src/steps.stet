@@ -82,6 +82,8 @@ type Compiler { setup: Setup, steps: List<Step> = [], result: Register, register
 // begin new trials, which then join them.
 fn Compiler.procedure(edit self, body: [Statement], free: Register) {
   main = body.find_last_where(is_uneven_loop) else return @block(body, free)
+  if @is_costly(body[main + 1..], free) { return @block(body, free) }
+
   before = body[..main]
   match body[main] {
     :repeat_while(clause) => {
@@ -103,6 +105,13 @@ fn Compiler.procedure(edit self, body: [Statement], free: Register) {
   }
 
   @block(body[main + 1..], free)
+}
+
+// What follows a main loop runs in as few as a quarter of the lanes, so it had better be quick.
+fn Compiler.is_costly(self, body: [Statement], free: Register) -> Bool {
+  var draft = Compiler { setup: @setup, result: @result, registers: @registers }
+  draft.block(body, free)
+  draft.steps.any(step => step is :roll(_, _) | :jump(_))
 }
 
 fn is_uneven_loop(statement: Statement) -> Bool {

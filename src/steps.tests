@@ -63,3 +63,8 @@ test "`or` finds the lanes where neither side holds, and runs the others" {
     :forget,
   ]
 }
+
+test "a loop isn't the main one if much work follows it" {
+  expect steps(`while d2 == 1 {}; 3d6`).has(:resume)
+  expect not steps(`while d2 == 1 {}; 200d6 keep lowest 20`).has(:resume)
+}

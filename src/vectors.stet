@@ -75,6 +75,12 @@ pub inline fn add_to(edit totals: Vector, picks: Picks, values: Vector) {
 
 pub inline fn count_up(edit counts: Vector, picks: Picks) { add_to(edit counts, picks, all(1)) }
 
+// Without AVX-512, this is quicker than picking the lanes and then counting them.
+pub inline fn count_where(edit counts: Vector, picks: Picks, selects: fn(Lane16) -> Bool) {
+  counts =
+    of(lane => if has(picks, lane) and selects(lane) { counts[lane] +% 1 } else { counts[lane] })
+}
+
 pub inline fn smallest(vector: Vector) -> i32 {
   var least = i32.max_value()
   for lane in 0..width { least = min(least, vector[lane]) }
