@@ -1,13 +1,12 @@
 // Rolls a handful in all the active lanes, a round at a time. Within a round, a group's stream and
 // score stay in the processor's registers.
-import hint
 import ./generators { Generator }
 import ./handfuls { Handful, max_kept }
 import ./lanes { Lanes }
 import ./rounds { Marks, Round, chains, chains_and_rerolls, nothing }
 import ./rows { Group, Mask, Row, group_count, nobody }
 import ./scorers { Best, Count, Gathered, Scorer, Total }
-import ./vectors { Picks, Vector, everyone, zero }
+import ./vectors { Picks, Vector, zero }
 
 pub type Cup {
   due: Box<Row> = Box.of(rows.zeros),      // dice to roll in the first round, or to reroll
@@ -29,7 +28,6 @@ pub inline fn Cup.fill(edit self, edit lanes: Lanes, count: i32) {
 }
 
 pub simd fn Cup.fill_each(edit self, edit lanes: Lanes, counts: Row) {
-  hint.no_inline()
   lanes.check_sizes(counts)
   var fewest = vectors.all(i32.max_value()), most = [i32(0); group_count]
   rows.each_group(lanes.active, (group, picks) => {
@@ -104,7 +102,6 @@ simd fn Cup.roll_best<kept>(edit self, edit lanes: Lanes, handful: Handful, edit
 
 // Adds to the scores, and clears what their groups had gathered.
 simd fn Cup.empty_into(edit self, edit scores: Row, mask: Mask, scorer: any Scorer) {
-  hint.no_inline()
   rows.each_group(mask, (group, picks) => {
     vectors.add_to(edit scores[group], picks, @score(scorer, group))
     scorers.copy_used(scorer, scorers.empty(), edit @gathered[group])
@@ -118,12 +115,18 @@ inline fn Cup.roll_and_reroll<S: Scorer>(
   handful: Handful,
   scorer: S,
 ) {
-  last = rounds.of<S, chains>(handful, scorer)
-  reroll = handful.reroll else return @first_round(edit lanes, last)
-
+  reroll =
+    handful.reroll else return @first_round(edit lanes, rounds.of<S, chains>(handful, scorer))
   round = rounds.of<S, chains_and_rerolls>(handful, scorer)
   @first_round(edit lanes, round)
-  if not reroll.repeats { return @reroll_round(edit lanes, last) }
+  if not reroll.repeats {
+    // Every die stands now. Ranking takes a lot of code, so it does without a copy for that.
+    if scorer.vectors_used() > 1 {
+      return @reroll_round(edit lanes, Round { ..round, stands_from: 0 })
+    }
+
+    return @reroll_round(edit lanes, rounds.of<S, chains>(handful, scorer))
+  }
 
   while rows.has_any(@rerolling) {
     lanes.spend_pass(@rerolling)
@@ -160,7 +163,6 @@ simd fn Cup.only_round<S: Scorer>(
   scorer: S,
   edit scores: Row,
 ) {
-  hint.no_inline()
   (round, bonus) = (rounds.of<S, nothing>(handful, scorer), vectors.all(handful.bonus))
   rows.each_group(lanes.active, (group, picks) => {
     var stream = lanes.streams[group], gathered = scorers.empty(), marks = Marks()
@@ -176,7 +178,6 @@ simd fn Cup.first_round<S: Scorer, watched>(
   edit lanes: Lanes,
   round: Round<S, watched>,
 ) {
-  hint.no_inline()
   (@rerolling, @chaining) = (nobody, nobody)
   rows.each_group(lanes.active, (group, picks) => {
     var stream = lanes.streams[group], gathered = scorers.empty(), marks = Marks()
@@ -192,7 +193,6 @@ simd fn Cup.reroll_round<S: Scorer, watched>(
   edit lanes: Lanes,
   round: Round<S, watched>,
 ) {
-  hint.no_inline()
   rows.each_group(rows.both(replace(edit @rerolling, nobody), lanes.active), (group, picks) => {
     var stream = lanes.streams[group], gathered = scorers.empty(), marks = Marks()
     counts = vectors.load(@due[group])
@@ -206,7 +206,6 @@ simd fn Cup.reroll_round<S: Scorer, watched>(
 
 // A lane that isn't `chaining` keeps its count of chained dice for later.
 simd fn Cup.chain_round<S: Scorer>(edit self, edit lanes: Lanes, handful: Handful, scorer: S) {
-  hint.no_inline()
   round = rounds.of<S, chains>(handful, scorer)
   lanes.spend_pass(@chaining)
   var largest = zero

@@ -4,7 +4,7 @@
 // then explode or compound. Its dice are all alike, so only the number that are due in each round
 // matters. And faces rise with their random bits, so a test of a face can be made on the bits.
 import ./dice { Sides }
-import ./procedure { Change, Choice, FaceTest, Number, Comparison, Term }
+import ./procedure { Change, FaceTest, Number, Comparison, Term }
 import ./trial { Setup }
 
 pub data Handful { sides: Sides, reroll: Reroll?, chain: Chain?, score: Score, bonus: i32 = 0 }

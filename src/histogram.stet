@@ -1,10 +1,9 @@
 // Counts how batches of trials ended. Common results are counted a vector at a time, on pages, and
 // the rest one by one, in a slot if they have one, and otherwise in the tally.
-import hint
 import ./lanes { Lanes }
-import ./rows { Group, Mask, Row, group_count }
+import ./rows { Mask, Row, group_count }
 import ./tally { Entry, Tally }
-import ./trial { Stop, TrialNumber }
+import ./trial { Stop }
 import ./vectors { Vector, xor, zero }
 
 // A page counts the results from its base on, each in one bit of a lane.
@@ -79,7 +78,6 @@ pub fn Histogram.into_tally(take self) -> Tally {
 
 // Counts those of the selected results that belong here, and leaves the others selected.
 simd fn Page.add(edit self, results: Row, edit left: Mask) {
-  hint.no_inline()
   (base, counted) = (@base, @counted)
   var carries = rows.zeros
   for group in 0..group_count {
@@ -140,7 +138,6 @@ simd fn Histogram.flush(edit self) {
 
 // Pages and slots only have results whose first trial is in the tally, and this leaves that alone.
 fn add_known(edit counts: Tally, result: i32, count: Int) {
-  hint.no_inline()
   counts.add(Entry { ending: :finished(result), count, first_trial: trial.max_trials })
 }
 

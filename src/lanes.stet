@@ -1,6 +1,5 @@
 // A batch of trials, one in each lane: their streams, which of them are taking part in the current
 // step, and how they ended.
-import hint
 import ./generators { Deck, Generator, Seeder }
 import ./handfuls { Cut }
 import ./rows { Lane, Mask, Row, group_count, lane_count, nobody }
@@ -30,7 +29,6 @@ pub fn Lanes.new(setup: Setup) -> Lanes {
 pub simd fn Lanes.begin(edit self, first: Int, count: Size) {
   require count <= lane_count - rows.count(@running)
 
-  hint.no_inline()
   @active = rows.first_lanes(rows.without(rows.everyone, @running), count)
   if rows.has_any(@running) { @fill_gaps(first, count) } else { @fill(first, count) }
   for place, edit digit in @passes_left {
@@ -77,7 +75,6 @@ pub inline fn Lanes.activate(edit self, mask: Mask) { @active = rows.both(mask, 
 
 // Rolls a die in the active lanes, and makes those wait where it's on the wrong side of the cut.
 pub simd fn Lanes.narrow_by_die(edit self, cut: Cut) {
-  hint.no_inline()
   :from(boundary) | :below(boundary) = cut
   high = rows.select(@active, (group, picks) => {
     var stream = @streams[group]
@@ -119,7 +116,6 @@ pub simd fn Lanes.spend_pass(edit self, mask: Mask) {
 
 // Stops the lanes whose pools have too many dice.
 pub simd fn Lanes.check_sizes(edit self, sizes: Row) {
-  hint.no_inline()
   limit = vectors.all(i32(@setup.dice_limit))
   @stop(rows.compare(:above, @active, group => (sizes[group], limit)), :dice_limit)
 }

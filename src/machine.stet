@@ -6,9 +6,9 @@ import ./measures
 import ./pools { DiceRow, Pools, Wanted }
 import ./procedure { Slot }
 import ./registers { Registers }
-import ./rows { Lane, Mask, lane_count }
+import ./rows { Mask, lane_count }
 import ./steps { Faces, Measure, Program, Register }
-import ./trial { Ending, Setup, TrialNumber }
+import ./trial { Setup, TrialNumber }
 
 // A machine is used for many batches, so that its lists are only allocated once. Its variables
 // needn't be cleared in between, since the parser lets nothing be read before it's set.

@@ -1,8 +1,7 @@
 // Works out a number from a pool. Each function changes its answers only in the selected lanes.
-import hint
 import ./handfuls { Kept, max_kept }
 import ./pools { DiceRow, FaceRun, Wanted }
-import ./procedure { Comparison, End }
+import ./procedure { End }
 import ./scorers
 import ./rows { Group, Mask, Row }
 import ./vectors { Picks, Vector, zero }
@@ -16,6 +15,13 @@ inline fn by_size(pool: [DiceRow], measure: fn(Size)) {
     5 => measure(5)
     else => measure(pool.size)
   }
+}
+
+inline fn answer(edit answers: Row, mask: Mask, answers_in: fn(Group) -> Vector) {
+  rows.each_group(
+    mask,
+    (group, picks) => vectors.update(edit answers[group], picks, answers_in(group)),
+  )
 }
 
 // No face is negative, so a sum of two has wrapped just when it is. `signs` has such sums' bits.
@@ -34,7 +40,6 @@ inline fn Sum.store(self, picks: Picks, edit answers: Vector) -> Picks {
 
 // Returns the lanes whose totals overflowed.
 pub simd fn total(pool: [DiceRow], mask: Mask, edit answers: Row) -> Mask {
-  hint.no_inline()
   var overflows = rows.nobody
   by_size(pool, dice => rows.each_group(mask, (group, picks) => {
     var sum = Sum {}
@@ -79,8 +84,7 @@ inline fn turned(faces: Vector, end: End) -> Vector {
 }
 
 pub simd fn size(pool: [DiceRow], mask: Mask, edit answers: Row) {
-  hint.no_inline()
-  rows.update(edit answers, mask, group => {
+  answer(edit answers, mask, group => {
     var sizes = zero
     for row in pool { vectors.count_up(edit sizes, row.present[group]) }
     sizes
@@ -89,10 +93,9 @@ pub simd fn size(pool: [DiceRow], mask: Mask, edit answers: Row) {
 
 // Counts the dice that show a wanted face.
 pub simd fn count(pool: [DiceRow], wanted: Wanted, mask: Mask, edit answers: Row) {
-  hint.no_inline()
   if wanted is :compared(comparison, :same(value)) {
     run = FaceRun(comparison, value)
-    return by_size(pool, dice => rows.update(edit answers, mask, group => {
+    return by_size(pool, dice => answer(edit answers, mask, group => {
       var counts = zero
       for at in 0..dice {
         vectors.count_up(edit counts, run.picks(pool[at].present[group], pool[at].faces[group]))
@@ -102,7 +105,7 @@ pub simd fn count(pool: [DiceRow], wanted: Wanted, mask: Mask, edit answers: Row
     }))
   }
 
-  rows.update(edit answers, mask, group => {
+  answer(edit answers, mask, group => {
     var counts = zero
     for row in pool {
       vectors.count_up(
@@ -120,16 +123,15 @@ const max_paired = 16
 
 // Finds the most dice that show one face.
 pub simd fn matches(pool: [DiceRow], mask: Mask, edit answers: Row) {
-  hint.no_inline()
   if pool.size <= max_paired {
     return by_size(
       pool,
-      dice => rows.update(edit answers, mask, group => matches_by_pair(pool, dice, group)),
+      dice => answer(edit answers, mask, group => matches_by_pair(pool, dice, group)),
     )
   }
 
   var column = List<Vector>()
-  rows.update(edit answers, mask, group => {
+  answer(edit answers, mask, group => {
     copy_column(pool, mask, group, edit column)
     matches_by_face(column)
   })

@@ -3,7 +3,6 @@
 // Lanes can have different numbers of dice, so a pool is a run of rows with gaps. Dropping a die
 // leaves a gap, and a new die goes in a new row. That way each lane sees its own dice in the same
 // order as it would alone.
-import hint
 import ./dice
 import ./lanes { Lanes }
 import ./measures
@@ -81,7 +80,6 @@ inline fn Wanted.run(self, sides: i32) -> FaceRun? {
 }
 
 simd fn Wanted.selects(self, row: DiceRow) -> Mask {
-  hint.no_inline()
   faces = row.faces
   match self {
     :top_face => rows.compare(:equal, row.present, group => (faces[group], row.sides.at(group)))
@@ -103,7 +101,6 @@ inline fn lanes_where(mask: Mask, numbers: Numbers, passes: fn(i32) -> Bool) -> 
 
 // Pushes a pool of new dice.
 pub simd fn Pools.roll(edit self, edit lanes: Lanes, counts: Numbers, sides: Numbers) {
-  hint.no_inline()
   limit = i32(lanes.setup.dice_limit)
   lanes.stop(lanes_where(lanes.active, sides, n => (n < 1) | (n > dice.max_sides)), :impossible_die)
   lanes.stop(lanes_where(lanes.active, counts, n => n > limit), :dice_limit)
@@ -119,7 +116,6 @@ pub simd fn Pools.roll(edit self, edit lanes: Lanes, counts: Numbers, sides: Num
 
 // Adds a new die to the top pool, in the selected lanes.
 simd fn Pools.add_die(edit self, edit lanes: Lanes, mask: Mask, sides: Numbers) {
-  hint.no_inline()
   var faces = @new_row()
   match sides {
     :same(size) => roll_row(edit lanes, mask, edit faces, _ => vectors.all(size))
@@ -139,7 +135,6 @@ inline fn roll_row(edit lanes: Lanes, mask: Mask, edit faces: Row, sides_in: fn(
 
 // Pushes the active lanes' dice from a variable.
 pub simd fn Pools.load(edit self, variable: [DiceRow], active: Mask) {
-  hint.no_inline()
   @starts.push(@dice.size)
   for row in variable {
     present = rows.both(row.present, active)
@@ -152,7 +147,6 @@ pub simd fn Pools.load(edit self, variable: [DiceRow], active: Mask) {
 
 // Pops a pool into a variable. The waiting lanes keep the dice that they had there.
 pub simd fn Pools.store(edit self, edit variable: List<DiceRow>, lanes: Lanes) {
-  hint.no_inline()
   @pack_if_sparse(lanes.active)
   waiting = rows.without(lanes.running, lanes.active)
   for edit stored in variable { stored.present = rows.both(stored.present, waiting) }
@@ -194,7 +188,6 @@ inline fn Pools.pack_if_sparse(edit self, active: Mask) {
 }
 
 simd fn Pools.pack(edit self, active: Mask, needed: Size) {
-  hint.no_inline()
   var packed =
     List.filled_by(needed, _ => DiceRow { present: nobody, faces: @new_row(), sides: :same(1) })
   var sides = List.filled(needed, rows.zeros), sizes = [0; rows.lane_count]
@@ -237,7 +230,6 @@ pub fn Pools.choose_showing(edit self, wanted: Wanted) {
 // Chooses each lane's `counts` highest or lowest dice. Nothing is sorted: a lane finds the score of
 // the last die that gets in, and takes the dice above that, and the first of those that equal it.
 pub simd fn Pools.choose_ranked(edit self, active: Mask, end: End, counts: Numbers) {
-  hint.no_inline()
   pool = @dice[@start()..]
   @chosen.clear()
   @chosen.grow_to(pool.size, nobody)
@@ -303,7 +295,6 @@ pub simd fn Pools.filter(edit self, keeps_chosen: Bool) {
 }
 
 pub simd fn Pools.reroll_chosen(edit self, edit lanes: Lanes) {
-  hint.no_inline()
   start = @start()
   for index, chosen in @chosen {
     edit row = @dice[start + index]
@@ -334,7 +325,6 @@ pub fn Pools.reroll_repeatedly(edit self, edit lanes: Lanes, wanted: Wanted) {
 }
 
 pub simd fn Pools.explode(edit self, edit lanes: Lanes, wanted: Wanted) {
-  hint.no_inline()
   var newest = @start(), sizes = rows.zeros
   measures.size(@top(), lanes.active, edit sizes)
   while @begin_round(edit lanes, wanted, newest) {
@@ -353,7 +343,6 @@ pub simd fn Pools.explode(edit self, edit lanes: Lanes, wanted: Wanted) {
 
 // After the first round, `chosen` has the dice whose latest roll was wanted.
 pub simd fn Pools.compound(edit self, edit lanes: Lanes, wanted: Wanted) {
-  hint.no_inline()
   start = @start()
   var is_going = @begin_round(edit lanes, wanted, start)
   while is_going {

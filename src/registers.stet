@@ -1,10 +1,9 @@
 // The machine's numbers, and the arithmetic on them.
-import hint
 import ./generators
 import ./handfuls { PlainDice }
 import ./lanes { Lanes }
 import ./procedure { Comparison, Operator }
-import ./rows { Group, Mask, Numbers, Row, group_count }
+import ./rows { Mask, Numbers, Row }
 import ./steps { Operand, Register }
 import ./vectors { Picks, Vector }
 
@@ -30,7 +29,6 @@ pub inline fn Registers.numbers(self, operand: Operand) -> Numbers {
 }
 
 pub simd fn Registers.set(edit self, into: Register, mask: Mask, value: Operand) {
-  hint.no_inline()
   edit all = @rows[..]
   match value {
     :constant(number) => rows.update(edit all[into], mask, _ => vectors.all(number))
@@ -48,7 +46,6 @@ pub simd fn Registers.compare(
   left: Operand,
   right: Operand,
 ) -> Mask {
-  hint.no_inline()
   first = @row_for(left, mask)
   lefts = @rows[first]
   match right {
@@ -73,15 +70,37 @@ inline fn Registers.combine(
 ) -> Mask {
   first = @row_for(left, mask)
   edit all = @rows[..]
+  rows.select(mask, (group, picks) => {
+    rights = match right {
+      :constant(number) => vectors.all(number)
+      :register(second) => vectors.load(all[second][group])
+    }
+
+    (answers, wrong) = operate(picks, vectors.load(all[first][group]), rights)
+    vectors.update(edit all[into][group], picks, answers)
+    wrong
+  })
+}
+
+// The same for the commonest operators. It's quicker, and eight times as much code.
+inline fn Registers.sweep(
+  edit self,
+  into: Register,
+  mask: Mask,
+  left: Operand,
+  right: Operand,
+  operate: fn(Vector, Vector) -> (Vector, Picks),
+) -> Mask {
+  first = @row_for(left, mask)
+  edit all = @rows[..]
   match right {
     :constant(number) => rows.sweep_select(mask, (group, picks) => {
-      (answers, wrong) = operate(picks, vectors.load(all[first][group]), vectors.all(number))
+      (answers, wrong) = operate(vectors.load(all[first][group]), vectors.all(number))
       vectors.update(edit all[into][group], picks, answers)
       wrong
     })
     :register(second) => rows.sweep_select(mask, (group, picks) => {
-      (answers, wrong) =
-        operate(picks, vectors.load(all[first][group]), vectors.load(all[second][group]))
+      (answers, wrong) = operate(vectors.load(all[first][group]), vectors.load(all[second][group]))
       vectors.update(edit all[into][group], picks, answers)
       wrong
     })
@@ -96,18 +115,17 @@ pub simd fn Registers.apply(
   left: Operand,
   right: Operand,
 ) {
-  hint.no_inline()
   if operator is :divide {
     lanes.stop(@compare(:equal, lanes.active, right, :constant(0)), :division_by_zero)
   }
 
   mask = lanes.active
   overflows = match operator {
-    :add => @combine(into, mask, left, right, (_, a, b) => {
+    :add => @sweep(into, mask, left, right, (a, b) => {
       sums = vectors.add(a, b)
       (sums, wrapped(a, b, sums))
     })
-    :subtract => @combine(into, mask, left, right, (_, a, b) => {
+    :subtract => @sweep(into, mask, left, right, (a, b) => {
       differences = vectors.subtract(a, b)
       (differences, wrapped(differences, b, a))
     })
@@ -132,8 +150,6 @@ pub simd fn Registers.add_dice(
   dice: PlainDice,
   subtracts: Bool,
 ) {
-  hint.no_inline()
-
   // The dice are positive, so a number has wrapped just when it's moved the wrong way.
   overflows = if subtracts {
     @move_by_dice(edit lanes, into, from, dice, vectors.subtract, :above)

@@ -66,8 +66,8 @@ pub inline fn Round.roll_first(
     }
   }
 
-  // With no mask, an instruction can do two xors.
-  while rolled + 4 <= count and picks == vectors.everyone {
+  // With no mask, an instruction can do two xors. Beside ranking, that isn't worth the extra code.
+  while @scorer.vectors_used() == 1 and rolled + 4 <= count and picks == vectors.everyone {
     for _ in 0..4 {
       @roll(edit stream, edit gathered, edit marks, vectors.everyone)
     }

@@ -1,7 +1,7 @@
 // Scores a handful's dice as they're rolled, in one group of lanes.
 import ./generators
 import ./handfuls { max_kept }
-import ./vectors { Picks, Vector, zero }
+import ./vectors { Picks, Vector }
 
 // What a group has gathered from its dice so far. It starts as zeros, and a scorer uses its first
 // few vectors.
