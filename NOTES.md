@@ -20,6 +20,7 @@
 - The mean and the median are of the rolls that finished. Of two middle rolls, the median is the lower.
 - A pass is one time through the block of a `while` or a `repeat`, or one round of `explode`, `compound` or `reroll … repeatedly`, however many dice it rolls. A roll may use exactly the limit.
 - A roll is also stopped, and counted by its cause, if it divides by zero, needs a number beyond 32 bits, or works out a die with fewer than 1 or more than 100,000 sides.
+- The causes of stopped rolls are listed in the order of their first trials, and each example is the first trial with its result.
 - A count below zero means none, for dice, for `highest` and `lowest`, and for `repeat`.
 - `highest` and `lowest` choose the earlier of equal dice, which only matters when their sides differ.
 - The number in a change, as in `explode >= (d4)`, is worked out once. `and` and `or` don't roll their right side if the left settles it.

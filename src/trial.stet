@@ -7,7 +7,7 @@ pub type TrialNumber = Int where 1 <= it <= max_trials
 // A replay holds the explanation of every pass in memory.
 pub type LoopLimit = Int where 0 <= it <= 1_000_000
 
-// A die takes half a kilobyte across the lanes, so this keeps a pool to some megabytes.
+// A stored die takes 2 KB across the lanes, so this keeps a pool to about 40 MB on each core.
 pub type DiceLimit = Int where 1 <= it <= 20_000
 
 pub data Setup {

@@ -4,7 +4,7 @@
 set -eu
 examples=$(dirname "$0")/../examples
 
-# With 2,100 trials, each share of the work has a full batch and part of another.
+# 2,100 trials are four full batches and part of another.
 check() {
   "$PROGRAM" "$@" -n 2100 --rows 2100 --examples 0 | tr -d , | awk '
     /^Wanted/ { exit }
@@ -21,6 +21,10 @@ check() {
 
 check --file "$examples/attack.dice" --seed 18446744073709551615
 check --file "$examples/push-your-luck.dice" --loop-limit 3
+check --file "$examples/fight.dice" --loop-limit 8
+check --file "$examples/volley.dice"
+check --loop-limit 4 --dice-limit 13 '
+  (10d10 reroll 1 explode 10 count >= 8) + (6d6 compound 6 keep highest 2) + (4d6 drop lowest)'
 check --loop-limit 9 --dice-limit 9 '
   pool p = (d4)d8 explode max with 2d6 compound >= 5
   repeat d4 { p = p keep highest 2 with 2d(d10) reroll 2 repeatedly }
