@@ -42,12 +42,14 @@ pub inline fn Stream.next(self) -> Stream {
 // Splits the 32-bit numbers into one run for each face. The runs' lengths differ by at most one.
 pub inline fn face_for(bits: u32, sides: u32) -> u32 {
   claim if sides >= 1 { 1 <= result <= sides }
+  claim (result - 1) * (1 << 32) <= bits * sides < result * (1 << 32)
 
   u32.wrap((u64(bits) * u64(sides)) >> 32) +% 1
 }
 
 pub fn Stream.roll(edit self, sides: Sides) -> Die {
   claim result.sides == sides and 1 <= result.face <= sides
+  claim result.face == face_for((old self).bits(), u32(sides)) and self == (old self).next()
 
   face = face_for(@bits(), u32(sides))
   self = @next()

@@ -1,5 +1,6 @@
 // The streams of dice.stet, for a vector of trials at once.
-import ./dice { golden_gamma }
+import masks { Lane16 }
+import ./dice { Stream, golden_gamma }
 import ./vectors { Picks, Vector, blend, width, xor }
 
 // A Stream in each lane. It keeps `b ^ c` in place of c, and d from before its rotation, so that
@@ -11,6 +12,16 @@ pub const idle = Generator {
   b: vectors.zero,
   b_xor_c: vectors.zero,
   unrotated_d: vectors.zero,
+}
+
+// Returns the plain form of a lane's stream.
+pub fn Generator.stream_in(self, lane: Lane16) -> Stream {
+  Stream {
+    a: u32.wrap(@a[lane]),
+    b: u32.wrap(@b[lane]),
+    c: u32.wrap(@b[lane] ^ @b_xor_c[lane]),
+    d: u32.wrap(@unrotated_d[lane]).rotate_left(11),
+  }
 }
 
 // Makes the streams of one trial after another.
@@ -74,9 +85,24 @@ inline fn rotate(vector: Vector, by: Int) -> Vector {
   vectors.of(lane => i32.wrap(u32.wrap(vector[lane]).rotate_left(by)))
 }
 
+// The picked lanes' streams have moved on by one die, and the others are where they were.
+pub spec fn has_drawn(before: Generator, after: Generator, picks: Picks) -> Bool {
+  every lane in 0..width {
+    after.stream_in(lane)
+      == if vectors.has(picks, lane) {
+        before.stream_in(lane).next()
+      } else {
+        before.stream_in(lane)
+      }
+  }
+}
+
 // Returns 32 random bits in the picked lanes. The other lanes' streams mustn't move, or a trial's
 // dice would depend on its neighbors.
 pub inline fn Generator.draw(edit self, picks: Picks) -> Vector {
+  claim has_drawn(old self, self, picks)
+  claim every lane in 0..width { u32.wrap(result[lane]) == (old self).stream_in(lane).bits() }
+
   (a, b, b_xor_c) = (vectors.load(@a), vectors.load(@b), vectors.load(@b_xor_c))
   d = rotate(@unrotated_d, 11)
   unrotated_d = blend(picks, xor(b, d), @unrotated_d)
@@ -92,12 +118,23 @@ pub inline fn Generator.draw(edit self, picks: Picks) -> Vector {
 }
 
 pub inline fn reaching(picks: Picks, bits: Vector, lowest: u32) -> Picks {
+  claim every lane in 0..width {
+    vectors.has(result, lane) == (vectors.has(picks, lane) and u32.wrap(bits[lane]) >= lowest)
+  }
+
   vectors.pick_among(picks, lane => u32.wrap(bits[lane]) >= lowest)
 }
 
 // Returns one less than each lane's `face_for`. A vector unit multiplies every other lane to 64
 // bits, so this does the even lanes and then the odd ones.
 pub inline fn faces_from_zero(bits: Vector, sides: Vector) -> Vector {
+  claim every lane in 0..width {
+    if sides[lane] >= 1 {
+      0 <= result[lane] < sides[lane]
+        and result[lane] + 1 == dice.face_for(u32.wrap(bits[lane]), u32(sides[lane]))
+    }
+  }
+
   var even = [u64(0); width / 2], odd = [u64(0); width / 2]
   for at in 0..width / 2 { even[at] = product(bits[2 * at], sides[2 * at]) }
   for at in 0..width / 2 { odd[at] = product(bits[2 * at + 1], sides[2 * at + 1]) }
@@ -112,5 +149,13 @@ inline fn product(a: i32, b: i32) -> u64 { u64(u32.wrap(a)) * u64(u32.wrap(b)) }
 
 // Rolls a die in the picked lanes.
 pub inline fn Generator.roll(edit self, picks: Picks, sides: Vector) -> Vector {
+  claim has_drawn(old self, self, picks)
+  claim every lane in 0..width {
+    if sides[lane] >= 1 {
+      1 <= result[lane] <= sides[lane]
+        and result[lane] == dice.face_for((old self).stream_in(lane).bits(), u32(sides[lane]))
+    }
+  }
+
   vectors.add(faces_from_zero(@draw(picks), sides), vectors.all(1))
 }

@@ -20,6 +20,13 @@ pub type Score = total | count(Cut) | best(Kept)
 // The faces on one side of the bits where a face begins.
 pub type Cut = below(bits: u32) | from(bits: u32)
 
+pub spec fn Cut.passes(self, bits: u32) -> Bool {
+  match self {
+    :below(boundary) => bits < boundary
+    :from(boundary) => bits >= boundary
+  }
+}
+
 // Returns the number of dice and their Handful, if that's what a number is.
 pub fn recognize(number: Number, setup: Setup) -> (Number, Handful)? {
   match number {
@@ -134,6 +141,13 @@ fn cut(test: FaceTest, sides: Sides) -> Cut? {
 
 // Returns none unless the comparison divides the faces into a low run and a high one.
 fn cut_at(comparison: Comparison, face: Int, sides: Sides) -> Cut? {
+  // Testing a die's bits gives the same answer as working out its face and comparing that.
+  claim if result is some(cut) {
+    every bits: u32 {
+      cut.passes(bits) == comparison.holds(dice.face_for(bits, u32(sides)), face)
+    }
+  }
+
   (is_high, boundary) = match comparison {
     :at_least => (true, face)
     :above => (true, face + 1)
@@ -151,6 +165,9 @@ fn cut_at(comparison: Comparison, face: Int, sides: Sides) -> Cut? {
 // Returns the lowest bits that give a face.
 fn first_bits(face: Int, sides: Sides) -> u32 {
   require 1 <= face <= sides
+  claim every bits: u32 {
+    (bits >= result) == (dice.face_for(bits, u32(sides)) >= face)
+  }
 
   u32(((face - 1) * (1 << 32)).ceil_div(sides))
 }

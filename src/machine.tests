@@ -1,6 +1,5 @@
 import sim
 import ./dice { Stream }
-import ./generators
 import ./parser
 import ./replay
 import ./vectors { width }
@@ -32,7 +31,7 @@ fn expect_replays(
       var stream = Stream(setup.seed, u64(number))
       for _ in alone.dice { stream = stream.next() }
       expect endings == [alone.ending]
-      expect generators.stream_in(machine.lanes.streams[lane / width], lane % width) == stream
+      expect machine.lanes.streams[lane / width].stream_in(lane % width) == stream
       ended.push(number)
     }
   }

@@ -52,11 +52,21 @@ pub inline fn Wanted.picks(
 // `length` faces in a row. The run may wrap around, so one test serves for every comparison.
 pub type FaceRun { first: u32, length: u32 }
 
+spec fn FaceRun.has(self, face: i32) -> Bool { u32.wrap(face) -% @first < @length }
+
 pub inline fn FaceRun.picks(self, among: Picks, faces: Vector) -> Picks {
+  claim every lane in 0..width {
+    vectors.has(result, lane) == (vectors.has(among, lane) and @has(faces[lane]))
+  }
+
   vectors.pick_among(among, lane => u32.wrap(faces[lane]) -% @first < @length)
 }
 
 pub fn FaceRun.new(comparison: Comparison, value: i32) -> FaceRun {
+  claim every face: i32 {
+    if face >= 1 { result.has(face) == comparison.holds(face, value) }
+  }
+
   face = u32(max(value, 0))
   (first, length): (u32, u32) = match comparison {
     :equal => (face, 1)

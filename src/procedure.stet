@@ -41,6 +41,17 @@ pub table Comparison | symbol: Str {
   at_least           | ">="
 }
 
+pub spec fn Comparison.holds(self, left: Int, right: Int) -> Bool {
+  match self {
+    :equal => left == right
+    :different => left != right
+    :below => left < right
+    :at_most => left <= right
+    :above => left > right
+    :at_least => left >= right
+  }
+}
+
 pub type Pool =
   | rolled(count: Number, sides: Number)
   | variable(Slot)

@@ -158,6 +158,8 @@ fn apply(operator: Operator, left: Int, right: Int) -> i32 {
 }
 
 fn compare(comparison: Comparison, left: Int, right: Int) -> Bool {
+  claim result == comparison.holds(left, right)
+
   match comparison {
     :equal => left == right
     :different => left != right

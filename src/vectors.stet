@@ -94,6 +94,10 @@ pub inline fn largest(vector: Vector) -> i32 {
 }
 
 pub inline fn compare(comparison: Comparison, picks: Picks, left: Vector, right: Vector) -> Picks {
+  claim every lane in 0..width {
+    has(result, lane) == (has(picks, lane) and comparison.holds(left[lane], right[lane]))
+  }
+
   match comparison {
     :equal => pick_among(picks, lane => left[lane] == right[lane])
     :different => pick_among(picks, lane => left[lane] != right[lane])
