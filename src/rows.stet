@@ -1,5 +1,7 @@
 // Rows of numbers, one for each lane of a batch, and masks that select some of the lanes. A *group*
 // is the lanes of one vector, and work is skipped in a group whose lanes are all waiting.
+part proofs/rows
+
 import masks
 import cpu/simd512
 import ./procedure { Comparison }
@@ -35,27 +37,78 @@ pub inline fn mask_of(picks_in: fn(Group) -> Picks) -> Mask {
   mask
 }
 
-pub inline fn both(a: Mask, b: Mask) -> Mask { mask_of(group => a[group] & b[group]) }
+pub spec fn selects(mask: Mask, lane: Int) -> Bool {
+  opaque
+  0 <= lane < lane_count and vectors.has(mask[lane / width], lane % width)
+}
 
-pub inline fn either(a: Mask, b: Mask) -> Mask { mask_of(group => a[group] | b[group]) }
+// How many of the lanes before `end` are selected.
+pub spec fn rank(mask: Mask, end: Int) -> Int {
+  range_list(0, end).count(lane => selects(mask, lane))
+}
 
-pub inline fn without(a: Mask, b: Mask) -> Mask { mask_of(group => a[group] & ~b[group]) }
+// How many of the selected lanes hold a value.
+pub spec fn showing(mask: Mask, row: Row, value: i32) -> Int {
+  range_list(0, group_count).sum(group => vectors.showing(mask[group], row[group], value))
+}
+
+pub inline fn both(a: Mask, b: Mask) -> Mask {
+  claim every lane in 0..lane_count {
+    selects(result, lane) == (selects(a, lane) and selects(b, lane))
+  }
+
+  mask_of(group => a[group] & b[group])
+}
+
+pub inline fn either(a: Mask, b: Mask) -> Mask {
+  claim every lane in 0..lane_count {
+    selects(result, lane) == (selects(a, lane) or selects(b, lane))
+  }
+
+  mask_of(group => a[group] | b[group])
+}
+
+pub inline fn without(a: Mask, b: Mask) -> Mask {
+  claim every lane in 0..lane_count {
+    selects(result, lane) == (selects(a, lane) and not selects(b, lane))
+  }
+
+  mask_of(group => a[group] & ~b[group])
+}
 
 pub inline fn has(mask: Mask, lane: Lane) -> Bool { vectors.has(mask[lane / width], lane % width) }
 
 pub inline fn get(row: Row, lane: Lane) -> i32 { row[lane / width][lane % width] }
 
 // Returns a bit for each group that has a selected lane.
-inline fn groups(mask: Mask) -> u32 {
+pub inline fn groups(mask: Mask) -> u32 {
+  claim every group in 0..group_count { has_bit32(result, group) == (mask[group] != 0) }
+
   simd512.enable()  // in each `simd` function that goes through groups
   masks.bitmask_x32(group => mask[group] != 0)
 }
 
-pub inline fn has_any(mask: Mask) -> Bool { groups(mask) != 0 }
+pub inline fn has_any(mask: Mask) -> Bool {
+  claim result or every lane in 0..lane_count { not selects(mask, lane) }
+
+  groups(mask) != 0
+}
 
 pub inline fn count(mask: Mask) -> Int {
+  claim result == rank(mask, lane_count)
+
   var total = u16(0)
-  for group in 0..group_count { total += u16(mask[group].count_ones()) }
+  for group in 0..group_count {
+    invariant total == rank(mask, group * width)
+
+    proof {
+      vectors.ones_are_lanes(mask[group])
+      rank_in_group(mask, group, width)
+    }
+
+    total += u16(mask[group].count_ones())
+  }
+
   total
 }
 

@@ -3,6 +3,8 @@
 //
 // A lane that's waiting still computes, on whatever it holds, and its answer is thrown away. So
 // arithmetic on vectors wraps, and an overflow that matters is looked for separately.
+part proofs/vectors
+
 import masks { Lane16 }
 import ./procedure { Comparison }
 
@@ -32,11 +34,28 @@ pub inline fn pick_among(picks: Picks, selects: fn(Lane16) -> Bool) -> Picks {
   pick(lane => has(picks, lane) and selects(lane))
 }
 
+// How many of the lanes before `end` are picked.
+pub spec fn rank(picks: Picks, end: Int) -> Int {
+  range_list(0, end).count(lane => lane < width and has(picks, lane))
+}
+
+// How many of the picked lanes hold a value.
+pub spec fn showing(picks: Picks, vector: Vector, value: i32) -> Int {
+  range_list(0, width).count(lane => has(picks, lane) and vector[lane] == value)
+}
+
 const earlier_lanes: Vector = of(lane => i32((1 << lane) - 1))
 
 // Returns how many picked lanes come before each lane.
 pub inline fn ranks(picks: Picks) -> Vector {
+  claim every lane in 0..width { result[lane] == rank(picks, lane) }
+
   earlier = of(lane => i32(picks) & earlier_lanes[lane])
+  prove every lane in 0..width { u32.wrap(earlier[lane]).count_ones() == rank(picks, lane) } by {
+    ones_before(picks, lane)
+    prove u32.wrap(earlier[lane]) == bits_before(picks, lane) by { cases lane }
+  }
+
   of(lane => i32(u32.wrap(earlier[lane]).count_ones()))
 }
 
