@@ -1,29 +1,17 @@
 // Counts how batches of trials ended. Common results are counted a vector at a time, on pages, and
 // the rest one by one, in a slot if they have one, and otherwise in the tally.
-import ./lanes { Lanes }
-import ./rows { Mask, Row, group_count }
-import ./tally { Entry, Tally }
-import ./trial { Stop }
-import ./vectors { Vector, xor, zero }
+part proofs/histogram
 
-// A page counts the results from its base on, each in one bit of a lane.
-const page_size = 32
+import masks { Lane16 }
+import ./lanes { Lanes }
+import ./pages { Page, page_size }
+import ./rows { Group, Mask, Row, group_count }
+import ./tally { Entry, Tally }
+import ./trial { Ending, Stop }
+import ./vectors { Picks, Vector, width }
 
 // The pages and slots are emptied and chosen again after at most this many batches.
 const max_period = 1024
-
-// Enough binary digits for a lane's count in one period.
-const digit_count = 16
-
-expect max_period * group_count < 1 << digit_count
-
-// Bit v of `digits[k]` is binary digit k of a count of the result `base + v`, and each lane has
-// such a count. So adding a vector of results takes a few bit operations, whatever they are.
-type Page {
-  base: i32,
-  counted: u32,  // a bit for each result that's counted here
-  digits: Box<[Vector; digit_count]> = Box.of([zero; digit_count]),
-}
 
 const slot_count = 1024
 
@@ -33,121 +21,286 @@ data Slot { result: i32, count: u32 = 0 }
 inline fn slot_for(result: i32) -> Size { Int(result) & (slot_count - 1) }
 
 pub type Histogram {
-  tally: Tally = Tally(),
-  pages: List<Page> = [],
-  slots: List<Slot> = List.filled_by(slot_count, at => Slot { result: i32(at + 1) }),
+  counts: Counts = Counts {},
   period: Size = 1,   // It doubles, as more is known about the results.
   batches: Size = 0,  // in this period
 }
+  // So no page overflows.
+  claim @batches < @period <= max_period
+  claim every page in @counts.pages { page.batches <= @batches }
 
-pub fn Histogram.new() -> Histogram { Histogram {} }
+type Counts {
+  tally: Tally = Tally(),
+  pages: List<Page> = [],
+  slots: List<Slot> = List.filled_by(slot_count, at => Slot { result: i32(at + 1) }),
+} where slots.size == slot_count
+
+pub spec fn Histogram.count_of(self, ending: Ending) -> Int { @counts.count_of(ending) }
+
+spec fn Counts.count_of(self, ending: Ending) -> Int {
+  @tally.count_of(ending) + on_pages(@pages, ending) + in_slots(@slots, ending)
+}
+
+spec fn on_pages(all: [Page], ending: Ending) -> Int {
+  if ending is :finished(value) { all.sum(page => page.count_of(value)) } else { 0 }
+}
+
+spec fn in_slots(slots: [Slot], ending: Ending) -> Int {
+  slots.sum(slot => if ending == :finished(slot.result) { Int(slot.count) } else { 0 })
+}
+
+// How many of the selected lanes have an ending, if they've all finished.
+spec fn finishing(mask: Mask, results: Row, ending: Ending) -> Int {
+  if ending is :finished(value) { rows.showing(mask, results, value) } else { 0 }
+}
+
+pub fn Histogram.new() -> Histogram {
+  claim every ending: Ending { result.count_of(ending) == 0 }
+
+  Histogram {}
+}
 
 // Counts the trials that have just ended.
 pub simd fn Histogram.add(edit self, lanes: Lanes, results: Row) {
+  // Each counts once, for the ending that its lane has and for no other.
+  claim every ending: Ending {
+    @count_of(ending) == (old self).count_of(ending) + lanes.count_of(ending, results)
+  }
+
   var left = lanes.finished
-  for edit page in @pages { page.add(results, edit left) }
-  edit slots = @slots[..slot_count]
-  rows.each_lane(left, lane => {
-    result = rows.get(results, lane)
-    edit slot = slots[slot_for(result)]
-    if slot.result == result {
+  add_to_pages(edit @counts.pages, results, edit left)
+  add_singly(edit @counts.slots, edit @counts.tally, lanes, results, left)
+  add_stopped(edit @counts.tally, lanes)
+
+  @batches += 1
+  if @batches == @period {
+    @counts.begin_period(lanes.earliest(lanes.running))
+    (@batches, @period) = (0, min(2 * @period, max_period))
+  }
+}
+
+pub fn Histogram.into_tally(take self) -> Tally {
+  claim every ending: Ending { result.count_of(ending) == @count_of(ending) }
+
+  var counts = take @counts
+  counts.flush()
+  take counts.tally
+}
+
+inline fn add_to_pages(edit all: [Page], results: Row, edit left: Mask) {
+  proved require every page in all { page.batches < pages.max_batches }
+  claim every at, page in all { page.batches == (old all)[at].batches + 1 }
+  claim every ending: Ending {
+    on_pages(all, ending) + finishing(left, results, ending)
+      == on_pages(old all, ending) + finishing(old left, results, ending)
+  }
+
+  for at in 0..all.size {
+    invariant every i, page in all { page.batches == (old all)[i].batches + Int(i < at) }
+    invariant every value: i32 {
+      all.sum(page => page.count_of(value)) + rows.showing(left, results, value)
+        == (old all).sum(page => page.count_of(value)) + rows.showing(old left, results, value)
+    }
+
+    all[at].add(results, edit left)
+  }
+}
+
+// This walks the groups itself, since its invariant has to say which of them are left.
+inline fn add_singly(
+  edit slots: [Slot],
+  edit counts: Tally,
+  lanes: Lanes,
+  results: Row,
+  mask: Mask,
+) {
+  require slots.size == slot_count
+  claim every ending: Ending {
+    counts.count_of(ending) + in_slots(slots, ending)
+      == (old counts).count_of(ending)
+        + in_slots(old slots, ending)
+        + finishing(mask, results, ending)
+  }
+
+  var groups = rows.groups(mask)
+  proof all_groups(groups, mask, results)
+  while groups != 0 {
+    invariant every ending: Ending {
+      counts.count_of(ending) + in_slots(slots, ending) + in_groups(groups, mask, results, ending)
+        == (old counts).count_of(ending)
+          + in_slots(old slots, ending)
+          + finishing(mask, results, ending)
+    }
+
+    group: Group = groups.trailing_zeros()
+    proof first_group(groups, group, mask, results)
+    groups &= groups - 1
+    add_group(edit slots, edit counts, lanes, group, results[group], mask[group])
+  }
+}
+
+inline fn add_group(
+  edit slots: [Slot],
+  edit counts: Tally,
+  lanes: Lanes,
+  group: Group,
+  results: Vector,
+  picks: Picks,
+) {
+  require slots.size == slot_count
+  claim every ending: Ending {
+    counts.count_of(ending) + in_slots(slots, ending)
+      == (old counts).count_of(ending)
+        + in_slots(old slots, ending)
+        + in_lanes(picks, results, ending)
+  }
+
+  var left = picks
+  while left != 0 {
+    invariant every ending: Ending {
+      counts.count_of(ending) + in_slots(slots, ending) + in_lanes(left, results, ending)
+        == (old counts).count_of(ending)
+          + in_slots(old slots, ending)
+          + in_lanes(picks, results, ending)
+    }
+
+    lane: Lane16 = left.trailing_zeros()
+    proof first_lane(left, lane, results)
+    left &= left - 1
+
+    value = results[lane]
+    edit slot = slots[slot_for(value)]
+    if slot.result == value {
       slot.count += 1
     } else {
-      @tally.add(Entry { ending: :finished(result), count: 1, first_trial: lanes.trial(lane) })
+      first_trial = lanes.trial(group * width + lane)
+      counts.add(Entry { ending: :finished(value), count: 1, first_trial })
     }
-  })
+  }
+
+  proof no_lanes(results)
+}
+
+inline fn add_stopped(edit counts: Tally, lanes: Lanes) {
+  claim every ending: Ending {
+    counts.count_of(ending)
+      == (old counts).count_of(ending)
+        + if ending is :stopped(stop) { lanes.stopped_by(stop) } else { 0 }
+  }
 
   for index, stopped in lanes.stopped {
+    invariant every ending: Ending {
+      counts.count_of(ending)
+        == (old counts).count_of(ending)
+          + if ending is :stopped(stop) and Int(stop) < index { lanes.stopped_by(stop) } else { 0 }
+    }
+
     if not rows.has_any(stopped) { continue }
-    @tally.add(Entry {
+    counts.add(Entry {
       ending: :stopped(Stop.all[index]),
       count: rows.count(stopped),
       first_trial: lanes.earliest(stopped),
     })
   }
-
-  @batches += 1
-  if @batches == @period { @begin_period(lanes.earliest(lanes.running)) }
-}
-
-pub fn Histogram.into_tally(take self) -> Tally {
-  var histogram = take self
-  histogram.flush()
-  take histogram.tally
-}
-
-// Counts those of the selected results that belong here, and leaves the others selected.
-simd fn Page.add(edit self, results: Row, edit left: Mask) {
-  (base, counted) = (@base, @counted)
-  var carries = rows.zeros
-  for group in 0..group_count {
-    picks = left[group]
-    bits = vectors.masked(bits_for(results[group], base, counted), picks)
-    left[group] = vectors.compare(:equal, picks, bits, zero)
-    carries[group] = bits
-  }
-
-  // Each digit takes in the carries two at a time, and passes on half as many.
-  for place in 0..digit_count {
-    var digit = @digits[place]
-    for pair in 0..group_count >> (place + 1) {
-      carries[pair] = add_bits(edit digit, carries[2 * pair], carries[2 * pair + 1])
-    }
-
-    if group_count >> (place + 1) == 0 { carries[0] = add_bits(edit digit, carries[0], zero) }
-    @digits[place] = digit
-  }
-}
-
-inline fn bits_for(results: Vector, base: i32, counted: u32) -> Vector {
-  vectors.of(lane => {
-    offset = u32.wrap(results[lane] -% base)
-    i32.wrap((if offset < page_size { u32(1) <<% Int(offset) } else { 0 }) & counted)
-  })
-}
-
-// Adds two more bits to each bit of `digit`, and returns the carries.
-inline fn add_bits(edit digit: Vector, a: Vector, b: Vector) -> Vector {
-  carries = vectors.of(lane => (a[lane] & b[lane]) | (digit[lane] & (a[lane] | b[lane])))
-  digit = xor(xor(digit, a), b)
-  carries
 }
 
 // Moves the counts from the pages and slots to the tally.
-simd fn Histogram.flush(edit self) {
-  for edit page in @pages {
-    for offset in 0..page_size {
-      bit = i32.wrap(1 << offset)
-      var count = 0
-      for place, digit in page.digits {
-        count += vectors.pick(lane => (digit[lane] & bit) != 0).count_ones() << place
-      }
-
-      if count > 0 { add_known(edit @tally, page.base + i32(offset), count) }
-    }
-
-    page.digits.fill(zero)
+simd fn Counts.flush(edit self) {
+  claim every page in @pages { page.batches == 0 }
+  claim every slot in @slots { slot.count == 0 }
+  claim every ending: Ending {
+    @tally.count_of(ending) == (old self).count_of(ending) and on_pages(@pages, ending) == 0
   }
 
-  for edit slot in @slots {
+  flush_pages(edit @pages, edit @tally)
+  flush_slots(edit @slots, edit @tally)
+}
+
+inline fn flush_pages(edit all: [Page], edit counts: Tally) {
+  claim every page in all { page.batches == 0 }
+  claim every ending: Ending {
+    counts.count_of(ending) == (old counts).count_of(ending) + on_pages(old all, ending)
+      and on_pages(all, ending) == 0
+  }
+
+  for at, page in all {
+    invariant every ending: Ending {
+      counts.count_of(ending) == (old counts).count_of(ending) + on_pages(all[..at], ending)
+    }
+
+    add_page(edit counts, page)
+  }
+
+  for at, edit page in all {
+    invariant every i in 0..at {
+      all[i].batches == 0 and every value: i32 { all[i].count_of(value) == 0 }
+    }
+
+    page.clear()
+  }
+}
+
+inline fn add_page(edit counts: Tally, page: Page) {
+  claim every ending: Ending {
+    counts.count_of(ending)
+      == (old counts).count_of(ending)
+        + if ending is :finished(value) { page.count_of(value) } else { 0 }
+  }
+
+  for offset in 0..page_size {
+    invariant every ending: Ending {
+      counts.count_of(ending)
+        == (old counts).count_of(ending)
+          + if ending is :finished(value) and page.offset_of(value) < offset {
+            page.count_of(value)
+          } else {
+            0
+          }
+    }
+
+    count = page.count_at(offset)
+    if count > 0 { add_known(edit counts, page.base + i32(offset), count) }
+  }
+}
+
+inline fn flush_slots(edit slots: [Slot], edit counts: Tally) {
+  claim every slot in slots { slot.count == 0 }
+  claim every ending: Ending {
+    counts.count_of(ending) == (old counts).count_of(ending) + in_slots(old slots, ending)
+  }
+
+  for at, edit slot in slots {
+    invariant every i in 0..at { slots[i].count == 0 }
+    invariant every ending: Ending {
+      counts.count_of(ending) + in_slots(slots, ending)
+        == (old counts).count_of(ending) + in_slots(old slots, ending)
+    }
+
     if slot.count > 0 {
-      add_known(edit @tally, slot.result, replace(edit slot.count, 0))
+      add_known(edit counts, slot.result, replace(edit slot.count, 0))
     }
   }
 }
 
 // Pages and slots only have results whose first trial is in the tally, and this leaves that alone.
-fn add_known(edit counts: Tally, result: i32, count: Int) {
-  counts.add(Entry { ending: :finished(result), count, first_trial: trial.max_trials })
+fn add_known(edit counts: Tally, value: i32, count: Int) {
+  claim every ending: Ending {
+    counts.count_of(ending)
+      == (old counts).count_of(ending) + if ending == :finished(value) { count } else { 0 }
+  }
+
+  counts.add(Entry { ending: :finished(value), count, first_trial: trial.max_trials })
 }
 
 // With more endings than this, looking through them in each period would cost more than it saved.
 const max_endings_to_search = 4096
 
 // Every trial before `uncounted` has been counted.
-fn Histogram.begin_period(edit self, uncounted: Int) {
+fn Counts.begin_period(edit self, uncounted: Int) {
+  claim every page in @pages { page.batches == 0 }
+  claim every ending: Ending { @count_of(ending) == (old self).count_of(ending) }
+
   @flush()
-  (@batches, @period) = (0, min(2 * @period, max_period))
   if @tally.entries.size > max_endings_to_search { return }
 
   var known = List<Known>()
@@ -161,6 +314,8 @@ fn Histogram.begin_period(edit self, uncounted: Int) {
   // the processor to guess whether a result has one.
   known.sort_by(each => each.count)
   for each in known {
+    invariant every slot in @slots { slot.count == 0 }
+
     if each.count >= 5 { @slots[slot_for(each.result)].result = each.result }
   }
 
@@ -173,8 +328,16 @@ data Known { result: i32, count: Int }
 // Covers the most common results first. A page costs about as much as counting 2% of the trials
 // one by one.
 fn choose_pages(take sorted: List<Known>, trials: Int) -> List<Page> {
-  var left = sorted, pages = List<Page>()
+  claim every page in result {
+    page.batches == 0 and every value: i32 { page.count_of(value) == 0 }
+  }
+
+  var left = sorted, chosen = List<Page>()
   loop {
+    invariant every page in chosen {
+      page.batches == 0 and every value: i32 { page.count_of(value) == 0 }
+    }
+
     var best = (0, 0), most = 0, end = 0, count = 0
     for start, first in left {
       while end < left.size and Int(left[end].result) - first.result < page_size {
@@ -186,11 +349,12 @@ fn choose_pages(take sorted: List<Known>, trials: Int) -> List<Page> {
       count -= first.count
     }
 
-    if most * 50 <= trials { return pages }
+    if most * 50 <= trials { return chosen }
 
-    var page = Page { base: left[best.0].result, counted: 0 }
-    for each in left[best.0..best.1] { page.counted |= u32(1) << Int(each.result - page.base) }
-    pages.push(page)
+    base = left[best.0].result
+    var counted = u32(0)
+    for each in left[best.0..best.1] { counted |= u32(1) << Int(each.result - base) }
+    chosen.push(Page(base, counted))
     left.remove_range(best.0, best.1)
   }
 }

@@ -1,7 +1,6 @@
 import random
 import ./rows { lane_count }
 import ./trial { Setup }
-import ./vectors { width }
 
 // Counts batches of results both ways, and returns how many pages were in use at the end.
 fn expect_plain_counts(batches: Int, result_for: fn(Int) -> i32) -> Size {
@@ -18,9 +17,9 @@ fn expect_plain_counts(batches: Int, result_for: fn(Int) -> i32) -> Size {
     histogram.add(lanes, results)
   }
 
-  pages = histogram.pages.size
+  in_use = histogram.counts.pages.size
   expect histogram.into_tally().entries == plain.entries
-  pages
+  in_use
 }
 
 // Results that begin just below the largest number go on from the smallest.

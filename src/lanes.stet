@@ -3,7 +3,7 @@
 import ./generators { Deck, Generator, Seeder }
 import ./handfuls { Cut }
 import ./rows { Lane, Mask, Row, group_count, lane_count, nobody }
-import ./trial { Setup, Stop, TrialNumber }
+import ./trial { Ending, Setup, Stop, TrialNumber }
 import ./vectors { width }
 
 // Rows are boxed so that each vector has a cache line to itself.
@@ -18,6 +18,17 @@ pub type Lanes {
   deck: Box<Deck<lane_count + width>> = Box.of(Deck<lane_count + width>()),
   passes_left: List<Mask>,  // in binary, with a mask for each digit, from the lowest
   pub streams: Box<[Generator; group_count]> = Box.of([generators.idle; group_count]),
+}
+  claim @stopped.size == Stop.all.size
+
+pub spec fn Lanes.stopped_by(self, stop: Stop) -> Int { rows.rank(@stopped[Int(stop)], lane_count) }
+
+// How many of the lanes have just had an ending.
+pub spec fn Lanes.count_of(self, ending: Ending, results: Row) -> Int {
+  match ending {
+    :finished(value) => rows.showing(@finished, results, value)
+    :stopped(stop) => @stopped_by(stop)
+  }
 }
 
 pub fn Lanes.new(setup: Setup) -> Lanes {

@@ -1,5 +1,3 @@
-import ./trial { Ending }
-
 // Returns every ending that a lane would be counted under.
 pub fn endings(lanes: Lanes, results: Row, lane: Lane) -> List<Ending> {
   var found = Stop.all
