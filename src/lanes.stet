@@ -1,9 +1,11 @@
 // A batch of trials, one in each lane: their streams, which of them are taking part in the current
 // step, and how they ended.
+part proofs/lanes
+
 import ./generators { Deck, Generator, Seeder }
 import ./handfuls { Cut }
-import ./rows { Lane, Mask, Row, group_count, lane_count, nobody }
-import ./trial { Ending, Setup, Stop, TrialNumber }
+import ./rows { Lane, Mask, Row, group_count, lane_count, nobody, selects }
+import ./trial { Ended, Ending, Setup, Stop, TrialNumber, times_ended, with_ending }
 import ./vectors { width }
 
 // Rows are boxed so that each vector has a cache line to itself.
@@ -13,13 +15,40 @@ pub type Lanes {
   pub readonly running: Mask = nobody,  // with a trial that hasn't ended
   pub readonly finished: Mask = nobody,  // with a result
   pub readonly stopped: List<Mask> = List.filled(Stop.all.size, nobody),  // for each Stop
+  // The number of each lane's trial, if it has one. The code only keeps the low bits.
+  pub readonly numbers: ProofOnly<List<Int?>> = proof_only(List<Int?>.filled(lane_count, none)),
   next_trial: Int = 1,
   trials: Box<Row> = Box.of(rows.zeros),  // the low 32 bits of each one's number
   deck: Box<Deck<lane_count + width>> = Box.of(Deck<lane_count + width>()),
   passes_left: List<Mask>,  // in binary, with a mask for each digit, from the lowest
   pub streams: Box<[Generator; group_count]> = Box.of([generators.idle; group_count]),
 }
-  claim @stopped.size == Stop.all.size
+  claim @stopped.size == Stop.all.size and @numbers.size == lane_count
+
+  // Whatever steps are run, a lane's trial is either running or has just one ending.
+  claim every lane in 0..lane_count {
+    Int(selects(@running, lane)) + Int(selects(@finished, lane)) + stops_in(@stopped, lane)
+      == Int(@numbers[lane] is not none)
+  }
+
+  claim every lane in 0..lane_count {
+    if selects(@active, lane) { selects(@running, lane) }
+  }
+
+pub spec fn stops_in(stopped: [Mask], lane: Int) -> Int {
+  claim result >= 0
+
+  stopped.count(mask => selects(mask, lane))
+}
+
+// How many lanes have a trial, whether it's running or has just ended.
+pub spec fn Lanes.holding(self, trial: Int) -> Int {
+  range_list(0, lane_count).count(lane => @numbers[lane] == trial)
+}
+
+pub spec fn Lanes.still_rolling(self, trial: Int) -> Int {
+  range_list(0, lane_count).count(lane => @numbers[lane] == trial and selects(@running, lane))
+}
 
 pub spec fn Lanes.stopped_by(self, stop: Stop) -> Int { rows.rank(@stopped[Int(stop)], lane_count) }
 
@@ -31,7 +60,26 @@ pub spec fn Lanes.count_of(self, ending: Ending, results: Row) -> Int {
   }
 }
 
+pub spec fn Lanes.ending_in(self, lane: Lane, results: Row) -> Ending? {
+  if selects(@finished, lane) { return :finished(rows.get(results, lane)) }
+  :stopped(Stop.all[try @stopped.find_where(mask => selects(mask, lane))])
+}
+
+// The trials that have just ended in the lanes before `end`, each with its lane's ending.
+pub spec fn Lanes.ended(self, results: Row, end: Int) -> List<Ended> {
+  require 0 <= end <= lane_count
+
+  if end == 0 { return [] }
+  if @numbers[end - 1] is some(trial) and @ending_in(end - 1, results) is some(ending) {
+    return @ended(results, end - 1) + [Ended { trial, ending }]
+  }
+
+  @ended(results, end - 1)
+}
+
 pub fn Lanes.new(setup: Setup) -> Lanes {
+  claim result.running == nobody
+
   Lanes { setup, passes_left: List.filled(setup.loop_limit.bit_width(), nobody) }
 }
 
@@ -40,19 +88,33 @@ pub fn Lanes.new(setup: Setup) -> Lanes {
 pub simd fn Lanes.begin(edit self, first: Int, count: Size) {
   require count <= lane_count - rows.count(@running)
 
-  @active = rows.first_lanes(rows.without(rows.everyone, @running), count)
-  if rows.has_any(@running) { @fill_gaps(first, count) } else { @fill(first, count) }
+  // Each new trial gets one lane, and none that's running loses its own.
+  claim every trial: Int {
+    @holding(trial) == (old self).still_rolling(trial) + Int(first <= trial < first + count)
+  }
+
+  free = rows.without(rows.everyone, @running)
+  fresh = rows.first_lanes(free, count)
+  proof {
+    rows.rank_of_others(@running, free, lane_count)
+    rows.rank_of_first(free, count, fresh, lane_count)
+  }
+
+  if rows.has_any(@running) { @fill_gaps(fresh, first, count) } else { @fill(first, count) }
   for place, edit digit in @passes_left {
     digit = if ((@setup.loop_limit >> place) & 1) == 1 {
-      rows.either(digit, @active)
+      rows.either(digit, fresh)
     } else {
-      rows.without(digit, @active)
+      rows.without(digit, fresh)
     }
   }
 
   @next_trial = first + count
-  (@running, @finished) = (rows.either(@running, @active), nobody)
+  @numbers = proof_only(numbered(@numbers, @running, fresh, first))
+  proof each_gets_a_lane(old @numbers, @running, fresh, first, lane_count)
+  (@active, @running, @finished) = (fresh, rows.either(@running, fresh), nobody)
   @stopped.fill(nobody)
+  prove every lane in 0..lane_count { stops_in(@stopped, lane) == 0 }
 }
 
 inline fn Lanes.fill(edit self, first: Int, count: Size) {
@@ -66,10 +128,10 @@ inline fn Lanes.fill(edit self, first: Int, count: Size) {
 }
 
 // Seeding costs as much as several dice, so it's done in full vectors, which are then dealt out.
-inline fn Lanes.fill_gaps(edit self, first: Int, count: Size) {
+inline fn Lanes.fill_gaps(edit self, fresh: Mask, first: Int, count: Size) {
   var seeder = Seeder(@setup.seed, u64(first)), dealt: Size = 0
   for at in 0..count by width { @deck.put(at, seeder.next()) }
-  rows.each_group(@active, (group, picks) => {
+  rows.each_group(fresh, (group, picks) => {
     ranks = vectors.ranks(picks)
     @deck.deal(dealt, ranks, picks, edit @streams[group])
     vectors.update(

@@ -6,9 +6,9 @@ import ./measures
 import ./pools { DiceRow, Pools, Wanted }
 import ./procedure { Slot }
 import ./registers { Registers }
-import ./rows { Mask, lane_count }
+import ./rows { Mask, Row, lane_count }
 import ./steps { Faces, Measure, Program, Register }
-import ./trial { Setup, TrialNumber }
+import ./trial { Ended, Ending, Setup, TrialNumber, times_ended, with_ending }
 
 // A machine is used for many batches, so that its lists are only allocated once. Its variables
 // needn't be cleared in between, since the parser lets nothing be read before it's set.
@@ -22,7 +22,17 @@ pub type Machine {
   masks: List<Mask> = [],
 }
 
+// The trials that ended in the last run.
+pub spec fn Machine.ended(self) -> List<Ended> { @lanes.ended(@results(), lane_count) }
+
+spec fn Machine.results(self) -> Row { @registers.rows.get(@result) else rows.zeros }
+
+// How many lanes are running a trial.
+pub spec fn Machine.still_rolling(self, trial: Int) -> Int { @lanes.still_rolling(trial) }
+
 pub fn Machine.new(program: Program) -> Machine {
+  claim every trial: Int { result.still_rolling(trial) == 0 }
+
   Machine {
     lanes: Lanes(program.setup),
     registers: Registers(program.registers),
@@ -33,16 +43,39 @@ pub fn Machine.new(program: Program) -> Machine {
 
 // Counts the trials that ended in the last run.
 pub inline fn Machine.count(self, edit histogram: Histogram) {
+  claim every ending: Ending {
+    histogram.count_of(ending) == (old histogram).count_of(ending) + with_ending(@ended(), ending)
+  }
+
+  proof lanes.ended_is_complete(@lanes, @results())
   histogram.add(@lanes, @registers.rows[@result])
 }
 
 // The number of trials that have begun and not ended.
-pub simd fn Machine.running(self) -> Size { rows.count(@lanes.running) }
+pub simd fn Machine.running(self) -> Size {
+  claim if result == 0 {
+    every trial: Int { @still_rolling(trial) == 0 }
+  }
+
+  rows.count(@lanes.running)
+}
 
 // Begins `count` more trials, from `first` on, of the program that the machine was made for. Trials
 // may be left running in its main loop, and the next run goes on with them.
-pub simd fn Machine.run(edit self, program: Program, first: Int, count: Size) {
+pub fn Machine.run(edit self, program: Program, first: Int, count: Size) {
+  // No trial is lost or repeated, whatever the steps are.
+  claim every trial: Int {
+    times_ended(@ended(), trial) + @still_rolling(trial)
+      == (old self).still_rolling(trial) + Int(first <= trial < first + count)
+  }
+
   @lanes.begin(first, count)
+  @follow_steps(program)
+  proof lanes.ended_is_complete(@lanes, @results())
+}
+
+simd fn Machine.follow_steps(edit self, program: Program) {
+  claim @lanes.numbers == old @lanes.numbers
 
   // Refilling has a cost, so it waits until a quarter of the lanes have left the main loop.
   few = rows.count(@lanes.running) * 3 / 4

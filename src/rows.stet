@@ -114,14 +114,49 @@ pub inline fn count(mask: Mask) -> Int {
 
 // Returns the first `wanted` lanes that a mask selects.
 pub inline fn first_lanes(mask: Mask, wanted: Size) -> Mask {
-  if count(mask) <= wanted { return mask }
+  claim every lane in 0..lane_count {
+    selects(result, lane) == (selects(mask, lane) and rank(mask, lane) < wanted)
+  }
 
-  var left = wanted
-  select(mask, (_, picks) => {
-    taken = vectors.compare(:below, picks, vectors.ranks(picks), vectors.all(i32(left)))
-    left -= taken.count_ones()
-    taken
-  })
+  if count(mask) <= wanted {
+    prove every lane in 0..lane_count { rank(mask, lane) + Int(selects(mask, lane)) <= wanted } by {
+      rank_rises(mask, lane, lane_count)
+    }
+
+    return mask
+  }
+
+  var first = nobody, earlier = 0
+  for group in 0..group_count {
+    invariant earlier == rank(mask, group * width)
+    invariant every done in 0..group {
+      every lane in 0..width {
+        vectors.has(first[done], lane)
+          == (vectors.has(mask[done], lane)
+            and rank(mask, done * width) + vectors.rank(mask[done], lane) < wanted)
+      }
+    }
+
+    picks = mask[group]
+    first[group] =
+      vectors.compare(:below, picks, vectors.ranks(picks), vectors.all(i32(wanted - earlier)))
+    proof {
+      vectors.ones_are_lanes(picks)
+      rank_in_group(mask, group, width)
+    }
+
+    earlier += picks.count_ones()
+  }
+
+  prove every lane in 0..lane_count {
+    selects(first, lane) == (selects(mask, lane) and rank(mask, lane) < wanted)
+  } by {
+    rank_in_group(mask, lane / width, lane % width)
+    unfold selects(first, lane)
+    unfold selects(mask, lane)
+  }
+
+  first
 }
 
 // Visits the groups that have a selected lane.

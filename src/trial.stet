@@ -25,3 +25,14 @@ pub table Stop     | cause: Str {
 }
 
 pub type Ending = finished(i32) | stopped(Stop)
+
+// Proofs keep a list of these, to say what the counts are counts of.
+pub spec data Ended { trial: Int, ending: Ending }
+
+pub spec fn times_ended(log: [Ended], trial: Int) -> Int {
+  log.count(ended => ended.trial == trial)
+}
+
+pub spec fn with_ending(log: [Ended], ending: Ending) -> Int {
+  log.count(ended => ended.ending == ending)
+}

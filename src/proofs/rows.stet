@@ -48,3 +48,35 @@ proof fn showing_in_group(mask: Mask, row: Row, value: i32, group: Group, end: I
     prove get(row, group * width + end - 1) == row[group][end - 1]
   }
 }
+
+pub proof fn rank_rises(mask: Mask, lane: Int, end: Int) {
+  require 0 <= lane < end
+  claim rank(mask, lane) + Int(selects(mask, lane)) <= rank(mask, end)
+
+  if lane < end - 1 { rank_rises(mask, lane, end - 1) }
+}
+
+pub proof fn rank_of_first(mask: Mask, wanted: Int, first: Mask, end: Int) {
+  require 0 <= end <= lane_count, wanted >= 0
+  require every lane in 0..lane_count {
+    selects(first, lane) == (selects(mask, lane) and rank(mask, lane) < wanted)
+  }
+
+  claim rank(first, end) == min(wanted, rank(mask, end))
+
+  if end > 0 { rank_of_first(mask, wanted, first, end - 1) }
+}
+
+pub proof fn rank_of_others(mask: Mask, others: Mask, end: Int) {
+  require 0 <= end <= lane_count
+  require every lane in 0..lane_count { selects(others, lane) != selects(mask, lane) }
+  claim rank(others, end) == end - rank(mask, end)
+
+  if end > 0 { rank_of_others(mask, others, end - 1) }
+}
+
+pub proof fn constant_masks(mask: Mask, lane: Int) {
+  about selects(mask, lane)
+  claim if mask == nobody { not selects(mask, lane) }
+  claim if mask == everyone and 0 <= lane < lane_count { selects(mask, lane) }
+}
