@@ -1,11 +1,13 @@
 // Shares a run's trials among the cores, and adds up how they ended.
+part proofs/simulation
+
 import parallel
 import ./histogram { Histogram }
 import ./machine { Machine }
 import ./rows { lane_count }
 import ./steps { Program }
 import ./tally { Tally }
-import ./trial { TrialNumber }
+import ./trial { Ended, Ending, TrialNumber, times_ended, with_ending }
 
 // Rolls the trials from 1 to `trials`. The result doesn't depend on the number of cores, or on
 // which of them rolls what, apart from the order of its entries.
@@ -13,50 +15,136 @@ pub fn roll_trials(program: Program, trials: TrialNumber, cores: Int) -> Tally {
   require cores >= 1
   claim result.trials == trials
 
-  run = parallel.work_through(
-    Run { trials, cores },
-    at_once: cores,
-    next: (edit run) => run.next_share(),
-    run: (take share) => share.roll(program),
-    finish: (edit run, take worker) => run.idle.push(worker),
-  )
-
-  var tally = Tally()
-  for worker in take run.idle {
-    counted = worker.histogram.into_tally()
-    if tally.trials == 0 { tally = counted } else { tally.merge(counted) }
-  }
-
-  if tally.trials != trials { panic("every trial is counted once") }
+  workers = roll_shares(program, share_out(trials, cores), cores)
+  spec log = log_of(workers)
+  tally = add_up(workers)
+  proof counts_add_up(tally, log, trials)
   tally
 }
 
-type Run { trials: TrialNumber, cores: Int, shared_out: Int = 0, idle: List<Worker> = [] }
-
-// A worker's shares come in rising order, which its histogram relies on.
-type Worker { machine: Machine, histogram: Histogram = Histogram() }
-
 // The trials that come after `start`, up to and including `end`.
-type Share { start: Int, end: Int, worker: Worker? }
+data Share { start: Int, end: Int } where start <= end
+
+spec fn Share.has(self, trial: Int) -> Bool { @start < trial <= @end }
+
+spec fn times_shared(shares: [Share], trial: Int) -> Int { shares.count(share => share.has(trial)) }
 
 // Shares shrink as the run goes on, so that the cores finish together.
-fn Run.next_share(edit self) -> Share? {
-  start = @shared_out
-  if start == @trials { return none }
+fn share_out(trials: TrialNumber, cores: Int) -> List<Share> {
+  require cores >= 1
 
-  batches = (@trials - start).ceil_div(4 * @cores * lane_count)
-  @shared_out = min(start + batches * lane_count, @trials)
-  Share { start, end: @shared_out, worker: @idle.pop() }
+  // The shares cover the run, and don't overlap.
+  claim every trial: Int { times_shared(result, trial) == Int(1 <= trial <= trials) }
+
+  var shares = List<Share>(), start = 0
+  while start < trials {
+    invariant 0 <= start <= trials
+    invariant every trial: Int { times_shared(shares, trial) == Int(1 <= trial <= start) }
+
+    batches = (trials - start).ceil_div(4 * cores * lane_count)
+    end = min(start + batches * lane_count, trials)
+    shares.push(Share { start, end })
+    start = end
+  }
+
+  shares
 }
 
-fn Share.roll(take self, program: Program) -> Worker {
-  var worker = take @worker else Worker { machine: Machine(program) }, begun = @start
-  while begun < @end or worker.machine.running() > 0 {
-    count = min(lane_count - worker.machine.running(), @end - begun)
-    worker.machine.run(program, begun + 1, count)
-    worker.machine.count(edit worker.histogram)
+// A worker's shares come in rising order, which its histogram relies on to find first trials.
+type Worker {
+  machine: Machine,
+  histogram: Histogram = Histogram(),
+  shares: List<Share> = [],
+  log: ProofOnly<List<Ended>> = proof_only([]),  // what its lanes held at the end of each run
+}
+  // Each trial of its shares has ended once, and is counted under the ending that its lane had.
+  claim every trial: Int {
+    times_ended(@log, trial) == times_shared(@shares, trial) and @machine.still_rolling(trial) == 0
+  }
+  claim every ending: Ending { @histogram.count_of(ending) == with_ending(@log, ending) }
+
+spec fn log_of(workers: [Worker]) -> List<Ended> {
+  last = workers.last() else return []
+  log_of(workers[..workers.size - 1]) + last.log
+}
+
+fn Share.roll(self, program: Program, take idle: Worker?) -> Worker {
+  claim result.shares == if idle is some(worker) { worker.shares + [self] } else { [self] }
+
+  worker = idle else Worker { machine: Machine(program) }
+  var machine = take worker.machine, histogram = take worker.histogram, shares = take worker.shares
+  var log = worker.log, begun = @start
+  while begun < @end or machine.running() > 0 {
+    invariant @start <= begun <= @end
+    invariant every trial: Int {
+      times_ended(log, trial) + machine.still_rolling(trial)
+        == times_shared(shares, trial) + Int(@start < trial <= begun)
+    }
+
+    invariant every ending: Ending { histogram.count_of(ending) == with_ending(log, ending) }
+
+    count = min(lane_count - machine.running(), @end - begun)
+    machine.run(program, begun + 1, count)
+    log = proof_only(log + machine.ended())
+    machine.count(edit histogram)
     begun += count
   }
 
-  worker
+  shares.push(self)
+  Worker { machine, histogram, shares, log }
+}
+
+// The next share is the last that's waiting.
+type Agenda { waiting: List<Share>, idle: List<Worker> = [] }
+type Job { share: Share, worker: Worker? }
+
+// Rolls each share on the next core that's free.
+fn roll_shares(program: Program, shares: [Share], cores: Int) -> List<Worker> {
+  require cores >= 1
+  claim every trial: Int {
+    times_ended(log_of(result), trial) == times_shared(shares, trial)
+  }
+
+  agenda = parallel.work_through(
+    Agenda { waiting: shares.reversed() },
+    at_once: cores,
+    next: (edit agenda) => agenda.next_job(),
+    run: (take job) => job.share.roll(program, take job.worker),
+    finish: (edit agenda, take worker) => agenda.idle.push(worker),
+  )
+
+  // A proof can't see into `work_through`, so that it ran each job once has to be checked.
+  rolled = agenda.idle.flat_map(worker => worker.shares)
+  if rolled.sorted_by(share => share.start) != shares { panic("each share comes back once") }
+  proof logs_match_shares(agenda.idle)
+  take agenda.idle
+}
+
+fn Agenda.next_job(edit self) -> Job? {
+  // No share is skipped or handed out twice, and no worker is dropped.
+  claim match result {
+    none => @waiting.is_empty() and identical(self, old self)
+    some(job) => old @waiting == @waiting + [job.share]
+      and identical(old @idle, if job.worker is some(worker) { @idle + [worker] } else { @idle })
+  }
+
+  Job { share: try @waiting.pop(), worker: @idle.pop() }
+}
+
+fn add_up(take workers: List<Worker>) -> Tally {
+  claim every ending: Ending {
+    result.count_of(ending) == with_ending(log_of(workers), ending)
+  }
+
+  var tally = Tally()
+  for at, worker in take workers {
+    invariant every ending: Ending {
+      tally.count_of(ending) == with_ending(log_of((old workers)[..at]), ending)
+    }
+
+    counted = worker.histogram.into_tally()
+    if at == 0 { tally = counted } else { tally.merge(counted) }
+  }
+
+  tally
 }

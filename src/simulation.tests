@@ -16,9 +16,35 @@ test "a run counts just what its trials give when they're replayed one by one" {
 test "each ending keeps its first trial, though trials end out of order" {
   source = `n = 0; while d6 > 1 { n = n + 1 }; d40 / (d20 > 1 or n < 5)`
   setup = Setup { seed: u64(each(1..4)), loop_limit: 15 }
-  worker =
-    Share { start: 0, end: 3000, worker: none }.roll(steps.compile(parser.parse(source), setup))
+  worker = Share { start: 0, end: 3000 }.roll(steps.compile(parser.parse(source), setup), none)
   expect_replayed(worker.histogram.into_tally(), source, setup, 3000)
+}
+
+// That they cover the run is proved. The first trials, and the check that each came back, also need
+// them to be in order.
+test "shares rise, and all but the last fill their batches" {
+  trials = each(1, 511, 512, 513, 1_000_000, (1 << 32) + 1, trial.max_trials)
+  shares = share_out(trials, each(1, 3, 64))
+  expect shares[0].start == 0 and shares.last()?.end == trials
+  for at in 1..shares.size {
+    expect shares[at - 1].end == shares[at].start and shares[at].start < shares[at].end
+    expect shares[at].start % lane_count == 0
+  }
+}
+
+// In a test, one worker takes every share of a run. So this deals them out as cores might.
+test "it doesn't matter which worker rolls which share" (seed: u64, turns: [u8; 6]) {
+  source = `n = 0; while d3 > 1 { n = n + d2 }; n * d3 / (d12 > 1)`
+  setup = Setup { seed, loop_limit: 6 }
+  program = steps.compile(parser.parse(source), setup)
+  var idle = List<Worker>()
+  for at, share in share_out(2700, 3) {
+    turn = Int(turns[at]) % 3
+    worker = if turn < idle.size { some(idle.remove(turn)) } else { none }
+    idle.push(share.roll(program, worker))
+  }
+
+  expect_replayed(add_up(idle), source, setup, 2700)
 }
 
 fn expect_replayed(tally: Tally, source: Str, setup: Setup, trials: TrialNumber) {

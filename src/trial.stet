@@ -27,7 +27,7 @@ pub table Stop     | cause: Str {
 pub type Ending = finished(i32) | stopped(Stop)
 
 // Proofs keep a list of these, to say what the counts are counts of.
-pub spec data Ended { trial: Int, ending: Ending }
+pub data Ended { trial: Int, ending: Ending }
 
 pub spec fn times_ended(log: [Ended], trial: Int) -> Int {
   log.count(ended => ended.trial == trial)
