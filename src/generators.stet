@@ -1,4 +1,6 @@
 // The streams of dice.stet, for a vector of trials at once.
+part proofs/generators
+
 import masks { Lane16 }
 import ./dice { Stream, golden_gamma }
 import ./vectors { Picks, Vector, blend, width, xor }
@@ -16,30 +18,86 @@ pub const idle = Generator {
 
 // Returns the plain form of a lane's stream.
 pub fn Generator.stream_in(self, lane: Lane16) -> Stream {
+  stream_of(@a[lane], @b[lane], @b_xor_c[lane], @unrotated_d[lane])
+}
+
+fn stream_of(a: i32, b: i32, b_xor_c: i32, unrotated_d: i32) -> Stream {
   Stream {
-    a: u32.wrap(@a[lane]),
-    b: u32.wrap(@b[lane]),
-    c: u32.wrap(@b[lane] ^ @b_xor_c[lane]),
-    d: u32.wrap(@unrotated_d[lane]).rotate_left(11),
+    a: u32.wrap(a),
+    b: u32.wrap(b),
+    c: u32.wrap(b ^ b_xor_c),
+    d: u32.wrap(unrotated_d).rotate_left(11),
   }
 }
 
 // Makes the streams of one trial after another.
 pub type Seeder { positions: [u64; width] }
 
+// The stream that a replay of a trial starts with.
+pub spec fn new_stream(seed: u64, trial: Int) -> Stream {
+  opaque
+
+  Stream(seed, u64.wrap(trial))
+}
+
+// Whether the next streams that it makes are those of the trials from `first` on.
+pub spec fn Seeder.is_at(self, seed: u64, first: Int) -> Bool {
+  opaque
+
+  every lane in 0..width { @positions[lane] == position_of(seed, first + lane) }
+}
+
 pub inline fn Seeder.new(seed: u64, first_trial: u64) -> Seeder {
+  claim result.is_at(seed, first_trial)
+
   start = dice.mix(seed) +% (first_trial *% 2 +% 1) *% golden_gamma
+  prove start == position_of(seed, first_trial)
   var positions = [u64(0); width]
-  for lane in 0..width { positions[lane] = start +% u64(lane) *% 2 *% golden_gamma }
+  for lane in 0..width {
+    invariant every done in 0..lane { positions[done] == position_of(seed, first_trial + done) }
+
+    proof later_position(seed, first_trial, lane)
+    positions[lane] = start +% u64(lane) *% 2 *% golden_gamma
+  }
+
   Seeder { positions }
 }
 
 pub inline fn Seeder.next(edit self) -> Generator {
-  var low = [u64(0); width], high = [u64(0); width]
-  for lane in 0..width { low[lane] = dice.mix(@positions[lane]) }
-  for lane in 0..width { high[lane] = dice.mix(@positions[lane] +% golden_gamma) }
+  claim every seed: u64 {
+    every first: Int {
+      if (old self).is_at(seed, first) {
+        @is_at(seed, first + width) and result.starts(seed, first)
+      }
+    }
+  }
+
+  generator = generator_at(@positions)
   for lane in 0..width {
     @positions[lane] = @positions[lane] +% golden_gamma *% (2 * width)
+  }
+
+  proof seeder_moves_on(old self, self, generator)
+  generator
+}
+
+// Whether the lanes have the new streams of the trials from `first` on.
+pub spec fn Generator.starts(self, seed: u64, first: Int) -> Bool {
+  every lane in 0..width { @stream_in(lane) == new_stream(seed, first + lane) }
+}
+
+inline fn generator_at(positions: [u64; width]) -> Generator {
+  claim every lane in 0..width { result.stream_in(lane) == stream_at(positions[lane]) }
+
+  var low = [u64(0); width], high = [u64(0); width]
+  for lane in 0..width { low[lane] = dice.mix(positions[lane]) }
+  for lane in 0..width { high[lane] = dice.mix(positions[lane] +% golden_gamma) }
+  from_halves(low, high)
+}
+
+inline fn from_halves(low: [u64; width], high: [u64; width]) -> Generator {
+  claim every lane in 0..width { result.stream_in(lane) == joined(low[lane], high[lane]) } by {
+    words_give_halves(low[lane], high[lane])
   }
 
   b = vectors.of(lane => i32.wrap(low[lane] >> 32))
@@ -57,8 +115,20 @@ pub type Deck<size> { words: [[i32; size]; 4] }
 
 pub fn Deck.new<size>() -> Deck<size> { Deck { words: [[0; size]; 4] } }
 
+pub spec fn Deck.stream_at(self, at: Int) -> Stream {
+  opaque
+
+  require 0 <= at < size
+
+  stream_of(@words[0][at], @words[1][at], @words[2][at], @words[3][at])
+}
+
 pub inline fn Deck.put(edit self, at: Size, generator: Generator) {
   require at + width <= size
+  claim every place in 0..at + width {
+    @stream_at(place)
+      == if place < at { (old self).stream_at(place) } else { generator.stream_in(place - at) }
+  }
 
   for lane in 0..width { @words[0][at + lane] = generator.a[lane] }
   for lane in 0..width { @words[1][at + lane] = generator.b[lane] }
@@ -69,6 +139,15 @@ pub inline fn Deck.put(edit self, at: Size, generator: Generator) {
 // Gives each picked lane the stream at `at` plus its rank.
 pub inline fn Deck.deal(self, at: Size, ranks: Vector, picks: Picks, edit generator: Generator) {
   require at + width <= size
+  proved require every lane in 0..width { 0 <= ranks[lane] < width }
+  claim every lane in 0..width {
+    generator.stream_in(lane)
+      == if vectors.has(picks, lane) {
+        @stream_at(at + ranks[lane])
+      } else {
+        (old generator).stream_in(lane)
+      }
+  }
 
   vectors.update(edit generator.a, picks, @word(0, at, ranks))
   vectors.update(edit generator.b, picks, @word(1, at, ranks))
@@ -82,6 +161,10 @@ inline fn Deck.word(self, word: Size, at: Size, ranks: Vector) -> Vector {
 }
 
 inline fn rotate(vector: Vector, by: Int) -> Vector {
+  claim every lane in 0..width {
+    result[lane] == i32.wrap(u32.wrap(vector[lane]).rotate_left(by))
+  }
+
   vectors.of(lane => i32.wrap(u32.wrap(vector[lane]).rotate_left(by)))
 }
 

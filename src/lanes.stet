@@ -2,11 +2,15 @@
 // step, and how they ended.
 part proofs/lanes
 
-import ./generators { Deck, Generator, Seeder }
+import ./dice { Stream }
+import ./generators { Deck, Generator, Seeder, new_stream }
 import ./handfuls { Cut }
 import ./rows { Lane, Mask, Row, group_count, lane_count, nobody, selects }
-import ./trial { Ended, Ending, Setup, Stop, TrialNumber, times_ended, with_ending }
+import ./trial { Ended, Ending, Setup, Stop, TrialNumber, max_trials, times_ended, with_ending }
 import ./vectors { width }
+
+// Once a run's last trial has begun, the next is one past it.
+type NextTrial = Int where 1 <= it <= max_trials + 1
 
 // Rows are boxed so that each vector has a cache line to itself.
 pub type Lanes {
@@ -85,7 +89,7 @@ pub fn Lanes.new(setup: Setup) -> Lanes {
 
 // Begins `count` trials, from `first` on, in lanes that aren't running one, and makes those the
 // active lanes. The trials that are running have to be the latest before `first`.
-pub simd fn Lanes.begin(edit self, first: Int, count: Size) {
+pub simd fn Lanes.begin(edit self, first: NextTrial, count: Size) {
   require count <= lane_count - rows.count(@running)
 
   // Each new trial gets one lane, and none that's running loses its own.
@@ -93,11 +97,21 @@ pub simd fn Lanes.begin(edit self, first: Int, count: Size) {
     @holding(trial) == (old self).still_rolling(trial) + Int(first <= trial < first + count)
   }
 
+  // A new trial starts with the stream that its replay does, and a running one keeps its stream.
+  claim every lane in 0..lane_count {
+    if selects(old @running, lane) {
+      @numbers[lane] == (old @numbers)[lane] and @stream_in(lane) == (old self).stream_in(lane)
+    } else if @numbers[lane] is some(trial) {
+      selects(@active, lane) and @stream_in(lane) == new_stream(@setup.seed, trial)
+    }
+  }
+
   free = rows.without(rows.everyone, @running)
   fresh = rows.first_lanes(free, count)
   proof {
     rows.rank_of_others(@running, free, lane_count)
     rows.rank_of_first(free, count, fresh, lane_count)
+    all_are_free(@running, free, fresh, count)
   }
 
   if rows.has_any(@running) { @fill_gaps(fresh, first, count) } else { @fill(first, count) }
@@ -117,10 +131,25 @@ pub simd fn Lanes.begin(edit self, first: Int, count: Size) {
   prove every lane in 0..lane_count { stops_in(@stopped, lane) == 0 }
 }
 
-inline fn Lanes.fill(edit self, first: Int, count: Size) {
+pub fn Lanes.stream_in(self, lane: Lane) -> Stream {
+  @streams[lane / width].stream_in(lane % width)
+}
+
+inline fn Lanes.fill(edit self, first: NextTrial, count: Size) {
+  claim every lane in 0..lane_count {
+    if lane < count { @stream_in(lane) == new_stream(@setup.seed, first + lane) }
+  }
+
   var seeder = Seeder(@setup.seed, u64(first))
   var trials = vectors.of(lane => i32.wrap(first) +% i32(lane))
   for group in 0..count.ceil_div(width) {
+    invariant seeder.is_at(@setup.seed, first + group * width)
+    invariant every done in 0..group {
+      every lane in 0..width {
+        @streams[done].stream_in(lane) == new_stream(@setup.seed, first + done * width + lane)
+      }
+    }
+
     @streams[group] = seeder.next()
     @trials[group] = trials
     trials = vectors.add(trials, vectors.all(width))
@@ -128,10 +157,57 @@ inline fn Lanes.fill(edit self, first: Int, count: Size) {
 }
 
 // Seeding costs as much as several dice, so it's done in full vectors, which are then dealt out.
-inline fn Lanes.fill_gaps(edit self, fresh: Mask, first: Int, count: Size) {
+inline fn Lanes.fill_gaps(edit self, fresh: Mask, first: NextTrial, count: Size) {
+  proved require rows.rank(fresh, lane_count) == count
+  claim every lane in 0..lane_count {
+    @stream_in(lane)
+      == if selects(fresh, lane) {
+        new_stream(@setup.seed, first + rows.rank(fresh, lane))
+      } else {
+        (old self).stream_in(lane)
+      }
+  } by {
+    rows.rank_in_group(fresh, lane / width, lane % width)
+    unfold selects(fresh, lane)
+  }
+
   var seeder = Seeder(@setup.seed, u64(first)), dealt: Size = 0
-  for at in 0..count by width { @deck.put(at, seeder.next()) }
-  rows.each_group(fresh, (group, picks) => {
+  for group in 0..count.ceil_div(width) {
+    invariant seeder.is_at(@setup.seed, first + group * width)
+    invariant every at in 0..group * width {
+      @deck.stream_at(at) == new_stream(@setup.seed, first + at)
+    }
+
+    made = seeder.next()
+    prove made.starts(@setup.seed, first + group * width)
+    prove every at in group * width..(group + 1) * width {
+      made.stream_in(at - group * width) == new_stream(@setup.seed, first + at)
+    }
+
+    @deck.put(group * width, made)
+  }
+
+  // A `for` over the groups would be unrolled, which takes 200 KB of code.
+  var group = 0
+  while dealt < count {
+    invariant 0 <= group <= group_count and dealt == rows.rank(fresh, group * width)
+    invariant every later in group..group_count { @streams[later] == (old @streams)[later] }
+    invariant every done in 0..group {
+      every lane in 0..width {
+        @streams[done].stream_in(lane)
+          == if vectors.has(fresh[done], lane) {
+            new_stream(
+              @setup.seed,
+              first + rows.rank(fresh, done * width) + vectors.rank(fresh[done], lane),
+            )
+          } else {
+            (old @streams)[done].stream_in(lane)
+          }
+      }
+    }
+
+    picks = fresh[group]
+    proof group_is_dealt(fresh, group)
     ranks = vectors.ranks(picks)
     @deck.deal(dealt, ranks, picks, edit @streams[group])
     vectors.update(
@@ -140,7 +216,13 @@ inline fn Lanes.fill_gaps(edit self, fresh: Mask, first: Int, count: Size) {
       vectors.add(ranks, vectors.all(i32.wrap(first + dealt))),
     )
     dealt += picks.count_ones()
-  })
+    group += 1
+  }
+
+  prove every lane in group * width..lane_count { not selects(fresh, lane) } by {
+    rows.rank_rises(fresh, lane, lane_count)
+    if lane > group * width { rows.rank_rises(fresh, group * width, lane) }
+  }
 }
 
 // Makes the selected lanes the active ones, apart from those whose trials have ended.

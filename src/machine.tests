@@ -2,7 +2,6 @@ import sim
 import ./dice { Stream }
 import ./parser
 import ./replay
-import ./vectors { width }
 
 // Checks that each trial ends once, as it does when it's replayed alone, and has drawn just as many
 // dice from its stream. With `at_once` lanes in use, later trials take over from earlier ones.
@@ -31,7 +30,7 @@ fn expect_replays(
       var stream = Stream(setup.seed, u64(number))
       for _ in alone.dice { stream = stream.next() }
       expect endings == [alone.ending]
-      expect machine.lanes.streams[lane / width].stream_in(lane % width) == stream
+      expect machine.lanes.stream_in(lane) == stream
       ended.push(number)
     }
   }

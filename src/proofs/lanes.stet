@@ -89,3 +89,42 @@ pub proof fn ended_is_complete(lanes: Lanes, results: Row) {
     rows.showing_by_lane(lanes.finished, results, value)
   }
 }
+
+// If no trial is running, the new ones take the first lanes in order.
+proof fn all_are_free(running: Mask, free: Mask, fresh: Mask, count: Size) {
+  require every lane in 0..lane_count { selects(free, lane) != selects(running, lane) }
+  require every lane in 0..lane_count {
+    selects(fresh, lane) == (selects(free, lane) and rows.rank(free, lane) < count)
+  }
+
+  claim if every lane in 0..lane_count { not selects(running, lane) } {
+    every lane in 0..lane_count {
+      if selects(fresh, lane) { lane < count and rows.rank(fresh, lane) == lane }
+    }
+  } by {
+    prove every lane in 0..lane_count {
+      rows.rank(free, lane) == lane and rows.rank(fresh, lane) == min(lane, count)
+    } by {
+      rows.rank_of_others(running, free, lane)
+      rows.rank_of_first(free, count, fresh, lane)
+    }
+  }
+}
+
+// A group takes the streams that follow the earlier groups', and there are enough of them.
+proof fn group_is_dealt(fresh: Mask, group: rows.Group) {
+  spec dealt = rows.rank(fresh, group * width)
+  claim rows.rank(fresh, (group + 1) * width) == dealt + fresh[group].count_ones()
+  claim every lane in 0..width {
+    0 <= vectors.rank(fresh[group], lane) < width
+      and dealt + vectors.rank(fresh[group], lane) + Int(vectors.has(fresh[group], lane))
+        <= rows.rank(fresh, lane_count)
+  } by {
+    rows.rank_in_group(fresh, group, lane)
+    rows.rank_rises(fresh, group * width + lane, lane_count)
+    unfold selects(fresh, group * width + lane)
+  }
+
+  vectors.ones_are_lanes(fresh[group])
+  rows.rank_in_group(fresh, group, width)
+}
