@@ -28,14 +28,48 @@ fn label(band: Band) -> Text {
   if band.low == band.high { "{band.low}" } else { "{band.low} to {band.high}" }
 }
 
+// Writes a number of hundredths, as in -12.05.
+spec fn in_hundredths(number: Int) -> [u8] {
+  digits = zero_padded(number.abs() % 100, 2)
+  (if number < 0 { "-".bytes } else { [] })
+    + signed_decimal(number.abs() / 100)
+    + ".".bytes
+    + digits
+}
+
+fn two_places(hundredths: Int) -> Text {
+  claim result == in_hundredths(hundredths)
+
+  size = hundredths.abs()
+  "{if hundredths < 0 { "-" } else { "" }}{size / 100}.{(size % 100).zero_pad(2)}"
+}
+
+fn averages(spread: Spread) -> Text {
+  require not spread.outcomes.is_empty()
+  claim any mean: Int {
+    any median: i32 {
+      spread.has_mean(mean)
+        and spread.has_median(median)
+        and result
+          == "mean ".bytes + in_hundredths(mean) + " and median ".bytes + signed_decimal(median)
+    }
+  }
+
+  (mean, median) = (spread.mean_in_hundredths(), spread.median().value)
+  "mean {two_places(mean)} and median {median}"
+}
+
 pub fn summary(spread: Spread, setup: Setup) -> Text {
+  claim if spread.outcomes.first() is some(low) and spread.outcomes.last() is some(high) {
+    result.ends_with(" Results from {low.value} to {high.value}, with {averages(spread)}.\n")
+  }
+
   heading = "{spread.trials.with_commas()} {if spread.trials == 1 { "trial" } else { "trials" }}"
     + " with seed {setup.seed}."
   if spread.outcomes.is_empty() { return "{heading} None of them finished.\n" }
 
-  (low, median, high) = (spread.quantile(0, 2), spread.quantile(1, 2), spread.quantile(2, 2))
-  "{heading} Results from {low.value} to {high.value}, with mean {spread.mean().to_fixed(2)}"
-    + " and median {median.value}.\n"
+  (low, high) = (spread.outcomes[0], spread.outcomes[spread.outcomes.size - 1])
+  "{heading} Results from {low.value} to {high.value}, with {averages(spread)}.\n"
 }
 
 pub fn outcome_table(spread: Spread, goal: Goal, row_limit: RowLimit) -> Text {

@@ -54,26 +54,75 @@ pub fn Spread.new(tally: Tally) -> Spread {
   Spread { trials: tally.trials, outcomes, stopped }
 }
 
+pub spec fn rolls(outcomes: [Outcome]) -> Int { outcomes.sum(outcome => outcome.count) }
+
+pub spec fn rolls_below(outcomes: [Outcome], value: Int) -> Int {
+  outcomes.sum(outcome => if outcome.value < value { outcome.count } else { 0 })
+}
+
+pub spec fn is_rising(outcomes: [Outcome]) -> Bool {
+  every i in 0..outcomes.size {
+    every j in 0..i { outcomes[j].value < outcomes[i].value }
+  }
+}
+
+pub proof fn rolls_before(outcomes: [Outcome], at: Int) {
+  require 0 <= at < outcomes.size, is_rising(outcomes)
+  claim rolls_below(outcomes, outcomes[at].value) == rolls(outcomes[..at])
+  claim rolls_below(outcomes, outcomes[at].value + 1) == rolls(outcomes[..at]) + outcomes[at].count
+}
+
 // The number of trials that weren't stopped.
 pub fn Spread.finished(self) -> Int { @outcomes.sum(outcome => outcome.count) }
 
-pub fn Spread.mean(self) -> F64 {
-  require not @outcomes.is_empty()
+// Whether this is the finished rolls' mean, to the nearest hundredth. A tie goes away from zero.
+pub spec fn Spread.has_mean(self, hundredths: Int) -> Bool {
+  total = @outcomes.sum(outcome => outcome.value * outcome.count)
+  error = 2 * (hundredths * rolls(@outcomes) - 100 * total)
+  error.abs() < rolls(@outcomes)
+    or error == if total < 0 { -rolls(@outcomes) } else { rolls(@outcomes) }
+}
 
-  var total = 0.0
-  for outcome in @outcomes { total += F64(outcome.value) * F64(outcome.count) }
-  total / F64(@finished())
+pub fn Spread.mean_in_hundredths(self) -> Int {
+  require not @outcomes.is_empty()
+  claim @has_mean(result)
+
+  var total = i128(0)
+  for outcome in @outcomes { total += i128(outcome.value) * i128(outcome.count) }
+  finished = i128(@finished())
+  size = Int((200 * max(total, -total) + finished) / (2 * finished))
+  if total < 0 { -size } else { size }
+}
+
+// Whether fewer than half of the finished rolls are lower, and no more than half are higher.
+pub spec fn Spread.has_median(self, value: Int) -> Bool {
+  2 * rolls_below(@outcomes, value) < rolls(@outcomes) <= 2 * rolls_below(@outcomes, value + 1)
+}
+
+pub fn Spread.median(self) -> Outcome {
+  require not @outcomes.is_empty()
+  claim @outcomes.has(result) and @has_median(result.value)
+
+  @quantile(1, 2)
 }
 
 // Returns the outcome that's `part / whole` of the way from the lowest finished roll to the
 // highest.
 pub fn Spread.quantile(self, part: Int, whole: Int) -> Outcome {
   require not @outcomes.is_empty(), 0 <= part <= whole, whole >= 1
+  claim @outcomes.has(result)
+  claim rolls_below(@outcomes, result.value)
+    <= (rolls(@outcomes) - 1) * part / whole
+    < rolls_below(@outcomes, result.value + 1)
 
-  var rank = (@finished() - 1).mul_div(part, whole, :floor) else panic("a share always fits")
-  for outcome in @outcomes {
-    if rank < outcome.count { return outcome }
-    rank -= outcome.count
+  rank = (@finished() - 1).mul_div(part, whole, :floor) else panic("a share always fits")
+  var below = 0
+  for at, outcome in @outcomes {
+    invariant below == rolls(@outcomes[..at]) and below <= rank
+
+    proof rolls_before(@outcomes, at)
+    below += outcome.count
+    if rank < below { return outcome }
   }
 
   panic("the rank is less than the number of finished rolls")
@@ -85,7 +134,7 @@ pub fn Spread.samples(self, count: Int) -> List<Outcome> {
   require count >= 0
 
   if @outcomes.is_empty() { return [] }
-  if count == 1 { return [@quantile(1, 2)] }
+  if count == 1 { return [@median()] }
   if count >= @outcomes.size { return @outcomes }
 
   var picked = List.filled_by(count, part => @quantile(part, count - 1))

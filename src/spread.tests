@@ -24,7 +24,7 @@ test "outcomes are put in order, and stopped rolls are left out of the averages"
   expect spread.outcomes.map(outcome => (outcome.value, outcome.count))
     == [(-2, 2), (3, 2), (10, 1)]
   expect spread.stopped == [Stopped { stop: :loop_limit, count: 50, first_trial: 6 }]
-  expect (spread.trials, spread.finished(), spread.mean()) == (55, 5, 2.4)
+  expect (spread.trials, spread.finished(), spread.mean_in_hundredths()) == (55, 5, 240)
   expect List.filled_by(5, part => spread.quantile(part, 4).value) == [-2, -2, 3, 3, 10]
 }
 
