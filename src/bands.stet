@@ -1,8 +1,28 @@
 // Groups outcomes into few enough rows to read.
-import ./spread { Outcome }
+import ./spread { Outcome, is_rising, rolls, rolls_below }
 
 // The lowest and highest values are ones that came up.
 pub data Band { low: i32, high: i32, count: Int }
+
+// How many rolls are no higher than the first few bands go.
+pub spec fn rolls_up_to(bands: [Band], end: Int, outcomes: [Outcome]) -> Int {
+  require 0 <= end <= bands.size
+
+  if end == 0 { 0 } else { rolls_below(outcomes, bands[end - 1].high + 1) }
+}
+
+pub spec fn Band.rolls_in(self, outcomes: [Outcome]) -> Int {
+  rolls_below(outcomes, @high + 1) - rolls_below(outcomes, @low)
+}
+
+// Whether a band counts just the rolls in its range, and takes up where the one before it left off.
+pub spec fn is_in_place(bands: [Band], at: Int, outcomes: [Outcome]) -> Bool {
+  require 0 <= at < bands.size
+
+  bands[at].count >= 1
+    and bands[at].count == bands[at].rolls_in(outcomes)
+    and rolls_below(outcomes, bands[at].low) == rolls_up_to(bands, at, outcomes)
+}
 
 // Each tail may need a row, and so does what's between them.
 pub type RowLimit = Int where it >= 3
@@ -13,11 +33,18 @@ const rare = 1000
 // Each outcome has its own band if there's room. Otherwise the rare ones at each end share a band,
 // since a chain reaction has a long tail, and then the rest are grouped evenly if they need to be.
 pub fn group(outcomes: [Outcome], row_limit: RowLimit) -> List<Band> {
+  proved require is_rising(outcomes)
   claim result.sum(band => band.count) == outcomes.sum(outcome => outcome.count)
+  claim every at in 0..result.size { is_in_place(result, at, outcomes) }
 
   layout = choose_layout(outcomes, row_limit)
   var bands = List<Band>()
-  for outcome in outcomes {
+  for done, outcome in outcomes {
+    invariant bands.sum(band => band.count) == rolls(outcomes[..done])
+    invariant rolls_up_to(bands, bands.size, outcomes) == rolls(outcomes[..done])
+    invariant every at in 0..bands.size { is_in_place(bands, at, outcomes) }
+
+    proof spread.rolls_before(outcomes, done)
     if bands.last() is some(last) and layout.row_for(last.low) == layout.row_for(outcome.value) {
       bands[bands.size - 1] = Band {
         ..last,

@@ -39,6 +39,41 @@ test "the spread is printed, with the stopped rolls counted apart" with scenario
   })
 }
 
+// The numbers are proved as far as a table's cells. This reads them back from what's printed. Each
+// of 400 trials is exactly a quarter of a percent.
+test "each printed row agrees with the trials' replays" (seed: u8, under: Bool) with scenarios {
+  source = "d8 explode max - d6 / (d12 > 1)"
+  procedure = parser.parse(source)
+  results = List
+    .filled_by(400, at => replay.replay(procedure, Setup { seed }, at + 1).ending)
+    .filter_map(ending => if ending is :finished(value) { some(Int(value)) } else { none })
+  options = "-n 400 --seed {seed} --rows {each(3, 7, 50)}{if under { " --under" } else { "" }}"
+  with_tool(() => {
+    sections = run_command("'{source}' {options}").stdout.split_text("\n\n").map(part => copy part)
+    expect sections[0].ends_with("median {results.sorted()[(results.size - 1) / 2]}.")
+
+    var listed = 0
+    for line in sections[1].lines()[1..] {
+      [range, rolls, chance, meeting, ..] = line.replace(" to ", ":").words().map(word => copy word)
+        else panic("a row has four columns")
+      ends = range.split(':').map(end => end.to_int() else panic("a result is a number"))
+      (low, high) = (ends[0], ends[ends.size - 1])
+      inside = results.count(value => low <= value <= high)
+      expect (rolls, chance) == ("{inside}", out_of_400(inside))
+      expect meeting
+        == out_of_400(results.count(value => if under { value <= high } else { value >= low }))
+      listed += inside
+    }
+
+    expect listed == results.size
+    expect sections[2].starts_with(
+      "Stopped by a division by zero: {400 - listed} ({out_of_400(400 - listed)})."
+    )
+  })
+}
+
+fn out_of_400(count: Int) -> Text { "{count / 4}.{["00", "25", "50", "75"][count % 4]}%" }
+
 test "targets are listed from easy to hard, for rolling over or under" with scenarios {
   with_tool(() => {
     expect run_command("'d2 explode 2' -n 1000 --loop-limit 2 -w 12.5,90% -w 30").stdout

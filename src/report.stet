@@ -2,31 +2,14 @@
 import unicode
 import ./bands { Band, RowLimit }
 import ./replay { Replay }
-import ./spread { Spread }
-import ./targets { Goal, Rate }
+import ./spread { Spread, Stopped }
+import ./targets { Goal, Rate, successes }
 import ./trial { Setup, TrialNumber }
 
 const bar_width = 36
 
 // A bar's last character, by how many eighths of it are filled.
 const bar_ends: List<Text> = ["", "▏", "▎", "▍", "▌", "▋", "▊", "▉"]
-
-// Only a share that's exactly none or all is shown as 0% or 100%.
-fn percent(count: Int, trials: TrialNumber) -> Text {
-  hundredths = count.mul_div(10_000, trials, :half_up) else panic("a share always fits")
-  if hundredths == 0 and count > 0 { return "<0.01%" }
-  if hundredths == 10_000 and count < trials { return ">99.99%" }
-  "{hundredths / 100}.{(hundredths % 100).zero_pad(2)}%"
-}
-
-fn bar(count: Int, longest: Int) -> Text {
-  eighths = count * bar_width * 8 / longest
-  "█".repeat(eighths / 8) + bar_ends[eighths % 8]
-}
-
-fn label(band: Band) -> Text {
-  if band.low == band.high { "{band.low}" } else { "{band.low} to {band.high}" }
-}
 
 // Writes a number of hundredths, as in -12.05.
 spec fn in_hundredths(number: Int) -> [u8] {
@@ -42,6 +25,38 @@ fn two_places(hundredths: Int) -> Text {
 
   size = hundredths.abs()
   "{if hundredths < 0 { "-" } else { "" }}{size / 100}.{(size % 100).zero_pad(2)}"
+}
+
+// A share of the trials, to the nearest hundredth of a percent. A tie goes up.
+spec fn as_percent(count: Int, trials: TrialNumber) -> [u8] {
+  opaque
+
+  if count > 0 and count * 20_000 < trials { return "<0.01%".bytes }
+  if count < trials and (trials - count) * 20_000 <= trials { return ">99.99%".bytes }
+  in_hundredths((count * 20_000 + trials) / (2 * trials)) + "%".bytes
+}
+
+fn percent(count: Int, trials: TrialNumber) -> Text {
+  require 0 <= count <= trials
+  claim result == as_percent(count, trials)
+
+  // Nothing that came up looks impossible, and nothing that ever failed looks certain.
+  claim (result == "0.00%") == (count == 0)
+  claim (result == "100.00%") == (count == trials)
+
+  hundredths = count.mul_div(10_000, trials, :half_up) else panic("a share always fits")
+  if hundredths == 0 and count > 0 { return "<0.01%" }
+  if hundredths == 10_000 and count < trials { return ">99.99%" }
+  "{two_places(hundredths)}%"
+}
+
+fn bar(count: Int, longest: Int) -> Text {
+  eighths = count * bar_width * 8 / longest
+  "█".repeat(eighths / 8) + bar_ends[eighths % 8]
+}
+
+fn label(band: Band) -> Text {
+  if band.low == band.high { "{band.low}" } else { "{band.low} to {band.high}" }
 }
 
 fn averages(spread: Spread) -> Text {
@@ -73,12 +88,42 @@ pub fn summary(spread: Spread, setup: Setup) -> Text {
 }
 
 pub fn outcome_table(spread: Spread, goal: Goal, row_limit: RowLimit) -> Text {
-  rows = bands.group(spread.outcomes, row_limit)
-  longest = rows.map(band => band.count).max() else return ""
+  if spread.outcomes.is_empty() { return "" }
+
+  cells = outcome_cells(spread, goal, bands.group(spread.outcomes, row_limit))
+  unicode.format_table(cells, [:right, :right, :right, :right])
+}
+
+// Whether a line has the true numbers for a band's range of results. Its chances are shares of all
+// the trials, and the second is that of meeting the easiest target in the range.
+spec fn tells_of_band(line: [Text], spread: Spread, goal: Goal, band: Band) -> Bool {
+  count = band.rolls_in(spread.outcomes)
+  easiest = if goal is :at_least { band.low } else { band.high }
+  line.size >= 4
+    and line[0] == (if band.low == band.high { "{band.low}" } else { "{band.low} to {band.high}" })
+    and line[1] == decimal_with_commas(count)
+    and line[2] == as_percent(count, spread.trials)
+    and line[3] == as_percent(successes(spread.outcomes, goal, easiest), spread.trials)
+}
+
+fn outcome_cells(spread: Spread, goal: Goal, rows: [Band]) -> List<List<Text>> {
+  proved require every at in 0..rows.size { bands.is_in_place(rows, at, spread.outcomes) }
+  claim result.size == rows.size + 1
+  claim every at, band in rows { tells_of_band(result[at + 1], spread, goal, band) }
+
+  longest = rows.map(band => band.count).max() else panic("a table has a row")
   var cells: List<List<Text>> = [["Result", "Rolls", "Chance", goal.heading]]
   finished = spread.finished()
   var below = 0
-  for band in rows {
+  for done, band in rows {
+    invariant below == bands.rolls_up_to(rows, done, spread.outcomes) and cells.size == done + 1
+    invariant every at in 0..done { tells_of_band(cells[at + 1], spread, goal, rows[at]) }
+
+    proof {
+      targets.successes_from_rolls_below(spread.outcomes, band.low)
+      targets.successes_from_rolls_below(spread.outcomes, band.high)
+    }
+
     meeting = if goal is :at_least { finished - below } else { below + band.count }
     var line: List<Text> = [
       label(band),
@@ -89,43 +134,67 @@ pub fn outcome_table(spread: Spread, goal: Goal, row_limit: RowLimit) -> Text {
 
     drawn = bar(band.count, longest)
     if not drawn.is_empty() { line.push(drawn) }
+    prove tells_of_band(line, spread, goal, band)
     cells.push(line)
     below += band.count
   }
 
-  unicode.format_table(cells, [:right, :right, :right, :right])
+  cells
 }
 
 pub fn stopped_rolls(spread: Spread) -> Text {
-  var text = ""
-  for stopped in spread.stopped {
-    text.add("Stopped by {stopped.stop.cause}: {stopped.count.with_commas()}")
-    text.add(" ({percent(stopped.count, spread.trials)}).")
-    text.add(" To see one, add --replay {stopped.first_trial}\n")
-  }
+  spread.stopped.map(stopped => stopped_line(stopped, spread.trials)).join("")
+}
 
-  text
+fn stopped_line(stopped: Stopped, trials: TrialNumber) -> Text {
+  claim result
+    == "Stopped by {stopped.stop.cause}: ".bytes
+      + decimal_with_commas(stopped.count)
+      + " (".bytes
+      + as_percent(stopped.count, trials)
+      + "). To see one, add --replay {stopped.first_trial}\n".bytes
+
+  "Stopped by {stopped.stop.cause}: {stopped.count.with_commas()}"
+    + " ({percent(stopped.count, trials)}). To see one, add --replay {stopped.first_trial}\n"
 }
 
 // The rates are listed from the easiest to the hardest.
 pub fn target_table(spread: Spread, goal: Goal, rates: [Rate]) -> Text {
   var cells: List<List<Text>> = [["Wanted", "Target", "Succeeds"]]
-  for rate in reverse rates.sorted() {
-    target = targets.closest(spread, goal, rate) else return ""
-    cells.push([
-      "{rate.text().without_trailing_zeros()}%",
-      "{target.number} {goal.suffix}",
-      percent(target.successes, spread.trials),
-    ])
-  }
+  for rate in reverse rates.sorted() { cells.push(target_line(spread, goal, rate) else return "") }
 
   var text = unicode.format_table(cells, [:right, :right, :right])
   if not spread.stopped.is_empty() {
-    stopped = percent(spread.trials - spread.finished(), spread.trials)
-    text.add("Stopped rolls count as failures here. They could add as much as {stopped}.\n")
+    text.add(
+      "Stopped rolls count as failures here. They could add as much as {stopped_share(spread)}.\n"
+    )
   }
 
   text
+}
+
+fn target_line(spread: Spread, goal: Goal, rate: Rate) -> List<Text>? {
+  claim (result is none) == spread.outcomes.is_empty()
+
+  // The line has the closest target, and the rate beside it is what was really rolled.
+  claim if result is some(line) and targets.closest(spread, goal, rate) is some(target) {
+    line.size == 3
+      and line[1] == "{target.number} {goal.suffix}"
+      and line[2] == as_percent(successes(spread.outcomes, goal, target.number), spread.trials)
+  }
+
+  target = try targets.closest(spread, goal, rate)
+  [
+    "{rate.text().without_trailing_zeros()}%",
+    "{target.number} {goal.suffix}",
+    percent(target.successes, spread.trials),
+  ]
+}
+
+fn stopped_share(spread: Spread) -> Text {
+  claim result == as_percent(spread.stopped.sum(stopped => stopped.count), spread.trials)
+
+  percent(spread.trials - spread.finished(), spread.trials)
 }
 
 pub fn explanation(trial: TrialNumber, roll: Replay, max_lines: Size? = none) -> Text {

@@ -1,5 +1,5 @@
 // Finds the target number whose success rate is closest to one that's asked for.
-import ./spread { Outcome, Spread }
+import ./spread { Outcome, Spread, is_rising, rolls, rolls_below }
 
 pub type Percentage = Decimal(4)
 pub type Rate = Percentage where 0 <= it <= 100
@@ -97,14 +97,16 @@ pub proof fn harder_is_never_easier(spread: Spread, goal: Goal, hard: Rate, easy
 
 proof fn successes_from_position(outcomes: [Outcome], goal: Goal, at: Int) {
   require 0 <= at < outcomes.size
-  require every i in 0..outcomes.size {
-    every j in 0..i { outcomes[j].value < outcomes[i].value }
-  }
-
+  require is_rising(outcomes)
   claim successes(outcomes, goal, outcomes[at].value)
     == if goal is :at_least {
       outcomes.sum(each => each.count) - outcomes[..at].sum(each => each.count)
     } else {
       outcomes[..at].sum(each => each.count) + outcomes[at].count
     }
+}
+
+pub proof fn successes_from_rolls_below(outcomes: [Outcome], number: Int) {
+  claim successes(outcomes, :at_least, number) == rolls(outcomes) - rolls_below(outcomes, number)
+  claim successes(outcomes, :at_most, number) == rolls_below(outcomes, number + 1)
 }
