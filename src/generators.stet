@@ -4,6 +4,7 @@ part proofs/generators
 import masks { Lane16 }
 import ./dice { Stream, golden_gamma }
 import ./vectors { Picks, Vector, blend, width, xor }
+import ./witness { Witness }
 
 // A Stream in each lane. It keeps `b ^ c` in place of c, and d from before its rotation, so that
 // each word's last operation is an xor. That can be masked at no cost.
@@ -240,5 +241,18 @@ pub inline fn Generator.roll(edit self, picks: Picks, sides: Vector) -> Vector {
     }
   }
 
-  vectors.add(faces_from_zero(@draw(picks), sides), vectors.all(1))
+  faces = vectors.add(faces_from_zero(@draw(picks), sides), vectors.all(1))
+  Witness.rolled(self, picks, faces, sides)
+  faces
+}
+
+// The same, but returns one less than each face.
+pub inline fn Generator.roll_from_zero(edit self, picks: Picks, sides: Vector) -> Vector {
+  faces = faces_from_zero(@draw(picks), sides)
+  @show_from_zero(picks, faces, sides)
+  faces
+}
+
+pub inline fn Generator.show_from_zero(self, picks: Picks, faces: Vector, sides: Vector) {
+  Witness.rolled(self, picks, vectors.add(faces, vectors.all(1)), sides)
 }

@@ -8,6 +8,7 @@ import ./handfuls { Cut }
 import ./rows { Lane, Mask, Row, group_count, lane_count, nobody, selects }
 import ./trial { Ended, Ending, Setup, Stop, TrialNumber, max_trials, times_ended, with_ending }
 import ./vectors { width }
+import ./witness { Witness }
 
 // Once a run's last trial has begun, the next is one past it.
 type NextTrial = Int where 1 <= it <= max_trials + 1
@@ -234,6 +235,7 @@ pub simd fn Lanes.narrow_by_die(edit self, cut: Cut) {
   high = rows.select(@active, (group, picks) => {
     var stream = @streams[group]
     bits = stream.draw(picks)
+    Witness.compared(stream, picks, bits, boundary)
     @streams[group] = stream
     generators.reaching(picks, bits, boundary)
   })

@@ -1,11 +1,4 @@
-// Returns every ending that a lane would be counted under.
-pub fn endings(lanes: Lanes, results: Row, lane: Lane) -> List<Ending> {
-  var found = Stop.all
-    .filter(stop => rows.has(lanes.stopped[Int(stop)], lane))
-    .map(stop => Ending.stopped(stop))
-  if rows.has(lanes.finished, lane) { found.push(:finished(rows.get(results, lane))) }
-  found
-}
+import /checks/comparison { endings }
 
 test "a lane that has ended waits, and keeps its ending" {
   var lanes = Lanes(Setup { loop_limit: 1 })

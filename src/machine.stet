@@ -13,13 +13,13 @@ import ./trial { Ended, Ending, Setup, TrialNumber, times_ended, with_ending }
 // A machine is used for many batches, so that its lists are only allocated once. Its variables
 // needn't be cleared in between, since the parser lets nothing be read before it's set.
 pub type Machine {
-  lanes: Lanes,
-  registers: Registers,
+  pub readonly lanes: Lanes,
+  pub readonly registers: Registers,
   result: Register,
   cup: Cup = Cup(),
   pools: Pools = Pools(),
   pool_variables: List<List<DiceRow>>,
-  masks: List<Mask> = [],
+  pub readonly masks: List<Mask> = [],
 }
 
 // The trials that ended in the last run.

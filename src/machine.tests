@@ -1,42 +1,5 @@
 import sim
-import ./dice { Stream }
-import ./parser
-import ./replay
-
-// Checks that each trial ends once, as it does when it's replayed alone, and has drawn just as many
-// dice from its stream. With `at_once` lanes in use, later trials take over from earlier ones.
-fn expect_replays(
-  source: Str,
-  setup: Setup,
-  first: TrialNumber = 1,
-  count: Int = 2 * lane_count,
-  at_once: Int = lane_count,
-) {
-  procedure = parser.parse(source)
-  program = steps.compile(procedure, setup)
-  var machine = Machine(program), begun = 0, ended = List<Int>()
-  while begun < count or machine.running() > 0 {
-    added = min(at_once - machine.running(), count - begun)
-    machine.run(program, first + begun, added)
-    begun += added
-    expect machine.masks.is_empty()
-
-    for lane in 0..at_once {
-      endings = lanes.endings(machine.lanes, machine.registers.rows[program.result], lane)
-      if endings.is_empty() { continue }
-
-      number = machine.lanes.trial(lane)
-      alone = replay.replay(procedure, setup, number)
-      var stream = Stream(setup.seed, u64(number))
-      for _ in alone.dice { stream = stream.next() }
-      expect endings == [alone.ending]
-      expect machine.lanes.stream_in(lane) == stream
-      ended.push(number)
-    }
-  }
-
-  expect ended.sorted() == List.filled_by(count, index => first + index)
-}
+import /checks/comparison { Case, compare_lanes }
 
 const samples: List<Text> = [
   "4d6 explode 6 keep highest 3",
@@ -57,27 +20,32 @@ const samples: List<Text> = [
   `pool p = 0d6; repeat 12 { p = (p with d4 with d6) keep highest 2 reroll lowest }; p`,
   `pool p = d4; repeat d12 { p = p with p reroll 1 }; p`,
   `n = 0; repeat d6 { while d4 > 1 { n = n + 1; if d20 == 1 { result -n } } }; n`,
+  // None of these dice reaches the result.
+  `x = 3d6 + (4d8 drop lowest) + (3d10 count > 7) - 2d4; if d20 > 7 {}; 0`,
+  "pool p = (d6 with d12) reroll < 3 explode max compound > 4; 0",
 ]
 
 test "each sample replays alone, under loose and tight limits" {
   setup = each(Setup { loop_limit: 30, dice_limit: 40 }, Setup { loop_limit: 2, dice_limit: 5 })
-  expect_replays(each(samples), setup)
+  expect compare_lanes(Case { source: each(samples), setup }) succeeds
 }
 
 // Each die goes on until it rolls very low. By then a die is often too large, or the total is.
 test "dice that compound until they overflow replay too" {
   set_time_limit(120s)
   source = each("3d100000 compound > 4 keep lowest 2", "6d100000 compound > 12")
-  expect_replays(source, Setup { loop_limit: 1_000_000 }, count: 6)
+  expect compare_lanes(Case { source, setup: Setup { loop_limit: 1_000_000 }, count: 6 }) succeeds
 }
 
 test "the last trials replay too" {
-  expect_replays(samples[0], Setup {}, trial.max_trials - 2, 3)
+  first = trial.max_trials - 2
+  expect compare_lanes(Case { source: samples[0], setup: Setup {}, first, count: 3 }) succeeds
 }
 
 test "a trial keeps its number when later ones pass 32 bits" {
   first = each((1 << 31) - 20, (1 << 32) - 20)
-  expect_replays(`n = 0; while d4 > 1 { n = n + 1 }; n`, Setup {}, first, 60, 16)
+  source = `n = 0; while d4 > 1 { n = n + 1 }; n`
+  expect compare_lanes(Case { source, setup: Setup {}, first, count: 60, at_once: 16 }) succeeds
 }
 
 // These write random procedures over two numbers, x and y, and two pools, p and q.
@@ -159,7 +127,8 @@ test "any procedure replays alone" (seed: u64, first: u32, spare_lanes: u8) {
     dice_limit: sim.one_of([4, 20, 20]),
   }
 
-  expect_replays(source, setup, Int(first) + 1, 80, 48 - spare_lanes % 48)
+  at_once = 48 - Int(spare_lanes) % 48
+  expect compare_lanes(Case { source, setup, first: Int(first) + 1, count: 80, at_once }) succeeds
 }
 
 // Writes a pool that's a handful, or nearly one.
@@ -191,5 +160,5 @@ test "any handful replays alone, while other lanes wait" (seed: u64) {
     dice_limit: sim.one_of([5, 14, 40, 40]),
   }
 
-  expect_replays(source, setup, count: 40)
+  expect compare_lanes(Case { source, setup, count: 40 }) succeeds
 }

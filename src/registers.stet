@@ -1,5 +1,4 @@
 // The machine's numbers, and the arithmetic on them.
-import ./generators
 import ./handfuls { PlainDice }
 import ./lanes { Lanes }
 import ./procedure { Comparison, Operator }
@@ -175,9 +174,9 @@ inline fn Registers.move_by_dice(
   edit all = @rows[..]
   rows.select(lanes.active, (group, picks) => {
     var stream = lanes.streams[group]
-    var total = vectors.add(lowest, generators.faces_from_zero(stream.draw(picks), sides))
+    var total = vectors.add(lowest, stream.roll_from_zero(picks, sides))
     for _ in 1..dice.count {
-      total = vectors.add(total, generators.faces_from_zero(stream.draw(picks), sides))
+      total = vectors.add(total, stream.roll_from_zero(picks, sides))
     }
 
     lanes.streams[group] = stream

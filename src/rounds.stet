@@ -37,6 +37,7 @@ pub inline fn Round.roll(
   earlier: Int = max_kept,
 ) {
   bits = stream.draw(picks)
+  @scorer.show(stream, picks, bits)
   var standing = picks
   if watched == chains_and_rerolls {
     standing = generators.reaching(picks, bits, @stands_from)

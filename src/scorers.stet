@@ -1,7 +1,8 @@
 // Scores a handful's dice as they're rolled, in one group of lanes.
-import ./generators
+import ./generators { Generator }
 import ./handfuls { max_kept }
 import ./vectors { Picks, Vector }
+import ./witness { Witness }
 
 // What a group has gathered from its dice so far. It starts as zeros, and a scorer uses its first
 // few vectors.
@@ -13,6 +14,9 @@ pub trait Scorer: Plain {
 
   // `sizes` is how many dice each lane has added.
   score(self, gathered: Gathered, sizes: Vector) -> Vector
+
+  // Tells the Witness of dice that have just been drawn, even if they'll be rerolled.
+  show(self, stream: Generator, picks: Picks, bits: Vector)
 
   vectors_used(self) -> Int
 }
@@ -26,6 +30,10 @@ pub Total is Scorer {
 
   inline fn score(self, gathered: Gathered, sizes: Vector) -> Vector {
     vectors.add(gathered[0], sizes)
+  }
+
+  inline fn show(self, stream: Generator, picks: Picks, bits: Vector) {
+    show_faces(stream, picks, bits, vectors.all(@sides))
   }
 
   inline fn vectors_used(self) -> Int { 1 }
@@ -45,6 +53,10 @@ pub Count is Scorer {
     } else {
       sizes[lane] -% gathered[0][lane]
     })
+  }
+
+  inline fn show(self, stream: Generator, picks: Picks, bits: Vector) {
+    Witness.compared(stream, picks, bits, @boundary)
   }
 
   inline fn vectors_used(self) -> Int { 1 }
@@ -67,7 +79,15 @@ pub Best<kept> is Scorer {
     total
   }
 
+  inline fn show(self, stream: Generator, picks: Picks, bits: Vector) {
+    show_faces(stream, picks, bits, vectors.all(@sides))
+  }
+
   inline fn vectors_used(self) -> Int { kept }
+}
+
+inline fn show_faces(stream: Generator, picks: Picks, bits: Vector, sides: Vector) {
+  stream.show_from_zero(picks, generators.faces_from_zero(bits, sides), sides)
 }
 
 // Puts unsigned numbers among the first `places` vectors, which run from the highest down.

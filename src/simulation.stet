@@ -8,6 +8,7 @@ import ./rows { lane_count }
 import ./steps { Program }
 import ./tally { Tally }
 import ./trial { Ended, Ending, TrialNumber, times_ended, with_ending }
+import ./witness { Nobody, Witness }
 
 // Rolls the trials from 1 to `trials`. The result doesn't depend on the number of cores, or on
 // which of them rolls what, apart from the order of its entries.
@@ -84,7 +85,7 @@ fn Share.roll(self, program: Program, take idle: Worker?) -> Worker {
     invariant every ending: Ending { histogram.count_of(ending) == with_ending(log, ending) }
 
     count = min(lane_count - machine.running(), @end - begun)
-    machine.run(program, begun + 1, count)
+    with Witness = Nobody {} { machine.run(program, begun + 1, count) }
     log = proof_only(log + machine.ended())
     machine.count(edit histogram)
     begun += count
