@@ -6,10 +6,10 @@ import /src/machine { Machine }
 import /src/parser
 import /src/replay
 import /src/rows { Lane, Row, lane_count }
-import /src/steps
+import /src/steps { Program }
 import /src/trial { Ending, Setup, Stop, TrialNumber }
 import /src/vectors { Picks, Vector, width }
-import /src/witness { Witness }
+import /src/witness { Nobody, Witness }
 
 // Some trials of a procedure. With `at_once` lanes in use, later ones take over from earlier ones.
 pub data Case {
@@ -82,33 +82,30 @@ pub fn endings(lanes: Lanes, results: Row, lane: Lane) -> List<Ending> {
   found
 }
 
-// Checks that each trial ends once, with just the dice and the ending that it has alone.
+// Checks that each trial ends once, with just the dice and the ending that it has alone. A machine
+// that nobody watches is compiled separately, so one of those runs alongside.
 pub fn compare_lanes(case: Case) {
   procedure = parser.parse(case.source)
   program = steps.compile(procedure, case.setup)
-  var machine = Machine(program), watcher = Watcher {}, begun = 0, ended = List<Int>()
-  while begun < case.count or machine.running() > 0 {
-    added = min(case.at_once - machine.running(), case.count - begun)
-    with Witness = edit watcher { machine.run(program, case.first + begun, added) }
+  var watched = Machine(program), unwatched = Machine(program), watcher = Watcher {}
+  var begun = 0, ended = List<Int>()
+  while begun < case.count or watched.running() > 0 {
+    added = min(case.at_once - watched.running(), case.count - begun)
+    with Witness = edit watcher { watched.run(program, case.first + begun, added) }
+    with Witness = Nobody {} { unwatched.run(program, case.first + begun, added) }
     begun += added
-    if not machine.masks.is_empty() {
+    if not watched.masks.is_empty() {
       fail Difference { trial: none, problem: "a mask is left over" }
     }
 
     for lane in 0..lane_count {
-      found = endings(machine.lanes, machine.registers.rows[program.result], lane)
-      if found.is_empty() { continue }
+      if endings(watched.lanes, watched.registers.rows[program.result], lane).is_empty() { continue }
 
-      trial = machine.lanes.trial(lane)
+      trial = watched.lanes.trial(lane)
       alone = replay.replay(procedure, case.setup, trial)
-      if watcher.check_off(case.setup.seed, trial, alone.dice) != machine.lanes.stream_in(lane) {
-        fail Difference { trial, problem: "its stream stopped somewhere else" }
-      }
-
-      if found != [alone.ending] {
-        fail Difference { trial, problem: "it ends as {found}, and alone as {alone.ending}" }
-      }
-
+      stream = watcher.check_off(case.setup.seed, trial, alone.dice)
+      check_lane(watched, program, lane, trial, alone.ending, stream)
+      check_lane(unwatched, program, lane, trial, alone.ending, stream)
       ended.push(trial)
     }
   }
@@ -119,5 +116,13 @@ pub fn compare_lanes(case: Case) {
 
   if ended.sorted() != List.filled_by(case.count, index => case.first + index) {
     fail Difference { trial: none, problem: "the trials didn't each end once" }
+  }
+}
+
+fn check_lane(machine: Machine, program: Program, lane: Lane, trial: Int, ending: Ending, stream: Stream) {
+  found = endings(machine.lanes, machine.registers.rows[program.result], lane)
+  if found != [ending] { fail Difference { trial, problem: "it ends as {found}, and alone as {ending}" } }
+  if machine.lanes.stream_in(lane) != stream {
+    fail Difference { trial, problem: "its stream stopped somewhere else" }
   }
 }
