@@ -99,7 +99,9 @@ pub fn compare_lanes(case: Case) {
     }
 
     for lane in 0..lane_count {
-      if endings(watched.lanes, watched.registers.rows[program.result], lane).is_empty() { continue }
+      if endings(watched.lanes, watched.registers.rows[program.result], lane).is_empty() {
+        continue
+      }
 
       trial = watched.lanes.trial(lane)
       alone = replay.replay(procedure, case.setup, trial)
@@ -119,9 +121,19 @@ pub fn compare_lanes(case: Case) {
   }
 }
 
-fn check_lane(machine: Machine, program: Program, lane: Lane, trial: Int, ending: Ending, stream: Stream) {
+fn check_lane(
+  machine: Machine,
+  program: Program,
+  lane: Lane,
+  trial: Int,
+  ending: Ending,
+  stream: Stream,
+) {
   found = endings(machine.lanes, machine.registers.rows[program.result], lane)
-  if found != [ending] { fail Difference { trial, problem: "it ends as {found}, and alone as {ending}" } }
+  if found != [ending] {
+    fail Difference { trial, problem: "it ends as {found}, and alone as {ending}" }
+  }
+
   if machine.lanes.stream_in(lane) != stream {
     fail Difference { trial, problem: "its stream stopped somewhere else" }
   }

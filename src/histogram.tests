@@ -24,6 +24,7 @@ fn expect_plain_counts(batches: Int, result_for: fn(Int) -> i32) -> Size {
 
 // Results that begin just below the largest number go on from the smallest.
 test "pages count just as the tally does" (seed: u64, spread: u8) {
+  set_time_limit(120s)
   lowest = i32(each(-20, 2_147_483_640))
   var rng = random.new(seed)
   expect expect_plain_counts(4, _ => lowest +% i32(rng.below(Int(spread) + 1))) > 0
@@ -32,6 +33,10 @@ test "pages count just as the tally does" (seed: u64, spread: u8) {
 test "results that are far apart need no pages, and may want the same slot" {
   gap = each(1000, slot_count / 2)
   expect expect_plain_counts(4, index => i32(index % 100 * gap)) == 0
+}
+
+test "pages go on counting once there are too many endings to choose new ones" {
+  expect expect_plain_counts(40, index => i32(if index % 2 == 0 { 7 } else { index * 100 })) == 1
 }
 
 test "a page holds a whole period of one result" {

@@ -1,4 +1,5 @@
 import sim
+import ./parser
 import /checks/comparison { Case, compare_lanes }
 import /checks/procedures { Choices, any_handfuls, any_procedure }
 
@@ -21,6 +22,7 @@ const samples: List<Text> = [
   `pool p = 0d6; repeat 12 { p = (p with d4 with d6) keep highest 2 reroll lowest }; p`,
   `pool p = d4; repeat d12 { p = p with p reroll 1 }; p`,
   `n = 0; repeat d6 { while d4 > 1 { n = n + 1; if d20 == 1 { result -n } } }; n`,
+  `if (d6 explode 6) >= 4 and (d8 reroll 1) + 1 < 7 and (d4 count 4) < 1 { result 1 }; 0`,
   // None of these dice reaches the result.
   `x = 3d6 + (4d8 drop lowest) + (3d10 count > 7) - 2d4; if d20 > 7 {}; 0`,
   "pool p = (d6 with d12) reroll < 3 explode max compound > 4; 0",
@@ -77,4 +79,21 @@ test "any handful replays alone, while other lanes wait" (seed: u64) {
   case = Case { ..any_handfuls(seed), count: lane_count + 40 }
   trace(case)
   expect compare_lanes(case) succeeds
+}
+
+// What a slip leaves may still be a procedure, and often an odd one.
+test "a procedure with a slip in it is either pointed at, or replays alone" (seed: u64) {
+  set_time_limit(120s)
+  whole = any_procedure(seed)
+  var words = whole.source.split(' ').map(word => copy word)
+  at = Sim.below(words.size)
+  words[at] = sim.one_of(["", words[Sim.below(words.size)], "0", "result", "while 1", "\n", "-"])
+  source = words.join(" ")
+  trace(source)
+  _ = parser.parse(source) catch mistake {
+    expect mistake.offset <= source.size and mistake.show(source).ends_with("^")
+    return
+  }
+
+  expect compare_lanes(Case { ..whole, source, count: 40, at_once: 20 }) succeeds
 }
