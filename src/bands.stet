@@ -42,7 +42,6 @@ pub fn group(outcomes: [Outcome], row_limit: RowLimit) -> List<Band> {
   for done, outcome in outcomes {
     invariant bands.sum(band => band.count) == rolls(outcomes[..done])
     invariant rolls_up_to(bands, bands.size, outcomes) == rolls(outcomes[..done])
-    invariant every at in 0..bands.size { is_in_place(bands, at, outcomes) }
 
     proof spread.rolls_before(outcomes, done)
     if bands.last() is some(last) and layout.row_for(last.low) == layout.row_for(outcome.value) {

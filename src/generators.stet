@@ -52,14 +52,8 @@ pub inline fn Seeder.new(seed: u64, first_trial: u64) -> Seeder {
   claim result.is_at(seed, first_trial)
 
   start = dice.mix(seed) +% (first_trial *% 2 +% 1) *% golden_gamma
-  prove start == position_of(seed, first_trial)
   var positions = [u64(0); width]
-  for lane in 0..width {
-    invariant every done in 0..lane { positions[done] == position_of(seed, first_trial + done) }
-
-    proof later_position(seed, first_trial, lane)
-    positions[lane] = start +% u64(lane) *% 2 *% golden_gamma
-  }
+  for lane in 0..width { positions[lane] = start +% u64(lane) *% 2 *% golden_gamma }
 
   Seeder { positions }
 }

@@ -95,15 +95,7 @@ inline fn add_to_pages(edit all: [Page], results: Row, edit left: Mask) {
       == on_pages(old all, ending) + finishing(old left, results, ending)
   }
 
-  for at in 0..all.size {
-    invariant every i, page in all { page.batches == (old all)[i].batches + Int(i < at) }
-    invariant every value: i32 {
-      all.sum(page => page.count_of(value)) + rows.showing(left, results, value)
-        == (old all).sum(page => page.count_of(value)) + rows.showing(old left, results, value)
-    }
-
-    all[at].add(results, edit left)
-  }
+  for at in 0..all.size { all[at].add(results, edit left) }
 }
 
 // This walks the groups itself, since its invariant has to say which of them are left.
@@ -269,13 +261,7 @@ inline fn flush_slots(edit slots: [Slot], edit counts: Tally) {
     counts.count_of(ending) == (old counts).count_of(ending) + in_slots(old slots, ending)
   }
 
-  for at, edit slot in slots {
-    invariant every i in 0..at { slots[i].count == 0 }
-    invariant every ending: Ending {
-      counts.count_of(ending) + in_slots(slots, ending)
-        == (old counts).count_of(ending) + in_slots(old slots, ending)
-    }
-
+  for edit slot in slots {
     if slot.count > 0 {
       add_known(edit counts, slot.result, replace(edit slot.count, 0))
     }
@@ -314,8 +300,6 @@ fn Counts.begin_period(edit self, uncounted: Int) {
   // the processor to guess whether a result has one.
   known.sort_by(each => each.count)
   for each in known {
-    invariant every slot in @slots { slot.count == 0 }
-
     if each.count >= 5 { @slots[slot_for(each.result)].result = each.result }
   }
 
@@ -334,10 +318,6 @@ fn choose_pages(take sorted: List<Known>, trials: Int) -> List<Page> {
 
   var left = sorted, chosen = List<Page>()
   loop {
-    invariant every page in chosen {
-      page.batches == 0 and every value: i32 { page.count_of(value) == 0 }
-    }
-
     var best = (0, 0), most = 0, end = 0, count = 0
     for start, first in left {
       while end < left.size and Int(left[end].result) - first.result < page_size {

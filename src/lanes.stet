@@ -169,7 +169,6 @@ inline fn Lanes.fill_gaps(edit self, fresh: Mask, first: NextTrial, count: Size)
       }
   } by {
     rows.rank_in_group(fresh, lane / width, lane % width)
-    unfold selects(fresh, lane)
   }
 
   var seeder = Seeder(@setup.seed, u64(first)), dealt: Size = 0
@@ -179,13 +178,7 @@ inline fn Lanes.fill_gaps(edit self, fresh: Mask, first: NextTrial, count: Size)
       @deck.stream_at(at) == new_stream(@setup.seed, first + at)
     }
 
-    made = seeder.next()
-    prove made.starts(@setup.seed, first + group * width)
-    prove every at in group * width..(group + 1) * width {
-      made.stream_in(at - group * width) == new_stream(@setup.seed, first + at)
-    }
-
-    @deck.put(group * width, made)
+    @deck.put(group * width, seeder.next())
   }
 
   // A `for` over the groups would be unrolled, which takes 200 KB of code.
@@ -222,7 +215,6 @@ inline fn Lanes.fill_gaps(edit self, fresh: Mask, first: NextTrial, count: Size)
 
   prove every lane in group * width..lane_count { not selects(fresh, lane) } by {
     rows.rank_rises(fresh, lane, lane_count)
-    if lane > group * width { rows.rank_rises(fresh, group * width, lane) }
   }
 }
 

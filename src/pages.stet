@@ -64,9 +64,7 @@ pub spec fn Page.count_of(self, value: i32) -> Int {
 pub fn Page.new(base: i32, counted: u32) -> Page {
   claim result.batches == 0, every value: i32 { result.count_of(value) == 0 }
 
-  page = Page { base, counted }
-  proof zeros_count_nothing(page.digits, digit_count)
-  page
+  Page { base, counted }
 }
 
 pub inline fn Page.clear(edit self) {
@@ -74,7 +72,6 @@ pub inline fn Page.clear(edit self) {
 
   @digits.fill(zero)
   @batches = 0
-  proof zeros_count_nothing(@digits, digit_count)
 }
 
 // Returns the count of the result `base + offset`.
@@ -87,8 +84,6 @@ pub inline fn Page.count_at(self, offset: Offset) -> Int {
   mask = i32(1) <<% offset
   var count = 0
   for place, digit in @digits {
-    invariant count >= 0 and count == total(@digits, place, offset)
-
     ones = vectors.pick(lane => (digit[lane] & mask) != 0)
     proof total_of_place(@digits, place, offset, ones)
     count += ones.count_ones() * (1 << place)
@@ -131,12 +126,6 @@ inline fn take_results(base: i32, counted: u32, results: Row, edit left: Mask, e
   }
 
   for group in 0..group_count {
-    invariant every done in 0..group {
-      is_taken(base, results[done], (old left)[done], left[done], taken[done])
-    }
-
-    invariant every later in group..group_count { left[later] == (old left)[later] }
-
     (taken[group], left[group]) = take_vector(base, counted, results[group], left[group])
   }
 }
@@ -172,7 +161,7 @@ inline fn add_row(edit digits: Digits, edit carries: Row) {
   }
 
   for place in 0..digit_count {
-    invariant every later in place..digit_count { digits[later] == (old digits)[later] }
+    // The sum fits in the digits, so at the end this leaves nothing to carry.
     invariant is_added(old digits, old carries, digits, carries, place)
 
     spec (earlier_digits, earlier_carries) = (digits, carries)
@@ -197,7 +186,6 @@ inline fn add_carries(edit digit: Vector, edit carries: Row, pairs: Int) {
   claim is_carried(old digit, old carries, max(2 * pairs, 1), digit, carries, max(pairs, 1))
 
   for pair in 0..pairs {
-    invariant every later in pair..group_count { carries[later] == (old carries)[later] }
     invariant is_carried(old digit, old carries, 2 * pair, digit, carries, pair)
 
     spec earlier = carries

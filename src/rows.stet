@@ -99,8 +99,6 @@ pub inline fn count(mask: Mask) -> Int {
 
   var total = u16(0)
   for group in 0..group_count {
-    invariant total == rank(mask, group * width)
-
     proof {
       vectors.ones_are_lanes(mask[group])
       rank_in_group(mask, group, width)
@@ -119,9 +117,7 @@ pub inline fn first_lanes(mask: Mask, wanted: Size) -> Mask {
   }
 
   if count(mask) <= wanted {
-    prove every lane in 0..lane_count { rank(mask, lane) + Int(selects(mask, lane)) <= wanted } by {
-      rank_rises(mask, lane, lane_count)
-    }
+    prove every lane in 0..lane_count { rank(mask, lane) + Int(selects(mask, lane)) <= wanted }
 
     return mask
   }
@@ -152,8 +148,6 @@ pub inline fn first_lanes(mask: Mask, wanted: Size) -> Mask {
     selects(first, lane) == (selects(mask, lane) and rank(mask, lane) < wanted)
   } by {
     rank_in_group(mask, lane / width, lane % width)
-    unfold selects(first, lane)
-    unfold selects(mask, lane)
   }
 
   first

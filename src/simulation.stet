@@ -39,9 +39,6 @@ fn share_out(trials: TrialNumber, cores: Int) -> List<Share> {
 
   var shares = List<Share>(), start = 0
   while start < trials {
-    invariant 0 <= start <= trials
-    invariant every trial: Int { times_shared(shares, trial) == Int(1 <= trial <= start) }
-
     batches = (trials - start).ceil_div(4 * cores * lane_count)
     end = min(start + batches * lane_count, trials)
     shares.push(Share { start, end })
@@ -139,10 +136,6 @@ fn add_up(take workers: List<Worker>) -> Tally {
 
   var tally = Tally()
   for at, worker in take workers {
-    invariant every ending: Ending {
-      tally.count_of(ending) == with_ending(log_of((old workers)[..at]), ending)
-    }
-
     counted = worker.histogram.into_tally()
     if at == 0 { tally = counted } else { tally.merge(counted) }
   }

@@ -53,7 +53,7 @@ pub inline fn ranks(picks: Picks) -> Vector {
   earlier = of(lane => i32(picks) & earlier_lanes[lane])
   prove every lane in 0..width { u32.wrap(earlier[lane]).count_ones() == rank(picks, lane) } by {
     ones_before(picks, lane)
-    prove u32.wrap(earlier[lane]) == bits_before(picks, lane) by { cases lane }
+    prove u32.wrap(earlier[lane]) == bits_before(picks, lane)
   }
 
   of(lane => i32(u32.wrap(earlier[lane]).count_ones()))

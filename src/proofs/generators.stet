@@ -17,11 +17,6 @@ spec fn joined(low: u64, high: u64) -> Stream {
   Stream { a: u32.wrap(low), b: u32(low >> 32), c: u32.wrap(high), d: u32(high >> 32) }
 }
 
-proof fn later_position(seed: u64, trial: Int, gap: Int) {
-  require 0 <= gap <= width
-  claim position_of(seed, trial + gap) == position_of(seed, trial) +% u64(gap) *% 2 *% golden_gamma
-}
-
 proof fn position_gives_stream(seed: u64, trial: Int) {
   claim stream_at(position_of(seed, trial)) == new_stream(seed, trial)
 }
@@ -47,12 +42,6 @@ proof fn seeder_moves_on(before: Seeder, after: Seeder, made: Generator) {
   } by {
     prove every lane in 0..width { made.stream_in(lane) == new_stream(seed, first + lane) } by {
       position_gives_stream(seed, first + lane)
-    }
-
-    prove every lane in 0..width {
-      after.positions[lane] == position_of(seed, first + width + lane)
-    } by {
-      later_position(seed, first + lane, width)
     }
   }
 }

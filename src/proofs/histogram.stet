@@ -15,8 +15,6 @@ spec fn in_groups(groups: u32, mask: Mask, results: Row, ending: Ending) -> Int 
 
 proof fn no_lanes(results: Vector) {
   claim every ending: Ending { in_lanes(0, results, ending) == 0 }
-
-  prove every lane in 0..width { not vectors.has(0, lane) }
 }
 
 proof fn first_lane(picks: Picks, first: Lane16, results: Vector) {
@@ -28,7 +26,6 @@ proof fn first_lane(picks: Picks, first: Lane16, results: Vector) {
       == in_lanes(rest, results, ending) + Int(ending == :finished(results[first]))
   }
 
-  prove vectors.has(picks, first) by bits
   prove every lane in 0..16 {
     vectors.has(rest, lane) == (vectors.has(picks, lane) and lane != first)
   } by bits
@@ -50,16 +47,9 @@ proof fn all_groups(groups: u32, mask: Mask, results: Row) {
   require every group in 0..group_count { has_bit32(groups, group) == (mask[group] != 0) }
   claim every ending: Ending {
     in_groups(groups, mask, results, ending) == finishing(mask, results, ending)
-  } by {
-    prove every group in 0..group_count {
-      in_group(groups, group, mask, results, ending)
-        == in_lanes(mask[group], results[group], ending)
-    } by {
-      no_lanes(results[group])
-    }
   }
 
-  claim every ending: Ending { in_groups(0, mask, results, ending) == 0 } by { zero_has_no_bits() }
+  claim every ending: Ending { in_groups(0, mask, results, ending) == 0 }
 }
 
 proof fn first_group(groups: u32, first: Group, mask: Mask, results: Row) {
@@ -70,11 +60,6 @@ proof fn first_group(groups: u32, first: Group, mask: Mask, results: Row) {
     in_groups(groups, mask, results, ending)
       == in_groups(rest, mask, results, ending) + in_lanes(mask[first], results[first], ending)
   } by {
-    prove has_bit32(groups, first) by bits
-    prove every group in 0..32 {
-      has_bit32(rest, group) == (has_bit32(groups, group) and group != first)
-    } by bits
-
     sum_differs_at(
       range_list(0, group_count),
       first,

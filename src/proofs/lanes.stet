@@ -104,9 +104,6 @@ proof fn all_are_free(running: Mask, free: Mask, fresh: Mask, count: Size) {
   } by {
     prove every lane in 0..lane_count {
       rows.rank(free, lane) == lane and rows.rank(fresh, lane) == min(lane, count)
-    } by {
-      rows.rank_of_others(running, free, lane)
-      rows.rank_of_first(free, count, fresh, lane)
     }
   }
 }
@@ -120,9 +117,7 @@ proof fn group_is_dealt(fresh: Mask, group: rows.Group) {
       and dealt + vectors.rank(fresh[group], lane) + Int(vectors.has(fresh[group], lane))
         <= rows.rank(fresh, lane_count)
   } by {
-    rows.rank_in_group(fresh, group, lane)
     rows.rank_rises(fresh, group * width + lane, lane_count)
-    unfold selects(fresh, group * width + lane)
   }
 
   vectors.ones_are_lanes(fresh[group])

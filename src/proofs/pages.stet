@@ -27,17 +27,6 @@ proof fn zero_has_no_bit(offset: Offset) {
   claim bit(0, offset) == 0
 }
 
-proof fn zeros_count_nothing(digits: Digits, places: Int) {
-  require 0 <= places <= digit_count, every place in 0..digit_count { digits[place] == zero }
-  claim every lane in 0..width {
-    every offset in 0..page_size { lane_total(digits, places, lane, offset) == 0 }
-  }
-
-  claim every offset in 0..page_size { total(digits, places, offset) == 0 }
-
-  if places > 0 { zeros_count_nothing(digits, places - 1) }
-}
-
 proof fn total_of_place(digits: Digits, place: Int, offset: Offset, picks: Picks) {
   require 0 <= place < digit_count
   require every lane in 0..width {
@@ -110,7 +99,6 @@ proof fn lanes_are_taken(
 
   if end > 0 {
     lanes_are_taken(base, counted, results, picks, left, bits, value, end - 1)
-    prove (u32.wrap(results[end - 1] -% base) == offset) == (results[end - 1] == value)
     if offset < page_size {
       only_its_bit(u32.wrap(results[end - 1] -% base), counted, offset)
     }
@@ -175,7 +163,6 @@ proof fn row_is_taken(
 
   if end > 0 {
     row_is_taken(base, results, mask, left, taken, value, end - 1)
-    prove is_taken(base, results[end - 1], mask[end - 1], left[end - 1], taken[end - 1])
   }
 }
 
@@ -272,9 +259,7 @@ proof fn place_is_added(
   claim is_added(start, row, new_digits, new_carries, place + 1)
 
   same_totals(digits, new_digits, place)
-  prove max(2 * pairs, 1) == carries_into(place) and (1 << (place + 1)) == 2 * (1 << place) by {
-    cases place
-  }
+  prove max(2 * pairs, 1) == carries_into(place) and (1 << (place + 1)) == 2 * (1 << place)
 }
 
 proof fn totals_grow(start: Digits, digits: Digits, row: Row, offset: Offset) {

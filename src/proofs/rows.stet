@@ -6,10 +6,7 @@ pub proof fn rank_in_group(mask: Mask, group: Group, end: Int) {
   claim rank(mask, group * width + end)
     == rank(mask, group * width) + vectors.rank(mask[group], end)
 
-  if end > 0 {
-    rank_in_group(mask, group, end - 1)
-    prove selects(mask, group * width + end - 1) == vectors.has(mask[group], end - 1)
-  }
+  if end > 0 { rank_in_group(mask, group, end - 1) }
 }
 
 pub proof fn showing_by_lane(mask: Mask, row: Row, value: i32) {
@@ -45,7 +42,6 @@ proof fn showing_in_group(mask: Mask, row: Row, value: i32, group: Group, end: I
   if end > 0 {
     showing_in_group(mask, row, value, group, end - 1)
     prove selects(mask, group * width + end - 1) == vectors.has(mask[group], end - 1)
-    prove get(row, group * width + end - 1) == row[group][end - 1]
   }
 }
 

@@ -21,24 +21,16 @@ proof fn counts_add_up(tally: Tally, log: [Ended], trials: TrialNumber) {
     prove times_ended(log, ended.trial) > 0
   }
 
-  prove log.size == trials
-
   // And each of them is in just one of the tally's entries.
   entries_up_to(tally, log, tally.entries.size)
-  prove every ended in log { is_among(tally, tally.entries.size, ended.ending) } by {
-    prove tally.count_of(ended.ending) > 0
-  }
+  prove every ended in log { is_among(tally, tally.entries.size, ended.ending) }
 }
 
 proof fn trials_up_to(log: [Ended], last: Int) {
   require last >= 0, every trial in 1..last + 1 { times_ended(log, trial) == 1 }
   claim log.count(ended => 1 <= ended.trial <= last) == last
 
-  if last > 0 {
-    trials_up_to(log, last - 1)
-    prove log.count(ended => 1 <= ended.trial <= last)
-      == log.count(ended => 1 <= ended.trial <= last - 1) + times_ended(log, last)
-  }
+  if last > 0 { trials_up_to(log, last - 1) }
 }
 
 spec fn is_among(tally: Tally, end: Int, ending: Ending) -> Bool {
@@ -56,17 +48,6 @@ proof fn entries_up_to(tally: Tally, log: [Ended], end: Int) {
   if end > 0 {
     entries_up_to(tally, log, end - 1)
     spec last = tally.entries[end - 1]
-    prove not is_among(tally, end - 1, last.ending)
-    prove tally.count_of(last.ending) == last.count by {
-      sum_differs_at(
-        tally.entries,
-        end - 1,
-        entry => if entry.ending == last.ending { entry.count } else { 0 },
-        _ => 0,
-      )
-    }
-
-    prove log.count(ended => is_among(tally, end, ended.ending))
-      == log.count(ended => is_among(tally, end - 1, ended.ending)) + with_ending(log, last.ending)
+    prove tally.count_of(last.ending) == last.count
   }
 }

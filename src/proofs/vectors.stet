@@ -22,5 +22,4 @@ pub proof fn ones_are_lanes(picks: Picks) {
   claim picks.count_ones() == rank(picks, width)
 
   ones_before(picks, width)
-  prove bits_before(picks, width).count_ones() == picks.count_ones() by bits
 }
