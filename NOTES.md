@@ -18,6 +18,7 @@
 - The seed is 1 unless one is given, so the same command always prints the same, on any number of cores. A replay needs the same procedure, seed and limits as its run.
 - Of two targets that are equally close to a rate, the easier is chosen. The rates are listed from easy to hard. If no roll finished, there are no targets.
 - The mean and the median are of the rolls that finished. Of two middle rolls, the median is the lower.
+- The mean and the percentages are rounded to the nearest hundredth, and a tie goes away from zero. A mean that rounds to zero has no sign. A chance that would only round to none or all is shown as <0.01% or >99.99%.
 - A pass is one time through the block of a `while` or a `repeat`, or one round of `explode`, `compound` or `reroll … repeatedly`, however many dice it rolls. A roll may use exactly the limit.
 - A roll is also stopped, and counted by its cause, if it divides by zero, needs a number beyond 32 bits, or works out a die with fewer than 1 or more than 100,000 sides.
 - The causes of stopped rolls are listed in the order of their first trials, and each example is the first trial with its result.
@@ -26,7 +27,7 @@
 - The number in a change, as in `explode >= (d4)`, is worked out once. `and` and `or` don't roll their right side if the left settles it.
 - `keep 3` and `drop 1` are refused, since they could mean a count or a face.
 - A name lasts until the end of the block where it's first set. A procedure that could end without a result is refused, and so is one that's nested about 100 deep.
-- If there are more outcomes than `--rows`, the rarest 0.1% at each end share a row, and the rest are grouped evenly if they still don't fit. Targets are always found from the exact counts.
+- If there are more outcomes than `--rows`, the rarest 0.1% at each end share a row, and the rest are grouped evenly if they still don't fit. A grouped row's "At least" is for its lowest result, and its "At most" for its highest. Targets are always found from the exact counts.
 - An example shows at most 20 lines, and `--replay` shows them all.
 - A face's chance is within 1 in 4 billion of exactly fair.
 - The exit code is 1 for a mistake in the procedure, 2 for a wrong option or an unreadable file, and 3 if output was lost. Stopped rolls aren't an error.
