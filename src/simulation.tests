@@ -1,3 +1,4 @@
+import tasks
 import ./parser
 import ./replay
 import ./trial { Ending, Setup }
@@ -55,6 +56,16 @@ fn expect_replayed(tally: Tally, source: Str, setup: Setup, trials: TrialNumber)
     expect entry.count == endings.count(ending => ending == entry.ending)
     expect endings.find(entry.ending) == entry.first_trial - 1
   }
+}
+
+// A hundred dice take 200 KB across the lanes.
+test "the dice limit bounds a run's memory, however many gaps its pools gain" {
+  source = each("5d6" + " explode 6".repeat(16), "d6" + " with 100d6 keep highest".repeat(60))
+  tally = tasks.isolated(
+    limits: tasks.Limits { memory: 8 << 20 },
+    () => tally_for(source, lane_count, Setup { dice_limit: 100 }),
+  )
+  expect tally.entries.any(entry => entry.ending is :finished(_))
 }
 
 // These odds were worked out by hand. A count may be four standard deviations from them.
