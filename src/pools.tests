@@ -77,3 +77,34 @@ test "a pool that's mostly gaps is packed when it's stored, with its dice in ord
   pools.load(variable, lanes.active)
   for lane in 0..used { expect pools.faces_in(lane) == before.faces_in(lane) }
 }
+
+// The steps that can add rows to a pool, or leave gaps in it.
+type Action = explode(face: u8) | keep(End, count: u8) | join(count: u8) | store
+
+test "whatever is done to a pool, its rows are few" (seed: u64, actions: [Action; 12]) {
+  limit = 12
+  var lanes = Lanes(Setup { seed, dice_limit: limit }), pools = Pools(), variable = List<DiceRow>()
+  lanes.begin(1, used)
+  pools.roll(edit lanes, :same(4), :same(4))
+  for action in actions {
+    match action {
+      :explode(face) => pools.explode(edit lanes, :compared(:above, :same(i32(face % 4))))
+      :keep(end, count) => {
+        pools.choose_ranked(lanes.active, end, varied(lane => (lane + count) % 6))
+        pools.filter(keeps_chosen: true)
+      }
+      :join(count) => {
+        pools.roll(edit lanes, varied(lane => if lane == count % 8 { limit } else { 1 }), :same(4))
+        pools.join(edit lanes)
+      }
+      :store => {
+        pools.store(edit variable, lanes)
+        pools.load(variable, lanes.active)
+      }
+    }
+
+    // No row is ever freed, so the second of these bounds what was needed partway through a step.
+    expect pools.top().size <= 8 * limit
+    expect pools.dice.size + pools.spare.size <= 17 * limit
+  }
+}
