@@ -33,6 +33,18 @@ test "each sample replays alone, under loose and tight limits" {
   expect compare_lanes(Case { source: each(samples), setup }) succeeds
 }
 
+// With their gaps these pools are too long, so they're packed partway through a step.
+test "dice keep their order and their sides when a pool is packed" {
+  source = each(
+    "(d4 with d6 with d8)" + " explode max".repeat(10) + " reroll lowest 2",
+    "(3d4 with 3d6)" + " explode > 3 keep lowest 5".repeat(5) + " reroll 1",
+    "(d4" + " with 14d(d3 + 3) keep highest".repeat(10) + ") reroll max",
+  )
+
+  setup = Setup { dice_limit: 14 }
+  expect compare_lanes(Case { source: `if d8 > 1 { result ` + source + ` }; 0`, setup }) succeeds
+}
+
 // Each die goes on until it rolls very low. By then a die is often too large, or the total is.
 test "dice that compound until they overflow replay too" {
   set_time_limit(120s)

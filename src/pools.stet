@@ -29,9 +29,12 @@ inline fn Pools.start(self) -> Size { @starts.last() else panic("a step needs a 
 pub inline fn Pools.top(self) -> [DiceRow] { @dice[@start()..] }
 
 pub fn Pools.discard(edit self) {
-  start = @start()
-  while @dice.size > start and @dice.pop() is some(row) { @spare.push(take row.faces) }
+  @discard_rows(@start())
   _ = @starts.pop()
+}
+
+fn Pools.discard_rows(edit self, from: Size) {
+  while @dice.size > from and @dice.pop() is some(row) { @spare.push(take row.faces) }
 }
 
 fn Pools.new_row(edit self) -> Box<Row> { @spare.pop() else Box.of(rows.zeros) }
@@ -189,19 +192,27 @@ inline fn DiceRow.fill_gaps(edit self, added: DiceRow) {
 // A pool that's changed in a loop gains gaps on each pass. Closing them goes a lane at a time, so
 // it waits until the pool is long, and most of it is gaps.
 inline fn Pools.pack_if_sparse(edit self, active: Mask) {
-  if @top().size <= 8 { return }
-
-  var sizes = rows.zeros, needed = i32(0)
-  measures.size(@top(), active, edit sizes)
-  rows.each_group(active, (group, _) => { needed = max(needed, vectors.largest(sizes[group])) })
-  if @top().size > 3 * Int(needed) { @pack(active, needed) }
+  if @top().size > 8 and @top().size > 3 * most_dice(@top(), active) { @pack(@start(), active) }
 }
 
-simd fn Pools.pack(edit self, active: Mask, needed: Size) {
+// A gap takes as much memory as a die, so whatever adds rows to a pool packs it once this is true.
+// One chain reaction seldom gets this far.
+fn Pools.is_too_long(self, lanes: Lanes) -> Bool { @top().size > 8 * lanes.setup.dice_limit }
+
+simd fn most_dice(pool: [DiceRow], active: Mask) -> Size {
+  var sizes = rows.zeros, most = i32(0)
+  measures.size(pool, active, edit sizes)
+  rows.each_group(active, (group, _) => { most = max(most, vectors.largest(sizes[group])) })
+  most
+}
+
+// Closes the gaps in the rows from `from` on.
+simd fn Pools.pack(edit self, from: Size, active: Mask) {
+  needed = most_dice(@dice[from..], active)
   var packed =
     List.filled_by(needed, _ => DiceRow { present: nobody, faces: @new_row(), sides: :same(1) })
   var sides = List.filled(needed, rows.zeros), sizes = [0; rows.lane_count]
-  for row in @top() {
+  for row in @dice[from..] {
     rows.each_lane(rows.both(row.present, active), lane => {
       (index, group, place) = (sizes[lane], lane / width, lane % width)
       packed[index].present[group] |= u16(1) << place
@@ -211,16 +222,27 @@ simd fn Pools.pack(edit self, active: Mask, needed: Size) {
     })
   }
 
-  @discard()
-  @starts.push(@dice.size)
+  @discard_rows(from)
   for index, edit row in packed { row.sides = :varied(Frozen.of(sides[index])) }
   @dice.append(packed)
+}
+
+// Packs the top pool's rows before `newest` apart from the others, and returns where those now
+// begin.
+fn Pools.pack_around(edit self, newest: Size, active: Mask) -> Size {
+  @pack(newest, active)
+  added = @dice.split_off(newest)
+  @pack(@start(), active)
+  end = @dice.size
+  @dice.append(added)
+  end
 }
 
 // Makes the top two pools into one.
 pub fn Pools.join(edit self, edit lanes: Lanes) {
   _ = @starts.pop()
   @check_size(edit lanes)
+  if @is_too_long(lanes) { @pack(@start(), lanes.active) }
 }
 
 // Stops the lanes that have too many dice in the top pool.
@@ -347,7 +369,7 @@ pub simd fn Pools.explode(edit self, edit lanes: Lanes, wanted: Wanted) {
     }
 
     lanes.check_sizes(sizes)
-    newest = end
+    newest = if @is_too_long(lanes) { @pack_around(end, lanes.active) } else { end }
   }
 }
 

@@ -7,7 +7,8 @@ pub type TrialNumber = Int where 1 <= it <= max_trials
 // A replay holds the explanation of every pass in memory.
 pub type LoopLimit = Int where 0 <= it <= 1_000_000
 
-// A stored die takes 2 KB across the lanes, so this keeps a pool to about 40 MB on each core.
+// A stored die takes 2 KB across the lanes. So the largest pool takes 40 MB on each core, and up to
+// about 20 times that while it has gaps.
 pub type DiceLimit = Int where 1 <= it <= 20_000
 
 pub data Setup {
