@@ -1,4 +1,5 @@
 // These tests run the real main on a simulated machine.
+import tasks
 import server/scenarios { CommandResult, run_command, start_command }
 
 fn with_tool(scene: fn()) {
@@ -115,6 +116,22 @@ test "a long example is cut short, and its replay isn't" with scenarios {
       .ends_with("  … and 12 more lines. To see the whole roll, add --replay 1\n")
     expect run_command("{command} --replay 1").stdout.ends_with("  result 1\n")
   })
+}
+
+// Explains the first trial as an example, with memory for little more than what's shown.
+fn example_in_a_megabyte(source: Str) -> Text {
+  (procedure, setup) = (parser.parse(source), Setup { loop_limit: 1_000_000 })
+  :finished(value) = replay.replay(procedure, setup, 1).ending else panic("the roll finishes")
+  tasks.isolated(limits: tasks.Limits { memory: 1 << 20 }, () => example(procedure, setup, Outcome {
+    value,
+    count: 1,
+    first_trial: 1,
+  }))
+}
+
+test "an example of a long roll doesn't hold the lines that it leaves out" {
+  expect example_in_a_megabyte(`n = 0; repeat 20000 { n = n + 10d6 }; n`)
+    .ends_with("  … and 59,983 more lines. To see the whole roll, add --replay 1\n")
 }
 
 test "outcomes are grouped to fit the rows" with scenarios {
