@@ -134,6 +134,25 @@ test "an example of a long roll doesn't hold the lines that it leaves out" {
     .ends_with("  … and 59,983 more lines. To see the whole roll, add --replay 1\n")
 }
 
+test "whatever makes a roll long, its example is the start of its replay, in little memory" {
+  set_time_limit(120s)
+  source = each(
+    `repeat 100 { x = 1000d6 }; 1`,
+    `n = 0; while n < 9000 { if d2 == 1 { n = n + 1 } else { pool p = d4 drop lowest } }; n`,
+    "10d5000 reroll > 1 repeatedly",
+    "10d5000 compound > 1",
+    `repeat 200 { x = 30d10 explode > 1 }; 1`,
+    "d6" + " + d6".repeat(30_000),
+  )
+
+  whole = replay.replay(parser.parse(source), Setup { loop_limit: 1_000_000 }, 1)
+  lines = report.explanation(1, whole).lines().map(line => copy line)
+  expect example_in_a_megabyte(source)
+    == lines[..21].join("\n")
+      + "\n  … and {(lines.size - 21).with_commas()} more lines."
+      + " To see the whole roll, add --replay 1\n"
+}
+
 test "outcomes are grouped to fit the rows" with scenarios {
   with_tool(() => {
     rows = run_command("d100 -n 10000 --rows 4").stdout
