@@ -80,9 +80,9 @@ fn read_source(options: Options) -> Text {
 }
 
 fn example(procedure: Procedure, setup: Setup, outcome: Outcome) -> Text {
-  roll = replay.replay(procedure, setup, outcome.first_trial)
+  roll = replay.replay(procedure, setup, outcome.first_trial, max_example_lines)
   if roll.ending != :finished(outcome.value) { panic("a trial replays as it was counted") }
-  report.explanation(outcome.first_trial, roll, max_example_lines)
+  report.explanation(outcome.first_trial, roll)
 }
 
 fn answer(procedure: Procedure, options: Options) -> Text {

@@ -7,30 +7,40 @@ import ./trial { Ending, Setup, Stop, TrialNumber }
 
 pub data Replay {
   ending: Ending,
-  dice: List<Die>,    // every die that was rolled, in order
+  dice: List<Die>,    // every die that was rolled until the story was full, in order
   story: List<Text>,  // the explanation's lines
+  untold: Int,        // how many more lines there was no room for
 }
 
-pub fn replay(procedure: Procedure, setup: Setup, trial: TrialNumber) -> Replay {
+// The whole trial is rolled, but only its first `max_lines` are kept.
+pub fn replay(
+  procedure: Procedure,
+  setup: Setup,
+  trial: TrialNumber,
+  max_lines: Size = Size.max_items(),
+) -> Replay {
   var player = Player {
     setup,
+    max_lines,
     stream: Stream(setup.seed, u64(trial)),
     numbers: List.filled(procedure.number_slots, i32(0)),
     pools: List.filled(procedure.pool_slots, List<Die>()),
   }
 
   ending = player.play(procedure.body)
-  Replay { ending, dice: player.dice, story: player.story }
+  Replay { ending, dice: player.dice, story: player.story, untold: player.untold }
 }
 
 type Player {
   setup: Setup,
+  max_lines: Size,
   stream: Stream,
   numbers: List<i32>,
   pools: List<List<Die>>,
   passes: Int = 0,
   dice: List<Die> = [],
   story: List<Text> = [],
+  untold: Int = 0,
   depth: Size = 0,  // how far the story's next line is indented
 }
 
@@ -200,7 +210,7 @@ fn Player.pool(edit self, pool: Pool) -> List<Die> fails Stop {
 
 fn Player.roll(edit self, sides: Sides) -> Die {
   die = @stream.roll(sides)
-  @dice.push(die)
+  if @has_room() { @dice.push(die) }
   die
 }
 
@@ -322,16 +332,21 @@ fn faces(dice: [Die]) -> Text {
   if dice.is_empty() { "none" } else { dice.map(die => "{die.face}").join(" ") }
 }
 
-fn Player.tell(edit self, text: Str) { @story.push("  ".repeat(@depth) + text) }
+fn Player.has_room(self) -> Bool { @story.size < @max_lines }
 
-// A statement is told first and its dice under it. `end_line` goes back to add its value.
-fn Player.begin_line(edit self, text: Str) -> Size {
-  @tell(text)
-  @depth += 1
-  @story.size - 1
+fn Player.tell(edit self, text: Str) {
+  if @has_room() { @story.push("  ".repeat(@depth) + text) } else { @untold += 1 }
 }
 
-fn Player.end_line(edit self, line: Size, value: Str) {
-  @story[line].add(" → {value}")
+// A statement is told first and its dice under it. `end_line` goes back to add its value.
+fn Player.begin_line(edit self, text: Str) -> Size? {
+  line: Size? = if @has_room() { @story.size } else { none }
+  @tell(text)
+  @depth += 1
+  line
+}
+
+fn Player.end_line(edit self, line: Size?, value: Str) {
+  if line is some(told) { @story[told].add(" → {value}") }
   @depth -= 1
 }

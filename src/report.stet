@@ -197,16 +197,15 @@ fn stopped_share(spread: Spread) -> Text {
   percent(spread.trials - spread.finished(), spread.trials)
 }
 
-pub fn explanation(trial: TrialNumber, roll: Replay, max_lines: Size? = none) -> Text {
+pub fn explanation(trial: TrialNumber, roll: Replay) -> Text {
   var text = match roll.ending {
     :finished(result) => "Trial {trial} gives {result}:\n"
     :stopped(stop) => "Trial {trial} is stopped by {stop.cause}:\n"
   }
 
-  shown = roll.story.first_items(max_lines else roll.story.size)
-  for line in shown { text.add("  {line}\n") }
-  if shown.size < roll.story.size {
-    hidden = (roll.story.size - shown.size).with_noun("more line", "more lines")
+  for line in roll.story { text.add("  {line}\n") }
+  if roll.untold > 0 {
+    hidden = roll.untold.with_noun("more line", "more lines")
     text.add("  … and {hidden}. To see the whole roll, add --replay {trial}\n")
   }
 

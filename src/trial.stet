@@ -4,7 +4,7 @@
 pub const max_trials = 1_000_000_000_000
 pub type TrialNumber = Int where 1 <= it <= max_trials
 
-// A replay holds the explanation of every pass in memory.
+// `--replay` holds the explanation of every pass in memory.
 pub type LoopLimit = Int where 0 <= it <= 1_000_000
 
 // A stored die takes 2 KB across the lanes. So the largest pool takes 40 MB on each core, and up to
