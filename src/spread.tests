@@ -1,3 +1,4 @@
+import tasks
 import ./tally { Entry }
 
 // Makes a spread from each outcome's value and count, and a number of rolls that hit the loop
@@ -32,6 +33,12 @@ test "samples run from the lowest outcome to the highest, and don't repeat" {
   spread = spread_of([(1, 1), (2, 1), (3, 90), (4, 1), (5, 1)])
   expect List.filled_by(7, count => spread.samples(count).map(outcome => outcome.value))
     == [[], [3], [1, 5], [1, 3, 5], [1, 3, 5], [1, 2, 3, 4, 5], [1, 2, 3, 4, 5]]
+}
+
+test "many samples of many outcomes are picked quickly" {
+  spread = spread_of(List.filled_by(200_001, value => (value, 1)))
+  samples = tasks.isolated(limits: tasks.Limits { cpu: :total(2s) }, () => spread.samples(100_001))
+  expect samples.map(outcome => Int(outcome.value)) == List.filled_by(100_001, part => 2 * part)
 }
 
 test "stopped rolls are listed by their first trials, whichever was counted first" {
