@@ -35,6 +35,19 @@ test "samples run from the lowest outcome to the highest, and don't repeat" {
     == [[], [3], [1, 5], [1, 3, 5], [1, 3, 5], [1, 2, 3, 4, 5], [1, 2, 3, 4, 5]]
 }
 
+test "the samples are rolls at even steps through all of them" (counts: List<u8>, wanted: u8) {
+  spread = spread_of(List.filled_by(counts.size, at => (at, 1 + Int(counts[at]) % 20)), stopped: 1)
+  sorted = spread.outcomes.flat_map(outcome => List.filled(outcome.count, outcome))
+  count = 2 + Int(wanted) % 12
+  var expected = copy spread.outcomes
+  if count < expected.size {
+    expected = List.filled_by(count, step => sorted[(sorted.size - 1) * step / (count - 1)])
+    expected.dedup()
+  }
+
+  expect spread.samples(count) == expected
+}
+
 test "many samples of many outcomes are picked quickly" {
   spread = spread_of(List.filled_by(200_001, value => (value, 1)))
   samples = tasks.isolated(limits: tasks.Limits { cpu: :total(2s) }, () => spread.samples(100_001))
