@@ -104,19 +104,7 @@ pub fn Spread.median(self) -> Outcome {
   require not @outcomes.is_empty()
   claim @outcomes.has(result) and @has_median(result.value)
 
-  @quantile(1, 2)
-}
-
-// Returns the outcome that's `part / whole` of the way from the lowest finished roll to the
-// highest.
-pub fn Spread.quantile(self, part: Int, whole: Int) -> Outcome {
-  require not @outcomes.is_empty(), 0 <= part <= whole, whole >= 1
-  claim @outcomes.has(result)
-  claim rolls_below(@outcomes, result.value)
-    <= (rolls(@outcomes) - 1) * part / whole
-    < rolls_below(@outcomes, result.value + 1)
-
-  rank = (@finished() - 1).mul_div(part, whole, :floor) else panic("a share always fits")
+  rank = (@finished() - 1) / 2
   var below = 0
   for at, outcome in @outcomes {
     invariant below == rolls(@outcomes[..at]) and below <= rank
@@ -137,11 +125,20 @@ pub fn Spread.samples(self, count: Int) -> List<Outcome> {
   // However many are asked for, the work only grows with the number of outcomes.
   claim cost.steps() <= 20 * (@outcomes.size + 1)
 
-  if @outcomes.is_empty() { return [] }
+  if count == 0 or @outcomes.is_empty() { return [] }
   if count == 1 { return [@median()] }
   if count >= @outcomes.size { return @outcomes }
 
-  var picked = List.filled_by(count, part => @quantile(part, count - 1))
-  picked.dedup()
+  // Sample i is the roll whose rank is `i * last_rank / (count - 1)`. `reached` counts the samples
+  // that are among the rolls so far.
+  last_rank = @finished() - 1
+  var picked = List<Outcome>(), rolled = 0, earlier = 0
+  for outcome in @outcomes {
+    rolled += outcome.count
+    reached = rolled.mul_div(count - 1, last_rank, :ceiling) else panic("a share always fits")
+    if reached > earlier { picked.push(outcome) }
+    earlier = reached
+  }
+
   picked
 }

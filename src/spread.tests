@@ -26,7 +26,7 @@ test "outcomes are put in order, and stopped rolls are left out of the averages"
     == [(-2, 2), (3, 2), (10, 1)]
   expect spread.stopped == [Stopped { stop: :loop_limit, count: 50, first_trial: 6 }]
   expect (spread.trials, spread.finished(), spread.mean_in_hundredths()) == (55, 5, 240)
-  expect List.filled_by(5, part => spread.quantile(part, 4).value) == [-2, -2, 3, 3, 10]
+  expect spread.median().value == 3
 }
 
 test "samples run from the lowest outcome to the highest, and don't repeat" {
