@@ -186,6 +186,13 @@ test "a mistake in the procedure exits with 1, and one in the command with 2" wi
   })
 }
 
+test "a byte-order mark doesn't move the caret" with scenarios {
+  with_tool(() => {
+    expect run_command("-f -", input: "\u{feff}2d6 + * 3").stderr
+      .ends_with("\n  2d6 + * 3\n        ^\n")
+  })
+}
+
 test "a reader that goes away ends the tool with 141" with scenarios {
   with_tool(() => {
     process = start_command("d6 --replay 1")
