@@ -193,6 +193,17 @@ test "a byte-order mark doesn't move the caret" with scenarios {
   })
 }
 
+test "whatever is skipped before a mistake, the caret is under it" (gaps: [u8; 4], has_mark: Bool)
+    with scenarios {
+  blanks: List<Text> = ["", " ", "\t", "\r", "\n", "\r\n", " # 日本語\n"]
+  gap = gaps.map(choice => blanks[Int(choice) % blanks.size])
+  input = "{if has_mark { "\u{feff}" } else { "" }}{gap[0]}({gap[1]}2d6{gap[2]}+{gap[3]}* 3)"
+  with_tool(() => {
+    [_, line, caret] = run_command("-f -", input).stderr.lines() else panic("a mistake has 3 lines")
+    expect line.find('*') == caret.find('^')
+  })
+}
+
 test "a reader that goes away ends the tool with 141" with scenarios {
   with_tool(() => {
     process = start_command("d6 --replay 1")
