@@ -14,6 +14,8 @@ pub type Kind =
 
 pub data Token { kind: Kind, text: Text, offset: Size }
 
+const byte_order_mark = "\u{feff}"  // Some editors begin a file with one.
+
 const blanks = ascii_set(" \t\r")
 const digits = ascii_set("0123456789")
 const word_characters = ascii_set_where(c => c is 'a'..='z' | 'A'..='Z' | '0'..='9' | '_')
@@ -57,7 +59,7 @@ fn read_kind(edit input: scan.Scanner) -> Kind {
 // The last token is always an `end`. Comments are left out, and so are line breaks in parentheses.
 pub fn split(source: Str) -> List<Token> {
   var input = scan.new(source), tokens = List<Token>(), open_parentheses = 0
-  _ = input.eat("\u{feff}")  // Some editors begin a file with a byte-order mark.
+  _ = input.eat(byte_order_mark)
   loop {
     input.skip_while(blanks)
     if input.eat("#") { _ = input.eat_until('\n') }
@@ -92,7 +94,10 @@ pub fn quote(tokens: [Token]) -> Text {
 
 // Returns the message, the line that it's about, and a caret under the place.
 pub fn Mistake.show(self, source: Str) -> Text {
-  position = scan.position(source, @offset)
-  line = (source.lines().get(position.line - 1) else "").replace("\t", " ")
+  visible = source.trim_prefix(byte_order_mark)
+  position = scan.position(visible, @offset - (source.size - visible.size))
+
+  // As printed, these would take more than one column.
+  line = (visible.lines().get(position.line - 1) else "").replace("\t", " ").replace("\r", " ")
   "line {position.line}: {@message}\n  {line}\n  {" ".repeat(position.column - 1)}^"
 }
