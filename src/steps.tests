@@ -1,3 +1,4 @@
+import tasks
 import ./parser
 
 fn steps(source: Str) -> List<Step> { compile(parser.parse(source), Setup {}).steps }
@@ -67,4 +68,19 @@ test "`or` finds the lanes where neither side holds, and runs the others" {
 test "a loop isn't the main one if much work follows it" {
   expect steps(`while d2 == 1 {}; 3d6`).has(:resume)
   expect not steps(`while d2 == 1 {}; 200d6 keep lowest 20`).has(:resume)
+}
+
+// These limits are several times what a plain sum of the same length needs.
+fn compiles_cheaply(source: Str) -> Bool {
+  limits = tasks.Limits { cpu: :total(1s), memory: 2000 * source.size }
+  tasks.isolated(limits, () => not steps(source).is_empty())
+}
+
+test "a block doesn't cost more for each name that's in scope" {
+  names = List.filled_by(10_000, at => "v{at} = 1\n").join("")
+  expect compiles_cheaply(names + "if 1 \{}\n".repeat(10_000) + "0")
+}
+
+test "a count of dice doesn't cost more for each bracket around it" {
+  expect compiles_cheaply("(".repeat(90) + "d6" + " + d6".repeat(2000) + ")d6".repeat(90))
 }
