@@ -72,7 +72,7 @@ test "a loop isn't the main one if much work follows it" {
 
 // These limits are several times what a plain sum of the same length needs.
 fn compiles_cheaply(source: Str) -> Bool {
-  limits = tasks.Limits { cpu: :total(1s), memory: 2000 * source.size }
+  limits = tasks.Limits { cpu: :total(1s), memory: 1000 * source.size }
   tasks.isolated(limits, () => not steps(source).is_empty())
 }
 
@@ -83,4 +83,28 @@ test "a block doesn't cost more for each name that's in scope" {
 
 test "a count of dice doesn't cost more for each bracket around it" {
   expect compiles_cheaply("(".repeat(90) + "d6" + " + d6".repeat(2000) + ")d6".repeat(90))
+}
+
+test "a long expression compiles cheaply, whatever it's nested in" {
+  long = "d6" + each(" + d6", " or d6 > 1", " with d6", " reroll 1").repeat(1000)
+  (before, after) = each(
+    ("(", ") + 1"),
+    ("((", ")d6 + 1)"),
+    ("d(", ")"),
+    ("2d6 keep highest (", ")"),
+    ("2d6 explode > (", ")"),
+    ("not (", ") and 1"),
+    ("max(1, ", ")"),
+    ("((", ")d6 > 3 or 1)"),
+    ("1 + (", ")d6"),
+  )
+
+  expect compiles_cheaply(before.repeat(45) + long + after.repeat(45))
+}
+
+test "many lines compile cheaply, with many names in scope" {
+  line =
+    each(`if v1 { w = 1 } else { w = 2 }`, `while v1 { pool p = d6 }`, `repeat v1 {}`, "v1 = v2")
+  names = List.filled_by(10_000, at => "v{at} = d2\n").join("")
+  expect compiles_cheaply(names + "{line}\n".repeat(10_000) + "0")
 }
