@@ -28,7 +28,7 @@ pub spec fn Cut.passes(self, bits: u32) -> Bool {
 }
 
 // Returns the number of dice and their Handful, if that's what a number is.
-pub fn recognize(number: Number, setup: Setup) -> (Number, Handful)? {
+pub fn recognize(number: Number, setup: Setup) -> (read Number, Handful)? {
   match number {
     :total(:rolled(count, sides)) => (count, try describe(count, sides, [], false, setup))
     :total(:changed(:rolled(count, sides), changes))

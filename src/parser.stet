@@ -12,7 +12,7 @@ type Variable = number(Slot) | pool(Slot)
 type Parser {
   tokens: List<Token>,
   at: Size = 0,
-  variables: Map<Text, Variable> = Map(),  // the names that are in scope
+  variables: Map<Text, Variable> = Map(),  // the names that are in scope, oldest first
   number_slots: Size = 0,
   pool_slots: Size = 0,
 }
@@ -217,9 +217,12 @@ fn Parser.clause(edit self) -> Clause {
 
 fn Parser.block(edit self) -> List<Statement> {
   @need("\{")
-  outer_variables = @variables
+  outer_names = @variables.size
   body = @statements(is_outermost: false)
-  @variables = outer_variables
+  while @variables.size > outer_names {
+    @variables.swap_remove(@variables.key_at(@variables.size - 1))
+  }
+
   @need("}")
   body
 }
