@@ -40,6 +40,22 @@ pub type Lanes {
     if selects(@active, lane) { selects(@running, lane) }
   }
 
+  // Until the next trials begin, a lane that isn't active can't end, and one that has ended stays
+  // that way. So a stopped roll never goes on to finish.
+  claim every method except [begin] {
+    every lane in 0..lane_count {
+      if not selects(old @active, lane) {
+        selects(@finished, lane) == selects(old @finished, lane)
+          and has_same_stops(@stopped, old @stopped, lane)
+      }
+    }
+  }
+
+spec fn has_same_stops(stopped: [Mask], before: [Mask], lane: Int) -> Bool {
+  stopped.size == before.size
+    and every stop, mask in stopped { selects(mask, lane) == selects(before[stop], lane) }
+}
+
 pub spec fn stops_in(stopped: [Mask], lane: Int) -> Int {
   claim result >= 0
 
@@ -237,6 +253,11 @@ pub simd fn Lanes.narrow_by_die(edit self, cut: Cut) {
 
 // Ends the active lanes' trials.
 pub inline fn Lanes.finish(edit self) {
+  claim @stopped == old @stopped and @active == nobody
+  claim every lane in 0..lane_count {
+    if selects(old @active, lane) { selects(@finished, lane) }
+  }
+
   @finished = rows.either(@finished, @active)
   @running = rows.without(@running, @active)
   @active = nobody
@@ -244,6 +265,17 @@ pub inline fn Lanes.finish(edit self) {
 
 // Stops the trials of the lanes that are both selected and active.
 pub inline fn Lanes.stop(edit self, mask: Mask, stop: Stop) {
+  // Just those lanes end, and they do so with this cause and with no result.
+  claim @finished == old @finished
+  claim every lane in 0..lane_count {
+    if selects(mask, lane) and selects(old @active, lane) {
+      selects(@stopped[Int(stop)], lane)
+    } else {
+      has_same_stops(@stopped, old @stopped, lane)
+        and selects(@active, lane) == selects(old @active, lane)
+    }
+  }
+
   stopping = rows.both(mask, @active)
   if not rows.has_any(stopping) { return }
 
