@@ -242,6 +242,13 @@ pub inline fn Generator.roll(edit self, picks: Picks, sides: Vector) -> Vector {
 
 // The same, but returns one less than each face.
 pub inline fn Generator.roll_from_zero(edit self, picks: Picks, sides: Vector) -> Vector {
+  claim has_drawn(old self, self, picks)
+  claim every lane in 0..width {
+    if sides[lane] >= 1 {
+      result[lane] + 1 == dice.face_for((old self).stream_in(lane).bits(), u32(sides[lane]))
+    }
+  }
+
   faces = faces_from_zero(@draw(picks), sides)
   @show_from_zero(picks, faces, sides)
   faces

@@ -99,7 +99,7 @@ pub spec fn Lanes.ended(self, results: Row, end: Int) -> List<Ended> {
 }
 
 pub fn Lanes.new(setup: Setup) -> Lanes {
-  claim result.running == nobody
+  claim result.running == nobody and result.setup == setup
 
   Lanes { setup, passes_left: List.filled(setup.loop_limit.bit_width(), nobody) }
 }

@@ -31,6 +31,7 @@ spec fn Machine.results(self) -> Row { @registers.rows.get(@result) else rows.ze
 pub spec fn Machine.still_rolling(self, trial: Int) -> Int { @lanes.still_rolling(trial) }
 
 pub fn Machine.new(program: Program) -> Machine {
+  claim result.lanes.setup == program.setup
   claim every trial: Int { result.still_rolling(trial) == 0 }
 
   Machine {

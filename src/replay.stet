@@ -1,6 +1,7 @@
 // Rolls one trial, a die at a time, and explains it. This is the plain statement of what the
 // notation means, so it favors being obvious over being fast.
 import ./dice { Die, Sides, Stream }
+import ./generators { new_stream }
 import ./procedure { Change, Choice, Clause, Comparison, FaceTest, Number, Operator, Pool }
 import ./procedure { Procedure, Statement }
 import ./trial { Ending, Setup, Stop, TrialNumber }
@@ -19,6 +20,9 @@ pub fn replay(
   trial: TrialNumber,
   max_lines: Size = Size.max_items(),
 ) -> Replay {
+  // It starts from the stream that the trial's lane did.
+  claim before Player.play(player, _) { player.stream == new_stream(setup.seed, trial) }
+
   var player = Player {
     setup,
     max_lines,
