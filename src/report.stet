@@ -2,7 +2,7 @@
 import unicode
 import ./bands { Band, RowLimit }
 import ./replay { Replay }
-import ./spread { Spread, Stopped }
+import ./spread { Spread, Stopped, rolls }
 import ./targets { Goal, Rate, successes }
 import ./trial { Setup, TrialNumber }
 
@@ -108,6 +108,7 @@ spec fn tells_of_band(line: [Text], spread: Spread, goal: Goal, band: Band) -> B
 
 fn outcome_cells(spread: Spread, goal: Goal, rows: [Band]) -> List<List<Text>> {
   proved require every at in 0..rows.size { bands.is_in_place(rows, at, spread.outcomes) }
+  proved require rows.sum(band => band.count) == rolls(spread.outcomes)  // None is left out.
   claim result.size == rows.size + 1
   claim every at, band in rows { tells_of_band(result[at + 1], spread, goal, band) }
 
@@ -143,6 +144,9 @@ fn outcome_cells(spread: Spread, goal: Goal, rows: [Band]) -> List<List<Text>> {
 }
 
 pub fn stopped_rolls(spread: Spread) -> Text {
+  // No cause is left out.
+  claim every stopped in spread.stopped { result.contains(stopped_line(stopped, spread.trials)) }
+
   spread.stopped.map(stopped => stopped_line(stopped, spread.trials)).join("")
 }
 
@@ -158,12 +162,10 @@ fn stopped_line(stopped: Stopped, trials: TrialNumber) -> Text {
     + " ({percent(stopped.count, trials)}). To see one, add --replay {stopped.first_trial}\n"
 }
 
-// The rates are listed from the easiest to the hardest.
 pub fn target_table(spread: Spread, goal: Goal, rates: [Rate]) -> Text {
-  var cells: List<List<Text>> = [["Wanted", "Target", "Succeeds"]]
-  for rate in reverse rates.sorted() { cells.push(target_line(spread, goal, rate) else return "") }
+  if spread.outcomes.is_empty() { return "" }
 
-  var text = unicode.format_table(cells, [:right, :right, :right])
+  var text = unicode.format_table(target_cells(spread, goal, rates), [:right, :right, :right])
   if not spread.stopped.is_empty() {
     text.add(
       "Stopped rolls count as failures here. They could add as much as {stopped_share(spread)}.\n"
@@ -173,17 +175,31 @@ pub fn target_table(spread: Spread, goal: Goal, rates: [Rate]) -> Text {
   text
 }
 
-fn target_line(spread: Spread, goal: Goal, rate: Rate) -> List<Text>? {
-  claim (result is none) == spread.outcomes.is_empty()
+fn target_cells(spread: Spread, goal: Goal, rates: [Rate]) -> List<List<Text>> {
+  require not spread.outcomes.is_empty()
 
-  // The line has the closest target, and the rate beside it is what was really rolled.
-  claim if result is some(line) and targets.closest(spread, goal, rate) is some(target) {
-    line.size == 3
-      and line[1] == "{target.number} {goal.suffix}"
-      and line[2] == as_percent(successes(spread.outcomes, goal, target.number), spread.trials)
+  // Each rate has its own line, from the easiest down to the hardest.
+  claim result.size == rates.size + 1
+  claim every at, rate in rates.sorted() {
+    result[rates.size - at] == target_line(spread, goal, rate)
   }
 
-  target = try targets.closest(spread, goal, rate)
+  var cells: List<List<Text>> = [["Wanted", "Target", "Succeeds"]]
+  for rate in reverse rates.sorted() { cells.push(target_line(spread, goal, rate)) }
+  cells
+}
+
+fn target_line(spread: Spread, goal: Goal, rate: Rate) -> List<Text> {
+  require not spread.outcomes.is_empty()
+
+  // The line has the rate that was asked for, its closest target, and what was really rolled.
+  claim targets.closest(spread, goal, rate) is some(target)
+    and result.size == 3
+    and result[0] == "{rate.text().without_trailing_zeros()}%"
+    and result[1] == "{target.number} {goal.suffix}"
+    and result[2] == as_percent(successes(spread.outcomes, goal, target.number), spread.trials)
+
+  target = targets.closest(spread, goal, rate) else panic("some roll finished")
   [
     "{rate.text().without_trailing_zeros()}%",
     "{target.number} {goal.suffix}",
