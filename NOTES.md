@@ -3,6 +3,7 @@
 ## Open questions about the spec
 - **Do stopped rolls count in a success rate?** Here every rate is a share of all trials, and a stopped roll is never a success. The report says how much they could have added.
 - **May a target be a number that never came up?** Here it may not, so that every target can be met. Asking a d6 for 1% gives 6, at 16.7%, and not an impossible 7.
+- **Is a die that has compounded still showing `max`?** Here a later change sees its total, and `max` means exactly its sides. So `3d6 compound 6 count max` is always 0, and `count >= 6` counts those dice. `max` could instead mean its sides or more.
 - **What does the loop limit count?** Here it counts all the passes of one trial together, over every loop and chain reaction, so that loops inside loops can't multiply it.
 
 ## Rules that must always hold
@@ -28,6 +29,8 @@
 - `keep 3` and `drop 1` are refused, since they could mean a count or a face.
 - A name lasts until the end of the block where it's first set. A procedure that could end without a result is refused, and so is one that's nested about 100 deep.
 - If there are more outcomes than `--rows`, the rarest 0.1% at each end share a row, and the rest are grouped evenly if they still don't fit. A grouped row's "At least" is for its lowest result, and its "At most" for its highest. Targets are always found from the exact counts.
+- The examples are at even steps from the lowest roll to the highest. Two with the same result are shown once, so there can be fewer than `--examples`.
 - An example shows at most 20 lines, and `--replay` shows them all.
 - A face's chance is within 1 in 4 billion of exactly fair.
-- The exit code is 1 for a mistake in the procedure, 2 for a wrong option or an unreadable file, and 3 if output was lost. Stopped rolls aren't an error.
+- A procedure such as `-d6` looks like an option, so it has to follow `--`.
+- The exit code is 1 for a mistake in the procedure, 2 for a wrong option or an unreadable file, and 3 if the report was lost. A closed pipe gives 141. Stopped rolls aren't an error.
