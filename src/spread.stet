@@ -1,5 +1,4 @@
 // A run's outcomes in order, with the stopped rolls set apart.
-import cost
 import ./tally { Tally, count_in }
 import ./trial { Stop, TrialNumber }
 
@@ -121,9 +120,6 @@ pub fn Spread.median(self) -> Outcome {
 // is the median.
 pub fn Spread.samples(self, count: Int) -> List<Outcome> {
   require count >= 0
-
-  // However many are asked for, the work only grows with the number of outcomes.
-  claim cost.steps() <= 20 * (@outcomes.size + 1)
 
   if count == 0 or @outcomes.is_empty() { return [] }
   if count == 1 { return [@median()] }

@@ -54,6 +54,15 @@ test "many samples of many outcomes are picked quickly" {
   expect samples.map(outcome => Int(outcome.value)) == List.filled_by(100_001, part => 2 * part)
 }
 
+test "however many samples are asked for, the work only grows with the outcomes" {
+  heaviest = each(0, 50_000, 99_999)
+  spread = spread_of(List.filled_by(100_000, at => (at, if at == heaviest { 90_000 } else { 1 })))
+  for count in [2, 30_000, 99_999, 100_000, Int.max_value()] {
+    samples = tasks.isolated(limits: tasks.Limits { cpu: :total(1s) }, () => spread.samples(count))
+    expect samples.first()?.value == 0 and samples.last()?.value == 99_999
+  }
+}
+
 test "stopped rolls are listed by their first trials, whichever was counted first" {
   var tally = Tally()
   tally.add(Entry { ending: :stopped(:overflow), count: 1, first_trial: 2 })
