@@ -1,10 +1,7 @@
 # Notes
 
 ## Open questions about the spec
-- **Do stopped rolls count in a success rate?** Here every rate is a share of all trials, and a stopped roll is never a success. The report says how much they could have added.
-- **May a target be a number that never came up?** Here it may not, so that every target can be met. Asking a d6 for 1% gives 6, at 16.7%, and not an impossible 7.
 - **Is a die that has compounded still showing `max`?** Here a later change sees its total, and `max` means exactly its sides. So `3d6 compound 6 count max` is always 0, and `count >= 6` counts those dice. `max` could instead mean its sides or more.
-- **What does the loop limit count?** Here it counts all the passes of one trial together, over every loop and chain reaction, so that loops inside loops can't multiply it.
 
 ## Rules that must always hold
 1. Any trial that I replay alone has exactly the same dice and result as it had in the big run.
@@ -17,9 +14,12 @@
 
 ## Other rules
 - The seed is 1 unless one is given, so the same command always prints the same, on any number of cores. A replay needs the same procedure, seed and limits as its run.
+- Every rate is a share of all trials, and a stopped roll is never a success. The report says how much the stopped rolls could have added.
+- A target is a result that came up, so that every target can be met. Asking a d6 for 1% gives 6, at 16.7%, and not an impossible 7.
 - Of two targets that are equally close to a rate, the easier is chosen. The rates are listed from easy to hard. If no roll finished, there are no targets.
 - The mean and the median are of the rolls that finished. Of two middle rolls, the median is the lower.
 - The mean and the percentages are rounded to the nearest hundredth, and a tie goes away from zero. A mean that rounds to zero has no sign. A chance that would only round to none or all is shown as <0.01% or >99.99%.
+- The loop limit counts all the passes of one trial together, over every loop and chain reaction, so that loops inside loops can't multiply it.
 - A pass is one time through the block of a `while` or a `repeat`, or one round of `explode`, `compound` or `reroll … repeatedly`, however many dice it rolls. A roll may use exactly the limit.
 - A roll is also stopped, and counted by its cause, if it divides by zero, needs a number beyond 32 bits, or works out a die with fewer than 1 or more than 100,000 sides.
 - The causes of stopped rolls are listed in the order of their first trials, and each example is the first trial with its result.
