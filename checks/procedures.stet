@@ -25,12 +25,28 @@ fn any_number(depth: Int) -> Text {
   match Choices.below(10) {
     0 | 1 => "{left} {one_of(["+", "-", "*", "/"])} {right}"
     2 => "{left} {any_comparison()} {right}"
-    3 => "{one_of(["", "not "])}{left} {one_of(["and", "or"])} {right}"
+    3 => any_logic(depth)
     4 => "{one_of(["min", "max"])}({left}, {right})"
     5 => "{one_of(["size", "matches"])}({any_pool(depth - 1)})"
     6 => "d{1 + Choices.below(6)} {one_of(["+", "-"])} {any_atom(0)} {any_comparison()} {left}"
     7 => "{left} {one_of(["+", "-"])} ({1 + Choices.below(5)}d{one_of([1, 6, 100_000])} + 2)"
     else => any_pool(depth - 1)
+  }
+}
+
+fn any_logic(depth: Int) -> Text {
+  "{one_of(["", "not "])}{any_side(depth - 1)} {one_of(["and", "or"])} {any_side(depth - 1)}"
+}
+
+// A side of `and` or `or` can't be a pool or plain numbers, so those are added to the name `zero`.
+fn any_side(depth: Int) -> Text {
+  match Choices.below(if depth == 0 { 4 } else { 6 }) {
+    0 => one_of(["x", "y"])
+    1 => "(zero + ({any_number(depth)}))"
+    2 => "({one_of(["x", "zero", "d4", "d6 - 2", "p"])} {any_comparison()} {any_atom(depth)})"
+    3 => "(zero + {any_pool(depth)})"
+    4 => "{one_of(["size", "matches"])}({any_pool(depth - 1)})"
+    else => "({any_logic(depth)})"
   }
 }
 
@@ -61,7 +77,7 @@ fn any_statement(depth: Int) -> Text {
     1 => "{one_of(["p", "q"])} = {any_pool(2)}"
     2 => "if {any_number(1)} {any_block(depth)}"
     3 => "if d3 == 1 {any_block(depth)} else if {any_number(1)} {any_block(depth)} else {any_block(depth)}"
-    4 => "while d2 == 1 and ({any_number(1)}) {any_block(depth)}"
+    4 => "while d2 == 1 and {any_side(1)} {any_block(depth)}"
     5 => "repeat {any_atom(1)} {any_block(depth)}"
     6 => "if d6 == 1 \{ result {any_number(2)} }"
     7 => "if d{one_of([20, 150])} == 1 {any_block(depth)}"  // Whole groups of lanes wait.
@@ -78,7 +94,7 @@ pub fn any_procedure(seed: u64) -> Case {
     any_statement(2),
     "{shared}; while d3 > 1 \{ {any_statement(1)}; {shared} }",
   ])
-  source = "x = d4; y = d3 - 1; pool p = 2d4; pool q = (y)d6\n{middle}\n"
+  source = "zero = 0; x = d4; y = d3 - 1; pool p = 2d4; pool q = (y)d6\n{middle}\n"
     + "{any_statement(1)}\nx + 7 * y + 31 * p + 101 * (q reroll lowest)"
   setup = Setup { seed, loop_limit: one_of([0, 3, 12, 12]), dice_limit: one_of([4, 20, 20]) }
   Case { source, setup }

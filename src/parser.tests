@@ -11,8 +11,8 @@ fn number(source: Str) -> Number {
 }
 
 test "operators bind as they would in parentheses" {
-  expect number("1 + 2 * -3 >= 4 and not 5 or 6")
-    == number("(((1 + (2 * (-3))) >= 4) and (not 5)) or 6")
+  expect number("1 + 2 * -d3 >= 4 and not d5 or -d6")
+    == number("(((1 + (2 * (-d3))) >= 4) and (not d5)) or (-d6)")
   expect number("d8 with 2d6 reroll 1 * 2") == number("(1d8 with ((2d6) reroll == 1)) * 2")
   expect number("4d6 drop lowest + 1") == number("(4d6 drop lowest 1) + 1")
   expect number("5d10 count >= 8 > 2") == number("size(5d10 keep >= 8) > 2")

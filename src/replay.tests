@@ -11,8 +11,8 @@ test "arithmetic and logic" {
   expect ending("-7 / 2") == :finished(-4)
   expect ending("7 / -2") == :finished(-4)
   expect ending("min(3, 1, 2) + max(10, 30, 20)") == :finished(31)
-  expect ending("(5 and 7) + (0 or 9) + (not 3)") == :finished(2)
-  expect ending("(0 and 1 / 0) + (1 or 1 / 0)") == :finished(1)
+  expect ending("a = 5; b = 7; c = 0; e = 9; (a and b) + (c or e) + (not 3)") == :finished(2)
+  expect ending("no = 0; yes = 1; (no and 1 / no) + (yes or 1 / no)") == :finished(1)
   expect ending("(0 - 2)d6 + (3d6 keep highest (-1)) + matches(0d6)") == :finished(0)
 }
 

@@ -56,7 +56,7 @@ test "new trials join the main loop, at the lines that they share with it" {
 }
 
 test "`or` finds the lanes where neither side holds, and runs the others" {
-  expect steps(`if 1 < 2 or not 3 > 4 {}; 0`)[1..6] == [
+  expect steps(`a = 1; b = 3; if a < 2 or not b > 4 {}; 0`)[3..8] == [
     :fork,
     :narrow(:at_least, :constant(1), :constant(2)),
     :narrow(:above, :constant(3), :constant(4)),
@@ -86,16 +86,18 @@ test "a count of dice doesn't cost more for each bracket around it" {
 }
 
 test "a long expression compiles cheaply, whatever it's nested in" {
-  long = "d6" + each(" + d6", " or d6 > 1", " with d6", " reroll 1").repeat(1000)
+  (first, more) =
+    each(("d6", " + d6"), ("d6 > 1", " or d6 > 1"), ("d6", " with d6"), ("d6", " reroll 1"))
+  long = first + more.repeat(1000)
   (before, after) = each(
     ("(", ") + 1"),
     ("((", ")d6 + 1)"),
     ("d(", ")"),
     ("2d6 keep highest (", ")"),
     ("2d6 explode > (", ")"),
-    ("not (", ") and 1"),
+    ("not (", ") and d2 > 1"),
     ("max(1, ", ")"),
-    ("((", ")d6 > 3 or 1)"),
+    ("((", ")d6 > 3 or d2 > 1)"),
     ("1 + (", ")d6"),
   )
 
