@@ -1,6 +1,6 @@
 // These tests run the real main on a simulated machine.
 import tasks
-import server/scenarios { CommandResult, run_command, start_command }
+import server/scenarios { CommandResult, run_command, start_command, write_file }
 
 fn with_tool(scene: fn()) {
   scenarios.run(main, autostart: false, files: [("two.dice", "# A comment\r\n2d6\r\n")], scene)
@@ -182,6 +182,44 @@ test "a mistake in the procedure exits with 1, and one in the command with 2" wi
       == CommandResult { exit_code: 2, stderr: "odds: \"x\": no such file or folder\n" }
     for arguments in ["", "d6 -f two.dice", "d6 --replay 0", "d6 -n 0", "d6 --dice-limit 20001"] {
       expect run_command(arguments).exit_code == 2
+    }
+  })
+}
+
+test "`reroll 1 or 2` and its like are refused" with scenarios {
+  command = each(
+    "'2d6 reroll 1 or 2'",
+    "--file attack.dice",
+    "'bonus = 3; 2d6 reroll 1 or 2 + bonus' --replay 1",
+    "'5d10 count 9 or 10'",
+    "'5d10 count 9 and 10 >= 3'",
+  )
+
+  with_tool(() => {
+    write_file("attack.dice", "roll = d20\nif roll == 19 or 20 \{ result 4d6 }\n2d6\n")
+    ran = run_command(command)
+    expect (ran.exit_code, ran.stdout) == (1, "")
+    for advice in ["whole condition", "`roll == 19 or roll == 20`", "`reroll <= 2`"] {
+      expect ran.stderr.contains(advice)
+    }
+  })
+}
+
+test "names, counts and comparisons of dice can be joined by `and` and `or`" with scenarios {
+  source = "pool dice = 3d6; crit = d20 == 20; crit or 19 <= d20 or dice count 6 and dice count 1"
+  with_tool(() => {
+    expect run_command("'{source}' -n 1000 --examples 0 --want 30") == CommandResult {
+      stdout: """
+        1,000 trials with seed 1. Results from 0 to 1, with mean 0.27 and median 0.
+
+        Result  Rolls  Chance  At least
+             0    733  73.30%   100.00%  ████████████████████████████████████
+             1    267  26.70%    26.70%  █████████████
+
+        Wanted     Target  Succeeds
+           30%  1 or more    26.70%
+
+        """,
     }
   })
 }
