@@ -1,3 +1,5 @@
+import sim
+
 // Returns the mistake's offset and message.
 fn complaint(source: Str) -> Text {
   _ = parse(source) catch mistake { return "{mistake.offset}: {mistake.message}" }
@@ -66,4 +68,87 @@ test "only the last line can be a bare value" {
   expect complaint("d6\n+ 3").starts_with("0: this value isn't used")
   expect complaint(`if 1 { 2 }; 3`).starts_with("7: this value isn't used")
   expect complaint("result 1 }") == "9: this closes no block"
+}
+
+type Sort = pool | plain_numbers | whole_condition
+data Side { text: Text, sort: Sort }
+
+// Writes an expression with no `and` or `or`, over the numbers x and fixed, and the pool dice.
+fn any_side(depth: Int) -> Side {
+  if depth == 0 or Sim.below(3) == 0 {
+    sort = sim.one_of(Sort.all)
+    texts: List<Text> = match sort {
+      :pool => ["d6", "dice", "2d6 reroll 1", "d8 with d6", "dice keep highest", "x d(2)", "0d1"]
+      :plain_numbers => ["0", "1", "20", "2 + 3", "10 >= 3", "1 / 0"]
+      :whole_condition => ["x", "fixed", "15 <= d20", "2d6 count 6", "size(dice)", "matches(3d6)"]
+    }
+
+    return Side { text: sim.one_of(texts), sort }
+  }
+
+  (a, b) = (any_side(depth - 1), any_side(depth - 1))
+  (text, parts): (Text, List<Sort>) = match Sim.below(4) {
+    0 => return Side { text: "({a.text})", sort: a.sort }
+    1 => ("{sim.one_of(["-", "not "])}({a.text})", [a.sort])
+    2 => ("({a.text}) {sim.one_of(["+", "-", "*", "/", "==", "<"])} ({b.text})", [a.sort, b.sort])
+    else => ("{sim.one_of(["min", "max"])}(1, {a.text}, {b.text})", [a.sort, b.sort])
+  }
+
+  is_plain = parts.all(part => part is :plain_numbers)
+  Side { text, sort: if is_plain { :plain_numbers } else { :whole_condition } }
+}
+
+// What can come before and after a number.
+const places: List<(Text, Text)> = [
+  ("", ""),
+  ("x = ", "; x"),
+  ("if ", ` {}; 0`),
+  (`if 1 {} else if `, ` {}; 0`),
+  (`if 0 { result `, ` }; 0`),
+  ("result 0; result ", ""),
+  ("while ", ` {}; 0`),
+  ("repeat ", ` {}; 0`),
+  ("not (", ")"),
+  ("x == (", ") or x"),
+  ("max(1, ", ")"),
+  ("(", ")d6"),
+  ("d(", ")"),
+  ("2d6 reroll (", ")"),
+  ("dice = dice keep highest (", "); dice"),
+]
+
+test "`and` and `or` are pointed at just when a side is a pool or plain numbers" (
+  words: [Bool; 3],
+) {
+  sides = List.filled_by(each(2..5), _ => any_side(2))
+  is_or = words[..sides.size - 1]
+  (before, after) = each(places)
+  var source = "x = d4; fixed = 2; pool dice = 3d6\n{before}{sides[0].text}", faulty = List<Int>()
+  for at, word_is_or in is_or {
+    // `and` binds tighter, so it takes an expression that's between it and an `or`.
+    has_left = not word_is_or or is_or.get(at - 1) != false
+    has_right = not word_is_or or is_or.get(at + 1) != false
+    if (has_left and sides[at].sort is not :whole_condition)
+        or (has_right and sides[at + 1].sort is not :whole_condition) {
+      faulty.push(source.size + 1)
+    }
+
+    source.add(" {if word_is_or { "or" } else { "and" }} {sides[at + 1].text}")
+  }
+
+  source.add(after)
+  trace(source)
+  said = complaint(source)
+  if sides.all(side => side.sort is :whole_condition) {
+    expect said == "no mistake"
+  } else {
+    expect said.contains("whole condition")
+    expect faulty.any(offset => said.starts_with("{offset}: "))
+  }
+}
+
+test "any number can still follow `not`, `if` or `while`" (_seed: u8) {
+  side = any_side(2).text
+  line = each("x = not ({side})", "if {side} \{}", "while {side} \{}")
+  expect complaint("x = d4; fixed = 2; pool dice = 3d6; {line}; x") == "no mistake"
 }
