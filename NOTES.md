@@ -11,6 +11,7 @@
 5. The target that I'm given is the closest to the rate that I asked for, and the rate beside it is what was really rolled.
 6. The dice are fair, and one trial says nothing about the next.
 7. Whatever I write, the command ends, with odds or with a message that points at my mistake.
+8. An `and` or `or` with a pool or plain numbers for a side never gives me odds, only a message that points at it.
 
 ## Other rules
 - The seed is 1 unless one is given, so the same command always prints the same, on any number of cores. A replay needs the same procedure, seed and limits as its run.
@@ -26,6 +27,7 @@
 - A count below zero means none, for dice, for `highest` and `lowest`, and for `repeat`.
 - `highest` and `lowest` choose the earlier of equal dice, which only matters when their sides differ.
 - The number in a change, as in `explode >= (d4)`, is worked out once. `and` and `or` don't roll their right side if the left settles it.
+- A pool or plain numbers beside an `and` or an `or` is refused even in a branch that's never reached, and with `--replay`. Any number can follow `not`, `if` or `while`, so `while 1 { … }` runs.
 - `keep 3` and `drop 1` are refused, since they could mean a count or a face.
 - A name lasts until the end of the block where it's first set. A procedure that could end without a result is refused, and so is one that's nested about 100 deep.
 - If there are more outcomes than `--rows`, the rarest 0.1% at each end share a row, and the rest are grouped evenly if they still don't fit. A grouped row's "At least" is for its lowest result, and its "At most" for its highest. Targets are always found from the exact counts.

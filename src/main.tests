@@ -205,6 +205,16 @@ test "`reroll 1 or 2` and its like are refused" with scenarios {
   })
 }
 
+test "the caret is under the `or` whose side isn't a condition" with scenarios {
+  with_tool(() => {
+    expect run_command("'r = d20; r == 1 or r == 19 or 20'").stderr
+      == "odds: line 1: each side of `or` must be a whole condition, and not just dice or numbers."
+        + " Write `roll == 19 or roll == 20`, or to pick several faces, `reroll <= 2`\n"
+        + "  r = d20; r == 1 or r == 19 or 20\n"
+        + "                             ^\n"
+  })
+}
+
 test "names, counts and comparisons of dice can be joined by `and` and `or`" with scenarios {
   source = "pool dice = 3d6; crit = d20 == 20; crit or 19 <= d20 or dice count 6 and dice count 1"
   with_tool(() => {

@@ -95,6 +95,30 @@ fn Parser.need_pool(self, take value: Value, start: Size) -> Pool {
   }
 }
 
+// Players write `reroll 1 or 2` and `roll == 19 or 20`, which as two conditions would always hold.
+// `word` is the `and` or `or` that the value is a side of.
+fn Parser.need_condition(self, take value: Value, word: Size) -> Number {
+  match take value {
+    :number(number) if not is_plain_numbers(number) => number
+    :number(_) | :pool(_) => fail @mistake_at(
+      word,
+      "each side of `{@tokens[word].text}` must be a whole condition, and not just dice or numbers."
+        + " Write `roll == 19 or roll == 20`, or to pick several faces, `reroll <= 2`",
+    )
+  }
+}
+
+// Whether a number is worked out with no dice and no name.
+fn is_plain_numbers(number: Number) -> Bool {
+  match number {
+    :literal(_) => true
+    :chain(first, terms) =>
+      is_plain_numbers(first) and terms.all(term => is_plain_numbers(term.operand))
+    :variable(_) | :total(_) | :size(_) | :matches(_) => false
+    :all_of(_) | :any_of(_) => false  // Their own sides have been checked.
+  }
+}
+
 fn Parser.is_at_name(self) -> Bool {
   @next().kind is :word and not keywords.words().has(@next().text)
 }
@@ -240,8 +264,13 @@ fn Parser.expression(edit self) -> Value {
   first = @conjunction()
   if @next().text != "or" { return first }
 
-  var options: List<Number> = [first.into_number()]
-  while @eat("or") { options.push(@conjunction().into_number()) }
+  var options: List<Number> = [@need_condition(first, @at)]
+  while @eat("or") {
+    word = @at - 1
+    value = @conjunction()
+    options.push(@need_condition(value, word))
+  }
+
   :number(:any_of(options))
 }
 
@@ -249,8 +278,13 @@ fn Parser.conjunction(edit self) -> Value {
   first = @negation()
   if @next().text != "and" { return first }
 
-  var conditions: List<Number> = [first.into_number()]
-  while @eat("and") { conditions.push(@negation().into_number()) }
+  var conditions: List<Number> = [@need_condition(first, @at)]
+  while @eat("and") {
+    word = @at - 1
+    value = @negation()
+    conditions.push(@need_condition(value, word))
+  }
+
   :number(:all_of(conditions))
 }
 
