@@ -169,6 +169,75 @@ test "the limits can be changed" with scenarios {
   })
 }
 
+test "`max` counts the dice that came up 6 and compounded" with scenarios {
+  command = "'3d6 compound 6 count max' -n 1000 --examples 0 --want 40"
+  with_tool(() => {
+    expect run_command(command) == CommandResult {
+      stdout: """
+        1,000 trials with seed 1. Results from 0 to 3, with mean 0.53 and median 0.
+
+        Result  Rolls  Chance  At least
+             0    555  55.50%   100.00%  ████████████████████████████████████
+             1    366  36.60%    44.50%  ███████████████████████▋
+             2     72   7.20%     7.90%  ████▋
+             3      7   0.70%     0.70%  ▍
+
+        Wanted     Target  Succeeds
+           40%  1 or more    44.50%
+
+        """,
+    }
+  })
+}
+
+test "`max` drops each die of a mixed pool by its own sides" with scenarios {
+  command = "'(d8 with d4) compound max drop max' -n 1000 --examples 0 --want 50"
+  with_tool(() => {
+    expect run_command(command) == CommandResult {
+      stdout: """
+        1,000 trials with seed 1. Results from 0 to 10, with mean 4.98 and median 5.
+
+        Result  Rolls  Chance  At least
+             0     32   3.20%   100.00%  ███████▉
+             1     61   6.10%    96.80%  ███████████████
+             2     94   9.40%    90.70%  ███████████████████████▏
+             3    120  12.00%    81.30%  █████████████████████████████▌
+             4    135  13.50%    69.30%  █████████████████████████████████▎
+             5    146  14.60%    55.80%  ████████████████████████████████████
+             6     98   9.80%    41.20%  ████████████████████████▏
+             7    128  12.80%    31.40%  ███████████████████████████████▌
+             8     89   8.90%    18.60%  █████████████████████▉
+             9     61   6.10%     9.70%  ███████████████
+            10     36   3.60%     3.60%  ████████▉
+
+        Wanted     Target  Succeeds
+           50%  5 or more    55.80%
+
+        """,
+    }
+  })
+}
+
+test "`max` counts a die that compounded up to its sides or past them" with scenarios {
+  command = "'2d4 compound 1 count max' -n 1000 --examples 0 --want 60"
+  with_tool(() => {
+    expect run_command(command) == CommandResult {
+      stdout: """
+        1,000 trials with seed 1. Results from 0 to 2, with mean 0.89 and median 1.
+
+        Result  Rolls  Chance  At least
+             0    300  30.00%   100.00%  █████████████████████▎
+             1    507  50.70%    70.00%  ████████████████████████████████████
+             2    193  19.30%    19.30%  █████████████▋
+
+        Wanted     Target  Succeeds
+           60%  1 or more    70.00%
+
+        """,
+    }
+  })
+}
+
 test "a mistake in the procedure exits with 1, and one in the command with 2" with scenarios {
   with_tool(() => {
     expect run_command("'2d6 + * 3'") == CommandResult {
