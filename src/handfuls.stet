@@ -4,7 +4,7 @@
 // then explode or compound. Its dice are all alike, so only the number that are due in each round
 // matters. And faces rise with their random bits, so a test of a face can be made on the bits.
 import ./dice { Sides }
-import ./procedure { Change, FaceTest, Number, Comparison, Term }
+import ./procedure { Change, FaceTest, Number, Comparison, Term, shows_max }
 import ./trial { Setup }
 
 pub data Handful { sides: Sides, reroll: Reroll?, chain: Chain?, score: Score, bonus: i32 = 0 }
@@ -133,6 +133,12 @@ fn Handful.largest_score(self, setup: Setup) -> Int {
 }
 
 fn cut(test: FaceTest, sides: Sides) -> Cut? {
+  claim if test is :top_face and result is some(found) {
+    every bits: u32 {
+      found.passes(bits) == shows_max(dice.face_for(bits, u32(sides)), sides)
+    }
+  }
+
   match test {
     :top_face => cut_at(:at_least, sides, sides)
     :compared(comparison, number) => cut_at(comparison, try constant(number), sides)

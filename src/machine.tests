@@ -1,5 +1,6 @@
 import sim
 import ./parser
+import ./replay
 import /checks/comparison { Case, compare_lanes }
 import /checks/procedures { Choices, any_handfuls, any_procedure }
 
@@ -108,4 +109,53 @@ test "a procedure with a slip in it is either pointed at, or replays alone" (see
   }
 
   expect compare_lanes(Case { ..whole, source, count: 40, at_once: 20 }) succeeds
+}
+
+// Writes two dice, which may have compounded to their sides or past them.
+fn any_compounded(sides: Str) -> Text {
+  "2d{sides} {sim.one_of(["", "compound 1", "compound max", "compound > 1", "compound != 2"])}"
+}
+
+// Checks that a line rolls the same with `max` as when that's spelled out, alone and in the lanes.
+fn expect_same_rolls(seed: u64, pools: Str, with_max: Str, spelled_out: Str) {
+  case = Case { source: "{pools}; {with_max}", setup: Setup { seed, loop_limit: 30 }, count: 24 }
+  trace(case)
+  (first, second) = (parser.parse(case.source), parser.parse("{pools}; {spelled_out}"))
+  for trial in 1..=case.count {
+    (a, b) = (replay.replay(first, case.setup, trial), replay.replay(second, case.setup, trial))
+    expect (a.ending, a.dice) == (b.ending, b.dice)
+  }
+
+  expect compare_lanes(case) succeeds
+}
+
+test "wherever `max` picks dice, it means their sides or more" (seed: u64) {
+  set_time_limit(120s)
+  change = each(
+    "count _",
+    "keep _",
+    "drop _",
+    "reroll _",
+    "reroll _ repeatedly",
+    "explode _",
+    "compound _",
+  )
+  pool = any_compounded("(sides)")
+  expect_same_rolls(
+    seed,
+    "sides = {sim.one_of(["1", "3", "4", "6", "d4 + 1"])}",
+    "{pool} {change.replace("_", "max")}",
+    "{pool} {change.replace("_", ">= sides")}",
+  )
+}
+
+test "in a mixed pool, `max` goes by each die's own sides" (seed: u64) {
+  set_time_limit(120s)
+  verb = each("count", "keep", "drop", "reroll")
+  expect_same_rolls(
+    seed,
+    "pool a = {any_compounded("3")}; pool b = {any_compounded("5")}",
+    "(a with b) {verb} max",
+    "(a {verb} >= 3) + (b {verb} >= 5)",
+  )
 }

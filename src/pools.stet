@@ -6,7 +6,7 @@
 import ./dice
 import ./lanes { Lanes }
 import ./measures
-import ./procedure { Comparison, End }
+import ./procedure { Comparison, End, shows_max }
 import ./rows { Group, Mask, Numbers, Row, nobody }
 import ./vectors { Picks, Vector, width, zero }
 
@@ -46,6 +46,13 @@ pub inline fn Wanted.picks(
   faces: Vector,
   sides: Vector,
 ) -> Picks {
+  claim if self is :top_face {
+    every lane in 0..width {
+      vectors.has(result, lane)
+        == (vectors.has(among, lane) and shows_max(faces[lane], sides[lane]))
+    }
+  }
+
   match self {
     :top_face => vectors.compare(:equal, among, faces, sides)
     :compared(comparison, values) => vectors.compare(comparison, among, faces, values.at(group))
@@ -85,6 +92,12 @@ pub fn FaceRun.new(comparison: Comparison, value: i32) -> FaceRun {
 
 // Returns the wanted faces of a die, if they're the same in every lane.
 inline fn Wanted.run(self, sides: i32) -> FaceRun? {
+  claim if self is :top_face and result is some(run) {
+    every face: i32 {
+      if face >= 1 { run.has(face) == shows_max(face, sides) }
+    }
+  }
+
   match self {
     :top_face => FaceRun(:equal, sides)
     :compared(comparison, :same(value)) => FaceRun(comparison, value)

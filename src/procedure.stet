@@ -70,3 +70,6 @@ pub type Change =
 pub type Choice = ranked(End, Number) | showing(FaceTest)
 pub type End = highest | lowest
 pub type FaceTest = top_face | compared(Comparison, Number)
+
+// Whether `max`, the test `top_face`, picks a die. One that has compounded can be above its sides.
+pub spec fn shows_max(face: Int, sides: Int) -> Bool { face >= sides }

@@ -3,7 +3,7 @@
 import ./dice { Die, Sides, Stream }
 import ./generators { new_stream }
 import ./procedure { Change, Choice, Clause, Comparison, FaceTest, Number, Operator, Pool }
-import ./procedure { Procedure, Statement }
+import ./procedure { Procedure, Statement, shows_max }
 import ./trial { Ending, Setup, Stop, TrialNumber }
 
 pub data Replay {
@@ -247,6 +247,8 @@ fn Player.change(edit self, edit dice: List<Die>, change: Change) {
 type WantedFaces = top_face | compared(Comparison, Int)
 
 fn WantedFaces.has(self, die: Die) -> Bool {
+  claim if self is :top_face { result == shows_max(die.face, die.sides) }
+
   match self {
     :top_face => die.face == die.sides
     :compared(comparison, value) => compare(comparison, die.face, value)
