@@ -1,7 +1,7 @@
 # Notes
 
 ## Open questions about the spec
-- **Is a die that has compounded still showing `max`?** Here a later change sees its total, and `max` means exactly its sides. So `3d6 compound 6 count max` is always 0, and `count >= 6` counts those dice. `max` could instead mean its sides or more.
+None.
 
 ## Rules that must always hold
 1. Any trial that I replay alone has exactly the same dice and result as it had in the big run.
@@ -12,6 +12,7 @@
 6. The dice are fair, and one trial says nothing about the next.
 7. Whatever I write, the command ends, with odds or with a message that points at my mistake.
 8. An `and` or `or` with a pool or plain numbers for a side never gives me odds, only a message that points at it.
+9. `max` picks exactly the dice that show their sides or more, in the big run and in a replay alike.
 
 ## Other rules
 - The seed is 1 unless one is given, so the same command always prints the same, on any number of cores. A replay needs the same procedure, seed and limits as its run.
@@ -26,6 +27,7 @@
 - The causes of stopped rolls are listed in the order of their first trials, and each example is the first trial with its result.
 - A count below zero means none, for dice, for `highest` and `lowest`, and for `repeat`.
 - `highest` and `lowest` choose the earlier of equal dice, which only matters when their sides differ.
+- Within one `compound`, each new roll is tested on its own face. A later change sees the die's total.
 - The number in a change, as in `explode >= (d4)`, is worked out once. `and` and `or` don't roll their right side if the left settles it.
 - A pool or plain numbers beside an `and` or an `or` is refused even in a branch that's never reached, and with `--replay`. Any number can follow `not`, `if` or `while`, so `while 1 { … }` runs.
 - `keep 3` and `drop 1` are refused, since they could mean a count or a face.

@@ -54,7 +54,7 @@ pub inline fn Wanted.picks(
   }
 
   match self {
-    :top_face => vectors.compare(:equal, among, faces, sides)
+    :top_face => vectors.compare(:at_least, among, faces, sides)
     :compared(comparison, values) => vectors.compare(comparison, among, faces, values.at(group))
   }
 }
@@ -99,7 +99,7 @@ inline fn Wanted.run(self, sides: i32) -> FaceRun? {
   }
 
   match self {
-    :top_face => FaceRun(:equal, sides)
+    :top_face => FaceRun(:at_least, sides)
     :compared(comparison, :same(value)) => FaceRun(comparison, value)
     :compared(_, :varied(_)) => none
   }
@@ -108,7 +108,10 @@ inline fn Wanted.run(self, sides: i32) -> FaceRun? {
 simd fn Wanted.selects(self, row: DiceRow) -> Mask {
   faces = row.faces
   match self {
-    :top_face => rows.compare(:equal, row.present, group => (faces[group], row.sides.at(group)))
+    :top_face => rows.sweep_select(
+      row.present,
+      (group, picks) => Wanted.top_face.picks(group, picks, faces[group], row.sides.at(group)),
+    )
     :compared(comparison, values) =>
       rows.compare(comparison, row.present, group => (faces[group], values.at(group)))
   }

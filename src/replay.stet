@@ -250,7 +250,7 @@ fn WantedFaces.has(self, die: Die) -> Bool {
   claim if self is :top_face { result == shows_max(die.face, die.sides) }
 
   match self {
-    :top_face => die.face == die.sides
+    :top_face => die.face >= die.sides
     :compared(comparison, value) => compare(comparison, die.face, value)
   }
 }
