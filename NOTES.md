@@ -33,7 +33,7 @@ None.
 - `keep 3` and `drop 1` are refused, since they could mean a count or a face.
 - A name lasts until the end of the block where it's first set. A procedure that could end without a result is refused, and so is one that's nested about 100 deep.
 - If there are more outcomes than `--rows`, the rarest 0.1% at each end share a row, and the rest are grouped evenly if they still don't fit. A grouped row's "At least" is for its lowest result, and its "At most" for its highest. Targets are always found from the exact counts.
-- The examples are at even steps from the lowest roll to the highest. Two with the same result are shown once, so there can be fewer than `--examples`.
+- The examples are at even steps from the lowest roll to the highest. Two with the same result are shown once, so there can be fewer than `--examples`. A single example is the median, and if there are no more outcomes than `--examples`, each is shown.
 - An example shows at most 20 lines, and `--replay` shows them all.
 - A face's chance is within 1 in 4 billion of exactly fair.
 - A procedure such as `-d6` looks like an option, so it has to follow `--`.

@@ -116,22 +116,83 @@ pub fn Spread.median(self) -> Outcome {
   panic("the rank is less than the number of finished rolls")
 }
 
+// The rank of one of `count` even steps. The first step is at rank 0, and the last at `last_rank`.
+spec fn rank_of_step(step: Int, count: Int, last_rank: Int) -> Int {
+  opaque
+
+  require count >= 2
+
+  last_rank * step / (count - 1)
+}
+
+// Whether this is the roll at such a step, with the finished rolls in order.
+spec fn Spread.has_at_step(self, value: Int, step: Int, count: Int) -> Bool {
+  require count >= 2
+
+  rank = rank_of_step(step, count, rolls(@outcomes) - 1)
+  rolls_below(@outcomes, value) <= rank < rolls_below(@outcomes, value + 1)
+}
+
+// Rounding `rolled * (count - 1) / last_rank` up counts the steps among the lowest `rolled` rolls.
+proof fn steps_reached(reached: Int, rolled: Int, count: Int, last_rank: Int) {
+  require 2 <= count <= last_rank, 0 <= rolled <= last_rank + 1
+  require (reached - 1) * last_rank < rolled * (count - 1) <= reached * last_rank
+  claim 0 <= reached <= count and if rolled > last_rank { reached == count }
+  claim every step in 0..count {
+    (step < reached) == (rank_of_step(step, count, last_rank) < rolled)
+  }
+}
+
 // Picks up to `count` different outcomes, evenly from the lowest roll to the highest. A single one
-// is the median.
+// is the median, and if there's room for them all, none is left out.
 pub fn Spread.samples(self, count: Int) -> List<Outcome> {
   require count >= 0
+  claim result.size <= count and is_rising(result)
+  claim every sample in result { @outcomes.has(sample) }
+  claim if count >= @outcomes.size { result == @outcomes }
+  claim if 1 == count < @outcomes.size { result.size == 1 and @has_median(result[0].value) }
+
+  // Each sample is at a step, and each step has its sample.
+  claim if 2 <= count < @outcomes.size {
+    every sample in result {
+      any step in 0..count { @has_at_step(sample.value, step, count) }
+    }
+  }
+
+  claim if 2 <= count < @outcomes.size {
+    every step in 0..count {
+      any sample in result { @has_at_step(sample.value, step, count) }
+    }
+  }
 
   if count == 0 or @outcomes.is_empty() { return [] }
   if count == 1 { return [@median()] }
   if count >= @outcomes.size { return @outcomes }
 
-  // Sample i is the roll whose rank is `i * last_rank / (count - 1)`. `reached` counts the samples
-  // that are among the rolls so far.
+  // `reached` counts the steps that are among the rolls so far.
   last_rank = @finished() - 1
   var picked = List<Outcome>(), rolled = 0, earlier = 0
-  for outcome in @outcomes {
+  for at, outcome in @outcomes {
+    invariant rolled == rolls(@outcomes[..at])
+    invariant every step in 0..count {
+      (step < earlier) == (rank_of_step(step, count, last_rank) < rolled)
+    }
+
+    invariant picked.size <= earlier <= count and is_rising(picked)
+    invariant every sample in picked { @outcomes[..at].has(sample) }
+    invariant every sample in picked {
+      any step in 0..earlier { @has_at_step(sample.value, step, count) }
+    }
+
+    invariant every step in 0..earlier {
+      any sample in picked { @has_at_step(sample.value, step, count) }
+    }
+
+    proof rolls_before(@outcomes, at)
     rolled += outcome.count
     reached = rolled.mul_div(count - 1, last_rank, :ceiling) else panic("a share always fits")
+    proof steps_reached(reached, rolled, count, last_rank)
+    prove every step in earlier..reached { @has_at_step(outcome.value, step, count) }
     if reached > earlier { picked.push(outcome) }
     earlier = reached
   }
