@@ -116,11 +116,7 @@ pub inline fn first_lanes(mask: Mask, wanted: Size) -> Mask {
     selects(result, lane) == (selects(mask, lane) and rank(mask, lane) < wanted)
   }
 
-  if count(mask) <= wanted {
-    prove every lane in 0..lane_count { rank(mask, lane) + Int(selects(mask, lane)) <= wanted }
-
-    return mask
-  }
+  if count(mask) <= wanted { return mask }
 
   var first = nobody, earlier = 0
   for group in 0..group_count {

@@ -26,6 +26,7 @@ proof fn first_lane(picks: Picks, first: Lane16, results: Vector) {
       == in_lanes(rest, results, ending) + Int(ending == :finished(results[first]))
   }
 
+  // Clearing the lowest bit takes away the first lane, and no other.
   prove every lane in 0..16 {
     vectors.has(rest, lane) == (vectors.has(picks, lane) and lane != first)
   } by bits
