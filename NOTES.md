@@ -1,7 +1,7 @@
 # Notes
 
 ## Open questions about the spec
-None.
+- Should a mistake be reported if it's in a default that `--for` replaces, as in `hero = 3 +` or `crit = d20 == 19 or 20`? For now it is, since that line doesn't set a number, and rule 8 asks for it. But the replaced side may use names that have no value, so `hero = 5 * level` runs with `--for hero=10`.
 
 ## Rules that must always hold
 1. Any trial that I replay alone has exactly the same dice and result as it had in the big run.
@@ -13,12 +13,20 @@ None.
 7. Whatever I write, the command ends, with odds or with a message that points at my mistake.
 8. An `and` or `or` with a pool or plain numbers for a side never gives me odds, only a message that points at it.
 9. `max` picks exactly the dice that show their sides or more, in the big run and in a replay alike.
+10. Every number in a row is exactly what I get by running the procedure alone, with that row's values written in.
+11. The chance beside a target that I name is the share of all trials that really met it, and a stopped roll never does.
 
 ## Other rules
-- The seed is 1 unless one is given, so the same command always prints the same, on any number of cores. A replay needs the same procedure, seed and limits as its run.
-- Every rate is a share of all trials, and a stopped roll is never a success. The report says how much the stopped rolls could have added.
-- A target is a result that came up, so that every target can be met. Asking a d6 for 1% gives 6, at 16.7%, and not an impossible 7.
-- Of two targets that are equally close to a rate, the easier is chosen. The rates are listed from easy to hard. If no roll finished, there are no targets.
+- The seed is 1 unless one is given, so the same command always prints the same, on any number of cores. A replay needs the same procedure, `--for` values, seed and limits as its run.
+- Every rate is a share of all trials, and a stopped roll is never a success. The usual report says once, under its last table of targets, how much the stopped rolls could have added.
+- The target for a wanted rate is a result that came up, so that it can be met. Asking a d6 for 1% gives 6, at 16.7%, and not an impossible 7.
+- Of two targets that are equally close to a rate, the easier is chosen. The rates are listed from easy to hard. If no roll finished, the usual report has no table of targets, wanted or named.
+- Named targets are listed from easy to hard, each once. A value that's repeated in a `--for` gets another row, as a repeated `--want` gets another line or column.
+- A number in a LIST may have a `+`, and spaces around it. It's shown without them.
+- Where a name first appears is judged in the procedure as I wrote it, before any default is replaced. `pool hero = 3d6` isn't a default, so with `--for hero=…` it's a mistake.
+- In a table of several rows, `Stopped` has all causes together, and is there only if some row has stopped rolls. A row where no roll finished has `-` for its mean, median and wanted rates, and 0.00% for its targets. `--rows` and `--examples` don't affect the table.
+- The table takes about the time of its rows run separately, and the memory of the largest.
+- These are refused as wrong options, before any rolling: a malformed or empty list, a falling range, over 1,000 rows, over 100 different targets, `--replay` with several rows, and a name that's given twice, isn't legal, or appears nowhere outside comments.
 - The mean and the median are of the rolls that finished. Of two middle rolls, the median is the lower.
 - The mean and the percentages are rounded to the nearest hundredth, and a tie goes away from zero. A mean that rounds to zero has no sign. A chance that would only round to none or all is shown as <0.01% or >99.99%.
 - The loop limit counts all the passes of one trial together, over every loop and chain reaction, so that loops inside loops can't multiply it.
