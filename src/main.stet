@@ -3,6 +3,7 @@ import cli
 import cores
 import io
 import ./bands { RowLimit }
+import ./lists { NumberList }
 import ./parser
 import ./procedure { Procedure }
 import ./replay
@@ -10,7 +11,7 @@ import ./report
 import ./simulation
 import ./spread { Outcome, Spread }
 import ./steps
-import ./targets { Goal, Percentage, Rate }
+import ./targets { Percentage, Questions, Rate }
 import ./trial { DiceLimit, LoopLimit, Setup, TrialNumber }
 
 // Finds the odds of a dice procedure, such as "4d6 explode 6 keep highest 3".
@@ -27,6 +28,7 @@ data Options {
   procedure: Text?,
   file: cli.FileOrDash?,  // read the procedure from a file
   want: List<Rates>,  // success rates to find targets for (default: 90,75,50,25,10)
+  target: List<NumberList>,  // targets to find the success rates of, such as 10,15..18
   under: Bool,  // a roll succeeds at or under its target, and not at or over it
   trials: TrialNumber = 1_000_000,  // how many times to roll
   examples: Examples = 3,  // how many rolls to explain, from the lowest to the highest
@@ -41,6 +43,7 @@ Options is cli.Cli {
   procedure as "PROCEDURE",
   file as "-f --file",
   want as "-w --want PERCENTS",
+  target as "--target LIST",
   trials as "-n --trials",
   replay as "--replay TRIAL"
 }
@@ -49,6 +52,8 @@ type Examples = Int where it >= 0
 
 // A long chain reaction shouldn't scroll the odds off the screen.
 const max_example_lines = 20
+
+const max_targets = 100
 
 const usual_rates: List<Rate> = [90, 75, 50, 25, 10]
 
@@ -72,6 +77,18 @@ Rates is FromText {
   }
 }
 
+fn read_questions(options: Options) -> Questions {
+  named = lists.different(options.target, max_targets)
+    else fail cli.invalid("odds", "--target takes at most {max_targets} different targets")
+  rates = if options.want.is_empty() and named.is_empty() {
+    usual_rates
+  } else {
+    options.want.flat_map(want => want.rates)
+  }
+
+  Questions { goal: if options.under { :at_most } else { :at_least }, rates, named }
+}
+
 fn read_source(options: Options) -> Text {
   if options.procedure is some(source) { return source }
 
@@ -85,7 +102,7 @@ fn example(procedure: Procedure, setup: Setup, outcome: Outcome) -> Text {
   report.explanation(outcome.first_trial, roll)
 }
 
-fn answer(procedure: Procedure, options: Options) -> Text {
+fn answer(procedure: Procedure, options: Options, questions: Questions) -> Text {
   setup = Setup {
     seed: options.seed,
     loop_limit: options.loop_limit,
@@ -98,18 +115,11 @@ fn answer(procedure: Procedure, options: Options) -> Text {
 
   spread =
     Spread(simulation.roll_trials(steps.compile(procedure, setup), options.trials, cores.count()))
-  goal: Goal = if options.under { :at_most } else { :at_least }
-  rates = if options.want.is_empty() {
-    usual_rates
-  } else {
-    options.want.flat_map(want => want.rates)
-  }
-
   var sections: List<Text> = [
     report.summary(spread, setup),
-    report.outcome_table(spread, goal, options.rows),
+    report.outcome_table(spread, questions.goal, options.rows),
     report.stopped_rolls(spread),
-    report.target_table(spread, goal, rates),
+    report.target_tables(spread, questions),
   ]
 
   for outcome in spread.samples(options.examples) {
@@ -121,13 +131,14 @@ fn answer(procedure: Procedure, options: Options) -> Text {
 
 fn main() -> u8 {
   options = cli.read<Options>("odds") catch e { return cli.report(e) }
+  questions = read_questions(options) catch e { return cli.report(e) }
   source = read_source(options) catch e { return io.report(2, "odds: {e}") }
   procedure = parser.parse(source) catch mistake {
     io.print_error("odds: {mistake.show(source)}")
     return 1
   }
 
-  output = answer(procedure, options)
+  output = answer(procedure, options, questions)
   io.with_stdout(add => add(output)) catch e { return io.report(3, "odds: output was lost: {e}") }
   0
 }

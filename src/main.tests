@@ -95,6 +95,78 @@ test "targets are listed from easy to hard, for rolling over or under" with scen
   })
 }
 
+test "named targets have their own table, in place of the usual rates" with scenarios {
+  command = "'d2 explode 2' -n 1000 --loop-limit 2 --examples 0 --target 6,-1,2..3 --target 3"
+  with_tool(() => {
+    expect run_command(command).stdout.ends_with("""
+      --replay 11
+
+          Target  Succeeds
+      -1 or more    87.30%
+       2 or more    36.40%
+       3 or more    36.40%
+       6 or more     0.00%
+      Stopped rolls count as failures here. They could add as much as 12.70%.
+
+      """)
+    expect run_command("{command} --under --want 70").stdout.ends_with("""
+      --replay 11
+
+      Wanted     Target  Succeeds
+         70%  3 or less    74.20%
+
+          Target  Succeeds
+       6 or less    87.30%
+       3 or less    74.20%
+       2 or less    50.90%
+      -1 or less     0.00%
+      Stopped rolls count as failures here. They could add as much as 12.70%.
+
+      """)
+    expect run_command("7 --examples 0 --target -2..-2").stdout
+      .ends_with("█\n\n    Target  Succeeds\n-2 or more   100.00%\n")
+    expect run_command("1/0 -n 1 --want 50 --target 1") == run_command("1/0 -n 1")
+    expect run_command("d6 --replay 1 --target 1") == run_command("d6 --replay 1")
+  })
+}
+
+test "a named target's chance is the share of replays that meet it" (seed: u8, under: Bool)
+    with scenarios {
+  source = "d8 explode max - d6 / (d12 > 1)"
+  procedure = parser.parse(source)
+  endings = List.filled_by(400, at => replay.replay(procedure, Setup { seed }, at + 1).ending)
+  options = "-n 400 --seed {seed} --rows 3 --target -9..30{if under { " --under" } else { "" }}"
+  with_tool(() => {
+    sections = run_command("'{source}' {options}").stdout.split_text("\n\n").map(part => copy part)
+    for at, line in sections[3].lines()[1..41] {
+      target = if under { 30 - at } else { at - 9 }
+      met = endings.count(ending => {
+        ending is :finished(value) and if under { value <= target } else { value >= target }
+      })
+
+      expect line.words().list().join(" ")
+        == "{target} or {if under { "less" } else { "more" }} {out_of_400(met)}"
+    }
+  })
+}
+
+// Checks that a command is refused as a wrong option, by a message with all of these words.
+fn expect_refusal(command: Str, words: [Str]) {
+  ran = run_command(command)
+  expect (ran.exit_code, ran.stdout) == (2, "")
+  for word in words { expect ran.stderr.contains(word) }
+}
+
+test "a bad list of targets is refused, and so are over 100 different ones" with scenarios {
+  with_tool(() => {
+    for list in ["", "1,", "3..1", "high", "0..100", "1..100 --target 0", "1..2147483647"] {
+      expect_refusal("d6 --target={list}", ["--target"])
+    }
+
+    expect run_command("d6 -n 1 --target 1..100,50 --target 1..100").exit_code == 0
+  })
+}
+
 test "each example is what --replay prints for its trial" with scenarios {
   with_tool(() => {
     command = "'4d6 explode 6 keep highest 3' --seed 77 -n 2000"

@@ -3,7 +3,7 @@ import unicode
 import ./bands { Band, RowLimit }
 import ./replay { Replay }
 import ./spread { Spread, Stopped, rolls }
-import ./targets { Goal, Rate, successes }
+import ./targets { Goal, Questions, Rate, successes }
 import ./trial { Setup, TrialNumber }
 
 const bar_width = 36
@@ -53,6 +53,10 @@ fn percent(count: Int, trials: TrialNumber) -> Text {
 fn bar(count: Int, longest: Int) -> Text {
   eighths = count * bar_width * 8 / longest
   "█".repeat(eighths / 8) + bar_ends[eighths % 8]
+}
+
+fn right_aligned(cells: List<List<Text>>) -> Text {
+  unicode.format_table(cells, cells[0].map(_ => unicode.Align.right))
 }
 
 fn label(band: Band) -> Text {
@@ -162,10 +166,17 @@ fn stopped_line(stopped: Stopped, trials: TrialNumber) -> Text {
     + " ({percent(stopped.count, trials)}). To see one, add --replay {stopped.first_trial}\n"
 }
 
-pub fn target_table(spread: Spread, goal: Goal, rates: [Rate]) -> Text {
+pub fn target_tables(spread: Spread, questions: Questions) -> Text {
   if spread.outcomes.is_empty() { return "" }
 
-  var text = unicode.format_table(target_cells(spread, goal, rates), [:right, :right, :right])
+  var tables = List<List<List<Text>>>()
+  if not questions.rates.is_empty() {
+    tables.push(target_cells(spread, questions.goal, questions.rates))
+  }
+
+  if not questions.named.is_empty() { tables.push(named_cells(spread, questions)) }
+
+  var text = tables.map(right_aligned).join("\n")
   if not spread.stopped.is_empty() {
     text.add(
       "Stopped rolls count as failures here. They could add as much as {stopped_share(spread)}.\n"
@@ -205,6 +216,30 @@ fn target_line(spread: Spread, goal: Goal, rate: Rate) -> List<Text> {
     "{target.number} {goal.suffix}",
     percent(target.successes, spread.trials),
   ]
+}
+
+fn named_cells(spread: Spread, questions: Questions) -> List<List<Text>> {
+  // Each target has its own line, with the share of all trials that met it.
+  claim result.size == questions.named_in_order().size + 1
+  claim every at, number in questions.named_in_order() {
+    line = result[at + 1]
+    line.size == 2
+      and line[0] == "{number} {questions.goal.suffix}"
+      and line[1] == as_percent(successes(spread.outcomes, questions.goal, number), spread.trials)
+  }
+
+  var cells: List<List<Text>> = [["Target", "Succeeds"]]
+  for number in questions.named_in_order() {
+    cells.push(["{number} {questions.goal.suffix}", chance(spread, questions.goal, number)])
+  }
+
+  cells
+}
+
+fn chance(spread: Spread, goal: Goal, number: Int) -> Text {
+  claim result == as_percent(successes(spread.outcomes, goal, number), spread.trials)
+
+  percent(targets.count_successes(spread, goal, number), spread.trials)
 }
 
 fn stopped_share(spread: Spread) -> Text {

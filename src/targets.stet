@@ -1,4 +1,6 @@
-// Finds the target number whose success rate is closest to one that's asked for.
+// Finds the target number whose success rate is closest to one that's asked for, and the success
+// rate of a target that's named.
+import ./lists { Whole }
 import ./spread { Outcome, Spread, is_rising, rolls, rolls_below }
 
 pub type Percentage = Decimal(4)
@@ -13,6 +15,9 @@ pub table Goal | heading: Str | suffix: Str {
   at_most      | "At most"    | "or less"
 }
 
+// What the user asks of a run: targets for these rates, and the rates of the named targets.
+pub data Questions { goal: Goal, rates: List<Rate>, named: Set<Whole> }
+
 pub data Target { number: i32, successes: Int }
 
 pub spec fn meets(goal: Goal, value: Int, number: Int) -> Bool {
@@ -25,6 +30,28 @@ pub spec fn is_easier(goal: Goal, number: Int, other: Int) -> Bool {
 
 pub spec fn successes(outcomes: [Outcome], goal: Goal, number: Int) -> Int {
   outcomes.sum(outcome => if meets(goal, outcome.value, number) { outcome.count } else { 0 })
+}
+
+// The number needn't have come up.
+pub fn count_successes(spread: Spread, goal: Goal, number: Int) -> Int {
+  claim result == successes(spread.outcomes, goal, number)
+
+  // Whatever the target, the stopped rolls are among the failures.
+  claim 0 <= result <= spread.trials - spread.stopped.sum(stopped => stopped.count)
+
+  spread.outcomes.sum(outcome => {
+    is_met = if goal is :at_least { outcome.value >= number } else { outcome.value <= number }
+    if is_met { outcome.count } else { 0 }
+  })
+}
+
+pub fn Questions.named_in_order(self) -> List<Whole> {
+  // Each target is there once, and they go from easy to hard.
+  claim every number: Whole { result.has(number) == @named.has(number) }
+  claim every at in 1..result.size { is_easier(@goal, result[at - 1], result[at]) }
+
+  rising = @named.keys().sorted()
+  if @goal is :at_least { rising } else { rising.reversed() }
 }
 
 // How far a target's success rate is from the rate, scaled to be a whole number.

@@ -1,0 +1,51 @@
+// The lists of whole numbers that options take, such as 5,-2..1.
+
+// A number that can be written in a procedure. The lowest i32 can't, since its digits are too
+// large.
+pub type Whole = Int where -2_147_483_647 <= it <= 2_147_483_647
+
+data Range { low: Whole, high: Whole } where low <= high
+
+// Ranges aren't spelled out until they're known to be short, since one can have billions of
+// numbers.
+pub type NumberList { ranges: List<Range> }
+
+pub const how_to_write = "must be whole numbers within ±2,147,483,647 or rising ranges of them,"
+  + " with commas between, such as 5,-2..1"
+
+pub NumberList is Shown {
+  fn text(self) -> Text { @ranges.map(range => "{range.low}..{range.high}").join(",") }
+}
+
+pub NumberList is FromText {
+  misfit = how_to_write
+
+  fn read(text: Str) -> NumberList? {
+    var ranges = List<Range>()
+    for part in text.split(',') {
+      (first, last) = part.cut_text("..")
+      (low, high) = (try read_whole(first), try read_whole(last else first))
+      if low > high { return none }
+      ranges.push(Range { low, high })
+    }
+
+    NumberList { ranges }
+  }
+}
+
+fn read_whole(text: Str) -> Whole? { Whole.of(try text.trim().to_int()) }
+
+// Returns the different numbers in some lists, or none if there are more than `limit`.
+pub fn different(lists: [NumberList], limit: Size) -> Set<Whole>? {
+  var numbers = Set<Whole>()
+  for list in lists {
+    for range in list.ranges {
+      for number in range.low..range.high + 1 {
+        numbers.add(number)
+        if numbers.size > limit { return none }
+      }
+    }
+  }
+
+  numbers
+}
