@@ -1,13 +1,11 @@
 // The lists of whole numbers that options take, such as 5,-2..1.
 
-// A number that can be written in a procedure. The lowest i32 can't, since its digits are too
-// large.
+// A number that can be written in a procedure. The lowest i32's digits are too large.
 pub type Whole = Int where -2_147_483_647 <= it <= 2_147_483_647
 
 data Range { low: Whole, high: Whole } where low <= high
 
-// Ranges aren't spelled out until they're known to be short, since one can have billions of
-// numbers.
+// A range can have billions of numbers, so it's only spelled out up to a limit.
 pub type NumberList { ranges: List<Range> }
 
 pub const how_to_write = "must be whole numbers within ±2,147,483,647 or rising ranges of them,"

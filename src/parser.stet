@@ -1,5 +1,6 @@
 // Reads the notation, by recursive descent. README.md describes it.
 import ./dice
+import ./lists { Whole }
 import ./procedure { Change, Choice, Clause, Comparison, End, FaceTest, Number, Operator }
 import ./procedure { Pool, Procedure, Slot, Statement, Term }
 import ./tokens { Mistake, Token }
@@ -9,9 +10,14 @@ const keywords = "if else while repeat result pool and or not with keep drop rer
 
 type Variable = number(Slot) | pool(Slot)
 
+// A value that's given to a name from outside the procedure.
+pub data Setting { name: Text, value: Whole }
+
 type Parser {
   tokens: List<Token>,
   at: Size = 0,
+  replacements: Map<Size, Whole> = Map(),  // the values for defaults, by the token of their name
+  is_discarding: Bool = false,             // whether this is a right side that's being replaced
   variables: Map<Text, Variable> = Map(),  // the names that are in scope, oldest first
   number_slots: Size = 0,
   pool_slots: Size = 0,
@@ -31,12 +37,18 @@ fn chain(take first: Number, operator: Operator, take operand: Number) -> Value 
   :number(:chain(first, [Term { operator, operand }]))
 }
 
-pub fn parse(source: Str) -> Procedure fails Mistake {
+fn negative(take number: Number) -> Value { chain(:literal(0), :subtract, number) }
+
+// Gives the procedure that it would be with the settings written in, whose names have to differ.
+// The source itself is left alone, so that a mistake points into what the user wrote.
+pub fn parse(source: Str, settings: [Setting] = []) -> Procedure fails Mistake {
   var parser = Parser { tokens: tokens.split(source) }
-  body = parser.statements(is_outermost: true) catch TooDeep(_) {
+  var body = parser.apply(settings)
+  written = parser.statements(is_outermost: true) catch TooDeep(_) {
     fail parser.mistake("this is nested too deeply")
   }
 
+  body.append(written)
   if parser.next().kind is not :end { fail parser.mistake("this closes no block") }
   if not always_finishes(body) {
     fail parser.mistake("a roll could get here without a `result`")
@@ -53,6 +65,40 @@ fn always_finishes(body: [Statement]) -> Bool {
     :repeat_while(clause) => clause.head is :literal(n) and n != 0  // There's no other way out.
     :set_number(_, _, _) | :set_pool(_, _, _) | :repeat_times(_) => false
   })
+}
+
+// Marks the defaults that the settings replace, and returns a first line for each that has none.
+fn Parser.apply(edit self, settings: [Setting]) -> List<Statement> {
+  var lines = List<Statement>()
+  for Setting { name, value } in settings {
+    if @find_default(name) is some(token) {
+      @replacements[token] = value
+    } else {
+      lines.push(:set_number(@add_number(name), as_written(value), "{name} = {value}"))
+    }
+  }
+
+  lines
+}
+
+// A name has a default if it first appears being set to a number, outside every block and not from
+// itself. This returns the name's token there.
+fn Parser.find_default(self, name: Str) -> Size? {
+  at = try @tokens.find_where(token => token.text == name)
+  before = @tokens[..at]
+  after = @tokens[at + 1..]
+  rest_of_line = after[..try after.find_where(token => token.kind is :line_end | :end)]
+
+  begins_line = before.last() is not some(previous) or previous.kind is :line_end
+  is_set = begins_line and rest_of_line.first()?.text == "="
+  depth = before.count(token => token.text == "\{") - before.count(token => token.text == "}")
+  if is_set and depth == 0 and rest_of_line.all(token => token.text != name) { at } else { none }
+}
+
+// The notation has no negative numbers, only a minus sign.
+fn as_written(value: Whole) -> Number {
+  digits = Number.literal(i32(value.abs()))
+  if value < 0 { negative(digits).into_number() } else { digits }
 }
 
 fn Parser.next(self) -> read Token { @tokens[@at] }
@@ -164,6 +210,7 @@ fn Parser.statement(edit self) -> Statement? {
     return :finish(number, @text_since(start))
   }
 
+  if @replacements.get(start) is some(value) { return @replace_default(value) }
   if @tokens.get(@at + 1)?.text == "=" { @assignment(start, declares_pool: false) } else { none }
 }
 
@@ -198,6 +245,20 @@ fn Parser.assignment(edit self, start: Size, declares_pool: Bool) -> Statement {
   number = @number()
   slot = if known is some(:number(slot)) { slot } else { @add_number(name) }
   :set_number(slot, number, @text_since(start))
+}
+
+// The right side is still read, so that a mistake in it can't swallow what follows.
+fn Parser.replace_default(edit self, value: Whole) -> Statement {
+  start = @at
+  @at += 2  // the name and its `=`
+  @is_discarding = true
+  _ = @number()
+  @is_discarding = false
+
+  // The value takes the place of the right side's first token, so the line keeps its spacing.
+  var line = copy @tokens[start..start + 3]
+  line[2].text = "{value}"
+  :set_number(@add_number(line[0].text), as_written(value), tokens.quote(line))
 }
 
 fn Parser.add_number(edit self, name: Str) -> Slot {
@@ -332,7 +393,7 @@ fn Parser.product(edit self) -> Value {
 }
 
 fn Parser.signed(edit self) -> Value {
-  if @eat("-") { chain(:literal(0), :subtract, @joined().into_number()) } else { @joined() }
+  if @eat("-") { negative(@joined().into_number()) } else { @joined() }
 }
 
 fn Parser.joined(edit self) -> Value {
@@ -455,12 +516,16 @@ fn Parser.atom(edit self) -> Value {
 }
 
 fn Parser.variable(edit self) -> Value {
-  variable = @variables.get(@next().text) else fail @mistake(
-    "`{@next().text}` has no value here. Set it first, in this block or around it"
-  )
+  variable = @variables.get(@next().text) else @unset_variable()
   @at += 1
   match variable {
     :number(slot) => :number(:variable(slot))
     :pool(slot) => :pool(:variable(slot))
   }
+}
+
+// What's discarded is never worked out, so a name in it needs no value, and any slot will do.
+fn Parser.unset_variable(self) -> Variable {
+  if @is_discarding { return :number(0) }
+  fail @mistake("`{@next().text}` has no value here. Set it first, in this block or around it")
 }
