@@ -1,6 +1,10 @@
 // Words and lays out what the command prints.
+part grid
+
 import unicode
 import ./bands { Band, RowLimit }
+import ./lists { Whole }
+import ./parser { Setting }
 import ./replay { Replay }
 import ./spread { Spread, Stopped, rolls }
 import ./targets { Goal, Questions, Rate, successes }
@@ -78,13 +82,16 @@ fn averages(spread: Spread) -> Text {
   "mean {two_places(mean)} and median {median}"
 }
 
+fn trial_count(trials: TrialNumber) -> Text {
+  "{trials.with_commas()} {if trials == 1 { "trial" } else { "trials" }}"
+}
+
 pub fn summary(spread: Spread, setup: Setup) -> Text {
   claim if spread.outcomes.first() is some(low) and spread.outcomes.last() is some(high) {
     result.ends_with(" Results from {low.value} to {high.value}, with {averages(spread)}.\n")
   }
 
-  heading = "{spread.trials.with_commas()} {if spread.trials == 1 { "trial" } else { "trials" }}"
-    + " with seed {setup.seed}."
+  heading = "{trial_count(spread.trials)} with seed {setup.seed}."
   if spread.outcomes.is_empty() { return "{heading} None of them finished.\n" }
 
   (low, high) = (spread.outcomes[0], spread.outcomes[spread.outcomes.size - 1])

@@ -1,3 +1,5 @@
+import ./tally
+import ./trial
 import ./spread { spread_of }
 
 // In floating point, the first two were "-0.00" and "1.00".
@@ -24,4 +26,50 @@ test "a rare result never looks impossible, nor a common one certain" {
 test "a bar is drawn to an eighth of a character" {
   expect bar(5, 5).char_count() == bar_width
   expect bar(12, bar_width * 8) == "█▌"
+}
+
+// The rows are for n = 0, -1 and so on.
+fn grid_of(spreads: [Spread], questions: Questions) -> Text {
+  rows = List.filled_by(spreads.size, at => {
+    grid_row([Setting { name: "n", value: -at }], spreads[at], questions)
+  })
+
+  grid(["n"], rows, questions, spreads[0].trials, Setup { seed: 7 })
+}
+
+test "a grid's columns go from easy to hard, and have every cause of stopped rolls together" {
+  var mixed = tally.Tally()
+  endings: List<trial.Ending> = [
+    :finished(-3),
+    :stopped(:overflow),
+    :finished(8),
+    :stopped(:loop_limit),
+  ]
+  for at, ending in endings {
+    mixed.add(tally.Entry { ending, count: 1000, first_trial: at + 1 })
+  }
+
+  spreads: List<Spread> = [spread_of([(5, 4000)]), Spread(mixed), spread_of([], stopped: 4000)]
+  questions = Questions { goal: :at_most, rates: [12.5, 50], named: Set.of<Whole>([-3, 6]) }
+  expect grid_of(spreads, questions) == """
+    4,000 trials a row with seed 7. Success is the target or less.
+
+     n  Mean  Median     Want 50%   Want 12.5%  Target 6  Target -3          Stopped
+     0  5.00       5  5 (100.00%)  5 (100.00%)   100.00%      0.00%        0 (0.00%)
+    -1  2.50      -3   8 (50.00%)  -3 (25.00%)    25.00%     25.00%   2,000 (50.00%)
+    -2     -       -            -            -     0.00%      0.00%  4,000 (100.00%)
+
+    """
+}
+
+test "a grid with no stopped rolls has no column for them" {
+  questions = Questions { goal: :at_least, rates: [], named: Set.of<Whole>([2]) }
+  expect grid_of([spread_of([(1, 1)]), spread_of([(2, 1)])], questions) == """
+    1 trial a row with seed 7. Success is the target or more.
+
+     n  Mean  Median  Target 2
+     0  1.00       1     0.00%
+    -1  2.00       2   100.00%
+
+    """
 }
