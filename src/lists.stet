@@ -33,6 +33,19 @@ pub NumberList is FromText {
 
 fn read_whole(text: Str) -> Whole? { Whole.of(try text.trim().to_int()) }
 
+// Returns the numbers as they're written, with any repeats, or none if there are more than `limit`.
+pub fn NumberList.in_order(self, limit: Size) -> List<Whole>? {
+  var numbers = List<Whole>()
+  for range in @ranges {
+    for number in range.low..range.high + 1 {
+      numbers.push(number)
+      if numbers.size > limit { return none }
+    }
+  }
+
+  numbers
+}
+
 // Returns the different numbers in some lists, or none if there are more than `limit`.
 pub fn different(lists: [NumberList], limit: Size) -> Set<Whole>? {
   var numbers = Set<Whole>()

@@ -4,14 +4,16 @@ import cores
 import io
 import ./bands { RowLimit }
 import ./lists { NumberList }
-import ./parser
+import ./parser { Setting }
 import ./procedure { Procedure }
 import ./replay
 import ./report
 import ./simulation
 import ./spread { Outcome, Spread }
 import ./steps
+import ./sweeps
 import ./targets { Percentage, Questions, Rate }
+import ./tokens { Mistake }
 import ./trial { DiceLimit, LoopLimit, Setup, TrialNumber }
 
 // Finds the odds of a dice procedure, such as "4d6 explode 6 keep highest 3".
@@ -27,6 +29,7 @@ import ./trial { DiceLimit, LoopLimit, Setup, TrialNumber }
 data Options {
   procedure: Text?,
   file: cli.FileOrDash?,  // read the procedure from a file
+  sweeps: List<(Text, Text)>,  // set a name to each value, as in skill=1..5,8, with a row for each
   want: List<Rates>,  // success rates to find targets for (default: 90,75,50,25,10)
   target: List<NumberList>,  // targets to find the success rates of, such as 10,15..18
   under: Bool,  // a roll succeeds at or under its target, and not at or over it
@@ -42,6 +45,7 @@ data Options {
 Options is cli.Cli {
   procedure as "PROCEDURE",
   file as "-f --file",
+  sweeps as "--for NAME=LIST",
   want as "-w --want PERCENTS",
   target as "--target LIST",
   trials as "-n --trials",
@@ -89,6 +93,24 @@ fn read_questions(options: Options) -> Questions {
   Questions { goal: if options.under { :at_most } else { :at_least }, rates, named }
 }
 
+fn read_rows(options: Options) -> List<List<Setting>> {
+  rows = sweeps.rows(options.sweeps) catch refusal { fail cli.invalid("odds", "--for: {refusal}") }
+  if rows.size > 1 and options.replay is not none {
+    fail cli.invalid("odds", "--replay needs a single row, so give each --for just one value")
+  }
+
+  rows
+}
+
+// A misspelled name would otherwise give the same odds in every row.
+fn check_names_appear(names: [Text], source: Str) {
+  for name in names {
+    if not tokens.split(source).any(token => token.text == name) {
+      fail cli.invalid("odds", "--for: {name} appears nowhere in the procedure")
+    }
+  }
+}
+
 fn read_source(options: Options) -> Text {
   if options.procedure is some(source) { return source }
 
@@ -102,19 +124,21 @@ fn example(procedure: Procedure, setup: Setup, outcome: Outcome) -> Text {
   report.explanation(outcome.first_trial, roll)
 }
 
-fn answer(procedure: Procedure, options: Options, questions: Questions) -> Text {
-  setup = Setup {
-    seed: options.seed,
-    loop_limit: options.loop_limit,
-    dice_limit: options.dice_limit,
-  }
+fn spread_of_run(procedure: Procedure, setup: Setup, trials: TrialNumber) -> Spread {
+  Spread(simulation.roll_trials(steps.compile(procedure, setup), trials, cores.count()))
+}
 
+fn usual_report(
+  procedure: Procedure,
+  setup: Setup,
+  options: Options,
+  questions: Questions,
+) -> Text {
   if options.replay is some(trial) {
     return report.explanation(trial, replay.replay(procedure, setup, trial))
   }
 
-  spread =
-    Spread(simulation.roll_trials(steps.compile(procedure, setup), options.trials, cores.count()))
+  spread = spread_of_run(procedure, setup, options.trials)
   var sections: List<Text> = [
     report.summary(spread, setup),
     report.outcome_table(spread, questions.goal, options.rows),
@@ -129,16 +153,43 @@ fn answer(procedure: Procedure, options: Options, questions: Questions) -> Text 
   sections.filter(section => not section.is_empty()).join("\n")
 }
 
+fn answer(source: Str, rows: [List<Setting>], options: Options, questions: Questions) -> Text {
+  names = rows[0].map(setting => setting.name)
+  check_names_appear(names, source)
+  setup = Setup {
+    seed: options.seed,
+    loop_limit: options.loop_limit,
+    dice_limit: options.dice_limit,
+  }
+
+  if rows is [settings] {
+    return usual_report(parser.parse(source, settings), setup, options, questions)
+  }
+
+  // No mistake depends on the values, so any is found before the first row is rolled.
+  rolled = rows.map(settings => {
+    spread = spread_of_run(parser.parse(source, settings), setup, options.trials)
+    report.grid_row(settings, spread, questions)
+  })
+
+  report.grid(names, rolled, questions, options.trials, setup)
+}
+
 fn main() -> u8 {
   options = cli.read<Options>("odds") catch e { return cli.report(e) }
   questions = read_questions(options) catch e { return cli.report(e) }
+  rows = read_rows(options) catch e { return cli.report(e) }
   source = read_source(options) catch e { return io.report(2, "odds: {e}") }
-  procedure = parser.parse(source) catch mistake {
-    io.print_error("odds: {mistake.show(source)}")
-    return 1
+  output = answer(source, rows, options, questions) catch e {
+    match e {
+      cli.Error(refusal) => return cli.report(refusal)
+      Mistake(mistake) => {
+        io.print_error("odds: {mistake.show(source)}")
+        return 1
+      }
+    }
   }
 
-  output = answer(procedure, options, questions)
   io.with_stdout(add => add(output)) catch e { return io.report(3, "odds: output was lost: {e}") }
   0
 }

@@ -167,6 +167,185 @@ test "a bad list of targets is refused, and so are over 100 different ones" with
   })
 }
 
+test "each value of a name gets a row" with scenarios {
+  command =
+    "'skill d10 explode 10 count >= 8' --for skill=2..4,8" + " --want 25,75 --target 3,1 -n 1000"
+  with_tool(() => {
+    expect run_command(command) == CommandResult {
+      stdout: """
+        1,000 trials a row with seed 1. Success is the target or more.
+
+        skill  Mean  Median    Want 75%    Want 25%  Target 1  Target 3
+            2  0.70       1  1 (52.90%)  2 (14.00%)    52.90%     3.10%
+            3  1.04       1  1 (66.50%)  2 (27.60%)    66.50%     8.50%
+            4  1.37       1  1 (77.00%)  3 (15.00%)    77.00%    15.00%
+            8  2.71       3  2 (77.20%)  4 (28.80%)    95.10%    52.80%
+
+        """,
+    }
+  })
+}
+
+test "each combination of values gets a row" with scenarios {
+  command = "'d20 + bonus >= armor' --for bonus=5,-1..0 --for armor=12,20 --target 1 -n 1000"
+  with_tool(() => {
+    expect run_command(command) == CommandResult {
+      stdout: """
+        1,000 trials a row with seed 1. Success is the target or more.
+
+        bonus  armor  Mean  Median  Target 1
+            5     12  0.68       1    68.40%
+            5     20  0.31       0    31.30%
+           -1     12  0.41       0    40.60%
+           -1     20  0.00       0     0.00%
+            0     12  0.45       0    45.00%
+            0     20  0.06       0     6.10%
+
+        """,
+    }
+  })
+}
+
+test "a value replaces a default, and the usual rates are the columns" with scenarios {
+  command = "--file fight.dice --for hero=10,20,40 -n 1000"
+  fight = """
+    # The hero's lead when one of them falls.
+    hero = 30
+    ogre = 20
+    while hero > 0 and ogre > 0 \{
+      ogre = ogre - d8
+      hero = hero - 2d4
+    }
+    hero - ogre
+
+    """
+  with_tool(() => {
+    write_file("fight.dice", fight)
+    expect run_command(command) == CommandResult {
+      stdout: """
+        1,000 trials a row with seed 1. Success is the target or more.
+
+        hero    Mean  Median      Want 90%      Want 75%      Want 50%     Want 25%    Want 10%
+          10  -11.27     -11  -16 (88.20%)  -14 (76.70%)  -11 (52.10%)  -8 (25.20%)  -5 (8.80%)
+          20   -2.06      -2   -9 (91.60%)   -6 (76.70%)   -2 (50.50%)   3 (23.80%)   6 (9.10%)
+          40   17.42      18    9 (89.80%)   14 (74.20%)   19 (48.80%)  23 (24.00%)  26 (9.10%)
+
+        """,
+    }
+  })
+}
+
+test "a table shows stopped rolls, even where none finished" with scenarios {
+  command = "'(n - 1)d6 explode >= 4 + 12 / n' --for n=0,1,3"
+    + " --under --want 62.5 --target 4,100 --target 12,4 --loop-limit 2 -n 2000"
+  with_tool(() => {
+    expect run_command(command) == CommandResult {
+      stdout: """
+        2,000 trials a row with seed 1. Success is the target or less.
+
+        n   Mean  Median    Want 62.5%  Target 100  Target 12  Target 4          Stopped
+        0      -       -             -       0.00%      0.00%     0.00%  2,000 (100.00%)
+        1  12.00      12  12 (100.00%)     100.00%    100.00%     0.00%        0 (0.00%)
+        3  13.67      13   18 (62.10%)      76.10%     34.05%     0.00%     478 (23.90%)
+
+        """,
+    }
+  })
+}
+
+test "a single row gets the usual report" with scenarios {
+  command = "'skill d4 explode 4 count >= 3' --for skill=2"
+    + " --target 10,2,-1 --want 50 --loop-limit 1 --examples 1 -n 1000"
+  with_tool(() => {
+    expect run_command(command) == CommandResult {
+      stdout: """
+        1,000 trials with seed 1. Results from 0 to 4, with mean 1.04 and median 1.
+
+        Result  Rolls  Chance  At least
+             0    256  25.60%    86.40%  █████████████████████████▎
+             1    364  36.40%    60.80%  ████████████████████████████████████
+             2    200  20.00%    24.40%  ███████████████████▊
+             3     39   3.90%     4.40%  ███▊
+             4      5   0.50%     0.50%  ▍
+
+        Stopped by the loop limit: 136 (13.60%). To see one, add --replay 11
+
+        Wanted     Target  Succeeds
+           50%  1 or more    60.80%
+
+            Target  Succeeds
+        -1 or more    86.40%
+         2 or more    24.40%
+        10 or more     0.00%
+        Stopped rolls count as failures here. They could add as much as 13.60%.
+
+        Trial 3 gives 1:
+          skill = 2
+          result skill d4 explode 4 count >= 3 → 1
+            roll 2d4: 3 2
+            keep 3, drop 2
+            that's 1 die
+
+        """,
+    }
+  })
+}
+
+test "a replay shows the values as if they were written in" with scenarios {
+  command = "'might = 3d6; might = might + bonus; d20 + might'"
+    + " --for might=12 --for bonus=-2 --replay 7"
+  with_tool(() => {
+    expect run_command(command) == CommandResult {
+      stdout: """
+        Trial 7 gives 27:
+          bonus = -2 → -2
+          might = 12
+          might = might + bonus → 10
+          result d20 + might → 27
+            roll 1d20: 17
+
+        """,
+    }
+  })
+}
+
+test "a wrong --for is refused, by a message that names it" with scenarios {
+  with_tool(() => {
+    expect_refusal("'skill = 5; skill d10 count >= 8  # talent comes later' --for talent=1..10", [
+      "--for", "talent",
+    ])
+    expect_refusal("'skill d10 count >= 8' --for skill=1..2 --replay 3", ["--replay"])
+    expect_refusal("'skill d10' --for skill=1,1 --replay 3", ["--replay"])
+    expect_refusal("'skills d10' --for skill=1", ["--for", "skill "])
+    expect_refusal("'skill d10' --for skill=1 --for skill=1", ["--for", "skill", "twice"])
+    expect_refusal("'5d10 count 8' --for count=1", ["--for", "count", "legal"])
+    expect_refusal("'a + b' --for a=1..7 --for b=1..143", ["--for", "1,000 rows"])
+    for wrong in ["skill", "=1", "skill=", "skill=3..1", "skill=1,", "skill=1=2"] {
+      expect_refusal("'skill d10' --for {wrong}", ["--for"])
+    }
+  })
+}
+
+test "with --for, a mistake is shown in the user's own line" with scenarios {
+  with_tool(() => {
+    expect run_command("-f - --for x={each("1000", "1,2")} --for y=-1", "x = 3; x + y + * 3")
+      == CommandResult {
+        exit_code: 1,
+        stderr: "odds: line 1: expected a number, dice or a name, but found `*`\n"
+          + "  x = 3; x + y + * 3\n                 ^\n",
+      }
+
+    expect run_command("'x $ 1' --for x=1,2") == run_command("'x $ 1'")
+  })
+}
+
+test "the help shows --for and --target" with scenarios {
+  with_tool(() => {
+    help = run_command("--help").stdout
+    expect help.contains("--for NAME=LIST") and help.contains("--target LIST")
+  })
+}
+
 test "each example is what --replay prints for its trial" with scenarios {
   with_tool(() => {
     command = "'4d6 explode 6 keep highest 3' --seed 77 -n 2000"

@@ -165,9 +165,16 @@ fn is_plain_numbers(number: Number) -> Bool {
   }
 }
 
-fn Parser.is_at_name(self) -> Bool {
-  @next().kind is :word and not keywords.words().has(@next().text)
+fn is_name_token(token: Token) -> Bool {
+  token.kind is :word and not keywords.words().has(token.text)
 }
+
+pub fn is_name(text: Str) -> Bool {
+  first = tokens.split(text)[0] catch _ { return false }
+  is_name_token(first) and first.text == text
+}
+
+fn Parser.is_at_name(self) -> Bool { is_name_token(@next()) }
 
 fn Parser.text_since(self, start: Size) -> Text { tokens.quote(@tokens[start..@at]) }
 
