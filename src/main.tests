@@ -1,6 +1,8 @@
 // These tests run the real main on a simulated machine.
+import sim
 import tasks
 import server/scenarios { CommandResult, run_command, start_command, write_file }
+import /checks/procedures { Choices, any_procedure }
 
 fn with_tool(scene: fn()) {
   scenarios.run(main, autostart: false, files: [("two.dice", "# A comment\r\n2d6\r\n")], scene)
@@ -307,6 +309,83 @@ test "a replay shows the values as if they were written in" with scenarios {
         """,
     }
   })
+}
+
+type Simulated {}
+
+Simulated is Choices {
+  fn below(self, count: Int) -> Int { Sim.below(count) }
+}
+
+// Reads what a row should say of 400 trials from their usual report, with two rates and two
+// targets.
+fn cells_in_report(printed: Str) -> List<Text> {
+  if printed.contains("None of them finished") {
+    return ["-", "-", "-", "-", "0.00%", "0.00%", "400 (100.00%)"]
+  }
+
+  lines = printed.cut_text("\nTrial ").0.lines().map(line => line.words().map(word => copy word))
+  [.., "mean", mean, "and", "median", median] = lines[0] else panic("the summary comes first")
+  var cells: List<Text> = [mean, median.trim_suffix(".")], stopped = 0
+  for line in lines {
+    match line {
+      [_, target, "or", _, share] => cells.push("{target} ({share})")
+      [_, "or", _, share] => cells.push(share)
+      ["Stopped", "by", .., count, _, "To", "see", "one,", "add", "--replay", _] =>
+        stopped += count.to_int() else panic("a count is a number")
+      else => {}
+    }
+  }
+
+  cells + ["{stopped} ({out_of_400(stopped)})"]
+}
+
+test "any procedure's rows are what it gives alone, with their values written in" (
+  seed: u64,
+  under: Bool,
+) with scenarios, Choices = Simulated {} {
+  set_time_limit(120s)
+  case = any_procedure(seed)
+  source = case.source + " + 100 / (bonus + d2)"
+  trace(source)
+  options = "-f - -n 400 --seed {seed} --want 20,75 --target 400,300 --examples 1"
+    + " --loop-limit {case.setup.loop_limit} --dice-limit {case.setup.dice_limit}"
+    + if under { " --under" } else { "" }
+  with_tool(() => {
+    printed = run_command("{options} --for bonus=-1,2 --for x=3,-2", source).stdout
+    rows = printed.lines()[3..]
+    expect rows.size == 4
+    for at, (bonus, x) in [(-1, 3), (-1, -2), (2, 3), (2, -2)] {
+      written = "bonus = {bonus}\nzero = 0; x = {x}; {source.trim_prefix("zero = 0; x = d4; ")}"
+      alone = run_command(options, written)
+      expect run_command("{options} --for bonus={bonus} --for x={x}", source) == alone
+
+      var cells = cells_in_report(alone.stdout)
+      if not printed.contains("Stopped") { expect cells.pop() == "0 (0.00%)" }
+      expect rows[at].words().list().join(" ") == "{bonus} {x} {cells.join(" ")}"
+    }
+  })
+}
+
+// Each row's outcomes take over 100 KB, so all of them wouldn't fit.
+test "a table holds the outcomes of only one row at a time" {
+  options = Options {
+    procedure: "d100000 + x",
+    file: none,
+    sweeps: [("x", "1..60")],
+    want: [],
+    target: [],
+    under: false,
+    trials: 5000,
+    replay: none,
+  }
+
+  (rows, questions) = (read_rows(options), read_questions(options))
+  printed = tasks.isolated(limits: tasks.Limits { memory: 3 << 20 }, () => {
+    answer("d100000 + x", rows, options, questions)
+  })
+
+  expect printed.lines().size == 63
 }
 
 test "a wrong --for is refused, by a message that names it" with scenarios {

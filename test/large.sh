@@ -23,3 +23,11 @@ expect_counted 2048 'while 1 {}' --loop-limit 1000000
 
 awk 'BEGIN { printf "d6"; for (i = 0; i < 100000; i++) printf " + d6" }' > long.dice
 expect_counted 2048 --file long.dice
+
+# The largest table has 1,000 rows and 100 targets. Its last row has to be what that gives alone.
+procedure='d100 + a - b d6'
+"$PROGRAM" "$procedure" --for a=1..100 --for b=1..10 --target 1..100 -n 100000 > table
+[ "$(wc -l < table)" -eq 1003 ]
+"$PROGRAM" "a = 100; b = 10; $procedure" --target 1..100 -n 100000 --examples 0 |
+  awk '$2 == "or" { print $4 }' > alone
+tail -n 1 table | awk '{ for (i = 5; i <= NF; i++) print $i }' | cmp - alone
