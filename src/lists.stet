@@ -46,12 +46,38 @@ pub fn NumberList.in_order(self, limit: Size) -> List<Whole>? {
   numbers
 }
 
+spec fn covers(ranges: [Range], number: Int) -> Bool {
+  any range in ranges { range.low <= number <= range.high }
+}
+
+pub spec fn NumberList.has(self, number: Int) -> Bool { covers(@ranges, number) }
+
 // Returns the different numbers in some lists, or none if there are more than `limit`.
 pub fn different(lists: [NumberList], limit: Size) -> Set<Whole>? {
+  claim if result is some(numbers) {
+    numbers.size <= limit and every number: Whole {
+      numbers.has(number) == any list in lists { list.has(number) }
+    }
+  }
+
   var numbers = Set<Whole>()
-  for list in lists {
-    for range in list.ranges {
+  for at, list in lists {
+    invariant every other: Whole {
+      numbers.has(other) == lists[..at].any(done => done.has(other))
+    }
+
+    spec earlier = numbers
+    for next, range in list.ranges {
+      invariant every other: Whole {
+        numbers.has(other) == (earlier.has(other) or covers(list.ranges[..next], other))
+      }
+
+      spec before = numbers
       for number in range.low..range.high + 1 {
+        invariant every other: Whole {
+          numbers.has(other) == (before.has(other) or range.low <= other < number)
+        }
+
         numbers.add(number)
         if numbers.size > limit { return none }
       }
