@@ -61,11 +61,7 @@ pub fn different(lists: [NumberList], limit: Size) -> Set<Whole>? {
   }
 
   var numbers = Set<Whole>()
-  for at, list in lists {
-    invariant every other: Whole {
-      numbers.has(other) == lists[..at].any(done => done.has(other))
-    }
-
+  for list in lists {
     spec earlier = numbers
     for next, range in list.ranges {
       invariant every other: Whole {
