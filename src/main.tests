@@ -346,7 +346,7 @@ test "any procedure's rows are what it gives alone, with their values written in
 ) with scenarios, Choices = Simulated {} {
   set_time_limit(120s)
   case = any_procedure(seed)
-  source = case.source + " + 100 / (bonus + d2)"
+  source = case.source + each(" + bonus", " + 100 / (bonus + d2)")  // The second stops some rolls.
   trace(source)
   options = "-f - -n 400 --seed {seed} --want 20,75 --target 400,300 --examples 1"
     + " --loop-limit {case.setup.loop_limit} --dice-limit {case.setup.dice_limit}"
