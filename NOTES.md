@@ -1,7 +1,7 @@
 # Notes
 
 ## Open questions about the spec
-- Should a mistake be reported if it's in a default that `--for` replaces, as in `hero = 3 +` or `crit = d20 == 19 or 20`? For now it is, since that line doesn't set a number, and rule 8 asks for it. But the replaced side may use names that have no value, so `hero = 5 * level` runs with `--for hero=10`.
+- Should `restart` have a limit of its own? Rule 7 needs some limit, since a procedure could start over for ever. For now each `restart` is a pass under the loop limit, and the passes of thrown-away attempts stay spent, since it's all one trial. So `if d20 < 20 { restart }; d6` has about 0.6% of its rolls stopped, unless `--loop-limit` is raised.
 
 ## Rules that must always hold
 1. Any trial that I replay alone has exactly the same dice and result as it had in the big run.
@@ -15,6 +15,7 @@
 9. `max` picks exactly the dice that show their sides or more, in the big run and in a replay alike.
 10. Every number in a row is exactly what I get by running the procedure alone, with that row's values written in.
 11. The chance beside a target that I name is the share of all trials that really met it, and a stopped roll never does.
+12. An attempt that's thrown away is never counted as a trial or an outcome, and no name keeps a value from it.
 
 ## Other rules
 - The seed is 1 unless one is given, so the same command always prints the same, on any number of cores. A replay needs the same procedure, `--for` values, seed and limits as its run.
@@ -24,14 +25,16 @@
 - Named targets are listed from easy to hard, each once. A value that's repeated in a `--for` gets another row, as a repeated `--want` gets another line or column.
 - A number in a LIST may have a `+`, and spaces around it. It's shown without them.
 - Where a name first appears is judged in the procedure as I wrote it, before any default is replaced. `pool hero = 3d6` isn't a default, so with `--for hero=…` it's a mistake.
+- A mistake in a default that `--for` replaces, as in `hero = 3 +` or `crit = d20 == 19 or 20`, is still reported. But the replaced side may use names that have no value, so `hero = 5 * level` runs with `--for hero=10`.
 - In a table of several rows, `Stopped` has all causes together, and is there only if some row has stopped rolls. A row where no roll finished has `-` for its mean, median and wanted rates, and 0.00% for its targets. `--rows` and `--examples` don't affect the table.
-- The table takes about the time of its rows run separately, and the memory of the largest.
+- The table takes about the time of its rows run separately.
 - These are refused as wrong options, before any rolling: a malformed or empty list, a falling range, over 1,000 rows, over 100 different targets, `--replay` with several rows, and a name that's given twice, isn't legal, or appears nowhere outside comments.
 - The mean and the median are of the rolls that finished. Of two middle rolls, the median is the lower.
 - The mean and the percentages are rounded to the nearest hundredth, and a tie goes away from zero. A mean that rounds to zero has no sign. A chance that would only round to none or all is shown as <0.01% or >99.99%.
-- The loop limit counts all the passes of one trial together, over every loop and chain reaction, so that loops inside loops can't multiply it.
-- A pass is one time through the block of a `while` or a `repeat`, or one round of `explode`, `compound` or `reroll … repeatedly`, however many dice it rolls. A roll may use exactly the limit.
+- The loop limit counts all the passes of one trial together, over every attempt, loop and chain reaction, so that loops inside loops can't multiply it.
+- A pass is one time through the block of a `while` or a `repeat`, one `restart`, or one round of `explode`, `compound` or `reroll … repeatedly`, however many dice it rolls. A roll may use exactly the limit.
 - A roll is also stopped, and counted by its cause, if it divides by zero, needs a number beyond 32 bits, or works out a die with fewer than 1 or more than 100,000 sides.
+- A stop in any attempt ends the whole trial, even if that attempt would have been thrown away. A roll that has no pass left for a `restart` shows that line last.
 - The causes of stopped rolls are listed in the order of their first trials, and each example is the first trial with its result.
 - A count below zero means none, for dice, for `highest` and `lowest`, and for `repeat`.
 - `highest` and `lowest` choose the earlier of equal dice, which only matters when their sides differ.
@@ -39,7 +42,7 @@
 - The number in a change, as in `explode >= (d4)`, is worked out once. `and` and `or` don't roll their right side if the left settles it.
 - A pool or plain numbers beside an `and` or an `or` is refused even in a branch that's never reached, and with `--replay`. Any number can follow `not`, `if` or `while`, so `while 1 { … }` runs.
 - `keep 3` and `drop 1` are refused, since they could mean a count or a face.
-- A name lasts until the end of the block where it's first set. A procedure that could end without a result is refused, and so is one that's nested about 100 deep.
+- A name lasts until the end of the block where it's first set. A procedure that could reach its end without a result or a `restart` is refused, and so is one that's nested about 100 deep. One that can only ever restart isn't refused, and all its rolls are stopped.
 - If there are more outcomes than `--rows`, the rarest 0.1% at each end share a row, and the rest are grouped evenly if they still don't fit. A grouped row's "At least" is for its lowest result, and its "At most" for its highest. Targets are always found from the exact counts.
 - The examples are at even steps from the lowest roll to the highest. Two with the same result are shown once, so there can be fewer than `--examples`. A single example is the median, and if there are no more outcomes than `--examples`, each is shown.
 - An example shows at most 20 lines, and `--replay` shows them all.
