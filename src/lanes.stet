@@ -18,6 +18,7 @@ pub type Lanes {
   pub readonly setup: Setup,
   pub readonly active: Mask = nobody,  // taking part in the current step. The others wait
   pub readonly running: Mask = nobody,  // with a trial that hasn't ended
+  pub readonly restarting: Mask = nobody,  // running, and waiting to begin another attempt
   pub readonly finished: Mask = nobody,  // with a result
   pub readonly stopped: List<Mask> = List.filled(Stop.all.size, nobody),  // for each Stop
   // The number of each lane's trial, if it has one. The code only keeps the low bits.
@@ -104,8 +105,9 @@ pub fn Lanes.new(setup: Setup) -> Lanes {
   Lanes { setup, passes_left: List.filled(setup.loop_limit.bit_width(), nobody) }
 }
 
-// Begins `count` trials, from `first` on, in lanes that aren't running one, and makes those the
-// active lanes. The trials that are running have to be the latest before `first`.
+// Begins `count` trials, from `first` on, in lanes that aren't running one. Those become the
+// active lanes, along with the ones that were waiting to restart. The trials that are running have
+// to be the latest before `first`.
 pub simd fn Lanes.begin(edit self, first: NextTrial, count: Size) {
   require count <= lane_count - rows.count(@running)
 
@@ -143,7 +145,8 @@ pub simd fn Lanes.begin(edit self, first: NextTrial, count: Size) {
   @next_trial = first + count
   @numbers = proof_only(numbered(@numbers, @running, fresh, first))
   proof each_gets_a_lane(old @numbers, @running, fresh, first, lane_count)
-  (@active, @running, @finished) = (fresh, rows.either(@running, fresh), nobody)
+  (@active, @running) = (rows.either(@restarting, fresh), rows.either(@running, fresh))
+  (@restarting, @finished) = (nobody, nobody)
   @stopped.fill(nobody)
   prove every lane in 0..lane_count { stops_in(@stopped, lane) == 0 }
 }
@@ -234,8 +237,10 @@ inline fn Lanes.fill_gaps(edit self, fresh: Mask, first: NextTrial, count: Size)
   }
 }
 
-// Makes the selected lanes the active ones, apart from those whose trials have ended.
-pub inline fn Lanes.activate(edit self, mask: Mask) { @active = rows.both(mask, @running) }
+// Makes the selected lanes the active ones, apart from those whose trials or attempts have ended.
+pub inline fn Lanes.activate(edit self, mask: Mask) {
+  @active = rows.without(rows.both(mask, @running), @restarting)
+}
 
 // Rolls a die in the active lanes, and makes those wait where it's on the wrong side of the cut.
 pub simd fn Lanes.narrow_by_die(edit self, cut: Cut) {
@@ -260,6 +265,14 @@ pub inline fn Lanes.finish(edit self) {
 
   @finished = rows.either(@finished, @active)
   @running = rows.without(@running, @active)
+  @active = nobody
+}
+
+// Throws the active lanes' attempts away. Their trials go on when the next ones begin. That costs a
+// pass, so that none can start over for ever.
+pub simd fn Lanes.restart(edit self) {
+  @spend_pass(@active)
+  @restarting = rows.either(@restarting, @active)
   @active = nobody
 }
 
