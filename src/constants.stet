@@ -26,7 +26,7 @@ fn Folder.count_sets(edit self, body: [Statement]) {
         @count_sets(otherwise)
       }
       :repeat_while(clause) | :repeat_times(clause) => @count_sets(clause.body)
-      :set_pool(_, _, _) | :finish(_, _) => {}
+      :set_pool(_, _, _) | :finish(_, _) | :restart => {}
     }
   }
 }
@@ -45,6 +45,7 @@ fn Folder.block(edit self, edit body: [Statement]) {
       }
       :repeat_while(clause) | :repeat_times(clause) => @clause(edit clause)
       :finish(number, _) => @number(edit number)
+      :restart => {}
     }
   }
 }

@@ -11,7 +11,8 @@ import ./steps { Faces, Measure, Program, Register }
 import ./trial { Ended, Ending, Setup, TrialNumber, times_ended, with_ending }
 
 // A machine is used for many batches, so that its lists are only allocated once. Its variables
-// needn't be cleared in between, since the parser lets nothing be read before it's set.
+// needn't be cleared between trials or attempts, since the parser lets nothing be read before it's
+// set.
 pub type Machine {
   pub readonly lanes: Lanes,
   pub readonly registers: Registers,
@@ -62,7 +63,7 @@ pub simd fn Machine.running(self) -> Size {
 }
 
 // Begins `count` more trials, from `first` on, of the program that the machine was made for. Trials
-// may be left running in its main loop, and the next run goes on with them.
+// may be left running in its main loop or waiting to restart, and the next run goes on with them.
 pub fn Machine.run(edit self, program: Program, first: Int, count: Size) {
   // No trial is lost or repeated, whatever the steps are.
   claim every trial: Int {
@@ -99,6 +100,7 @@ simd fn Machine.follow_steps(edit self, program: Program) {
       :add_dice(into, from, dice, subtracts) =>
         @registers.add_dice(edit @lanes, into, from, dice, subtracts)
       :finish => @lanes.finish()
+      :restart => @lanes.restart()
       :roll(size, sides) =>
         @pools.roll(edit @lanes, @registers.numbers(size), @registers.numbers(sides))
       :load_pool(slot) => @pools.load(@pool_variables[slot], @lanes.active)

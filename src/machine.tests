@@ -24,6 +24,13 @@ const samples: List<Text> = [
   `pool p = d4; repeat d12 { p = p with p reroll 1 }; p`,
   `n = 0; repeat d6 { while d4 > 1 { n = n + 1; if d20 == 1 { result -n } } }; n`,
   `if (d6 explode 6) >= 4 and (d8 reroll 1) + 1 < 7 and (d4 count 4) < 1 { result 1 }; 0`,
+  "restart",
+  `r = d20; if r < 9 { restart }; if r == 20 { result 2d4 }; d4`,
+  `pool p = (d4)d(d4 + 2); if matches(p) == 1 { restart } else { result p drop lowest }`,
+  `n = d3; repeat d4 { while d3 > 1 { n = n + 1; if d8 == 1 { restart } } }; n`,
+  `if d4 == 1 { restart }; x = d6; while x > 2 { if d6 == 1 { restart }; x = d6 }; x`,
+  `n = 0; while d3 > 1 { n = n + 1 }; if n > 1 { result n }; restart`,
+  `while 1 { if d4 == 1 { restart } else if d4 == 1 { result d6 } }`,
   // None of these dice reaches the result.
   `x = 3d6 + (4d8 drop lowest) + (3d10 count > 7) - 2d4; if d20 > 7 {}; 0`,
   "pool p = (d6 with d12) reroll < 3 explode max compound > 4; 0",

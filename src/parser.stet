@@ -5,8 +5,8 @@ import ./procedure { Change, Choice, Clause, Comparison, End, FaceTest, Number, 
 import ./procedure { Pool, Procedure, Slot, Statement, Term }
 import ./tokens { Mistake, Token }
 
-const keywords = "if else while repeat result pool and or not with keep drop reroll repeatedly "
-  + "explode compound count highest lowest min max size matches"
+const keywords = "if else while repeat result restart pool and or not with keep drop reroll "
+  + "repeatedly explode compound count highest lowest min max size matches"
 
 type Variable = number(Slot) | pool(Slot)
 
@@ -59,7 +59,7 @@ pub fn parse(source: Str, settings: [Setting] = []) -> Procedure fails Mistake {
 
 fn always_finishes(body: [Statement]) -> Bool {
   body.any(statement => match statement {
-    :finish(_, _) => true
+    :finish(_, _) | :restart => true
     :choose(branches, otherwise) =>
       branches.all(branch => always_finishes(branch.body)) and always_finishes(otherwise)
     :repeat_while(clause) => clause.head is :literal(n) and n != 0  // There's no other way out.
@@ -218,7 +218,10 @@ fn Parser.statement(edit self) -> Statement? {
   }
 
   if @replacements.get(start) is some(value) { return @replace_default(value) }
-  if @tokens.get(@at + 1)?.text == "=" { @assignment(start, declares_pool: false) } else { none }
+  if @tokens.get(@at + 1)?.text == "=" { return @assignment(start, declares_pool: false) }
+
+  // This comes last, so that `restart = 1` is refused for its name.
+  if @eat("restart") { :restart } else { none }
 }
 
 // The last line of a procedure can leave out the word `result`.

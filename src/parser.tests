@@ -63,6 +63,38 @@ test "every way through a procedure has to reach a result" {
   expect complaint(`while 1 { if d6 == 6 { result 1 } }`) == "no mistake"
 }
 
+test "`restart` can stand wherever a `result` can" {
+  source = each(
+    "@",
+    "x = d6\n@\n",
+    "@; x = 2",
+    "d6; @",
+    `if d2 == 1 { @ }`,
+    `if d2 == 1 { @ }; 3`,
+    `if d2 == 1 { result 1 } else { @ }`,
+    `if d2 == 1 { @ } else if d2 == 1 { @ }`,
+    `repeat d2 { @ }`,
+    `while d2 == 1 { @ }`,
+    `while 1 { @; }`,
+  )
+
+  expect complaint(source.replace("@", "restart ")) == complaint(source.replace("@", "result 1"))
+}
+
+test "`restart` is a line by itself, and isn't a name" {
+  as_name = "expected a name that isn't a word of the notation, but found `restart`"
+  expect complaint("restart = d6; result 3") == "0: {as_name}"
+  expect complaint("pool restart = d6; 3") == "5: {as_name}"
+  expect complaint("result restart") == "7: expected a number, dice or a name, but found `restart`"
+  expect complaint("restart d6") == "8: expected the end of the line, but found `d`"
+  expect complaint("restarts = 1; Restart = 2; restarts + Restart") == "no mistake"
+}
+
+test "no name can be read from an earlier attempt" {
+  expect complaint(`if d2 == 1 { result x }; x = 1; restart`).starts_with("20: `x` has no value")
+  expect complaint(`if d2 == 1 { x = 1; restart }; x`).starts_with("31: `x` has no value")
+}
+
 test "only the last line can be a bare value" {
   expect complaint("d6\n\n") == "no mistake"
   expect complaint("d6\n+ 3").starts_with("0: this value isn't used")

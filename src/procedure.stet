@@ -14,6 +14,7 @@ pub type Statement =
   | repeat_while(Clause)
   | repeat_times(Clause)
   | finish(number: Number, text: Text)
+  | restart
 
 // A block, with the condition or the count at its head.
 pub data Clause { head: Number, text: Text, body: List<Statement> }

@@ -48,21 +48,35 @@ type Player {
   depth: Size = 0,  // how far the story's next line is indented
 }
 
+// How an attempt leaves the procedure, if it isn't stopped.
+type Exit = finish(i32) | restart
+
 fn Player.play(edit self, body: [Statement]) -> Ending {
-  result = @run(body) catch stop { return :stopped(stop) }
-  :finished(result else panic("the parser lets no roll end without a result"))
+  loop {
+    exit = @run(body) catch stop { return :stopped(stop) }
+    match exit else panic("the parser lets no roll end without a result") {
+      :finish(result) => return :finished(result)
+      :restart => @forget_names()
+    }
+  }
 }
 
-// Returns the trial's result, if these statements reach it.
-fn Player.run(edit self, body: [Statement]) -> i32? fails Stop {
+// The lanes keep their old values, so comparing the two would show if one could ever be read.
+fn Player.forget_names(edit self) {
+  @numbers.fill(0)
+  for edit pool in @pools { pool.clear() }
+}
+
+// Returns the attempt's exit, if these statements reach it.
+fn Player.run(edit self, body: [Statement]) -> Exit? fails Stop {
   for statement in body {
-    if @run_statement(statement) is some(result) { return result }
+    if @run_statement(statement) is some(exit) { return exit }
   }
 
   none
 }
 
-fn Player.run_statement(edit self, statement: Statement) -> i32? fails Stop {
+fn Player.run_statement(edit self, statement: Statement) -> Exit? fails Stop {
   match statement {
     :set_number(slot, number, text) => @numbers[slot] = @told_number(number, text)
     :set_pool(slot, pool, text) => {
@@ -80,23 +94,28 @@ fn Player.run_statement(edit self, statement: Statement) -> i32? fails Stop {
     }
     :repeat_while(clause) => while @holds(clause) {
       @spend_pass()
-      if @run_block(clause.body) is some(result) { return result }
+      if @run_block(clause.body) is some(exit) { return exit }
     }
     :repeat_times(clause) => for _ in 0..Int(@told_number(clause.head, clause.text)) {
       @spend_pass()
-      if @run_block(clause.body) is some(result) { return result }
+      if @run_block(clause.body) is some(exit) { return exit }
     }
-    :finish(number, text) => return @told_number(number, text)
+    :finish(number, text) => return :finish(@told_number(number, text))
+    :restart => {
+      @tell("restart")
+      @spend_pass()
+      return :restart
+    }
   }
 
   none
 }
 
-fn Player.run_block(edit self, body: [Statement]) -> i32? fails Stop {
+fn Player.run_block(edit self, body: [Statement]) -> Exit? fails Stop {
   @depth += 1
-  result = @run(body)
+  exit = @run(body)
   @depth -= 1
-  result
+  exit
 }
 
 fn Player.holds(edit self, clause: Clause) -> Bool {

@@ -37,6 +37,20 @@ test "a roll may use its limits up, and is stopped when it needs more" {
   expect ending("600d1 explode 1") == :stopped(:dice_limit)
 }
 
+test "a restart is a pass, and a trial's attempts share its limit" {
+  expect ending("restart") == :stopped(:loop_limit)
+  expect replay(parser.parse("restart"), Setup { loop_limit: 2 }, 1).story.size == 3
+
+  // The first trial rolls 3, 1, 2, 4 and 6, so this takes 5 attempts.
+  source = `repeat 2 {}; if d6 < 6 { restart }; 1`
+  expect ending(source, Setup { loop_limit: 14 }) == :finished(1)
+  expect ending(source, Setup { loop_limit: 13 }) == :stopped(:loop_limit)
+}
+
+test "a stop ends the trial, even in an attempt that would have been thrown away" {
+  expect ending("x = 1 / 0; restart") == :stopped(:division_by_zero)
+}
+
 test "an impossible step stops the roll" {
   expect ending("d(1 - 1)") == :stopped(:impossible_die)
   expect ending("1 / 0") == :stopped(:division_by_zero)

@@ -29,6 +29,7 @@ pub type Step =
   | roll_handful(into: Register, count: Operand, handful: Handful)
   | add_dice(into: Register, from: Register, dice: PlainDice, subtracts: Bool)
   | finish
+  | restart  // the active lanes wait out this run, and begin the next at its first step
   // Pools
   | roll(count: Operand, sides: Operand)
   | load_pool(Slot)
@@ -167,6 +168,7 @@ fn Compiler.block(edit self, body: [Statement], free: Register) {
         @assign(@result, number, free)
         @steps.push(:finish)
       }
+      :restart => @steps.push(:restart)
     }
   }
 }

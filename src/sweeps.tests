@@ -28,4 +28,6 @@ test "a name has to be one that a procedure could set" {
   for name in ["", "2x", "d", "D", "d6", "max", "if", "a b", " a", "a#", "a;", "é", "\u{feff}a"] {
     expect rows([(name, "1")]) fails :illegal_name(_)
   }
+
+  expect rows([("restart", "1")]) fails :illegal_name(_)
 }

@@ -13,7 +13,7 @@ pub type DiceLimit = Int where 1 <= it <= 20_000
 
 pub data Setup {
   seed: u64 = 1,
-  loop_limit: LoopLimit = 100,   // passes in one trial, over all of its loops and chain reactions
+  loop_limit: LoopLimit = 100,   // passes in one trial: its loops, chain reactions and restarts
   dice_limit: DiceLimit = 1000,  // dice in one pool
 }
 
