@@ -72,7 +72,7 @@ fn any_pool(depth: Int) -> Text {
 }
 
 fn any_statement(depth: Int) -> Text {
-  match Choices.below(if depth == 0 { 2 } else { 9 }) {
+  match Choices.below(if depth == 0 { 2 } else { 10 }) {
     0 => "{one_of(["x", "y"])} = {any_number(2)}"
     1 => "{one_of(["p", "q"])} = {any_pool(2)}"
     2 => "if {any_number(1)} {any_block(depth)}"
@@ -81,11 +81,18 @@ fn any_statement(depth: Int) -> Text {
     5 => "repeat {any_atom(1)} {any_block(depth)}"
     6 => "if d6 == 1 \{ result {any_number(2)} }"
     7 => "if d{one_of([20, 150])} == 1 {any_block(depth)}"  // Whole groups of lanes wait.
+    8 => "if {any_restart_condition()} \{ {any_statement(depth - 1)}; restart }"
     else => "{any_statement(depth - 1)}; {any_statement(depth - 1)}"
   }
 }
 
+// Most attempts have to get past it, or the lines that follow would seldom be tried.
+fn any_restart_condition() -> Text { one_of(["d4 == 1", "d40 == 1", "d2 == 1 and {any_side(1)}"]) }
+
 fn any_block(depth: Int) -> Text { "\{ {any_statement(depth - 1)} }" }
+
+const first_lines = "zero = 0; x = d4; y = d3 - 1; pool p = 2d4; pool q = (y)d6"
+const last_line = "x + 7 * y + 31 * p + 101 * (q reroll lowest)"
 
 pub fn any_procedure(seed: u64) -> Case {
   shared = any_statement(0)
@@ -94,8 +101,7 @@ pub fn any_procedure(seed: u64) -> Case {
     any_statement(2),
     "{shared}; while d3 > 1 \{ {any_statement(1)}; {shared} }",
   ])
-  source = "zero = 0; x = d4; y = d3 - 1; pool p = 2d4; pool q = (y)d6\n{middle}\n"
-    + "{any_statement(1)}\nx + 7 * y + 31 * p + 101 * (q reroll lowest)"
+  source = "{first_lines}\n{middle}\n{any_statement(1)}\n{last_line}"
   setup = Setup { seed, loop_limit: one_of([0, 3, 12, 12]), dice_limit: one_of([4, 20, 20]) }
   Case { source, setup }
 }
@@ -125,4 +131,16 @@ pub fn any_handfuls(seed: u64) -> Case {
   source = "x = {any_handful()}; if {condition} \{ x = ({any_handful()}) + {Choices.below(3)} }; x"
   setup = Setup { seed, loop_limit: one_of([1, 3, 20, 20]), dice_limit: one_of([5, 14, 40, 40]) }
   Case { source, setup }
+}
+
+// Writes a procedure that restarts, and then the same with its first lines copied into a `while`.
+pub fn any_restart_and_loop(seed: u64) -> (Case, Text) {
+  attempt = "{first_lines}; {any_statement(0)}; repeat d2 {any_block(1)}"
+  condition = one_of(["d3 > 1", any_restart_condition(), any_number(1)])
+  rest = "while d3 == 1 {any_block(1)}; {last_line}"
+  setup = Setup { seed, loop_limit: one_of([0, 3, 12, 30]), dice_limit: 20 }
+  (
+    Case { source: "{attempt}; if {condition} \{ restart }; {rest}", setup },
+    "{attempt}; while {condition} \{ {attempt} }; {rest}",
+  )
 }

@@ -2,7 +2,7 @@ import sim
 import ./parser
 import ./replay
 import /checks/comparison { Case, compare_lanes }
-import /checks/procedures { Choices, any_handfuls, any_procedure }
+import /checks/procedures { Choices, any_handfuls, any_procedure, any_restart_and_loop }
 
 const samples: List<Text> = [
   "4d6 explode 6 keep highest 3",
@@ -67,7 +67,7 @@ test "the last trials replay too" {
 
 test "a trial keeps its number when later ones pass 32 bits" {
   first = each((1 << 31) - 20, (1 << 32) - 20)
-  source = `n = 0; while d4 > 1 { n = n + 1 }; n`
+  source = each(`n = 0; while d4 > 1 { n = n + 1 }; n`, `if d4 > 1 { restart }; d6`)
   expect compare_lanes(Case { source, setup: Setup {}, first, count: 60, at_once: 16 }) succeeds
 }
 
@@ -101,13 +101,28 @@ test "any handful replays alone, while other lanes wait" (seed: u64) {
   expect compare_lanes(case) succeeds
 }
 
+// The loop sets every name afresh on each pass, so this would show a value that an attempt left.
+test "a restart rolls just what a `while` around a copy of the lines does" (seed: u64) {
+  set_time_limit(120s)
+  (case, looped) = any_restart_and_loop(seed)
+  trace(case)
+  (first, second) = (parser.parse(case.source), parser.parse(looped))
+  for trial in 1..=40 {
+    (a, b) = (replay.replay(first, case.setup, trial), replay.replay(second, case.setup, trial))
+    expect (a.ending, a.dice) == (b.ending, b.dice)
+  }
+
+  expect compare_lanes(Case { ..case, count: 40, at_once: 20 }) succeeds
+}
+
 // What a slip leaves may still be a procedure, and often an odd one.
 test "a procedure with a slip in it is either pointed at, or replays alone" (seed: u64) {
   set_time_limit(120s)
   whole = any_procedure(seed)
   var words = whole.source.split(' ').map(word => copy word)
   at = Sim.below(words.size)
-  words[at] = sim.one_of(["", words[Sim.below(words.size)], "0", "result", "while 1", "\n", "-"])
+  other = words[Sim.below(words.size)]
+  words[at] = sim.one_of(["", other, "0", "result", "restart", "while 1", "\n", "-"])
   source = words.join(" ")
   trace(source)
   _ = parser.parse(source) catch mistake {

@@ -471,6 +471,7 @@ test "whatever makes a roll long, its example is the start of its replay, in lit
     `n = 0; while n < 9000 { if d2 == 1 { n = n + 1 } else { pool p = d4 drop lowest } }; n`,
     "10d5000 reroll > 1 repeatedly",
     "10d5000 compound > 1",
+    `pool p = 10d6; if d20000 > 1 { restart }; p`,
     `repeat 200 { x = 30d10 explode > 1 }; 1`,
     "d6" + " + d6".repeat(30_000),
   )

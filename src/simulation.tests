@@ -15,7 +15,10 @@ test "a run counts just what its trials give when they're replayed one by one" {
 }
 
 test "each ending keeps its first trial, though trials end out of order" {
-  source = `n = 0; while d6 > 1 { n = n + 1 }; d40 / (d20 > 1 or n < 5)`
+  source = each(
+    `n = 0; while d6 > 1 { n = n + 1 }; d40 / (d20 > 1 or n < 5)`,
+    `if d6 > 1 { restart }; d40 / (d20 > 1)`,
+  )
   setup = Setup { seed: u64(each(1..4)), loop_limit: 15 }
   worker = Share { start: 0, end: 3000 }.roll(steps.compile(parser.parse(source), setup), none)
   expect_replayed(worker.histogram.into_tally(), source, setup, 3000)
@@ -81,6 +84,8 @@ test "well-known rolls have their known odds" {
     ("d6 reroll <= 2 repeatedly", :finished(3), 1.0 / 4.0),
     ("3d10 count >= 8", :finished(0), 0.343),
     ("matches(3d6)", :finished(2), 90.0 / 216.0),
+    (`r = 2d6; if r < 10 { restart }; r`, :finished(12), 1.0 / 6.0),
+    (`if d2 == 2 { restart }; 1`, :stopped(:loop_limit), 1.0 / 32.0),
     ("d2 explode 2", :stopped(:loop_limit), 1.0 / 32.0),
   )
 

@@ -20,6 +20,9 @@ expect_counted 30000007 '4d6 explode 6 keep highest 3' --loop-limit 3
 expect_counted 1000000 'd100000 * d30000'
 expect_counted 2048 '20000d100000 keep highest 10000' --dice-limit 20000
 expect_counted 2048 'while 1 {}' --loop-limit 1000000
+expect_counted 2048 'restart' --loop-limit 1000000
+expect_counted 30000007 'if d20 < 20 { restart }; d6'
+[ "$("$PROGRAM" restart --loop-limit 1000000 --replay 1 | wc -l)" -eq 1000002 ]
 
 awk 'BEGIN { printf "d6"; for (i = 0; i < 100000; i++) printf " + d6" }' > long.dice
 expect_counted 2048 --file long.dice
