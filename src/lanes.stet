@@ -41,6 +41,18 @@ pub type Lanes {
     if selects(@active, lane) { selects(@running, lane) }
   }
 
+  // A thrown-away attempt takes part in no step and gets no ending, since its trial is running.
+  claim every lane in 0..lane_count {
+    if selects(@restarting, lane) { selects(@running, lane) and not selects(@active, lane) }
+  }
+
+  // Nothing brings it back before the next trials begin, at the first step.
+  claim every method except [begin] {
+    every lane in 0..lane_count {
+      if selects(old @restarting, lane) { selects(@restarting, lane) }
+    }
+  }
+
   // Until the next trials begin, a lane that isn't active can't end, and one that has ended stays
   // that way. So a stopped roll never goes on to finish.
   claim every method except [begin] {
@@ -123,6 +135,12 @@ pub simd fn Lanes.begin(edit self, first: NextTrial, count: Size) {
     } else if @numbers[lane] is some(trial) {
       selects(@active, lane) and @stream_in(lane) == new_stream(@setup.seed, trial)
     }
+  }
+
+  // Of the running trials, just those that threw an attempt away begin again.
+  claim @restarting == nobody
+  claim every lane in 0..lane_count {
+    if selects(old @running, lane) { selects(@active, lane) == selects(old @restarting, lane) }
   }
 
   free = rows.without(rows.everyone, @running)
@@ -271,6 +289,19 @@ pub inline fn Lanes.finish(edit self) {
 // Throws the active lanes' attempts away. Their trials go on when the next ones begin. That costs a
 // pass, so that none can start over for ever.
 pub simd fn Lanes.restart(edit self) {
+  // No lane gets a result, and each active one either waits to restart or is out of passes.
+  claim @finished == old @finished and @active == nobody
+  claim every lane in 0..lane_count {
+    if selects(old @active, lane) {
+      selects(@restarting, lane) != selects(@stopped[Int(Stop.loop_limit)], lane)
+    } else {
+      selects(@restarting, lane) == selects(old @restarting, lane)
+    }
+  }
+
+  // The trial keeps its number, and goes on to its next dice.
+  claim @numbers == old @numbers and @streams == old @streams
+
   @spend_pass(@active)
   @restarting = rows.either(@restarting, @active)
   @active = nobody

@@ -71,6 +71,11 @@ pub fn Machine.run(edit self, program: Program, first: Int, count: Size) {
       == (old self).still_rolling(trial) + Int(first <= trial < first + count)
   }
 
+  // A lane whose attempt was thrown away has nothing to count.
+  claim every lane in 0..lane_count {
+    if rows.selects(@lanes.restarting, lane) { @lanes.ending_in(lane, @results()) is none }
+  }
+
   @lanes.begin(first, count)
   @follow_steps(program)
   proof lanes.ended_is_complete(@lanes, @results())
