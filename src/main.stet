@@ -23,7 +23,7 @@ import ./trial { DiceLimit, LoopLimit, Setup, TrialNumber }
 // Rerolling:  reroll 1   reroll <= 2 repeatedly   explode 6   compound max
 // Counting:   5d10 count >= 8   size(dice)   matches(dice)
 // Numbers:    + - * /   == != < <= > >=   and or not   min(a, b)   max(a, b)
-// Lines:      x = 2d6   pool dice = 4d6   result x
+// Lines:      x = 2d6   pool dice = 4d6   result x   restart
 // Blocks:     if x > 7 { … } else { … }   while x < 20 { … }   repeat 3 { … }
 //
 data Options {
@@ -38,7 +38,7 @@ data Options {
   rows: RowLimit = 50,  // group the outcomes if there are more than this
   replay: TrialNumber?,  // roll only this trial, and explain it
   seed: u64 = 1,  // another seed rolls other dice
-  loop_limit: LoopLimit = 100,  // stop a roll that needs more passes of loops and chain reactions
+  loop_limit: LoopLimit = 100,  // stop a roll that needs more passes of loops, chains and restarts
   dice_limit: DiceLimit = 1000,  // stop a roll that has more dice in one pool
 } where (procedure is none) != (file is none), "give either a procedure or --file"
 

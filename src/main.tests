@@ -425,6 +425,12 @@ test "the help shows --for and --target" with scenarios {
   })
 }
 
+test "the help shows `restart` among the lines" with scenarios {
+  with_tool(() => {
+    expect run_command("--help").stdout.contains("result x   restart\n")
+  })
+}
+
 test "each example is what --replay prints for its trial" with scenarios {
   with_tool(() => {
     command = "'4d6 explode 6 keep highest 3' --seed 77 -n 2000"
