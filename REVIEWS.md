@@ -27,3 +27,28 @@ These follow README.md and NOTES.md, or could be deliberate, but could hurt a us
 8. **Are these two slow cases acceptable?**
    - `if d1000 > 1 { restart }; t = 0; repeat 1000 { t = t + 4d6 keep lowest 3 }; t`, with `--loop-limit 100000`, takes 48 s. Beginning it with `while d1000 > 1 {}` takes 1.2 s. README.md warns of "over ten times", for 1 attempt in 100.
    - `purse = 1; bets = 0; while purse > 0 { purse = purse + 2 * d2 - 3; bets = bets + 1 }; bets + 2d6 keep lowest`, with `--loop-limit 1000000`, takes 49 s. Rolling the last two dice before the loop takes 9 s. README.md says that "a long fight holds nobody up", with no exception.
+
+## 2027-01-08, second review, at 7262b88
+
+The code is as it was for the review above, so that one's bug and questions still stand. This one found one slow case, and no wrong count, target or replay. Times are as above.
+
+### What was tried
+- **AVX2.** slow/avx2.sh passes. The AVX2 build on one core printed the same as the AVX-512 build on four, for 13,381 newly generated procedures, of which 9,667 had rolls that finished. They had up to 300 dice in a roll, pools kept across loops, `restart`, random 64-bit seeds, and limits of up to 1,000. All 3.1 million of their examples replayed as counted, and so did the trial that was named for each cause of stopped rolls.
+- **Runs of 9 to 20 billion trials,** whose trial numbers pass 32 bits: rare examples and stopped rolls, a mean near 2,147,483,647, and the two builds against each other. Also the fairness of a d100000, of three dice together, and of dice late in a trial, at 2 billion trials each.
+- **Time and memory,** on about 40 procedures with pools that grow, shrink or explode, and with results that share their low bits. README.md's times for its first example, the volley and the fight held, with and without AVX-512.
+- **By hand:** the deepest blocks around the deepest brackets, 20,000 `else if`s, UTF-16 and other line endings, links, slow and non-blocking pipes, closed streams, the largest options, and how outcomes are grouped.
+
+### Bug
+**`matches` on a pool that grows in a loop can take minutes.** The odds are right, and it takes a large die and a pool of over 100 dice.
+- Input: `odds 'pool p = 0d6; while matches(p) < 4 { p = p with d365 }; size(p)' --loop-limit 1000`, which asks how many people it takes for four to share a birthday.
+- Right answer: a mean of about 187, in seconds. A plain C loop that recounts the whole pool on every pass takes 34 s on one core. And `odds` grows pools of the same mean size in 3.7 s, if the condition is `p < 34200`.
+- What it did: took 210 s on four cores, printing nothing until the end. Three of a kind took 55 s, and five of a kind on a d100 took 35 s. README.md gives no warning about `matches`.
+
+### For the owner to decide
+The numbers go on from the list above. The first two give misleading odds with no warning.
+
+9. **Should a range of faces, written as rulebooks write it, be refused?** `roll = d20; roll == 19-20` succeeds 0.00% of the time, where 10% was meant. `2d6 reroll 1-2` has a believable mean of 5.84, where `reroll <= 2` has 8.34. Both are read as subtraction. The second is a likely way to meet question 4, but brackets after a change wouldn't catch the first.
+10. **Should `1,000` be refused in a LIST too?** This goes with question 2. `odds 'd6 + g' --for g=1,000` gives rows for 1 and 0, though the table does show those values.
+11. **Should one far-off result flatten the table of outcomes?** `if d100 == 1 { result 10000 }; 10d20` gets 3 of the 50 rows allowed, and one of them, "50 to 180", holds 98.91% of the rolls. That follows NOTES.md, which groups evenly by value, but the spread can't be seen without raising `--rows`.
+12. **Should `--replay` of a very long roll be held in memory?** `odds 'while 1 { x = 40d6 }' --loop-limit 1000000 --replay 1` takes 1.3 GB to print 300 MB. The report suggests a replay for any stopped roll, and README.md's figures for memory don't mention replays.
+13. **Should `while 1 == 1` count as endless, as `while 1` does?** `hp = 10; while 1 == 1 { hp = hp - d6; if hp <= 0 { result hp } }` is refused with "a roll could get here without a `result`", which no roll could.
