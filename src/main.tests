@@ -834,6 +834,49 @@ test "names, counts and comparisons of dice can be joined by `and` and `or`" wit
   })
 }
 
+test "a rulebook's range is refused, with the caret under it" with scenarios {
+  advice = "a range needs a comparison, as in `reroll <= 2` or `roll >= 19`,"
+    + " and a subtraction needs spaces around its `-`"
+  with_tool(() => {
+    expect run_command("'2d6 reroll 1-2'") == CommandResult {
+      exit_code: 1,
+      stderr: "odds: line 1: {advice}\n  2d6 reroll 1-2\n             ^\n",
+    }
+
+    write_file("fumble.dice", "roll = d100\nif roll == 96-00 \{ result 0 }\nroll\n")
+    expect run_command("--file fumble.dice --replay 1") == CommandResult {
+      exit_code: 1,
+      stderr: "odds: line 2: {advice}\n  if roll == 96-00 \{ result 0 }\n             ^\n",
+    }
+  })
+}
+
+test "every other `-` still subtracts" with scenarios {
+  source = """
+    # Each of these still subtracts.
+    luck = 2d6-7
+    best = 2d20 keep highest 1-2
+    hurt = 2d6 reroll 1 - 2
+    if best + luck + bonus > 20-2d6 \{ result hurt }
+    if best == (9-1) \{ result 0 }
+    -1
+
+    """
+  with_tool(() => {
+    write_file("minus.dice", source)
+    expect run_command("--file minus.dice --for bonus=0,3 --target 0,6 -n 2000") == CommandResult {
+      stdout: """
+        2,000 trials a row with seed 1. Success is the target or more.
+
+        bonus  Mean  Median  Target 0  Target 6
+            0  1.95      -1    47.70%    23.65%
+            3  3.22       4    65.75%    34.30%
+
+        """,
+    }
+  })
+}
+
 test "a byte-order mark doesn't move the caret" with scenarios {
   with_tool(() => {
     expect run_command("-f -", input: "\u{feff}2d6 + * 3").stderr
