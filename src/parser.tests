@@ -239,3 +239,59 @@ test "any number can still follow `not`, `if` or `while`" (_seed: u8) {
   line = each("x = not ({side})", "if {side} \{}", "while {side} \{}")
   expect complaint("x = d4; fixed = 2; pool dice = 3d6; {line}; x") == "no mistake"
 }
+
+// Expressions with a place for a number, where a rulebook could give a range of faces.
+fn range_places() -> List<Text> {
+  var found: List<Text> = ["2d6 reroll @", "2d6 explode @", "2d6 compound @", "2d6 count @"]
+  for sign in ["==", "!=", "<", "<=", ">", ">="] {
+    found.extend(["d20 {sign} @", "d20{sign}@", "(d20 {sign}  # a comment\n @)"])
+    for verb in ["keep", "drop", "reroll", "explode", "compound", "count"] {
+      found.push("2d6 {verb} {sign} @")
+    }
+  }
+
+  found
+}
+
+const other_places: List<Text> = [
+  "@",
+  "@ == d20",
+  "d20 == (@)",
+  "d20 == -@",
+  "d20 == 1 + @",
+  "d20 == 2d@",
+  "d20 == min(@, 3)",
+  "2d6 reroll (@)",
+  "2d6 reroll lowest @",
+  "2d6 keep highest @",
+]
+
+// Writes a subtraction or a range with `~` for its `-`, and says whether it joins two numbers.
+fn any_difference() -> (Text, Bool) {
+  numbers: List<Text> = ["1", "2", "06", "19", "100"]
+  (left, right) = (sim.one_of(numbers), sim.one_of(numbers))
+  match Sim.below(4) {
+    0 => ("{left}~{right}{sim.one_of(["d6", " d6", "D(4)"])}", false)
+    1 => (sim.one_of(["({left})~{right}", "{left}~({right})", "{left}~d{right}"]), false)
+    else => ("{left}~{right}{sim.one_of(["", "", " + 1", "*2", "-3", " - d6"])}", true)
+  }
+}
+
+test "a `-` is pointed at just when it makes a range, and otherwise subtracts" (_seed: u64) {
+  (before, after) = each(places)
+  can_be_range = Sim.below(3) > 0
+  place = if can_be_range { sim.one_of(range_places()) } else { sim.one_of(other_places) }
+  (difference, joins_numbers) = any_difference()
+  minus = sim.one_of(["-", "-", "-", " -", "- ", " - ", "\t-"])
+  expression = place.replace("@", difference)
+  start = "x = d4; pool dice = 3d6\n{before}"
+  source = start + expression.replace("~", minus) + after
+  trace(source)
+  if can_be_range and joins_numbers and minus == "-" {
+    offset = start.size + place.cut('@').0.size
+    expect complaint(source).starts_with("{offset}: a range needs a comparison")
+  } else {
+    expect complaint(source) == "no mistake"
+    expect number(expression.replace("~", minus)) == number(expression.replace("~", " - "))
+  }
+}
