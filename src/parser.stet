@@ -165,6 +165,19 @@ fn is_plain_numbers(number: Number) -> Bool {
   }
 }
 
+// Rulebooks write a range of faces as `19-20`, which would subtract. In `10-2d6`, the second number
+// counts dice.
+fn Parser.refuse_range(self) {
+  [first, minus, second, after, ..] = @tokens[@at..] else return
+  is_joined = minus.text == "-" and first.touches(minus) and minus.touches(second)
+  if is_joined and first.kind is :number and second.kind is :number and after.kind is not :die {
+    fail @mistake(
+      "a range needs a comparison, as in `reroll <= 2` or `roll >= 19`,"
+        + " and a subtraction needs spaces around its `-`"
+    )
+  }
+}
+
 fn is_name_token(token: Token) -> Bool {
   token.kind is :word and not keywords.words().has(token.text)
 }
@@ -374,7 +387,10 @@ fn Parser.negation(edit self) -> Value {
 
 fn Parser.comparison(edit self) -> Comparison? {
   for comparison in Comparison.all {
-    if @eat(comparison.symbol) { return comparison }
+    if @eat(comparison.symbol) {
+      @refuse_range()
+      return comparison
+    }
   }
 
   none
@@ -466,6 +482,7 @@ fn Parser.face_test(edit self) -> FaceTest {
   if @eat("max") { return :top_face }
   if @comparison() is some(comparison) { return :compared(comparison, @atom().into_number()) }
   if not @is_at_atom() { fail @expected("which faces, such as `6`, `>= 5` or `max`") }
+  @refuse_range()
   :compared(:equal, @atom().into_number())
 }
 

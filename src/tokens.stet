@@ -14,6 +14,9 @@ pub type Kind =
 
 pub data Token { kind: Kind, text: Text, offset: Size }
 
+// Whether a later token begins just where this one ends.
+pub fn Token.touches(self, later: Token) -> Bool { later.offset <= @offset + @text.size }
+
 const byte_order_mark = "\u{feff}"  // Some editors begin a file with one.
 
 const blanks = ascii_set(" \t\r")
@@ -82,10 +85,7 @@ pub fn split(source: Str) -> List<Token> {
 pub fn quote(tokens: [Token]) -> Text {
   var text = ""
   for index, token in tokens {
-    if index > 0 and token.offset > tokens[index - 1].offset + tokens[index - 1].text.size {
-      text.add(" ")
-    }
-
+    if index > 0 and not tokens[index - 1].touches(token) { text.add(" ") }
     text.add(token.text)
   }
 
