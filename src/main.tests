@@ -405,6 +405,46 @@ test "a wrong --for is refused, by a message that names it" with scenarios {
   })
 }
 
+test "a --for name whose value is never read is refused" with scenarios {
+  source = `won = 0; repeat 3 { hero = 30; won = won + (hero > 8d6) }; won`
+  options = each("hero=10,20,40", "hero=10", "hero=10 --replay 1")
+  with_tool(() => expect_refusal("'{source}' -n 100 --for {options}", ["--for", "hero", "read"]))
+}
+
+test "a --for name that only some rolls overwrite gets its rows" with scenarios {
+  source = `won = 0; repeat 3 { if d4 == 1 { hero = 30 }; won = won + (hero > 8d6) }; won`
+  with_tool(() => {
+    expect run_command("'{source}' --for hero=10,20,40 --target 2 -n 2000") == CommandResult {
+      stdout: """
+        2,000 trials a row with seed 1. Success is the target or more.
+
+        hero  Mean  Median  Target 2
+          10  0.81       0    24.95%
+          20  0.88       1    26.35%
+          40  2.51       3    89.15%
+
+        """,
+    }
+  })
+}
+
+test "a replaced default neither sets nor reads a name" with scenarios {
+  with_tool(() => {
+    expect_refusal("'hero = 30; d6' -n 1 --for hero=1", ["hero"])
+    expect_refusal("'hero = 5 * level; hero' -n 1 --for hero=1 --for level=2", ["level"])
+    expect_refusal("'level = 1; hero = level; hero' -n 1 --for hero=1 --for level=2", ["level"])
+    expect run_command("'level = 1; hero = level; hero' -n 1 --for level=2").exit_code == 0
+  })
+}
+
+test "a mistake is reported ahead of a --for name that isn't read" with scenarios {
+  source = each("hero = 1; hero = 2; hero + * 3", "hero = 1; bonus", "d20 == 19-20", "heroes d6")
+  with_tool(() => {
+    ran = run_command("'{source}' --for hero=1,2")
+    expect ran.exit_code == 1 and ran == run_command("'{source}'")
+  })
+}
+
 test "with --for, a mistake is shown in the user's own line" with scenarios {
   with_tool(() => {
     expect run_command("-f - --for x={each("1000", "1,2")} --for y=-1", "x = 3; x + y + * 3")
