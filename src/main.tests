@@ -428,6 +428,97 @@ test "a --for name that only some rolls overwrite gets its rows" with scenarios 
   })
 }
 
+// `reads_first` is whether they read `hero` with no earlier line setting it, in that block or one
+// around it.
+data Lines { text: Text, reads_first: Bool = false }
+
+fn any_lines(depth: Int) -> Lines {
+  var lines = Lines { text: "" }, is_set = false
+  for _ in 0..Sim.below(4) {
+    line = any_line(depth)
+    lines.text.add("{line.text}\n")
+    if line.reads_first and not is_set { lines.reads_first = true }
+    if line.text.starts_with("hero =") { is_set = true }
+  }
+
+  lines
+}
+
+fn any_line(depth: Int) -> Lines {
+  reads = Sim.below(5) == 0
+  number = if reads {
+    sim.one_of(["hero", "hero + 1", "d6 count < hero", "hero d2"])
+  } else {
+    "d3"
+  }
+
+  if depth == 0 or Sim.below(2) == 0 {
+    start: Text = sim.one_of(["hero =", "hero =", "hero =", "seen =", "result", "restart #"])
+    return Lines { text: "{start} {number}", reads_first: reads and start != "restart #" }
+  }
+
+  (first, second) = (any_lines(depth - 1), any_lines(depth - 1))
+  (a, b) = ("\{ {first.text} }", "\{ {second.text} }")
+  text = sim.one_of([
+    "if d4 > {number} {a} else {b}",
+    "if d2 == 1 {a} else if d4 > {number} {b}",
+    "while d4 > {number} {a}; if d2 == 1 {b}",
+    "repeat d2 - 1 {a}; repeat min({number}, 2) {b}",
+  ])
+
+  Lines { text, reads_first: reads or first.reads_first or second.reads_first }
+}
+
+// It begins with lines that count for nothing, so that no drawn line is the default.
+fn any_use_of_hero() -> Lines {
+  start: Text = sim.one_of([
+    "hero = 9; other = 1",
+    "hero = 9; other = hero",
+    "other = hero",
+    `other = 1; if d2 == 1 { hero = 9 }`,
+  ])
+  lines = any_lines(2)
+  Lines { ..lines, text: "{start}; seen = other\n{lines.text}result seen" }
+}
+
+fn is_hero_refused(source: Str) -> Bool {
+  trace(source)
+  ran = run_command("-f - --for other=1 --for hero=2 --replay 1", source)
+  if ran.exit_code == 0 { return false }
+  expect (ran.exit_code, ran.stdout) == (2, "") and ran.stderr.contains("hero")
+  true
+}
+
+test "a --for name is refused just when each read follows a line that sets it" (_seed: u64)
+    with scenarios {
+  with_tool(
+    () => for _ in 0..20 {
+      lines = any_use_of_hero()
+      expect is_hero_refused(lines.text) == not lines.reads_first
+    }
+  )
+}
+
+// Returns all that a trial does, but for the line that gives `hero` its value.
+fn story_with_hero(source: Str, value: lists.Whole, trial: TrialNumber) -> List<Text> {
+  procedure =
+    parser.parse(source, [Setting { name: "other", value: 1 }, Setting { name: "hero", value }])
+  replay.replay(procedure, Setup { loop_limit: 8 }, trial).story
+    .filter(line => line != "hero = {value}")
+}
+
+test "a --for value that's refused makes no difference to any roll" (_seed: u64) with scenarios {
+  with_tool(
+    () => for _ in 0..5 {
+      source = any_use_of_hero().text
+      if not is_hero_refused(source) { continue }
+      for trial in 1..=20 {
+        expect story_with_hero(source, 0, trial) == story_with_hero(source, 50, trial)
+      }
+    }
+  )
+}
+
 test "a replaced default neither sets nor reads a name" with scenarios {
   with_tool(() => {
     expect_refusal("'hero = 30; d6' -n 1 --for hero=1", ["hero"])
