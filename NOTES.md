@@ -2,6 +2,7 @@
 
 ## Open questions about the spec
 - Should `restart` have a limit of its own? Rule 7 needs some limit, since a procedure could start over for ever. For now each `restart` is a pass under the loop limit, and the passes of thrown-away attempts stay spent, since it's all one trial. So `if d20 < 20 { restart }; d6` has about 0.6% of its rolls stopped, unless `--loop-limit` is raised.
+- Should a misspelled `--for` name be reported ahead of the mistake that it causes? A mistake comes ahead of a name that nothing reads, and for now that includes a name that appears nowhere. So `skill d10` with `--for skil=1..5` exits with 1 and says that `skill` has no value, without naming `skil`.
 
 ## Rules that must always hold
 1. Any trial that I replay alone has exactly the same dice and result as it had in the big run.
@@ -17,6 +18,7 @@
 11. The chance beside a target that I name is the share of all trials that really met it, and a stopped roll never does.
 12. An attempt that's thrown away is never counted as a trial or an outcome, and no name keeps a value from it.
 13. A range that README.md says is refused never gives me odds, only a message that points at it.
+14. A `--for` name is never refused as unread if some roll could read its value.
 
 ## Other rules
 - The seed is 1 unless one is given, so the same command always prints the same, on any number of cores. A replay needs the same procedure, `--for` values, seed and limits as its run.
@@ -29,7 +31,7 @@
 - A mistake in a default that `--for` replaces, as in `hero = 3 +` or `crit = d20 == 19 or 20`, is still reported. But the replaced side may use names that have no value, so `hero = 5 * level` runs with `--for hero=10`.
 - In a table of several rows, `Stopped` has all causes together, and is there only if some row has stopped rolls. A row where no roll finished has `-` for its mean, median and wanted rates, and 0.00% for its targets. `--rows` and `--examples` don't affect the table.
 - The table takes about the time of its rows run separately.
-- These are refused as wrong options, before any rolling: a malformed or empty list, a falling range, over 1,000 rows, over 100 different targets, `--replay` with several rows, and a name that's given twice, isn't legal, or appears nowhere outside comments.
+- These are refused as wrong options, before any rolling: a malformed or empty list, a falling range, over 1,000 rows, over 100 different targets, `--replay` with several rows, and a name that's given twice or isn't legal. A name that appears nowhere outside comments is one that's never read, so a mistake in the procedure is reported ahead of it.
 - The mean and the median are of the rolls that finished. Of two middle rolls, the median is the lower.
 - The mean and the percentages are rounded to the nearest hundredth, and a tie goes away from zero. A mean that rounds to zero has no sign. A chance that would only round to none or all is shown as <0.01% or >99.99%.
 - The loop limit counts all the passes of one trial together, over every attempt, loop and chain reaction, so that loops inside loops can't multiply it.

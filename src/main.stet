@@ -102,12 +102,19 @@ fn read_rows(options: Options) -> List<List<Setting>> {
   rows
 }
 
-// A misspelled name would otherwise give the same odds in every row.
-fn check_names_appear(names: [Text], source: Str) {
-  for name in names {
+// A name that's misspelled or overwritten would otherwise give the same odds in every row.
+fn check_values_are_read(source: Str, settings: [Setting]) {
+  if settings.is_empty() { return }
+
+  unread = parser.unread_names(source, settings)
+  for name in unread {
     if not tokens.split(source).any(token => token.text == name) {
       fail cli.invalid("odds", "--for: {name} appears nowhere in the procedure")
     }
+  }
+
+  if unread.first() is some(name) {
+    fail cli.invalid("odds", "--for: {name} is never read, or only after a line sets it again")
   }
 }
 
@@ -154,8 +161,7 @@ fn usual_report(
 }
 
 fn answer(source: Str, rows: [List<Setting>], options: Options, questions: Questions) -> Text {
-  names = rows[0].map(setting => setting.name)
-  check_names_appear(names, source)
+  check_values_are_read(source, rows[0])
   setup = Setup {
     seed: options.seed,
     loop_limit: options.loop_limit,
@@ -172,6 +178,7 @@ fn answer(source: Str, rows: [List<Setting>], options: Options, questions: Quest
     report.grid_row(settings, spread, questions)
   })
 
+  names = rows[0].map(setting => setting.name)
   report.grid(names, rolled, questions, options.trials, setup)
 }
 

@@ -346,7 +346,11 @@ test "any procedure's rows are what it gives alone, with their values written in
 ) with scenarios, Choices = Simulated {} {
   set_time_limit(120s)
   case = any_procedure(seed)
-  source = case.source + each(" + bonus", " + 100 / (bonus + d2)")  // The second stops some rolls.
+  ending = each(" + bonus", " + 100 / (bonus + d2)")  // The second stops some rolls.
+
+  // A drawn line may set `x` again, so it's read at once.
+  rest = "first = x; {case.source.trim_prefix("zero = 0; x = d4; ")}{ending}"
+  source = "zero = 0; x = d4; {rest}"
   trace(source)
   options = "-f - -n 400 --seed {seed} --want 20,75 --target 400,300 --examples 1"
     + " --loop-limit {case.setup.loop_limit} --dice-limit {case.setup.dice_limit}"
@@ -356,7 +360,7 @@ test "any procedure's rows are what it gives alone, with their values written in
     rows = printed.lines()[3..]
     expect rows.size == 4
     for at, (bonus, x) in [(-1, 3), (-1, -2), (2, 3), (2, -2)] {
-      written = "bonus = {bonus}\nzero = 0; x = {x}; {source.trim_prefix("zero = 0; x = d4; ")}"
+      written = "bonus = {bonus}\nzero = 0; x = {x}; {rest}"
       alone = run_command(options, written)
       expect run_command("{options} --for bonus={bonus} --for x={x}", source) == alone
 
@@ -395,7 +399,7 @@ test "a wrong --for is refused, by a message that names it" with scenarios {
     ])
     expect_refusal("'skill d10 count >= 8' --for skill=1..2 --replay 3", ["--replay"])
     expect_refusal("'skill d10' --for skill=1,1 --replay 3", ["--replay"])
-    expect_refusal("'skills d10' --for skill=1", ["--for", "skill "])
+    expect_refusal("'skills = 2; skills d10' --for skill=1", ["--for", "skill "])
     expect_refusal("'skill d10' --for skill=1 --for skill=1", ["--for", "skill", "twice"])
     expect_refusal("'5d10 count 8' --for count=1", ["--for", "count", "legal"])
     expect_refusal("'a + b' --for a=1..7 --for b=1..143", ["--for", "1,000 rows"])

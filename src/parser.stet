@@ -19,6 +19,8 @@ type Parser {
   replacements: Map<Size, Whole> = Map(),  // the values for defaults, by the token of their name
   is_discarding: Bool = false,             // whether this is a right side that's being replaced
   variables: Map<Text, Variable> = Map(),  // the names that are in scope, oldest first
+  unread: List<Text> = [],                 // the settings whose values no line so far could read
+  overwritten: List<Text> = [],            // those that are set in this block or one around it
   number_slots: Size = 0,
   pool_slots: Size = 0,
 }
@@ -43,18 +45,28 @@ fn negative(take number: Number) -> Value { chain(:literal(0), :subtract, number
 // The source itself is left alone, so that a mistake points into what the user wrote.
 pub fn parse(source: Str, settings: [Setting] = []) -> Procedure fails Mistake {
   var parser = Parser { tokens: tokens.split(source) }
-  var body = parser.apply(settings)
-  written = parser.statements(is_outermost: true) catch TooDeep(_) {
-    fail parser.mistake("this is nested too deeply")
+  parser.procedure(settings)
+}
+
+// Returns the settings' names that nothing reads, or that are only read after a line that sets
+// them, in the same block or one around it.
+pub fn unread_names(source: Str, settings: [Setting]) -> List<Text> fails Mistake {
+  var parser = Parser { tokens: tokens.split(source), unread: settings.map(given => given.name) }
+  _ = parser.procedure(settings)
+  parser.unread
+}
+
+fn Parser.procedure(edit self, settings: [Setting]) -> Procedure {
+  var body = @apply(settings)
+  written = @statements(is_outermost: true) catch TooDeep(_) {
+    fail @mistake("this is nested too deeply")
   }
 
   body.append(written)
-  if parser.next().kind is not :end { fail parser.mistake("this closes no block") }
-  if not always_finishes(body) {
-    fail parser.mistake("a roll could get here without a `result`")
-  }
+  if @next().kind is not :end { fail @mistake("this closes no block") }
+  if not always_finishes(body) { fail @mistake("a roll could get here without a `result`") }
 
-  Procedure { body, number_slots: parser.number_slots, pool_slots: parser.pool_slots }
+  Procedure { body, number_slots: @number_slots, pool_slots: @pool_slots }
 }
 
 fn always_finishes(body: [Statement]) -> Bool {
@@ -266,6 +278,7 @@ fn Parser.assignment(edit self, start: Size, declares_pool: Bool) -> Statement {
   }
 
   number = @number()
+  if @unread.has(name) { @overwritten.push_unique(name) }
   slot = if known is some(:number(slot)) { slot } else { @add_number(name) }
   :set_number(slot, number, @text_since(start))
 }
@@ -325,8 +338,9 @@ fn Parser.clause(edit self) -> Clause {
 
 fn Parser.block(edit self) -> List<Statement> {
   @need("\{")
-  outer_names = @variables.size
+  (outer_names, outer_overwritten) = (@variables.size, @overwritten.size)
   body = @statements(is_outermost: false)
+  @overwritten.truncate(outer_overwritten)
   while @variables.size > outer_names {
     @variables.swap_remove(@variables.key_at(@variables.size - 1))
   }
@@ -543,7 +557,9 @@ fn Parser.atom(edit self) -> Value {
 }
 
 fn Parser.variable(edit self) -> Value {
-  variable = @variables.get(@next().text) else @unset_variable()
+  name = @next().text
+  variable = @variables.get(name) else @unset_variable()
+  if not @is_discarding and not @overwritten.has(name) { @unread.retain(other => other != name) }
   @at += 1
   match variable {
     :number(slot) => :number(:variable(slot))
