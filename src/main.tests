@@ -1012,6 +1012,38 @@ test "every other `-` still subtracts" with scenarios {
   })
 }
 
+test "a subtraction that runs onto the next line is refused, with the caret under it"
+    with scenarios {
+  (line, options) = each(
+    ("result 2d6", "-n 100"),
+    ("damage = 2d6", "--replay 1"),
+    ("damage = 2d6", "-n 100 --for damage=1,2"),
+  )
+  with_tool(() => {
+    write_file("damage.dice", "{line}\n\n# Armor takes one off.\n  - 1\n")
+    expect run_command("--file damage.dice {options}") == CommandResult {
+      exit_code: 1,
+      stderr: "odds: line 4: this `-` begins a new line."
+        + " To subtract, write it on the line above. For a negative result, put `result` first\n"
+        + "    - 1\n    ^\n",
+    }
+  })
+}
+
+test "a last line can still be negative after a `;`, a block or a line from --for" with scenarios {
+  with_tool(
+    () => for (source, options) in [
+      ("x = d1; -x", ""),
+      ("if d6 > 6 \{ result 1 }\n-1", ""),
+      ("x = d1\nresult -x", ""),
+      ("# A comment\n-x", "--for x=1"),
+    ] {
+      expect run_command("-f - --replay 1 {options}", source).stdout
+        .starts_with("Trial 1 gives -1:")
+    }
+  )
+}
+
 test "a byte-order mark doesn't move the caret" with scenarios {
   with_tool(() => {
     expect run_command("-f -", input: "\u{feff}2d6 + * 3").stderr
