@@ -295,3 +295,51 @@ test "a `-` is pointed at just when it makes a range, and otherwise subtracts" (
     expect number(expression.replace("~", minus)) == number(expression.replace("~", " - "))
   }
 }
+
+// Lines, and whether each is a `result` or sets a name.
+const earlier_lines: List<(Text, Bool)> = [
+  ("result 2d6", true),
+  ("x = 2d6", true),
+  ("y = (d6 +\n 1)", true),
+  ("pool dice = 2d6", true),
+  ("pool dice = 2d6\ndice = dice reroll 1", true),
+  ("if d2 == 1 \{}\ny = 1", true),
+  ("", false),
+  ("restart", false),
+  ("y = 1\nif d2 == 1 \{ result 1 }", false),
+  ("if d2 == 1 \{} else \{\ny = 1\n}", false),
+  ("while d2 == 1 \{ y = 1 }", false),
+  ("repeat 2 \{ y = 1 }", false),
+]
+
+test "a line's leading `-` is pointed at just when it could belong to the line above" (_seed: u64) {
+  (earlier, could_go_on) = each(earlier_lines)
+  (before, after) = sim.one_of([
+    ("", ""),
+    ("", "\n"),
+    ("", "\nresult 0"),
+    ("z = 1\nif z \{\n", " }\n0"),
+    ("if 0 \{} else \{ repeat 2 \{", "\n} }; 0"),
+  ])
+  gaps: List<Text> = ["\n", "\r\n", "\n\n", ";", " # a - comment;\n"]
+  gap = List.filled_by(1 + Sim.below(3), _ => sim.one_of(gaps)).join("")
+  start = before + earlier + gap + sim.one_of(["", "  ", "\t"])
+  line: Text = sim.one_of(["- 1", "-1", "-d6 + 2", "-(3)"])
+  settings: List<Setting> = if Sim.below(2) == 0 { [] } else { [Setting { name: "x", value: 1 }] }
+  trace(start + line + after)
+  said = complaint(start + line + after, settings)
+  if could_go_on and gap.ends_with("\n") {
+    expect said.starts_with("{start.size}: ") and said.contains("subtract")
+  } else if after.is_blank() {
+    expect said == "no mistake"
+  } else {
+    expect said.starts_with("{start.size}: this value isn't used")
+  }
+}
+
+// An operator at the start of a line mustn't be dropped, or take the place of the line above.
+test "an expression that's broken before any operator is refused" {
+  start = each("result ", "x = ", "")
+  operator = each("+", "-", "*", "/", "==", "!=", "<", ">=", "and", "or", "with", "reroll")
+  expect complaint("y = 1\n{start}2d6\n{operator} (y)") != "no mistake"
+}
