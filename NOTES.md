@@ -17,7 +17,7 @@
 10. Every number in a row is exactly what I get by running the procedure alone, with that row's values written in.
 11. The chance beside a target that I name is the share of all trials that really met it, and a stopped roll never does.
 12. An attempt that's thrown away is never counted as a trial or an outcome, and no name keeps a value from it.
-13. A range that README.md says is refused never gives me odds, only a message that points at it.
+13. A range or a leading `-` that README.md says is refused never gives me odds, only a message that points at it.
 14. A `--for` name is never refused as unread if some roll could read its value.
 
 ## Other rules
@@ -43,7 +43,8 @@
 - `highest` and `lowest` choose the earlier of equal dice, which only matters when their sides differ.
 - Within one `compound`, each new roll is tested on its own face. A later change sees the die's total.
 - The number in a change, as in `explode >= (d4)`, is worked out once. `and` and `or` don't roll their right side if the left settles it.
-- A pool or plain numbers beside an `and` or an `or` is refused even in a branch that's never reached, and with `--replay`. So is a range, whose caret is under its first number. Any number can follow `not`, `if` or `while`, so `while 1 { … }` runs.
+- A pool or plain numbers beside an `and` or an `or` is refused even in a branch that's never reached, and with `--replay`. So are a leading `-` and a range, whose caret is under its first number. Any number can follow `not`, `if` or `while`, so `while 1 { … }` runs.
+- A `-` begins a line after a line break if no `;` comes between that break and the `-`. So a `;` at the end of the line above doesn't excuse it, but `; -x` runs. After a bare value, as in `2d6` with `- 1` on the next line, the mistake is that the value isn't used.
 - `keep 3` and `drop 1` are refused, since they could mean a count or a face.
 - A name lasts until the end of the block where it's first set. A procedure that could reach its end without a result or a `restart` is refused, and so is one that's nested about 100 deep. One that can only ever restart isn't refused, and all its rolls are stopped.
 - If there are more outcomes than `--rows`, the rarest 0.1% at each end share a row, and the rest are grouped evenly if they still don't fit. A grouped row's "At least" is for its lowest result, and its "At most" for its highest. Targets are always found from the exact counts.

@@ -215,11 +215,25 @@ fn Parser.statements(edit self, is_outermost: Bool) -> List<Statement> {
   var body = List<Statement>()
   @skip_line_ends()
   while not @is_at_block_end() {
+    if body.last() is some(:finish(_, _) | :set_number(_, _, _) | :set_pool(_, _, _)) {
+      @refuse_leading_minus()
+    }
+
     body.push(@statement() else @bare_result(is_outermost))
     @end_line()
   }
 
   body
+}
+
+// A `-` is the only operator that can also begin a line, where it may be meant for the line above.
+fn Parser.refuse_leading_minus(self) {
+  if @next().text == "-" and @tokens[@at - 1].text == "\n" {
+    fail @mistake(
+      "this `-` begins a new line. To subtract, write it on the line above."
+        + " For a negative result, put `result` first"
+    )
+  }
 }
 
 fn Parser.end_line(edit self) {

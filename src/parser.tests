@@ -210,7 +210,7 @@ test "`and` and `or` are pointed at just when a side is a pool or plain numbers"
   sides = List.filled_by(each(2..5), _ => any_side(2))
   is_or = words[..sides.size - 1]
   (before, after) = each(places)
-  var source = "x = d4; fixed = 2; pool dice = 3d6\n{before}{sides[0].text}", faulty = List<Int>()
+  var source = "x = d4; fixed = 2; pool dice = 3d6; {before}{sides[0].text}", faulty = List<Int>()
   for at, word_is_or in is_or {
     // `and` binds tighter, so it takes an expression that's between it and an `or`.
     has_left = not word_is_or or is_or.get(at - 1) != false
