@@ -532,6 +532,26 @@ test "a replaced default neither sets nor reads a name" with scenarios {
   })
 }
 
+test "a replaced default can use a name with no value as dice" with scenarios {
+  command = "'hero = dice keep highest 3; extra = size(dice); hero + extra + d6'"
+    + " --for hero=10,12 --for extra=0 --target 15 -n 1000"
+  with_tool(() => {
+    expect run_command(command) == CommandResult {
+      stdout: """
+        1,000 trials a row with seed 1. Success is the target or more.
+
+        hero  extra   Mean  Median  Target 15
+          10      0  13.51      13     35.60%
+          12      0  15.51      15     65.20%
+
+        """,
+    }
+
+    ran = run_command("'dice = 4d6; hero = size(dice); hero' --for hero=10")
+    expect ran.exit_code == 1 and ran.stderr.contains("holds only a total")
+  })
+}
+
 test "a mistake is reported ahead of a --for name that isn't read" with scenarios {
   source = each("hero = 1; hero = 2; hero + * 3", "hero = 1; bonus", "d20 == 19-20", "heroes d6")
   with_tool(() => {
