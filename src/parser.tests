@@ -157,6 +157,51 @@ test "a mistake in a default isn't hidden by replacing it" {
   expect complaint(source, [Setting { name: "x", value: 1 }]) == complaint(source)
 }
 
+// Writes an expression in which each `@` is a name. It may need dice there, or forbid them.
+fn any_use_of_names(depth: Int) -> Text {
+  if depth == 0 or Sim.below(4) == 0 { return sim.one_of(["@", "@", "@", "2", "d6"]) }
+
+  form: Text = sim.one_of([
+    "(A)",
+    "(-A)",
+    "(A + B)",
+    "(A >= B)",
+    "(A or B)",
+    "(A and not B)",
+    "(A with B)",
+    "(A keep highest B)",
+    "(A explode B)",
+    "(A count > B)",
+    "(A d(B))",
+    "(size(A))",
+    "(matches(A))",
+  ])
+  form.replace("A", any_use_of_names(depth - 1)).replace("B", any_use_of_names(depth - 1))
+}
+
+// Every way to put a total or a pool at each `@`.
+fn with_values(text: Str) -> List<Text> {
+  (start, some(rest)) = text.cut('@') else return [text]
+  with_values(rest).flat_map(end => ["{start}total{end}", "{start}dice{end}"])
+}
+
+test "in a replaced default, a name with no value can stand wherever any name could" (_seed: u64) {
+  right_side = any_use_of_names(2)
+  trace(right_side)
+  x: List<Setting> = [Setting { name: "x", value: 7 }]
+  start = "total = 1; pool dice = 2d6; x ="
+  var could_run = false
+  for known in with_values(right_side) {
+    said = complaint("{start} {known}; x")
+    expect complaint("{start} {known}; x", x) == said
+    if said == "no mistake" { could_run = true }
+  }
+
+  source = "{start} {right_side.replace("@", "unset")}; x"
+  expect (complaint(source, x) == "no mistake") == could_run
+  if could_run { expect parse(source, x) == parse("{start} 7; x") }
+}
+
 type Sort = pool | plain_numbers | whole_condition
 data Side { text: Text, sort: Sort }
 
