@@ -28,7 +28,7 @@
 - Named targets are listed from easy to hard, each once. A value that's repeated in a `--for` gets another row, as a repeated `--want` gets another line or column.
 - A number in a LIST may have a `+`, and spaces around it. It's shown without them.
 - Where a name first appears is judged in the procedure as I wrote it, before any default is replaced. `pool hero = 3d6` isn't a default, so with `--for hero=…` it's a mistake.
-- A mistake in a default that `--for` replaces, as in `hero = 3 +` or `crit = d20 == 19 or 20`, is still reported. But the replaced side may use names that have no value, so `hero = 5 * level` runs with `--for hero=10`.
+- A mistake in a default that `--for` replaces, as in `hero = 3 +` or `crit = d20 == 19 or 20`, is still reported. But the replaced side may use names that have no value, as numbers or as dice, so `hero = 5 * level` and `hero = size(dice)` run with `--for hero=10`. A name that holds a total there, even from another `--for`, can't be used as dice.
 - In a table of several rows, `Stopped` has all causes together, and is there only if some row has stopped rolls. A row where no roll finished has `-` for its mean, median and wanted rates, and 0.00% for its targets. `--rows` and `--examples` don't affect the table.
 - The table takes about the time of its rows run separately.
 - These are refused as wrong options, before any rolling: a malformed or empty list, a falling range, over 1,000 rows, over 100 different targets, `--replay` with several rows, and a name that's given twice or isn't legal. A name that appears nowhere outside comments is one that's never read, so a mistake in the procedure is reported ahead of it.

@@ -26,12 +26,16 @@ type Parser {
 }
 
 // An expression, before it's known whether a number or a pool is needed.
-type Value = number(Number) | pool(Pool)
+type Value =
+  | number(Number)
+  | pool(Pool)
+  | unset  // a name with no value, in a side that's discarded. It can be either, in any slot
 
 fn Value.into_number(take self) -> Number {
   match take self {
     :number(number) => number
     :pool(pool) => :total(pool)
+    :unset => :variable(0)
   }
 }
 
@@ -145,6 +149,7 @@ fn Parser.expected(self, wanted: Str) -> Mistake {
 fn Parser.need_pool(self, take value: Value, start: Size) -> Pool {
   match take value {
     :pool(pool) => pool
+    :unset => :variable(0)
     :number(:variable(_)) => fail @mistake_at(
       start,
       "this name holds only a total. To keep its dice, declare it with `pool`",
@@ -158,6 +163,7 @@ fn Parser.need_pool(self, take value: Value, start: Size) -> Pool {
 fn Parser.need_condition(self, take value: Value, word: Size) -> Number {
   match take value {
     :number(number) if not is_plain_numbers(number) => number
+    :unset => :variable(0)
     :number(_) | :pool(_) => fail @mistake_at(
       word,
       "each side of `{@tokens[word].text}` must be a whole condition, and not just dice or numbers."
@@ -572,17 +578,14 @@ fn Parser.atom(edit self) -> Value {
 
 fn Parser.variable(edit self) -> Value {
   name = @next().text
-  variable = @variables.get(name) else @unset_variable()
+  value: Value = match @variables.get(name) {
+    some(:number(slot)) => :number(:variable(slot))
+    some(:pool(slot)) => :pool(:variable(slot))
+    none if @is_discarding => :unset
+    none => fail @mistake("`{name}` has no value here. Set it first, in this block or around it")
+  }
+
   if not @is_discarding and not @overwritten.has(name) { @unread.retain(other => other != name) }
   @at += 1
-  match variable {
-    :number(slot) => :number(:variable(slot))
-    :pool(slot) => :pool(:variable(slot))
-  }
-}
-
-// What's discarded is never worked out, so a name in it needs no value, and any slot will do.
-fn Parser.unset_variable(self) -> Variable {
-  if @is_discarding { return :number(0) }
-  fail @mistake("`{@next().text}` has no value here. Set it first, in this block or around it")
+  value
 }
