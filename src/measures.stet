@@ -133,7 +133,7 @@ pub simd fn matches(pool: [DiceRow], mask: Mask, edit answers: Row) {
   var column = List<Vector>()
   answer(edit answers, mask, group => {
     copy_column(pool, mask, group, edit column)
-    matches_by_face(column)
+    if has_few_faces(column) { matches_by_face(column) } else { matches_by_sorting(edit column) }
   })
 }
 
@@ -185,5 +185,59 @@ inline fn matches_by_face(column: [Vector]) -> Vector {
 
     most = vectors.larger(most, same)
     ceiling = vectors.subtract(face, vectors.all(1))
+  }
+}
+
+// Guesses whether going through the faces is quicker than sorting them. A wrong guess only costs
+// time, so faces that are 32 apart are taken for one.
+inline fn has_few_faces(column: [Vector]) -> Bool {
+  var highest = zero, seen = zero
+  for faces in column { highest = vectors.larger(highest, faces) }
+  if vectors.largest(highest) <= 4 * column.size.bit_width() { return true }
+
+  for faces in column {
+    seen = vectors.of(lane => seen[lane] | i32.wrap(u32(1) << Int(faces[lane] & 31)))
+  }
+
+  vectors.pick(lane => u32.wrap(seen[lane]).count_ones() > 24) == 0
+}
+
+// Sorting puts each lane's equal faces in a run.
+inline fn matches_by_sorting(edit column: List<Vector>) -> Vector {
+  column.retain(faces => vectors.pick(lane => faces[lane] > 0) != 0)
+  sort_each_lane(edit column)
+
+  var most = zero, run = zero, previous = zero
+  for faces in column {
+    run = vectors.masked(run, vectors.pick(lane => faces[lane] == previous[lane]))
+    vectors.count_up(edit run, vectors.pick(lane => faces[lane] > 0))
+    most = vectors.larger(most, run)
+    previous = vectors.load(faces)
+  }
+
+  most
+}
+
+// This is Batcher's merge exchange (Knuth, Algorithm 5.2.2M). Which rows it compares doesn't depend
+// on what they hold, so all the lanes go together.
+inline fn sort_each_lane(edit column: [Vector]) {
+  levels = max(column.size - 1, 0).bit_width()
+  for level in reverse 0..levels {
+    bit = 1 << level
+    order_pairs(edit column, bit, first: 0, distance: bit)
+    for higher in reverse level + 1..levels {
+      order_pairs(edit column, bit, first: bit, distance: (1 << higher) - bit)
+    }
+  }
+}
+
+// Takes each row whose index agrees with `first` in one bit, and orders it with a later row.
+inline fn order_pairs(edit column: [Vector], bit: Size, first: Size, distance: Size) {
+  var at = first
+  while at + distance < column.size {
+    (a, b) = (vectors.load(column[at]), vectors.load(column[at + distance]))
+    column[at] = vectors.smaller(a, b)
+    column[at + distance] = vectors.larger(a, b)
+    at = (((at | bit) + 1) & ~bit) | first
   }
 }

@@ -52,6 +52,25 @@ test "a chain reaction goes on for as long as each lane needs" (seed: u64) {
   for lane in 0..used { expect rows.get(matches, lane) == pools.faces_in(lane).sum() }
 }
 
+fn most_of_a_kind(faces: [i32]) -> Int {
+  faces.map(face => faces.count(other => other == face)).max() else 0
+}
+
+// Some lanes have no dice, the others have gaps, and every third one is waiting.
+test "each lane finds its most of a kind, in a pool of any length" (seed: u64, longest: u8) {
+  sides = each(3, 40, 365, 100_000)
+  var lanes = some_lanes(seed), pools = Pools(), matches = rows.zeros
+  pools.roll(edit lanes, varied(lane => Int(longest) * (lane % 5) / 4), :same(i32(sides)))
+  pools.choose_showing(:compared(:above, varied(lane => sides * (lane % 4) / 8)))
+  pools.filter(keeps_chosen: true)
+  active = rows.both(lanes.active, rows.mask_of(_ => 0b0110_1101_1011_0110))
+  measures.matches(pools.top(), active, edit matches)
+  for lane in 0..used {
+    expect rows.get(matches, lane)
+      == if rows.has(active, lane) { most_of_a_kind(pools.faces_in(lane)) } else { 0 }
+  }
+}
+
 test "storing a pool leaves the waiting lanes' dice alone" {
   var lanes = some_lanes(1), pools = Pools(), variable = List<DiceRow>()
   pools.roll(edit lanes, :same(3), :same(1))

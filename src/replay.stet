@@ -162,7 +162,9 @@ fn Player.number(edit self, number: Number) -> i32 fails Stop {
     }
     :matches(pool) => {
       dice = @pool(pool)
-      most = dice.map(die => dice.count(other => other.face == die.face)).max() else 0
+      var showing = Map<Int, Int>()
+      for die in dice { showing.increment(die.face) }
+      most = showing.values().max() else 0
       @tell("{most} of a kind in {faces(dice)}")
       i32(most)
     }

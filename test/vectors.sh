@@ -29,3 +29,4 @@ check --loop-limit 9 --dice-limit 9 '
   pool p = (d4)d8 explode max with 2d6 compound >= 5
   repeat d4 { p = p keep highest 2 with 2d(d10) reroll 2 repeatedly }
   (p drop lowest) * (d3 * 20000000) / (d8 - 3)'
+check 'matches((d200)d365 drop < (d99)) + 10 * matches(30d40 compound > 30 with (d60)d100000)'
