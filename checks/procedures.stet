@@ -133,6 +133,32 @@ pub fn any_handfuls(seed: u64) -> Case {
   Case { source, setup }
 }
 
+fn any_growth() -> Text {
+  dice = "{one_of(["", "", "2", "(d3 - 2)", "(d12)"])}d{one_of([4, 30, 30, 365])}"
+  line = one_of([
+    "p = p with {dice}",
+    "p = p with {dice}",
+    "p = p with {dice} with q keep highest",
+    "q = q with {dice}",
+    "p = {dice} with p",
+    "p = q with {dice}",
+    "p = p reroll < 9 with {dice}",
+    "p = (p with {dice}) drop lowest 3",
+    "n = 2 * n + matches({one_of(["p", "q"])})",
+    "if matches(p) > 3 and d3 == 1 \{ restart }",
+  ])
+  if Choices.below(3) == 0 { "if d3 == 1 \{ {line} }" } else { line }
+}
+
+// Measures long pools that grow, and that now and then change in some other way.
+pub fn any_growing_pools(seed: u64) -> Case {
+  start = "n = 0; pool p = {one_of(["0", "15", "(d30)"])}d30; pool q = 17d40"
+  lines = List.filled_by(1 + Choices.below(4), _ => any_growth()).join("; ")
+  head = one_of(["while d6 > 1", "repeat d8", "repeat 4"])
+  source = "{start}; {head} \{ {lines}; n = 2 * n + matches(p) }; n + matches(q)"
+  Case { source, setup: Setup { seed, loop_limit: 10, dice_limit: 70 } }
+}
+
 // Writes a procedure that restarts, and then the same with its first lines copied into a `while`.
 pub fn any_restart_and_loop(seed: u64) -> (Case, Text) {
   attempt = "{first_lines}; {any_statement(0)}; repeat d2 {any_block(1)}"

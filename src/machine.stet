@@ -1,5 +1,6 @@
 // Runs a program's steps on a batch of trials, one in each lane.
 import ./cup { Cup }
+import ./growth { KnownMatches }
 import ./histogram { Histogram }
 import ./lanes { Lanes }
 import ./measures
@@ -20,6 +21,7 @@ pub type Machine {
   cup: Cup = Cup(),
   pools: Pools = Pools(),
   pool_variables: List<List<DiceRow>>,
+  known_matches: List<Box<KnownMatches>?>,  // for the variables that have been extended
   pub readonly masks: List<Mask> = [],
 }
 
@@ -40,6 +42,7 @@ pub fn Machine.new(program: Program) -> Machine {
     registers: Registers(program.registers),
     result: program.result,
     pool_variables: List.filled(program.pool_slots, List<DiceRow>()),
+    known_matches: List<Box<KnownMatches>?>.filled(program.pool_slots, none),
   }
 }
 
@@ -109,7 +112,7 @@ simd fn Machine.follow_steps(edit self, program: Program) {
       :roll(size, sides) =>
         @pools.roll(edit @lanes, @registers.numbers(size), @registers.numbers(sides))
       :load_pool(slot) => @pools.load(@pool_variables[slot], @lanes.active)
-      :store_pool(slot) => @pools.store(edit @pool_variables[slot], @lanes)
+      :store_pool(slot, extends) => @store_pool(slot, extends)
       :join => @pools.join(edit @lanes)
       :measure(into, measure, variable) => @measure(into, measure, variable)
       :choose_ranked(end, size) =>
@@ -166,6 +169,15 @@ inline fn Machine.wanted(self, faces: Faces) -> Wanted {
   }
 }
 
+inline fn Machine.store_pool(edit self, slot: Slot, extends: Bool) {
+  @pools.store(edit @pool_variables[slot], @lanes)
+  if edit @known_matches[slot] is some(known) {
+    if not extends { known.forget(@lanes.active) }
+  } else if extends {
+    @known_matches[slot] = Box.of(KnownMatches())
+  }
+}
+
 inline fn Machine.measure(edit self, into: Register, measure: Measure, variable: Slot?) {
   pool = if variable is some(slot) { @pool_variables[slot][..] } else { @pools.top() }
   active = @lanes.active
@@ -180,7 +192,11 @@ inline fn Machine.measure(edit self, into: Register, measure: Measure, variable:
       wanted = @wanted(faces)
       measures.count(pool, wanted, active, edit @registers.rows[into])
     }
-    :matches => measures.matches(pool, active, edit @registers.rows[into])
+    :matches => if variable is some(slot) and edit @known_matches[slot] is some(known) {
+      known.measure(pool, active, edit @registers.rows[into])
+    } else {
+      measures.matches(pool, active, edit @registers.rows[into])
+    }
   }
 
   if variable is none { @pools.discard() }

@@ -2,7 +2,8 @@ import sim
 import ./parser
 import ./replay
 import /checks/comparison { Case, compare_lanes }
-import /checks/procedures { Choices, any_handfuls, any_procedure, any_restart_and_loop }
+import /checks/procedures { Choices, any_growing_pools, any_handfuls, any_procedure }
+import /checks/procedures { any_restart_and_loop }
 
 const samples: List<Text> = [
   "4d6 explode 6 keep highest 3",
@@ -97,6 +98,29 @@ test "any procedure replays alone, in all the lanes" (seed: u64, first: u32, ext
 test "any handful replays alone, while other lanes wait" (seed: u64) {
   set_time_limit(120s)
   case = Case { ..any_handfuls(seed), count: lane_count + 40 }
+  trace(case)
+  expect compare_lanes(case) succeeds
+}
+
+test "a long pool's matches follow each way of changing it" {
+  line = each(
+    "p = p with (d12 - 2)d30",
+    "p = 3d30 with p",
+    "p = p reroll < 9 with d30",
+    "p = q with 3d30",
+    `if d3 == 1 { p = p drop lowest 4 }`,
+  )
+
+  source = "n = 0; pool p = 17d30; pool q = 17d30"
+    + "; while d4 > 1 \{ p = p with d30; n = n + matches(p); {line}; n = n + matches(p) }; n"
+  case = Case { source, setup: Setup { loop_limit: 6 }, count: 60, at_once: 20 }
+  expect compare_lanes(case) succeeds
+}
+
+// The lanes remember a pool's matches, and a replay counts them afresh. Each lane is used again.
+test "a pool's matches replay alone, however it grows or changes" (seed: u64) {
+  set_time_limit(120s)
+  case = Case { ..any_growing_pools(seed), count: 60, at_once: 20 }
   trace(case)
   expect compare_lanes(case) succeeds
 }

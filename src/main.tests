@@ -730,6 +730,25 @@ test "`max` counts a die that compounded up to its sides or past them" with scen
   })
 }
 
+test "a pool can grow until several of its dice match" with scenarios {
+  set_time_limit(120s)
+  command = `'pool p = 0d6; while matches(p) < kind { p = p with d365 }; size(p)'`
+    + " --for kind=2..4 --loop-limit 1000 --under --want 50 -n 2000"
+  with_tool(() => {
+    expect run_command(command) == CommandResult {
+      stdout: """
+        2,000 trials a row with seed 1. Success is the target or less.
+
+        kind    Mean  Median      Want 50%
+           2   24.65      23   23 (50.35%)
+           3   88.97      87   87 (50.45%)
+           4  184.91     184  184 (50.00%)
+
+        """,
+    }
+  })
+}
+
 const damage_of_a_hit =
   "roll = d20\nif roll + 5 < 14 \{ restart }\nif roll == 20 \{ result 2d4 }\nd4\n"
 

@@ -119,7 +119,7 @@ pub simd fn count(pool: [DiceRow], wanted: Wanted, mask: Mask, edit answers: Row
 }
 
 // Above this many dice, it's quicker to go through their faces than their pairs.
-const max_paired = 16
+pub const max_paired = 16
 
 // Finds the most dice that show one face.
 pub simd fn matches(pool: [DiceRow], mask: Mask, edit answers: Row) {

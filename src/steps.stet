@@ -33,7 +33,7 @@ pub type Step =
   // Pools
   | roll(count: Operand, sides: Operand)
   | load_pool(Slot)
-  | store_pool(Slot)
+  | store_pool(slot: Slot, extends: Bool)  // it extends the variable in `p = p with …`
   | join
   | measure(into: Register, measure: Measure, variable: Slot?)  // of a variable, or pops a pool
   | choose_ranked(End, Operand)
@@ -154,7 +154,7 @@ fn Compiler.block(edit self, body: [Statement], free: Register) {
       :set_number(slot, number, _) => @assign(slot, number, free)
       :set_pool(slot, pool, _) => {
         @pool(pool, free)
-        @steps.push(:store_pool(slot))
+        @steps.push(:store_pool(slot, pool is :joined(parts) and parts[0] == :variable(slot)))
       }
       :choose(branches, otherwise) => @branches(branches, otherwise, free)
       :repeat_while(clause) => {

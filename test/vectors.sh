@@ -30,3 +30,7 @@ check --loop-limit 9 --dice-limit 9 '
   repeat d4 { p = p keep highest 2 with 2d(d10) reroll 2 repeatedly }
   (p drop lowest) * (d3 * 20000000) / (d8 - 3)'
 check 'matches((d200)d365 drop < (d99)) + 10 * matches(30d40 compound > 30 with (d60)d100000)'
+check '
+  pool p = (d20)d100
+  while matches(p) < 3 { if d30 == 1 { p = p drop highest 5 } else { p = p with (d12 - 2)d100 } }
+  size(p)'
