@@ -1,7 +1,6 @@
 # Notes
 
 ## Open questions about the spec
-- Should `restart` have a limit of its own? Rule 7 needs some limit, since a procedure could start over for ever. For now each `restart` is a pass under the loop limit, and the passes of thrown-away attempts stay spent, since it's all one trial. So `if d20 < 20 { restart }; d6` has about 0.6% of its rolls stopped, unless `--loop-limit` is raised.
 - Should a misspelled `--for` name be reported ahead of the mistake that it causes? A mistake comes ahead of a name that nothing reads, and for now that includes a name that appears nowhere. So `skill d10` with `--for skil=1..5` exits with 1 and says that `skill` has no value, without naming `skil`.
 
 ## Rules that must always hold
@@ -36,6 +35,7 @@
 - The mean and the percentages are rounded to the nearest hundredth, and a tie goes away from zero. A mean that rounds to zero has no sign. A chance that would only round to none or all is shown as <0.01% or >99.99%.
 - The loop limit counts all the passes of one trial together, over every attempt, loop and chain reaction, so that loops inside loops can't multiply it.
 - A pass is one time through the block of a `while` or a `repeat`, one `restart`, or one round of `explode`, `compound` or `reroll … repeatedly`, however many dice it rolls. A roll may use exactly the limit.
+- `restart` has no limit of its own. Each is a pass under the loop limit, and the passes of thrown-away attempts stay spent. So `if d20 < 20 { restart }; d6` has about 0.6% of its rolls stopped, unless `--loop-limit` is raised.
 - A roll is also stopped, and counted by its cause, if it divides by zero, needs a number beyond 32 bits, or works out a die with fewer than 1 or more than 100,000 sides.
 - A stop in any attempt ends the whole trial, even if that attempt would have been thrown away. A roll that has no pass left for a `restart` shows that line last.
 - The causes of stopped rolls are listed in the order of their first trials, and each example is the first trial with its result.
