@@ -415,6 +415,23 @@ test "a --for name whose value is never read is refused" with scenarios {
   with_tool(() => expect_refusal("'{source}' -n 100 --for {options}", ["--for", "hero", "read"]))
 }
 
+test "a --for name that a loop reads and then sets gets its rows" with scenarios {
+  command = `'total = 0; repeat 2 { total = total + edge + d6; edge = 0 }; total'`
+    + " --for edge=-1,3 --target 8 -n 1000"
+  with_tool(() => {
+    expect run_command(command) == CommandResult {
+      stdout: """
+        1,000 trials a row with seed 1. Success is the target or more.
+
+        edge   Mean  Median  Target 8
+          -1   6.07       6    29.70%
+           3  10.07      10    84.50%
+
+        """,
+    }
+  })
+}
+
 test "a --for name that only some rolls overwrite gets its rows" with scenarios {
   source = `won = 0; repeat 3 { if d4 == 1 { hero = 30 }; won = won + (hero > 8d6) }; won`
   with_tool(() => {
@@ -528,6 +545,9 @@ test "a replaced default neither sets nor reads a name" with scenarios {
     expect_refusal("'hero = 30; d6' -n 1 --for hero=1", ["hero"])
     expect_refusal("'hero = 5 * level; hero' -n 1 --for hero=1 --for level=2", ["level"])
     expect_refusal("'level = 1; hero = level; hero' -n 1 --for hero=1 --for level=2", ["level"])
+    expect_refusal("'level = 1; hero = 5 * level; hero + d6' --for hero=10 --for level=1,2", [
+      "level",
+    ])
     expect run_command("'level = 1; hero = level; hero' -n 1 --for level=2").exit_code == 0
   })
 }
@@ -557,6 +577,21 @@ test "a mistake is reported ahead of a --for name that isn't read" with scenario
   with_tool(() => {
     ran = run_command("'{source}' --for hero=1,2")
     expect ran.exit_code == 1 and ran == run_command("'{source}'")
+  })
+}
+
+test "a misspelled --for name is reported as the mistake that it causes" with scenarios {
+  with_tool(() => {
+    ran = run_command("'skill d10' --for skil=1..5")
+    expect (ran.exit_code, ran.stdout) == (1, "") and ran.stderr.contains("`skill` has no value")
+  })
+}
+
+test "a name that appears nowhere is refused ahead of one that's set again" with scenarios {
+  command = "'hero = 1; hero = 2; hero' --for hero=1"
+  with_tool(() => {
+    expect_refusal(command, ["--for: hero is never read, or only after a line sets it again"])
+    expect_refusal("{command} --for ogre=1", ["--for: ogre appears nowhere in the procedure"])
   })
 }
 
@@ -597,6 +632,55 @@ test "each example is what --replay prints for its trial" with scenarios {
     }
 
     expect not run_command("{command} --examples 0").stdout.contains("Trial ")
+  })
+}
+
+test "an example shows each reroll, as far as its twentieth line" with scenarios {
+  command =
+    `'n = 0; repeat 9 { n = n + d3 reroll 1 repeatedly }; n'` + " -n 500 --want 50 --examples 1"
+  with_tool(() => {
+    expect run_command(command) == CommandResult {
+      stdout: """
+        500 trials with seed 1. Results from 19 to 26, with mean 22.52 and median 23.
+
+        Result  Rolls  Chance  At least
+            19     16   3.20%   100.00%  ████▎
+            20     36   7.20%    96.80%  █████████▋
+            21     70  14.00%    89.60%  ██████████████████▉
+            22    114  22.80%    75.60%  ██████████████████████████████▊
+            23    133  26.60%    52.80%  ████████████████████████████████████
+            24     83  16.60%    26.20%  ██████████████████████▍
+            25     41   8.20%     9.60%  ███████████
+            26      7   1.40%     1.40%  █▉
+
+        Wanted      Target  Succeeds
+           50%  23 or more    52.80%
+
+        Trial 1 gives 23:
+          n = 0
+          repeat 9
+            n = n + d3 reroll 1 repeatedly → 2
+              roll 1d3: 2
+            n = n + d3 reroll 1 repeatedly → 4
+              roll 1d3: 1
+              reroll: 1 becomes 1
+              reroll: 1 becomes 2
+            n = n + d3 reroll 1 repeatedly → 7
+              roll 1d3: 3
+            n = n + d3 reroll 1 repeatedly → 10
+              roll 1d3: 1
+              reroll: 1 becomes 3
+            n = n + d3 reroll 1 repeatedly → 12
+              roll 1d3: 2
+            n = n + d3 reroll 1 repeatedly → 15
+              roll 1d3: 1
+              reroll: 1 becomes 3
+            n = n + d3 reroll 1 repeatedly → 17
+              roll 1d3: 2
+          … and 7 more lines. To see the whole roll, add --replay 1
+
+        """,
+    }
   })
 }
 
@@ -649,6 +733,127 @@ test "outcomes are grouped to fit the rows" with scenarios {
   with_tool(() => {
     rows = run_command("d100 -n 10000 --rows 4").stdout
     expect rows.contains("\n  1 to 50  ") and rows.contains("\n51 to 100  ")
+  })
+}
+
+test "a long tail shares a row, and the rest are grouped evenly" with scenarios {
+  command = "'3d6 explode 6' -n 5000 --rows 12 --want 50 --examples 0"
+  with_tool(() => {
+    expect run_command(command) == CommandResult {
+      stdout: """
+        5,000 trials with seed 1. Results from 3 to 50, with mean 12.66 and median 11.
+
+          Result  Rolls  Chance  At least
+          3 to 7    774  15.48%   100.00%  █████████████▏
+         8 to 12  2,119  42.38%    84.52%  ████████████████████████████████████
+        13 to 17  1,217  24.34%    42.14%  ████████████████████▋
+        18 to 22    570  11.40%    17.80%  █████████▋
+        23 to 27    221   4.42%     6.40%  ███▊
+        28 to 32     70   1.40%     1.98%  █▏
+        33 to 36     21   0.42%     0.58%  ▎
+              38      4   0.08%     0.16%
+        41 to 50      4   0.08%     0.08%
+
+        Wanted      Target  Succeeds
+           50%  12 or more    48.78%
+
+        """,
+    }
+  })
+}
+
+test "results can be negative, and each example shows the branch that it took" with scenarios {
+  command = "--file - -n 1000"
+  source = """
+    roll = d10 - 6
+    if roll < 0 \{ result max(roll / 2, -2) }
+    else if roll == 0 \{ result 0 }
+    else \{ result min(roll, 3) }
+
+    """
+  with_tool(() => {
+    expect run_command(command, source) == CommandResult {
+      stdout: """
+        1,000 trials with seed 1. Results from -2 to 3, with mean 0.10 and median -1.
+
+        Result  Rolls  Chance  At least
+            -2    316  31.60%   100.00%  ████████████████████████████████████
+            -1    193  19.30%    68.40%  █████████████████████▉
+             0     85   8.50%    49.10%  █████████▋
+             1     93   9.30%    40.60%  ██████████▌
+             2    108  10.80%    31.30%  ████████████▎
+             3    205  20.50%    20.50%  ███████████████████████▎
+
+        Wanted      Target  Succeeds
+           90%  -2 or more   100.00%
+           75%  -1 or more    68.40%
+           50%   0 or more    49.10%
+           25%   3 or more    20.50%
+           10%   3 or more    20.50%
+
+        Trial 2 gives -2:
+          roll = d10 - 6 → -5
+            roll 1d10: 1
+          if roll < 0 → yes
+            result max(roll / 2, -2) → -2
+
+        Trial 1 gives -1:
+          roll = d10 - 6 → -1
+            roll 1d10: 5
+          if roll < 0 → yes
+            result max(roll / 2, -2) → -1
+
+        Trial 7 gives 3:
+          roll = d10 - 6 → 3
+            roll 1d10: 9
+          if roll < 0 → no
+          if roll == 0 → no
+          else
+            result min(roll, 3) → 3
+
+        """,
+    }
+  })
+}
+
+test "each cause of stopped rolls has a line, in the order of their first trials" with scenarios {
+  command = "'(d4)d(d6 - 1) explode max / (d12 - 1)'"
+    + " -n 2000 --loop-limit 2 --dice-limit 5 --want 50 --examples 0"
+  with_tool(() => {
+    expect run_command(command) == CommandResult {
+      stdout: """
+        2,000 trials with seed 1. Results from 0 to 18, with mean 1.38 and median 1.
+
+        Result  Rolls  Chance  At least
+             0    463  23.15%    50.25%  ████████████████████████████████████
+             1    278  13.90%    27.10%  █████████████████████▌
+             2    102   5.10%    13.20%  ███████▉
+             3     54   2.70%     8.10%  ████▏
+             4     33   1.65%     5.40%  ██▌
+             5     14   0.70%     3.75%  █
+             6     11   0.55%     3.05%  ▊
+             7     11   0.55%     2.50%  ▊
+             8     15   0.75%     1.95%  █▏
+             9      5   0.25%     1.20%  ▍
+            10      7   0.35%     0.95%  ▌
+            11      3   0.15%     0.60%  ▏
+            12      1   0.05%     0.45%
+            13      4   0.20%     0.40%  ▎
+            14      1   0.05%     0.20%
+            17      1   0.05%     0.15%
+            18      2   0.10%     0.10%  ▏
+
+        Stopped by a die with an impossible number of sides: 304 (15.20%). To see one, add --replay 1
+        Stopped by the dice limit: 463 (23.15%). To see one, add --replay 4
+        Stopped by a division by zero: 86 (4.30%). To see one, add --replay 13
+        Stopped by the loop limit: 142 (7.10%). To see one, add --replay 31
+
+        Wanted     Target  Succeeds
+           50%  0 or more    50.25%
+        Stopped rolls count as failures here. They could add as much as 49.75%.
+
+        """,
+    }
   })
 }
 
@@ -724,6 +929,36 @@ test "`max` counts a die that compounded up to its sides or past them" with scen
 
         Wanted     Target  Succeeds
            60%  1 or more    70.00%
+
+        """,
+    }
+  })
+}
+
+test "a pool's matches are right as it grows and shrinks, with few faces or many" with scenarios {
+  set_time_limit(120s)
+  command = "--file crowd.dice --for sides=6,40,365 --want 50 -n 1500"
+  source = """
+    pool p = 20d(sides)
+    seen = 0
+    repeat 6 \{
+      p = p with (d12)d(sides)
+      seen = seen + matches(p)
+      if d3 == 1 \{ p = p drop lowest 9 }
+    }
+    seen + matches(p)
+
+    """
+  with_tool(() => {
+    write_file("crowd.dice", source)
+    expect run_command(command) == CommandResult {
+      stdout: """
+        1,500 trials a row with seed 1. Success is the target or more.
+
+        sides   Mean  Median     Want 50%
+            6  72.84      72  72 (51.40%)
+           40  25.84      25  26 (49.20%)
+          365  13.26      14  14 (55.40%)
 
         """,
     }
