@@ -3,15 +3,15 @@ import cli
 import cores
 import io
 import ./bands { RowLimit }
+import ./for_option { Setting }
 import ./lists { NumberList }
-import ./parser { Setting }
+import ./parser
 import ./procedure { Procedure }
 import ./replay
 import ./report
 import ./simulation
 import ./spread { Outcome, Spread }
 import ./steps
-import ./sweeps
 import ./targets { Percentage, Questions, Rate }
 import ./tokens { Mistake }
 import ./trial { DiceLimit, LoopLimit, Setup, TrialNumber }
@@ -29,13 +29,14 @@ import ./trial { DiceLimit, LoopLimit, Setup, TrialNumber }
 data Options {
   procedure: Text?,
   file: cli.FileOrDash?,  // read the procedure from a file
-  sweeps: List<(Text, Text)>,  // set a name to each value, as in skill=1..5,8, with a row for each
+  // set a name to each value, as in skill=1..5,8, with a row for each
+  for_lists: List<(Text, Text)>,
   want: List<Rates>,  // success rates to find targets for (default: 90,75,50,25,10)
   target: List<NumberList>,  // targets to find the success rates of, such as 10,15..18
   under: Bool,  // a roll succeeds at or under its target, and not at or over it
   trials: TrialNumber = 1_000_000,  // how many times to roll
   examples: Examples = 3,  // how many rolls to explain, from the lowest to the highest
-  rows: RowLimit = 50,  // group the outcomes if there are more than this
+  row_limit: RowLimit = 50,  // group the outcomes if there are more than this
   replay: TrialNumber?,  // roll only this trial, and explain it
   seed: u64 = 1,  // another seed rolls other dice
   loop_limit: LoopLimit = 100,  // stop a roll that needs more passes of loops, chains and restarts
@@ -45,10 +46,11 @@ data Options {
 Options is cli.Cli {
   procedure as "PROCEDURE",
   file as "-f --file",
-  sweeps as "--for NAME=LIST",
+  for_lists as "--for NAME=LIST",
   want as "-w --want PERCENTS",
   target as "--target LIST",
   trials as "-n --trials",
+  row_limit as "--rows",
   replay as "--replay TRIAL"
 }
 
@@ -93,13 +95,16 @@ fn read_questions(options: Options) -> Questions {
   Questions { goal: if options.under { :at_most } else { :at_least }, rates, named }
 }
 
-fn read_rows(options: Options) -> List<List<Setting>> {
-  rows = sweeps.rows(options.sweeps) catch refusal { fail cli.invalid("odds", "--for: {refusal}") }
-  if rows.size > 1 and options.replay is not none {
+fn read_combinations(options: Options) -> List<List<Setting>> {
+  combinations = for_option.combinations(options.for_lists) catch refusal {
+    fail cli.invalid("odds", "--for: {refusal}")
+  }
+
+  if combinations.size > 1 and options.replay is not none {
     fail cli.invalid("odds", "--replay needs a single row, so give each --for just one value")
   }
 
-  rows
+  combinations
 }
 
 // A name that's misspelled or overwritten would otherwise give the same odds in every row.
@@ -148,7 +153,7 @@ fn usual_report(
   spread = spread_of_run(procedure, setup, options.trials)
   var sections: List<Text> = [
     report.summary(spread, setup),
-    report.outcome_table(spread, questions.goal, options.rows),
+    report.outcome_table(spread, questions.goal, options.row_limit),
     report.stopped_rolls(spread),
     report.target_tables(spread, questions),
   ]
@@ -160,34 +165,39 @@ fn usual_report(
   sections.filter(section => not section.is_empty()).join("\n")
 }
 
-fn answer(source: Str, rows: [List<Setting>], options: Options, questions: Questions) -> Text {
-  check_values_are_read(source, rows[0])
+fn answer(
+  source: Str,
+  combinations: [List<Setting>],
+  options: Options,
+  questions: Questions,
+) -> Text {
+  check_values_are_read(source, combinations[0])
   setup = Setup {
     seed: options.seed,
     loop_limit: options.loop_limit,
     dice_limit: options.dice_limit,
   }
 
-  if rows is [settings] {
+  if combinations is [settings] {
     return usual_report(parser.parse(source, settings), setup, options, questions)
   }
 
   // No mistake depends on the values, so any is found before the first row is rolled.
-  rolled = rows.map(settings => {
+  rolled = combinations.map(settings => {
     spread = spread_of_run(parser.parse(source, settings), setup, options.trials)
     report.grid_row(settings, spread, questions)
   })
 
-  names = rows[0].map(setting => setting.name)
+  names = combinations[0].map(setting => setting.name)
   report.grid(names, rolled, questions, options.trials, setup)
 }
 
 fn main() -> u8 {
   options = cli.read<Options>("odds") catch e { return cli.report(e) }
   questions = read_questions(options) catch e { return cli.report(e) }
-  rows = read_rows(options) catch e { return cli.report(e) }
+  combinations = read_combinations(options) catch e { return cli.report(e) }
   source = read_source(options) catch e { return io.report(2, "odds: {e}") }
-  output = answer(source, rows, options, questions) catch e {
+  output = answer(source, combinations, options, questions) catch e {
     match e {
       cli.Error(refusal) => return cli.report(refusal)
       Mistake(mistake) => {

@@ -376,7 +376,7 @@ test "a table holds the outcomes of only one row at a time" {
   options = Options {
     procedure: "d100000 + x",
     file: none,
-    sweeps: [("x", "1..60")],
+    for_lists: [("x", "1..60")],
     want: [],
     target: [],
     under: false,
@@ -384,9 +384,9 @@ test "a table holds the outcomes of only one row at a time" {
     replay: none,
   }
 
-  (rows, questions) = (read_rows(options), read_questions(options))
+  (combinations, questions) = (read_combinations(options), read_questions(options))
   printed = tasks.isolated(limits: tasks.Limits { memory: 3 << 20 }, () => {
-    answer("d100000 + x", rows, options, questions)
+    answer("d100000 + x", combinations, options, questions)
   })
 
   expect printed.lines().size == 63

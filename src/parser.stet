@@ -1,5 +1,6 @@
 // Reads the notation, by recursive descent. README.md describes it.
 import ./dice
+import ./for_option { Setting }
 import ./lists { Whole }
 import ./procedure { Change, Choice, Clause, Comparison, End, FaceTest, Number, Operator }
 import ./procedure { Pool, Procedure, Slot, Statement, Term }
@@ -9,9 +10,6 @@ const keywords = "if else while repeat result restart pool and or not with keep 
   + "repeatedly explode compound count highest lowest min max size matches"
 
 type Variable = number(Slot) | pool(Slot)
-
-// A value that's given to a name from outside the procedure.
-pub data Setting { name: Text, value: Whole }
 
 type Parser {
   tokens: List<Token>,

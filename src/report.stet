@@ -3,8 +3,8 @@ part grid
 
 import unicode
 import ./bands { Band, RowLimit }
+import ./for_option { Setting }
 import ./lists { Whole }
-import ./parser { Setting }
 import ./replay { Replay }
 import ./spread { Spread, Stopped, rolls }
 import ./targets { Goal, Questions, Rate, successes }
