@@ -3,37 +3,31 @@ import ./dice
 import ./for_option { Setting }
 import ./lists { Whole }
 import ./procedure { Change, Choice, Clause, Comparison, End, FaceTest, Number, Operator }
-import ./procedure { Pool, Procedure, Slot, Statement, Term }
+import ./procedure { Pool, Procedure, Statement, Term }
+import ./scope { Scope, Variable }
 import ./tokens { Mistake, Token }
 
 const keywords = "if else while repeat result restart pool and or not with keep drop reroll "
   + "repeatedly explode compound count highest lowest min max size matches"
-
-type Variable = number(Slot) | pool(Slot)
 
 type Parser {
   tokens: List<Token>,
   at: Size = 0,
   replacements: Map<Size, Whole> = Map(),  // the values for defaults, by the token of their name
   is_discarding: Bool = false,             // whether this is a right side that's being replaced
-  variables: Map<Text, Variable> = Map(),  // the names that are in scope, oldest first
-  unread: List<Text> = [],                 // the settings whose values no line so far could read
-  overwritten: List<Text> = [],            // those that are set in this block or one around it
-  number_slots: Size = 0,
-  pool_slots: Size = 0,
+  scope: Scope = Scope(),
+  unread: List<Text> = [],       // the settings whose values no line so far could read
+  overwritten: List<Text> = [],  // those that are set in this block or one around it
 }
 
 // An expression, before it's known whether a number or a pool is needed.
-type Value =
-  | number(Number)
-  | pool(Pool)
-  | unset  // a name with no value, in a side that's discarded. It can be either, in any slot
+type Value = number(Number) | pool(Pool) | name(Variable)
 
 fn Value.into_number(take self) -> Number {
   match take self {
     :number(number) => number
     :pool(pool) => :total(pool)
-    :unset => :variable(0)
+    :name(variable) => variable.as_number()
   }
 }
 
@@ -68,7 +62,7 @@ fn Parser.procedure(edit self, settings: [Setting]) -> Procedure {
   if @next().kind is not :end { fail @mistake("this closes no block") }
   if not always_finishes(body) { fail @mistake("a roll could get here without a `result`") }
 
-  Procedure { body, number_slots: @number_slots, pool_slots: @pool_slots }
+  Procedure { body, number_slots: @scope.number_slots, pool_slots: @scope.pool_slots }
 }
 
 fn always_finishes(body: [Statement]) -> Bool {
@@ -88,7 +82,7 @@ fn Parser.apply(edit self, settings: [Setting]) -> List<Statement> {
     if @find_default(name) is some(token) {
       @replacements[token] = value
     } else {
-      lines.push(:set_number(@add_number(name), as_written(value), "{name} = {value}"))
+      lines.push(:set_number(@scope.add_number(name), as_written(value), "{name} = {value}"))
     }
   }
 
@@ -100,13 +94,17 @@ fn Parser.apply(edit self, settings: [Setting]) -> List<Statement> {
 fn Parser.find_default(self, name: Str) -> Size? {
   at = try @tokens.find_where(token => token.text == name)
   before = @tokens[..at]
-  after = @tokens[at + 1..]
-  rest_of_line = after[..try after.find_where(token => token.kind is :line_end | :end)]
+  after = rest_of_line(@tokens[at + 1..])
 
   begins_line = before.last() is not some(previous) or previous.kind is :line_end
-  is_set = begins_line and rest_of_line.first()?.text == "="
+  is_set = begins_line and after.first()?.text == "="
   depth = before.count(token => token.text == "\{") - before.count(token => token.text == "}")
-  if is_set and depth == 0 and rest_of_line.all(token => token.text != name) { at } else { none }
+  if is_set and depth == 0 and after.all(token => token.text != name) { at } else { none }
+}
+
+fn rest_of_line(rest: [Token]) -> [Token] {
+  end = rest.find_where(token => token.kind is :line_end | :end) else panic("an `end` comes last")
+  rest[..end]
 }
 
 // The notation has no negative numbers, only a minus sign.
@@ -147,8 +145,8 @@ fn Parser.expected(self, wanted: Str) -> Mistake {
 fn Parser.need_pool(self, take value: Value, start: Size) -> Pool {
   match take value {
     :pool(pool) => pool
-    :unset => :variable(0)
-    :number(:variable(_)) => fail @mistake_at(
+    :name(variable) if variable.pool_slot() is some(slot) => :variable(slot)
+    :name(_) => fail @mistake_at(
       start,
       "this name holds only a total. To keep its dice, declare it with `pool`",
     )
@@ -161,8 +159,8 @@ fn Parser.need_pool(self, take value: Value, start: Size) -> Pool {
 fn Parser.need_condition(self, take value: Value, word: Size) -> Number {
   match take value {
     :number(number) if not is_plain_numbers(number) => number
-    :unset => :variable(0)
-    :number(_) | :pool(_) => fail @mistake_at(
+    :name(variable) if variable.number_slot() is some(slot) => :variable(slot)
+    :number(_) | :pool(_) | :name(_) => fail @mistake_at(
       word,
       "each side of `{@tokens[word].text}` must be a whole condition, and not just dice or numbers."
         + " Write `roll == 19 or roll == 20`, or to pick several faces, `reroll <= 2`",
@@ -284,20 +282,20 @@ fn Parser.bare_result(edit self, is_outermost: Bool) -> Statement {
 fn Parser.assignment(edit self, start: Size, declares_pool: Bool) -> Statement {
   if not @is_at_name() { fail @expected("a name that isn't a word of the notation") }
   name = @next().text
-  known = @variables.get(name)
+  known = @scope.get(name)
   if declares_pool and known is some(:number(_)) { fail @mistake("`{name}` is already a number") }
 
   @at += 1
   @need("=")
   if declares_pool or known is some(:pool(_)) {
     pool = @pool()
-    slot = if known is some(:pool(slot)) { slot } else { @add_pool(name) }
+    slot = if known is some(:pool(slot)) { slot } else { @scope.add_pool(name) }
     return :set_pool(slot, pool, @text_since(start))
   }
 
   number = @number()
   if @unread.has(name) { @overwritten.push_unique(name) }
-  slot = if known is some(:number(slot)) { slot } else { @add_number(name) }
+  slot = if known is some(:number(slot)) { slot } else { @scope.add_number(name) }
   :set_number(slot, number, @text_since(start))
 }
 
@@ -305,26 +303,18 @@ fn Parser.assignment(edit self, start: Size, declares_pool: Bool) -> Statement {
 fn Parser.replace_default(edit self, value: Whole) -> Statement {
   start = @at
   @at += 2  // the name and its `=`
+  names = rest_of_line(@tokens[@at..]).filter(token => token.kind is :word).map(token => token.text)
+  lenient = @scope.with_stand_ins(names)
+  outer = replace(edit @scope, lenient)
   @is_discarding = true
   _ = @number()
   @is_discarding = false
+  @scope = outer
 
   // The value takes the place of the right side's first token, so the line keeps its spacing.
   var line = copy @tokens[start..start + 3]
   line[2].text = "{value}"
-  :set_number(@add_number(line[0].text), as_written(value), tokens.quote(line))
-}
-
-fn Parser.add_number(edit self, name: Str) -> Slot {
-  @variables[name] = :number(@number_slots)
-  @number_slots += 1
-  @number_slots - 1
-}
-
-fn Parser.add_pool(edit self, name: Str) -> Slot {
-  @variables[name] = :pool(@pool_slots)
-  @pool_slots += 1
-  @pool_slots - 1
+  :set_number(@scope.add_number(line[0].text), as_written(value), tokens.quote(line))
 }
 
 fn Parser.branches(edit self) -> Statement {
@@ -356,13 +346,10 @@ fn Parser.clause(edit self) -> Clause {
 
 fn Parser.block(edit self) -> List<Statement> {
   @need("\{")
-  (outer_names, outer_overwritten) = (@variables.size, @overwritten.size)
+  (outer_names, outer_overwritten) = (@scope.size(), @overwritten.size)
   body = @statements(is_outermost: false)
   @overwritten.truncate(outer_overwritten)
-  while @variables.size > outer_names {
-    @variables.swap_remove(@variables.key_at(@variables.size - 1))
-  }
-
+  @scope.truncate(outer_names)
   @need("}")
   body
 }
@@ -576,14 +563,9 @@ fn Parser.atom(edit self) -> Value {
 
 fn Parser.variable(edit self) -> Value {
   name = @next().text
-  value: Value = match @variables.get(name) {
-    some(:number(slot)) => :number(:variable(slot))
-    some(:pool(slot)) => :pool(:variable(slot))
-    none if @is_discarding => :unset
-    none => fail @mistake("`{name}` has no value here. Set it first, in this block or around it")
-  }
-
+  variable = @scope.get(name)
+    else fail @mistake("`{name}` has no value here. Set it first, in this block or around it")
   if not @is_discarding and not @overwritten.has(name) { @unread.retain(other => other != name) }
   @at += 1
-  value
+  :name(variable)
 }
