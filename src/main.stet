@@ -3,9 +3,8 @@ import cli
 import cores
 import io
 import ./bands { RowLimit }
-import ./for_option { Setting }
+import ./for_option { Refusal, Setting }
 import ./lists { NumberList }
-import ./parser
 import ./procedure { Procedure }
 import ./replay
 import ./report
@@ -97,7 +96,7 @@ fn read_questions(options: Options) -> Questions {
 
 fn read_combinations(options: Options) -> List<List<Setting>> {
   combinations = for_option.combinations(options.for_lists) catch refusal {
-    fail cli.invalid("odds", "--for: {refusal}")
+    fail cli.invalid("odds", refusal.text())
   }
 
   if combinations.size > 1 and options.replay is not none {
@@ -105,22 +104,6 @@ fn read_combinations(options: Options) -> List<List<Setting>> {
   }
 
   combinations
-}
-
-// A name that's misspelled or overwritten would otherwise give the same odds in every row.
-fn check_values_are_read(source: Str, settings: [Setting]) {
-  if settings.is_empty() { return }
-
-  unread = parser.unread_names(source, settings)
-  for name in unread {
-    if not tokens.split(source).any(token => token.text == name) {
-      fail cli.invalid("odds", "--for: {name} appears nowhere in the procedure")
-    }
-  }
-
-  if unread.first() is some(name) {
-    fail cli.invalid("odds", "--for: {name} is never read, or only after a line sets it again")
-  }
 }
 
 fn read_source(options: Options) -> Text {
@@ -171,7 +154,6 @@ fn answer(
   options: Options,
   questions: Questions,
 ) -> Text {
-  check_values_are_read(source, combinations[0])
   setup = Setup {
     seed: options.seed,
     loop_limit: options.loop_limit,
@@ -179,12 +161,12 @@ fn answer(
   }
 
   if combinations is [settings] {
-    return usual_report(parser.parse(source, settings), setup, options, questions)
+    return usual_report(for_option.parse(source, settings), setup, options, questions)
   }
 
-  // No mistake depends on the values, so any is found before the first row is rolled.
+  // No mistake or refusal depends on the values, so any is found before the first row is rolled.
   rolled = combinations.map(settings => {
-    spread = spread_of_run(parser.parse(source, settings), setup, options.trials)
+    spread = spread_of_run(for_option.parse(source, settings), setup, options.trials)
     report.grid_row(settings, spread, questions)
   })
 
@@ -199,7 +181,7 @@ fn main() -> u8 {
   source = read_source(options) catch e { return io.report(2, "odds: {e}") }
   output = answer(source, combinations, options, questions) catch e {
     match e {
-      cli.Error(refusal) => return cli.report(refusal)
+      Refusal(refusal) => return cli.report(cli.invalid("odds", refusal.text()))
       Mistake(mistake) => {
         io.print_error("odds: {mistake.show(source)}")
         return 1

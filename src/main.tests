@@ -2,6 +2,8 @@
 import sim
 import tasks
 import server/scenarios { CommandResult, run_command, start_command, write_file }
+import ./for_option { with_settings }
+import ./parser
 import /checks/procedures { Choices, any_procedure }
 
 fn with_tool(scene: fn()) {
@@ -523,7 +525,7 @@ test "a --for name is refused just when each read follows a line that sets it" (
 // Returns all that a trial does, but for the line that gives `hero` its value.
 fn story_with_hero(source: Str, value: lists.Whole, trial: TrialNumber) -> List<Text> {
   procedure =
-    parser.parse(source, [Setting { name: "other", value: 1 }, Setting { name: "hero", value }])
+    with_settings(source, [Setting { name: "other", value: 1 }, Setting { name: "hero", value }])
   replay.replay(procedure, Setup { loop_limit: 8 }, trial).story
     .filter(line => line != "hero = {value}")
 }

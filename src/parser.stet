@@ -1,7 +1,5 @@
 // Reads the notation, by recursive descent. README.md describes it.
 import ./dice
-import ./for_option { Setting }
-import ./lists { Whole }
 import ./procedure { Change, Choice, Clause, Comparison, End, FaceTest, Number, Operator }
 import ./procedure { Pool, Procedure, Statement, Term }
 import ./scope { Scope, Variable }
@@ -10,15 +8,13 @@ import ./tokens { Mistake, Token }
 const keywords = "if else while repeat result restart pool and or not with keep drop reroll "
   + "repeatedly explode compound count highest lowest min max size matches"
 
-type Parser {
-  tokens: List<Token>,
-  at: Size = 0,
-  replacements: Map<Size, Whole> = Map(),  // the values for defaults, by the token of their name
-  is_discarding: Bool = false,             // whether this is a right side that's being replaced
-  scope: Scope = Scope(),
-  unread: List<Text> = [],       // the settings whose values no line so far could read
-  overwritten: List<Text> = [],  // those that are set in this block or one around it
+pub type Parser {
+  pub readonly tokens: List<Token>,
+  pub readonly at: Size = 0,
+  pub scope: Scope = Scope(),
 }
+
+pub fn Parser.new(source: Str) -> Parser { Parser { tokens: tokens.split(source) } }
 
 // An expression, before it's known whether a number or a pool is needed.
 type Value = number(Number) | pool(Pool) | name(Variable)
@@ -35,29 +31,24 @@ fn chain(take first: Number, operator: Operator, take operand: Number) -> Value 
   :number(:chain(first, [Term { operator, operand }]))
 }
 
-fn negative(take number: Number) -> Value { chain(:literal(0), :subtract, number) }
-
-// Gives the procedure that it would be with the settings written in, whose names have to differ.
-// The source itself is left alone, so that a mistake points into what the user wrote.
-pub fn parse(source: Str, settings: [Setting] = []) -> Procedure fails Mistake {
-  var parser = Parser { tokens: tokens.split(source) }
-  parser.procedure(settings)
+pub fn negative(take number: Number) -> Number {
+  :chain(:literal(0), [Term { operator: :subtract, operand: number }])
 }
 
-// Returns the settings' names that nothing reads, or that are only read after a line that sets
-// them, in the same block or one around it.
-pub fn unread_names(source: Str, settings: [Setting]) -> List<Text> fails Mistake {
-  var parser = Parser { tokens: tokens.split(source), unread: settings.map(given => given.name) }
-  _ = parser.procedure(settings)
-  parser.unread
+pub fn parse(source: Str) -> Procedure fails Mistake {
+  var parser = Parser(source)
+  parser.procedure([], (edit here) => here.line(is_outermost: true))
 }
 
-fn Parser.procedure(edit self, settings: [Setting]) -> Procedure {
-  var body = @apply(settings)
-  written = @statements(is_outermost: true) catch TooDeep(_) {
-    fail @mistake("this is nested too deeply")
-  }
-
+// Reads all of the source, as what follows some first lines. `read_line` reads each line that's
+// outside every block.
+pub fn Parser.procedure(
+  edit self,
+  take first_lines: List<Statement>,
+  read_line: fn(edit Parser) -> Statement fails Mistake | TooDeep,
+) -> Procedure {
+  var body = first_lines
+  written = @lines(read_line) catch TooDeep(_) { fail @mistake("this is nested too deeply") }
   body.append(written)
   if @next().kind is not :end { fail @mistake("this closes no block") }
   if not always_finishes(body) { fail @mistake("a roll could get here without a `result`") }
@@ -75,44 +66,6 @@ fn always_finishes(body: [Statement]) -> Bool {
   })
 }
 
-// Marks the defaults that the settings replace, and returns a first line for each that has none.
-fn Parser.apply(edit self, settings: [Setting]) -> List<Statement> {
-  var lines = List<Statement>()
-  for Setting { name, value } in settings {
-    if @find_default(name) is some(token) {
-      @replacements[token] = value
-    } else {
-      lines.push(:set_number(@scope.add_number(name), as_written(value), "{name} = {value}"))
-    }
-  }
-
-  lines
-}
-
-// A name has a default if it first appears being set to a number, outside every block and not from
-// itself. This returns the name's token there.
-fn Parser.find_default(self, name: Str) -> Size? {
-  at = try @tokens.find_where(token => token.text == name)
-  before = @tokens[..at]
-  after = rest_of_line(@tokens[at + 1..])
-
-  begins_line = before.last() is not some(previous) or previous.kind is :line_end
-  is_set = begins_line and after.first()?.text == "="
-  depth = before.count(token => token.text == "\{") - before.count(token => token.text == "}")
-  if is_set and depth == 0 and after.all(token => token.text != name) { at } else { none }
-}
-
-fn rest_of_line(rest: [Token]) -> [Token] {
-  end = rest.find_where(token => token.kind is :line_end | :end) else panic("an `end` comes last")
-  rest[..end]
-}
-
-// The notation has no negative numbers, only a minus sign.
-fn as_written(value: Whole) -> Number {
-  digits = Number.literal(i32(value.abs()))
-  if value < 0 { negative(digits).into_number() } else { digits }
-}
-
 fn Parser.next(self) -> read Token { @tokens[@at] }
 
 fn Parser.eat(edit self, text: Str) -> Bool {
@@ -121,7 +74,7 @@ fn Parser.eat(edit self, text: Str) -> Bool {
   true
 }
 
-fn Parser.need(edit self, text: Str) {
+pub fn Parser.need(edit self, text: Str) {
   if not @eat(text) { fail @expected("`{text}`") }
 }
 
@@ -211,7 +164,10 @@ fn Parser.skip_line_ends(edit self) {
 
 fn Parser.is_at_block_end(self) -> Bool { @next().kind is :end or @next().text == "}" }
 
-fn Parser.statements(edit self, is_outermost: Bool) -> List<Statement> {
+fn Parser.lines(
+  edit self,
+  read_line: fn(edit Parser) -> Statement fails Mistake | TooDeep,
+) -> List<Statement> {
   max_depth 100
 
   var body = List<Statement>()
@@ -221,7 +177,7 @@ fn Parser.statements(edit self, is_outermost: Bool) -> List<Statement> {
       @refuse_leading_minus()
     }
 
-    body.push(@statement() else @bare_result(is_outermost))
+    body.push(read_line(edit self))
     @end_line()
   }
 
@@ -246,6 +202,10 @@ fn Parser.end_line(edit self) {
   @skip_line_ends()
 }
 
+pub fn Parser.line(edit self, is_outermost: Bool) -> Statement {
+  @statement() else @bare_result(is_outermost)
+}
+
 // Returns none if what comes next can only be an expression.
 fn Parser.statement(edit self) -> Statement? {
   start = @at
@@ -258,7 +218,6 @@ fn Parser.statement(edit self) -> Statement? {
     return :finish(number, @text_since(start))
   }
 
-  if @replacements.get(start) is some(value) { return @replace_default(value) }
   if @tokens.get(@at + 1)?.text == "=" { return @assignment(start, declares_pool: false) }
 
   // This comes last, so that `restart = 1` is refused for its name.
@@ -294,27 +253,8 @@ fn Parser.assignment(edit self, start: Size, declares_pool: Bool) -> Statement {
   }
 
   number = @number()
-  if @unread.has(name) { @overwritten.push_unique(name) }
   slot = if known is some(:number(slot)) { slot } else { @scope.add_number(name) }
   :set_number(slot, number, @text_since(start))
-}
-
-// The right side is still read, so that a mistake in it can't swallow what follows.
-fn Parser.replace_default(edit self, value: Whole) -> Statement {
-  start = @at
-  @at += 2  // the name and its `=`
-  names = rest_of_line(@tokens[@at..]).filter(token => token.kind is :word).map(token => token.text)
-  lenient = @scope.with_stand_ins(names)
-  outer = replace(edit @scope, lenient)
-  @is_discarding = true
-  _ = @number()
-  @is_discarding = false
-  @scope = outer
-
-  // The value takes the place of the right side's first token, so the line keeps its spacing.
-  var line = copy @tokens[start..start + 3]
-  line[2].text = "{value}"
-  :set_number(@scope.add_number(line[0].text), as_written(value), tokens.quote(line))
 }
 
 fn Parser.branches(edit self) -> Statement {
@@ -346,15 +286,14 @@ fn Parser.clause(edit self) -> Clause {
 
 fn Parser.block(edit self) -> List<Statement> {
   @need("\{")
-  (outer_names, outer_overwritten) = (@scope.size(), @overwritten.size)
-  body = @statements(is_outermost: false)
-  @overwritten.truncate(outer_overwritten)
+  outer_names = @scope.size()
+  body = @lines((edit here) => here.line(is_outermost: false))
   @scope.truncate(outer_names)
   @need("}")
   body
 }
 
-fn Parser.number(edit self) -> Number { @expression().into_number() }
+pub fn Parser.number(edit self) -> Number { @expression().into_number() }
 
 fn Parser.pool(edit self) -> Pool {
   start = @at
@@ -438,7 +377,7 @@ fn Parser.product(edit self) -> Value {
 }
 
 fn Parser.signed(edit self) -> Value {
-  if @eat("-") { negative(@joined().into_number()) } else { @joined() }
+  if @eat("-") { :number(negative(@joined().into_number())) } else { @joined() }
 }
 
 fn Parser.joined(edit self) -> Value {
@@ -565,7 +504,6 @@ fn Parser.variable(edit self) -> Value {
   name = @next().text
   variable = @scope.get(name)
     else fail @mistake("`{name}` has no value here. Set it first, in this block or around it")
-  if not @is_discarding and not @overwritten.has(name) { @unread.retain(other => other != name) }
   @at += 1
   :name(variable)
 }

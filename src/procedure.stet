@@ -74,3 +74,35 @@ pub type FaceTest = top_face | compared(Comparison, Number)
 
 // Whether `max`, the test `top_face`, picks a die. One that has compounded can be above its sides.
 pub spec fn shows_max(face: Int, sides: Int) -> Bool { face >= sides }
+
+// Whether an expression mentions the number in a slot.
+pub fn Number.reads(self, slot: Slot) -> Bool {
+  match self {
+    :literal(_) => false
+    :variable(other) => other == slot
+    :total(pool) | :size(pool) | :matches(pool) => pool.reads(slot)
+    :chain(first, terms) => first.reads(slot) or terms.any(term => term.operand.reads(slot))
+    :all_of(parts) | :any_of(parts) => parts.any(part => part.reads(slot))
+  }
+}
+
+pub fn Pool.reads(self, slot: Slot) -> Bool {
+  match self {
+    :rolled(count, sides) => count.reads(slot) or sides.reads(slot)
+    :variable(_) => false  // Its slot is a pool's.
+    :joined(parts) => parts.any(part => part.reads(slot))
+    :changed(base, changes) => base.reads(slot) or changes.any(change => change.reads(slot))
+  }
+}
+
+fn Change.reads(self, slot: Slot) -> Bool {
+  match self {
+    :keep(choice) | :drop(choice) | :reroll(choice) => match choice {
+      :ranked(_, count) => count.reads(slot)
+      :showing(test) => test.reads(slot)
+    }
+    :reroll_repeatedly(test) | :explode(test) | :compound(test) => test.reads(slot)
+  }
+}
+
+fn FaceTest.reads(self, slot: Slot) -> Bool { self is :compared(_, number) and number.reads(slot) }
