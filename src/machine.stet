@@ -1,8 +1,8 @@
 // Runs a program's steps on a batch of trials, one in each lane.
 import ./cup { Cup }
-import ./growth { KnownMatches }
 import ./histogram { Histogram }
 import ./lanes { Lanes }
+import ./matches { KnownMatches }
 import ./measures
 import ./pools { DiceRow, Pools, Wanted }
 import ./procedure { Slot }
@@ -195,7 +195,7 @@ inline fn Machine.measure(edit self, into: Register, measure: Measure, variable:
     :matches => if variable is some(slot) and edit @known_matches[slot] is some(known) {
       known.measure(pool, active, edit @registers.rows[into])
     } else {
-      measures.matches(pool, active, edit @registers.rows[into])
+      matches.afresh(pool, active, edit @registers.rows[into])
     }
   }
 

@@ -1,25 +1,26 @@
 import ./dice { Sides }
+import ./matches
 import ./rows { Lane }
 import ./trial { Setup }
 
 // Four groups, and part of a fifth.
-const used = 70
+pub const used = 70
 
-fn Pools.faces_in(self, lane: Lane) -> List<i32> {
-  @top().filter_map(row => if rows.has(row.present, lane) {
+pub fn faces_in(pools: Pools, lane: Lane) -> List<i32> {
+  pools.top().filter_map(row => if rows.has(row.present, lane) {
     some(rows.get(row.faces, lane))
   } else {
     none
   })
 }
 
-fn some_lanes(seed: u64) -> Lanes {
+pub fn some_lanes(seed: u64) -> Lanes {
   var lanes = Lanes(Setup { seed })
   lanes.begin(1, used)
   lanes
 }
 
-fn varied(value_in: fn(Lane) -> Int) -> Numbers {
+pub fn varied(value_in: fn(Lane) -> Int) -> Numbers {
   var row = rows.zeros
   for lane in 0..used { row[lane / width][lane % width] = i32(value_in(lane)) }
   :varied(Frozen.of(row))
@@ -33,42 +34,23 @@ test "each lane keeps its own best dice" (seed: u64, sides: Sides, end: End) {
   pools.choose_ranked(lanes.active, end, varied(lane => lane % 9 - 1))
   pools.filter(keeps_chosen: true)
   for lane in 0..used {
-    sorted = before.faces_in(lane).sorted()
+    sorted = faces_in(before, lane).sorted()
     count = max(lane % 9 - 1, 0)
     expect sorted.size == lane % 7
-    expect pools.faces_in(lane).sorted()
+    expect faces_in(pools, lane).sorted()
       == if end is :highest { sorted.last_items(count) } else { sorted.first_items(count) }
   }
 }
 
 test "a chain reaction goes on for as long as each lane needs" (seed: u64) {
-  var lanes = some_lanes(seed), pools = Pools(), matches = rows.zeros
+  var lanes = some_lanes(seed), pools = Pools(), most = rows.zeros
   pools.roll(edit lanes, :same(2), :same(3))
   pools.explode(edit lanes, :top_face)
-  for lane in 0..used { expect pools.faces_in(lane).count(face => face < 3) == 2 }
+  for lane in 0..used { expect faces_in(pools, lane).count(face => face < 3) == 2 }
 
   pools.reroll_repeatedly(edit lanes, :compared(:above, :same(1)))
-  measures.matches(pools.top(), lanes.active, edit matches)
-  for lane in 0..used { expect rows.get(matches, lane) == pools.faces_in(lane).sum() }
-}
-
-fn most_of_a_kind(faces: [i32]) -> Int {
-  faces.map(face => faces.count(other => other == face)).max() else 0
-}
-
-// Some lanes have no dice, the others have gaps, and every third one is waiting.
-test "each lane finds its most of a kind, in a pool of any length" (seed: u64, longest: u8) {
-  sides = each(3, 40, 365, 100_000)
-  var lanes = some_lanes(seed), pools = Pools(), matches = rows.zeros
-  pools.roll(edit lanes, varied(lane => Int(longest) * (lane % 5) / 4), :same(i32(sides)))
-  pools.choose_showing(:compared(:above, varied(lane => sides * (lane % 4) / 8)))
-  pools.filter(keeps_chosen: true)
-  active = rows.both(lanes.active, rows.mask_of(_ => 0b0110_1101_1011_0110))
-  measures.matches(pools.top(), active, edit matches)
-  for lane in 0..used {
-    expect rows.get(matches, lane)
-      == if rows.has(active, lane) { most_of_a_kind(pools.faces_in(lane)) } else { 0 }
-  }
+  matches.afresh(pools.top(), lanes.active, edit most)
+  for lane in 0..used { expect rows.get(most, lane) == faces_in(pools, lane).sum() }
 }
 
 test "storing a pool leaves the waiting lanes' dice alone" {
@@ -80,7 +62,7 @@ test "storing a pool leaves the waiting lanes' dice alone" {
   pools.store(edit variable, lanes)
   pools.load(variable, lanes.running)
   for lane in 0..used {
-    expect pools.faces_in(lane).sum() == if lane < 5 { 1 } else { 3 }
+    expect faces_in(pools, lane).sum() == if lane < 5 { 1 } else { 3 }
   }
 }
 
@@ -94,7 +76,7 @@ test "a pool that's mostly gaps is packed when it's stored, with its dice in ord
   expect variable.size == 3
 
   pools.load(variable, lanes.active)
-  for lane in 0..used { expect pools.faces_in(lane) == before.faces_in(lane) }
+  for lane in 0..used { expect faces_in(pools, lane) == faces_in(before, lane) }
 }
 
 // The steps that can add rows to a pool, or leave gaps in it.
