@@ -2,9 +2,9 @@
 import ./cup { Cup }
 import ./histogram { Histogram }
 import ./lanes { Lanes }
-import ./matches { KnownMatches }
+import ./matches { PoolVariable }
 import ./measures
-import ./pools { DiceRow, Pools, Wanted }
+import ./pools { Pools, Wanted }
 import ./procedure { Slot }
 import ./registers { Registers }
 import ./rows { Mask, Row, lane_count }
@@ -20,8 +20,7 @@ pub type Machine {
   result: Register,
   cup: Cup = Cup(),
   pools: Pools = Pools(),
-  pool_variables: List<List<DiceRow>>,
-  known_matches: List<Box<KnownMatches>?>,  // for the variables that have been extended
+  pool_variables: List<PoolVariable>,
   pub readonly masks: List<Mask> = [],
 }
 
@@ -41,8 +40,7 @@ pub fn Machine.new(program: Program) -> Machine {
     lanes: Lanes(program.setup),
     registers: Registers(program.registers),
     result: program.result,
-    pool_variables: List.filled(program.pool_slots, List<DiceRow>()),
-    known_matches: List<Box<KnownMatches>?>.filled(program.pool_slots, none),
+    pool_variables: List.filled(program.pool_slots, PoolVariable()),
   }
 }
 
@@ -111,8 +109,8 @@ simd fn Machine.follow_steps(edit self, program: Program) {
       :restart => @lanes.restart()
       :roll(size, sides) =>
         @pools.roll(edit @lanes, @registers.numbers(size), @registers.numbers(sides))
-      :load_pool(slot) => @pools.load(@pool_variables[slot], @lanes.active)
-      :store_pool(slot, extends) => @store_pool(slot, extends)
+      :load_pool(slot) => @pools.load(@pool_variables[slot].dice, @lanes.active)
+      :store_pool(slot, appends) => @pool_variables[slot].store(edit @pools, @lanes, appends)
       :join => @pools.join(edit @lanes)
       :measure(into, measure, variable) => @measure(into, measure, variable)
       :choose_ranked(end, size) =>
@@ -169,17 +167,8 @@ inline fn Machine.wanted(self, faces: Faces) -> Wanted {
   }
 }
 
-inline fn Machine.store_pool(edit self, slot: Slot, extends: Bool) {
-  @pools.store(edit @pool_variables[slot], @lanes)
-  if edit @known_matches[slot] is some(known) {
-    if not extends { known.forget(@lanes.active) }
-  } else if extends {
-    @known_matches[slot] = Box.of(KnownMatches())
-  }
-}
-
 inline fn Machine.measure(edit self, into: Register, measure: Measure, variable: Slot?) {
-  pool = if variable is some(slot) { @pool_variables[slot][..] } else { @pools.top() }
+  pool = if variable is some(slot) { @pool_variables[slot].dice[..] } else { @pools.top() }
   active = @lanes.active
   match measure {
     :total => @lanes.stop(measures.total(pool, active, edit @registers.rows[into]), :overflow)
@@ -192,8 +181,8 @@ inline fn Machine.measure(edit self, into: Register, measure: Measure, variable:
       wanted = @wanted(faces)
       measures.count(pool, wanted, active, edit @registers.rows[into])
     }
-    :matches => if variable is some(slot) and edit @known_matches[slot] is some(known) {
-      known.measure(pool, active, edit @registers.rows[into])
+    :matches => if variable is some(slot) {
+      @pool_variables[slot].find_matches(active, edit @registers.rows[into])
     } else {
       matches.afresh(pool, active, edit @registers.rows[into])
     }

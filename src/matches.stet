@@ -2,15 +2,17 @@
 // answer. The first that applies is used:
 //
 // | When                                               | Way            | Cost for n dice     |
-// | a long pool in a variable has gained a few dice    | `KnownMatches` | n for each new die  |
+// | a long `PoolVariable` has only gained a few dice   | `KnownMatches` | n for each new die  |
 // | the pool is short                                  | `by_pair`      | n * n               |
 // | a group of lanes seems to have few different faces | `by_face`      | n for each face     |
 // | otherwise                                          | `by_sorting`   | n * log(n) * log(n) |
 //
 // `KnownMatches.measure` decides on the first, and `afresh` among the others. A pool's length here
-// is its rows, gaps included.
+// is its rows, gaps included. `PoolVariable` says why a remembered count can be trusted.
+import ./lanes { Lanes }
 import ./measures
-import ./pools { DiceRow }
+import ./pools { DiceRow, Pools }
+import ./procedure { Pool, Slot }
 import ./rows { Group, Mask, Row }
 import ./sorting
 import ./vectors { Vector, zero }
@@ -113,20 +115,54 @@ inline fn by_sorting(edit column: List<Vector>) -> Vector {
   most
 }
 
+// A name's dice, with what's remembered of their matches. That's safe while the dice that a lane
+// has counted are still its first, with the same faces:
+// - Only `store` changes the dice, and it forgets the active lanes' counts unless the line only
+//   appends. A waiting lane keeps both its dice and its count.
+// - Loading, joining, packing and storing a pool all keep each lane's dice in order.
+// - A new trial or attempt can't begin by appending, since no name is read before it's set. So the
+//   count that the last one left in its lane is forgotten first.
+pub type PoolVariable {
+  pub readonly dice: List<DiceRow> = [],
+  known: Box<KnownMatches>? = none,  // Only a variable that has been appended to needs this.
+}
+
+pub fn PoolVariable.new() -> PoolVariable { PoolVariable {} }
+
+// Whether setting a variable to this pool only adds dice at its end, as `p = p with d365` does.
+pub fn only_appends(slot: Slot, pool: Pool) -> Bool {
+  pool is :joined(parts) and parts[0] == :variable(slot)
+}
+
+// Pops a pool into the active lanes. `appends` has to be what `only_appends` said of its line.
+pub inline fn PoolVariable.store(edit self, edit stack: Pools, lanes: Lanes, appends: Bool) {
+  stack.store(edit @dice, lanes)
+  if edit @known is some(known) {
+    if not appends { known.forget(lanes.active) }
+  } else if appends {
+    @known = Box.of(KnownMatches {})
+  }
+}
+
+pub inline fn PoolVariable.find_matches(edit self, mask: Mask, edit answers: Row) {
+  if edit @known is some(known) {
+    known.measure(@dice, mask, edit answers)
+  } else {
+    afresh(@dice, mask, edit answers)
+  }
+}
+
 // In each lane, the pool's first `counted` dice have `most` of a kind. Only a new die can make more
 // of a kind, so those needn't be compared with each other again.
-pub type KnownMatches { counted: Row = rows.zeros, most: Row = rows.zeros }
+type KnownMatches { counted: Row = rows.zeros, most: Row = rows.zeros }
 
-pub fn KnownMatches.new() -> KnownMatches { KnownMatches {} }
-
-// Call this for the lanes whose pool changes in any way but by gaining dice at its end.
-pub simd fn KnownMatches.forget(edit self, mask: Mask) {
+simd fn KnownMatches.forget(edit self, mask: Mask) {
   rows.update(edit @counted, mask, _ => zero)
   rows.update(edit @most, mask, _ => zero)
 }
 
 // Gives the same answers as `afresh`.
-pub simd fn KnownMatches.measure(edit self, pool: [DiceRow], mask: Mask, edit answers: Row) {
+simd fn KnownMatches.measure(edit self, pool: [DiceRow], mask: Mask, edit answers: Row) {
   if pool.size <= max_recounted { return afresh(pool, mask, edit answers) }
 
   var sizes = rows.zeros

@@ -1,3 +1,4 @@
+import ./parser
 import ./pools { Pools, faces_in, some_lanes, used, varied }
 
 fn most_of_a_kind(faces: [i32]) -> Int {
@@ -16,5 +17,18 @@ test "each lane finds its most of a kind, in a pool of any length" (seed: u64, l
   for lane in 0..used {
     expect rows.get(most, lane)
       == if rows.has(active, lane) { most_of_a_kind(faces_in(pools, lane)) } else { 0 }
+  }
+}
+
+fn appends_to_p(pool: Str) -> Bool {
+  written = parser.parse("pool q = d6; pool p = d6; p = {pool}; p")
+  :set_pool(slot, value, _) = written.body[2] else panic("the third line sets p")
+  only_appends(slot, value)
+}
+
+test "a line only appends if its variable comes first, and nothing changes those dice" {
+  expect appends_to_p(each("p with d6", "p with q with d4 explode max", "p with p reroll 1"))
+  for pool in ["d6 with p", "q with d6", "p reroll 1 with d6", "(p with d6) drop lowest"] {
+    expect not appends_to_p(pool)
   }
 }

@@ -5,6 +5,7 @@
 // the other lanes wait until the paths rejoin. Steps are only skipped when no lane needs them.
 import ./constants
 import ./handfuls { Cut, Handful, Kept, PlainDice }
+import ./matches
 import ./trial { Setup }
 import ./procedure { Change, Choice, Clause, Comparison, End, FaceTest, Number, Operator, Pool }
 import ./procedure { Procedure, Slot, Statement, Term }
@@ -33,7 +34,7 @@ pub type Step =
   // Pools
   | roll(count: Operand, sides: Operand)
   | load_pool(Slot)
-  | store_pool(slot: Slot, extends: Bool)  // it extends the variable in `p = p with …`
+  | store_pool(slot: Slot, appends: Bool)  // as in `p = p with …`, which `matches` makes use of
   | join
   | measure(into: Register, measure: Measure, variable: Slot?)  // of a variable, or pops a pool
   | choose_ranked(End, Operand)
@@ -154,7 +155,7 @@ fn Compiler.block(edit self, body: [Statement], free: Register) {
       :set_number(slot, number, _) => @assign(slot, number, free)
       :set_pool(slot, pool, _) => {
         @pool(pool, free)
-        @steps.push(:store_pool(slot, pool is :joined(parts) and parts[0] == :variable(slot)))
+        @steps.push(:store_pool(slot, matches.only_appends(slot, pool)))
       }
       :choose(branches, otherwise) => @branches(branches, otherwise, free)
       :repeat_while(clause) => {
