@@ -91,17 +91,24 @@ fn any_restart_condition() -> Text { one_of(["d4 == 1", "d40 == 1", "d2 == 1 and
 
 fn any_block(depth: Int) -> Text { "\{ {any_statement(depth - 1)} }" }
 
-const first_lines = "zero = 0; x = d4; y = d3 - 1; pool p = 2d4; pool q = (y)d6"
+const set_zero_and_x = "zero = 0; x = d4"
+const set_the_others = "y = d3 - 1; pool p = 2d4; pool q = (y)d6"
 const last_line = "x + 7 * y + 31 * p + 101 * (q reroll lowest)"
 
 pub fn any_procedure(seed: u64) -> Case {
+  rest = any_rest_of_procedure(seed)
+  Case { ..rest, source: "{set_zero_and_x}; {rest.source}" }
+}
+
+// Writes all of a procedure but its start, which has to set `zero` to 0, and `x` to any number.
+pub fn any_rest_of_procedure(seed: u64) -> Case {
   shared = any_statement(0)
   middle = one_of([
     any_statement(2),
     any_statement(2),
     "{shared}; while d3 > 1 \{ {any_statement(1)}; {shared} }",
   ])
-  source = "{first_lines}\n{middle}\n{any_statement(1)}\n{last_line}"
+  source = "{set_the_others}\n{middle}\n{any_statement(1)}\n{last_line}"
   setup = Setup { seed, loop_limit: one_of([0, 3, 12, 12]), dice_limit: one_of([4, 20, 20]) }
   Case { source, setup }
 }
@@ -161,7 +168,7 @@ pub fn any_growing_pools(seed: u64) -> Case {
 
 // Writes a procedure that restarts, and then the same with its first lines copied into a `while`.
 pub fn any_restart_and_loop(seed: u64) -> (Case, Text) {
-  attempt = "{first_lines}; {any_statement(0)}; repeat d2 {any_block(1)}"
+  attempt = "{set_zero_and_x}; {set_the_others}; {any_statement(0)}; repeat d2 {any_block(1)}"
   condition = one_of(["d3 > 1", any_restart_condition(), any_number(1)])
   rest = "while d3 == 1 {any_block(1)}; {last_line}"
   setup = Setup { seed, loop_limit: one_of([0, 3, 12, 30]), dice_limit: 20 }

@@ -2,7 +2,7 @@ import sim
 import ./parser
 import ./replay
 import /checks/comparison { Case, compare_lanes }
-import /checks/procedures { Choices, any_growing_pools, any_handfuls, any_procedure }
+import /checks/procedures { Choices, Simulated, any_growing_pools, any_handfuls, any_procedure }
 import /checks/procedures { any_restart_and_loop }
 
 const samples: List<Text> = [
@@ -72,12 +72,6 @@ test "a trial keeps its number when later ones pass 32 bits" {
   expect compare_lanes(Case { source, setup: Setup {}, first, count: 60, at_once: 16 }) succeeds
 }
 
-type Simulated {}
-
-Simulated is Choices {
-  fn below(self, count: Int) -> Int { Sim.below(count) }
-}
-
 with Choices = Simulated {}
 
 test "any procedure replays alone, in a few lanes" (seed: u64, first: u32, spare_lanes: u8) {
@@ -125,18 +119,23 @@ test "a pool's matches replay alone, however it grows or changes" (seed: u64) {
   expect compare_lanes(case) succeeds
 }
 
-// The loop sets every name afresh on each pass, so this would show a value that an attempt left.
-test "a restart rolls just what a `while` around a copy of the lines does" (seed: u64) {
-  set_time_limit(120s)
-  (case, looped) = any_restart_and_loop(seed)
+// Checks that a case's trials roll just what another procedure's do, alone and in the lanes.
+fn expect_same_rolls(case: Case, other: Str) {
   trace(case)
-  (first, second) = (parser.parse(case.source), parser.parse(looped))
-  for trial in 1..=40 {
+  (first, second) = (parser.parse(case.source), parser.parse(other))
+  for trial in case.first..case.first + case.count {
     (a, b) = (replay.replay(first, case.setup, trial), replay.replay(second, case.setup, trial))
     expect (a.ending, a.dice) == (b.ending, b.dice)
   }
 
-  expect compare_lanes(Case { ..case, count: 40, at_once: 20 }) succeeds
+  expect compare_lanes(case) succeeds
+}
+
+// The loop sets every name afresh on each pass, so this would show a value that an attempt left.
+test "a restart rolls just what a `while` around a copy of the lines does" (seed: u64) {
+  set_time_limit(120s)
+  (case, looped) = any_restart_and_loop(seed)
+  expect_same_rolls(Case { ..case, count: 40, at_once: 20 }, looped)
 }
 
 // What a slip leaves may still be a procedure, and often an odd one.
@@ -162,17 +161,9 @@ fn any_compounded(sides: Str) -> Text {
   "2d{sides} {sim.one_of(["", "compound 1", "compound max", "compound > 1", "compound != 2"])}"
 }
 
-// Checks that a line rolls the same with `max` as when that's spelled out, alone and in the lanes.
-fn expect_same_rolls(seed: u64, pools: Str, with_max: Str, spelled_out: Str) {
+fn expect_max_means(seed: u64, pools: Str, with_max: Str, spelled_out: Str) {
   case = Case { source: "{pools}; {with_max}", setup: Setup { seed, loop_limit: 30 }, count: 24 }
-  trace(case)
-  (first, second) = (parser.parse(case.source), parser.parse("{pools}; {spelled_out}"))
-  for trial in 1..=case.count {
-    (a, b) = (replay.replay(first, case.setup, trial), replay.replay(second, case.setup, trial))
-    expect (a.ending, a.dice) == (b.ending, b.dice)
-  }
-
-  expect compare_lanes(case) succeeds
+  expect_same_rolls(case, "{pools}; {spelled_out}")
 }
 
 test "wherever `max` picks dice, it means their sides or more" (seed: u64) {
@@ -187,7 +178,7 @@ test "wherever `max` picks dice, it means their sides or more" (seed: u64) {
     "compound _",
   )
   pool = any_compounded("(sides)")
-  expect_same_rolls(
+  expect_max_means(
     seed,
     "sides = {sim.one_of(["1", "3", "4", "6", "d4 + 1"])}",
     "{pool} {change.replace("_", "max")}",
@@ -198,7 +189,7 @@ test "wherever `max` picks dice, it means their sides or more" (seed: u64) {
 test "in a mixed pool, `max` goes by each die's own sides" (seed: u64) {
   set_time_limit(120s)
   verb = each("count", "keep", "drop", "reroll")
-  expect_same_rolls(
+  expect_max_means(
     seed,
     "pool a = {any_compounded("3")}; pool b = {any_compounded("5")}",
     "(a with b) {verb} max",

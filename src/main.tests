@@ -4,11 +4,24 @@ import tasks
 import server/scenarios { CommandResult, run_command, start_command, write_file }
 import ./for_option { with_settings }
 import ./parser
-import /checks/procedures { Choices, any_procedure }
+import /checks/procedures { Choices, Simulated, any_rest_of_procedure }
 
 fn with_tool(scene: fn()) {
   scenarios.run(main, autostart: false, files: [("two.dice", "# A comment\r\n2d6\r\n")], scene)
 }
+
+// Checks that a command prints no odds, only a message with all of these words.
+fn expect_failure(exit_code: Int, command: Str, words: [Str]) {
+  ran = run_command(command)
+  expect (ran.exit_code, ran.stdout) == (exit_code, "")
+  for word in words { expect ran.stderr.contains(word) }
+}
+
+// Checks that a command is refused for a mistake in its procedure.
+fn expect_mistake(command: Str, words: [Str]) { expect_failure(1, command, words) }
+
+// Checks that a command is refused for a wrong option.
+fn expect_refusal(command: Str, words: [Str]) { expect_failure(2, command, words) }
 
 test "a procedure comes from an argument, a file or standard input" with scenarios {
   expected = CommandResult {
@@ -93,9 +106,7 @@ test "targets are listed from easy to hard, for rolling over or under" with scen
     under = run_command("'d2 explode 2' -n 1000 --loop-limit 2 --under -w 70").stdout
     expect under.contains("At most\n     1    509  50.90%   50.90%")
     expect under.contains("70%  3 or less    74.20%")
-    for rates in ["101", "-1", "50,", "half", "0.00001"] {
-      expect run_command("d6 --want={rates}").exit_code == 2
-    }
+    for rates in ["101", "-1", "50,", "half", "0.00001"] { expect_refusal("d6 --want={rates}", []) }
   })
 }
 
@@ -152,13 +163,6 @@ test "a named target's chance is the share of replays that meet it" (seed: u8, u
         == "{target} or {if under { "less" } else { "more" }} {out_of_400(met)}"
     }
   })
-}
-
-// Checks that a command is refused as a wrong option, by a message with all of these words.
-fn expect_refusal(command: Str, words: [Str]) {
-  ran = run_command(command)
-  expect (ran.exit_code, ran.stdout) == (2, "")
-  for word in words { expect ran.stderr.contains(word) }
 }
 
 test "a bad list of targets is refused, and so are over 100 different ones" with scenarios {
@@ -313,12 +317,6 @@ test "a replay shows the values as if they were written in" with scenarios {
   })
 }
 
-type Simulated {}
-
-Simulated is Choices {
-  fn below(self, count: Int) -> Int { Sim.below(count) }
-}
-
 // Reads what a row should say of 400 trials from their usual report, with two rates and two
 // targets.
 fn cells_in_report(printed: Str) -> List<Text> {
@@ -347,11 +345,11 @@ test "any procedure's rows are what it gives alone, with their values written in
   under: Bool,
 ) with scenarios, Choices = Simulated {} {
   set_time_limit(120s)
-  case = any_procedure(seed)
+  case = any_rest_of_procedure(seed)
   ending = each(" + bonus", " + 100 / (bonus + d2)")  // The second stops some rolls.
 
   // A drawn line may set `x` again, so it's read at once.
-  rest = "first = x; {case.source.trim_prefix("zero = 0; x = d4; ")}{ending}"
+  rest = "first = x; {case.source}{ending}"
   source = "zero = 0; x = d4; {rest}"
   trace(source)
   options = "-f - -n 400 --seed {seed} --want 20,75 --target 400,300 --examples 1"
@@ -569,24 +567,20 @@ test "a replaced default can use a name with no value as dice" with scenarios {
         """,
     }
 
-    ran = run_command("'dice = 4d6; hero = size(dice); hero' --for hero=10")
-    expect ran.exit_code == 1 and ran.stderr.contains("holds only a total")
+    expect_mistake("'dice = 4d6; hero = size(dice); hero' --for hero=10", ["holds only a total"])
   })
 }
 
 test "a mistake is reported ahead of a --for name that isn't read" with scenarios {
   source = each("hero = 1; hero = 2; hero + * 3", "hero = 1; bonus", "d20 == 19-20", "heroes d6")
   with_tool(() => {
-    ran = run_command("'{source}' --for hero=1,2")
-    expect ran.exit_code == 1 and ran == run_command("'{source}'")
+    expect_mistake("'{source}' --for hero=1,2", [])
+    expect run_command("'{source}' --for hero=1,2") == run_command("'{source}'")
   })
 }
 
 test "a misspelled --for name is reported as the mistake that it causes" with scenarios {
-  with_tool(() => {
-    ran = run_command("'skill d10' --for skil=1..5")
-    expect (ran.exit_code, ran.stdout) == (1, "") and ran.stderr.contains("`skill` has no value")
-  })
+  with_tool(() => expect_mistake("'skill d10' --for skil=1..5", ["`skill` has no value"]))
 }
 
 test "a name that appears nowhere is refused ahead of one that's set again" with scenarios {
@@ -1149,14 +1143,8 @@ test "a procedure can end with a choice between a result and `restart`" with sce
 
 test "`restart` is no name, and doesn't excuse a missing result" with scenarios {
   with_tool(() => {
-    for (source, word) in [
-      (`roll = d6; if roll == 1 { restart }`, "without a `result`"),
-      ("restart = d6; result 3", "found `restart`"),
-    ] {
-      ran = run_command("'{source}'")
-      expect (ran.exit_code, ran.stdout) == (1, "") and ran.stderr.contains(word)
-    }
-
+    expect_mistake(`'roll = d6; if roll == 1 { restart }'`, ["without a `result`"])
+    expect_mistake("'restart = d6; result 3'", ["found `restart`"])
     expect_refusal("restart --for restart=1", ["--for", "restart", "legal"])
   })
 }
@@ -1192,7 +1180,7 @@ test "a mistake in the procedure exits with 1, and one in the command with 2" wi
     expect run_command("-f x")
       == CommandResult { exit_code: 2, stderr: "odds: \"x\": no such file or folder\n" }
     for arguments in ["", "d6 -f two.dice", "d6 --replay 0", "d6 -n 0", "d6 --dice-limit 20001"] {
-      expect run_command(arguments).exit_code == 2
+      expect_refusal(arguments, [])
     }
   })
 }
@@ -1208,11 +1196,7 @@ test "`reroll 1 or 2` and its like are refused" with scenarios {
 
   with_tool(() => {
     write_file("attack.dice", "roll = d20\nif roll == 19 or 20 \{ result 4d6 }\n2d6\n")
-    ran = run_command(command)
-    expect (ran.exit_code, ran.stdout) == (1, "")
-    for advice in ["whole condition", "`roll == 19 or roll == 20`", "`reroll <= 2`"] {
-      expect ran.stderr.contains(advice)
-    }
+    expect_mistake(command, ["whole condition", "`roll == 19 or roll == 20`", "`reroll <= 2`"])
   })
 }
 
