@@ -1,12 +1,9 @@
 // These tests run the real main on a simulated machine.
-import sim
 import tasks
 import server/scenarios { CommandResult, run_command, start_command, write_file }
-import ./for_option { with_settings }
 import ./parser
-import /checks/procedures { Choices, Simulated, any_rest_of_procedure }
 
-fn with_tool(scene: fn()) {
+pub fn with_tool(scene: fn()) {
   scenarios.run(main, autostart: false, files: [("two.dice", "# A comment\r\n2d6\r\n")], scene)
 }
 
@@ -18,10 +15,13 @@ fn expect_failure(exit_code: Int, command: Str, words: [Str]) {
 }
 
 // Checks that a command is refused for a mistake in its procedure.
-fn expect_mistake(command: Str, words: [Str]) { expect_failure(1, command, words) }
+pub fn expect_mistake(command: Str, words: [Str]) { expect_failure(1, command, words) }
 
 // Checks that a command is refused for a wrong option.
-fn expect_refusal(command: Str, words: [Str]) { expect_failure(2, command, words) }
+pub fn expect_refusal(command: Str, words: [Str]) { expect_failure(2, command, words) }
+
+// Writes a share of 400 trials, each of which is exactly a quarter of a percent.
+pub fn out_of_400(count: Int) -> Text { "{count / 4}.{["00", "25", "50", "75"][count % 4]}%" }
 
 test "a procedure comes from an argument, a file or standard input" with scenarios {
   expected = CommandResult {
@@ -89,8 +89,6 @@ test "each printed row agrees with the trials' replays" (seed: u8, under: Bool) 
     )
   })
 }
-
-fn out_of_400(count: Int) -> Text { "{count / 4}.{["00", "25", "50", "75"][count % 4]}%" }
 
 test "targets are listed from easy to hard, for rolling over or under" with scenarios {
   with_tool(() => {
@@ -175,202 +173,6 @@ test "a bad list of targets is refused, and so are over 100 different ones" with
   })
 }
 
-test "each value of a name gets a row" with scenarios {
-  command =
-    "'skill d10 explode 10 count >= 8' --for skill=2..4,8" + " --want 25,75 --target 3,1 -n 1000"
-  with_tool(() => {
-    expect run_command(command) == CommandResult {
-      stdout: """
-        1,000 trials a row with seed 1. Success is the target or more.
-
-        skill  Mean  Median    Want 75%    Want 25%  Target 1  Target 3
-            2  0.70       1  1 (52.90%)  2 (14.00%)    52.90%     3.10%
-            3  1.04       1  1 (66.50%)  2 (27.60%)    66.50%     8.50%
-            4  1.37       1  1 (77.00%)  3 (15.00%)    77.00%    15.00%
-            8  2.71       3  2 (77.20%)  4 (28.80%)    95.10%    52.80%
-
-        """,
-    }
-  })
-}
-
-test "each combination of values gets a row" with scenarios {
-  command = "'d20 + bonus >= armor' --for bonus=5,-1..0 --for armor=12,20 --target 1 -n 1000"
-  with_tool(() => {
-    expect run_command(command) == CommandResult {
-      stdout: """
-        1,000 trials a row with seed 1. Success is the target or more.
-
-        bonus  armor  Mean  Median  Target 1
-            5     12  0.68       1    68.40%
-            5     20  0.31       0    31.30%
-           -1     12  0.41       0    40.60%
-           -1     20  0.00       0     0.00%
-            0     12  0.45       0    45.00%
-            0     20  0.06       0     6.10%
-
-        """,
-    }
-  })
-}
-
-test "a value replaces a default, and the usual rates are the columns" with scenarios {
-  command = "--file fight.dice --for hero=10,20,40 -n 1000"
-  fight = """
-    # The hero's lead when one of them falls.
-    hero = 30
-    ogre = 20
-    while hero > 0 and ogre > 0 \{
-      ogre = ogre - d8
-      hero = hero - 2d4
-    }
-    hero - ogre
-
-    """
-  with_tool(() => {
-    write_file("fight.dice", fight)
-    expect run_command(command) == CommandResult {
-      stdout: """
-        1,000 trials a row with seed 1. Success is the target or more.
-
-        hero    Mean  Median      Want 90%      Want 75%      Want 50%     Want 25%    Want 10%
-          10  -11.27     -11  -16 (88.20%)  -14 (76.70%)  -11 (52.10%)  -8 (25.20%)  -5 (8.80%)
-          20   -2.06      -2   -9 (91.60%)   -6 (76.70%)   -2 (50.50%)   3 (23.80%)   6 (9.10%)
-          40   17.42      18    9 (89.80%)   14 (74.20%)   19 (48.80%)  23 (24.00%)  26 (9.10%)
-
-        """,
-    }
-  })
-}
-
-test "a table shows stopped rolls, even where none finished" with scenarios {
-  command = "'(n - 1)d6 explode >= 4 + 12 / n' --for n=0,1,3"
-    + " --under --want 62.5 --target 4,100 --target 12,4 --loop-limit 2 -n 2000"
-  with_tool(() => {
-    expect run_command(command) == CommandResult {
-      stdout: """
-        2,000 trials a row with seed 1. Success is the target or less.
-
-        n   Mean  Median    Want 62.5%  Target 100  Target 12  Target 4          Stopped
-        0      -       -             -       0.00%      0.00%     0.00%  2,000 (100.00%)
-        1  12.00      12  12 (100.00%)     100.00%    100.00%     0.00%        0 (0.00%)
-        3  13.67      13   18 (62.10%)      76.10%     34.05%     0.00%     478 (23.90%)
-
-        """,
-    }
-  })
-}
-
-test "a single row gets the usual report" with scenarios {
-  command = "'skill d4 explode 4 count >= 3' --for skill=2"
-    + " --target 10,2,-1 --want 50 --loop-limit 1 --examples 1 -n 1000"
-  with_tool(() => {
-    expect run_command(command) == CommandResult {
-      stdout: """
-        1,000 trials with seed 1. Results from 0 to 4, with mean 1.04 and median 1.
-
-        Result  Rolls  Chance  At least
-             0    256  25.60%    86.40%  █████████████████████████▎
-             1    364  36.40%    60.80%  ████████████████████████████████████
-             2    200  20.00%    24.40%  ███████████████████▊
-             3     39   3.90%     4.40%  ███▊
-             4      5   0.50%     0.50%  ▍
-
-        Stopped by the loop limit: 136 (13.60%). To see one, add --replay 11
-
-        Wanted     Target  Succeeds
-           50%  1 or more    60.80%
-
-            Target  Succeeds
-        -1 or more    86.40%
-         2 or more    24.40%
-        10 or more     0.00%
-        Stopped rolls count as failures here. They could add as much as 13.60%.
-
-        Trial 3 gives 1:
-          skill = 2
-          result skill d4 explode 4 count >= 3 → 1
-            roll 2d4: 3 2
-            keep 3, drop 2
-            that's 1 die
-
-        """,
-    }
-  })
-}
-
-test "a replay shows the values as if they were written in" with scenarios {
-  command = "'might = 3d6; might = might + bonus; d20 + might'"
-    + " --for might=12 --for bonus=-2 --replay 7"
-  with_tool(() => {
-    expect run_command(command) == CommandResult {
-      stdout: """
-        Trial 7 gives 27:
-          bonus = -2 → -2
-          might = 12
-          might = might + bonus → 10
-          result d20 + might → 27
-            roll 1d20: 17
-
-        """,
-    }
-  })
-}
-
-// Reads what a row should say of 400 trials from their usual report, with two rates and two
-// targets.
-fn cells_in_report(printed: Str) -> List<Text> {
-  if printed.contains("None of them finished") {
-    return ["-", "-", "-", "-", "0.00%", "0.00%", "400 (100.00%)"]
-  }
-
-  lines = printed.cut_text("\nTrial ").0.lines().map(line => line.words().map(word => copy word))
-  [.., "mean", mean, "and", "median", median] = lines[0] else panic("the summary comes first")
-  var cells: List<Text> = [mean, median.trim_suffix(".")], stopped = 0
-  for line in lines {
-    match line {
-      [_, target, "or", _, share] => cells.push("{target} ({share})")
-      [_, "or", _, share] => cells.push(share)
-      ["Stopped", "by", .., count, _, "To", "see", "one,", "add", "--replay", _] =>
-        stopped += count.to_int() else panic("a count is a number")
-      else => {}
-    }
-  }
-
-  cells + ["{stopped} ({out_of_400(stopped)})"]
-}
-
-test "any procedure's rows are what it gives alone, with their values written in" (
-  seed: u64,
-  under: Bool,
-) with scenarios, Choices = Simulated {} {
-  set_time_limit(120s)
-  case = any_rest_of_procedure(seed)
-  ending = each(" + bonus", " + 100 / (bonus + d2)")  // The second stops some rolls.
-
-  // A drawn line may set `x` again, so it's read at once.
-  rest = "first = x; {case.source}{ending}"
-  source = "zero = 0; x = d4; {rest}"
-  trace(source)
-  options = "-f - -n 400 --seed {seed} --want 20,75 --target 400,300 --examples 1"
-    + " --loop-limit {case.setup.loop_limit} --dice-limit {case.setup.dice_limit}"
-    + if under { " --under" } else { "" }
-  with_tool(() => {
-    printed = run_command("{options} --for bonus=-1,2 --for x=3,-2", source).stdout
-    rows = printed.lines()[3..]
-    expect rows.size == 4
-    for at, (bonus, x) in [(-1, 3), (-1, -2), (2, 3), (2, -2)] {
-      written = "bonus = {bonus}\nzero = 0; x = {x}; {rest}"
-      alone = run_command(options, written)
-      expect run_command("{options} --for bonus={bonus} --for x={x}", source) == alone
-
-      var cells = cells_in_report(alone.stdout)
-      if not printed.contains("Stopped") { expect cells.pop() == "0 (0.00%)" }
-      expect rows[at].words().list().join(" ") == "{bonus} {x} {cells.join(" ")}"
-    }
-  })
-}
-
 // Each row's outcomes take over 100 KB, so all of them wouldn't fit.
 test "a table holds the outcomes of only one row at a time" {
   options = Options {
@@ -390,218 +192,6 @@ test "a table holds the outcomes of only one row at a time" {
   })
 
   expect printed.lines().size == 63
-}
-
-test "a wrong --for is refused, by a message that names it" with scenarios {
-  with_tool(() => {
-    expect_refusal("'skill = 5; skill d10 count >= 8  # talent comes later' --for talent=1..10", [
-      "--for", "talent",
-    ])
-    expect_refusal("'skill d10 count >= 8' --for skill=1..2 --replay 3", ["--replay"])
-    expect_refusal("'skill d10' --for skill=1,1 --replay 3", ["--replay"])
-    expect_refusal("'skills = 2; skills d10' --for skill=1", ["--for", "skill "])
-    expect_refusal("'skill d10' --for skill=1 --for skill=1", ["--for", "skill", "twice"])
-    expect_refusal("'5d10 count 8' --for count=1", ["--for", "count", "legal"])
-    expect_refusal("'a + b' --for a=1..7 --for b=1..143", ["--for", "1,000 rows"])
-    for wrong in ["skill", "=1", "skill=", "skill=3..1", "skill=1,", "skill=1=2"] {
-      expect_refusal("'skill d10' --for {wrong}", ["--for"])
-    }
-  })
-}
-
-test "a --for name whose value is never read is refused" with scenarios {
-  source = `won = 0; repeat 3 { hero = 30; won = won + (hero > 8d6) }; won`
-  options = each("hero=10,20,40", "hero=10", "hero=10 --replay 1")
-  with_tool(() => expect_refusal("'{source}' -n 100 --for {options}", ["--for", "hero", "read"]))
-}
-
-test "a --for name that a loop reads and then sets gets its rows" with scenarios {
-  command = `'total = 0; repeat 2 { total = total + edge + d6; edge = 0 }; total'`
-    + " --for edge=-1,3 --target 8 -n 1000"
-  with_tool(() => {
-    expect run_command(command) == CommandResult {
-      stdout: """
-        1,000 trials a row with seed 1. Success is the target or more.
-
-        edge   Mean  Median  Target 8
-          -1   6.07       6    29.70%
-           3  10.07      10    84.50%
-
-        """,
-    }
-  })
-}
-
-test "a --for name that only some rolls overwrite gets its rows" with scenarios {
-  source = `won = 0; repeat 3 { if d4 == 1 { hero = 30 }; won = won + (hero > 8d6) }; won`
-  with_tool(() => {
-    expect run_command("'{source}' --for hero=10,20,40 --target 2 -n 2000") == CommandResult {
-      stdout: """
-        2,000 trials a row with seed 1. Success is the target or more.
-
-        hero  Mean  Median  Target 2
-          10  0.81       0    24.95%
-          20  0.88       1    26.35%
-          40  2.51       3    89.15%
-
-        """,
-    }
-  })
-}
-
-// `reads_first` is whether they read `hero` with no earlier line setting it, in that block or one
-// around it.
-data Lines { text: Text, reads_first: Bool = false }
-
-fn any_lines(depth: Int) -> Lines {
-  var lines = Lines { text: "" }, is_set = false
-  for _ in 0..Sim.below(4) {
-    line = any_line(depth)
-    lines.text.add("{line.text}\n")
-    if line.reads_first and not is_set { lines.reads_first = true }
-    if line.text.starts_with("hero =") { is_set = true }
-  }
-
-  lines
-}
-
-fn any_line(depth: Int) -> Lines {
-  reads = Sim.below(5) == 0
-  number = if reads {
-    sim.one_of(["hero", "hero + 1", "d6 count < hero", "hero d2"])
-  } else {
-    "d3"
-  }
-
-  if depth == 0 or Sim.below(2) == 0 {
-    start: Text = sim.one_of(["hero =", "hero =", "hero =", "seen =", "result", "restart #"])
-    return Lines { text: "{start} {number}", reads_first: reads and start != "restart #" }
-  }
-
-  (first, second) = (any_lines(depth - 1), any_lines(depth - 1))
-  (a, b) = ("\{ {first.text} }", "\{ {second.text} }")
-  text = sim.one_of([
-    "if d4 > {number} {a} else {b}",
-    "if d2 == 1 {a} else if d4 > {number} {b}",
-    "while d4 > {number} {a}; if d2 == 1 {b}",
-    "repeat d2 - 1 {a}; repeat min({number}, 2) {b}",
-  ])
-
-  Lines { text, reads_first: reads or first.reads_first or second.reads_first }
-}
-
-// It begins with lines that count for nothing, so that no drawn line is the default.
-fn any_use_of_hero() -> Lines {
-  start: Text = sim.one_of([
-    "hero = 9; other = 1",
-    "hero = 9; other = hero",
-    "other = hero",
-    `other = 1; if d2 == 1 { hero = 9 }`,
-  ])
-  lines = any_lines(2)
-  Lines { ..lines, text: "{start}; seen = other\n{lines.text}result seen" }
-}
-
-fn is_hero_refused(source: Str) -> Bool {
-  trace(source)
-  ran = run_command("-f - --for other=1 --for hero=2 --replay 1", source)
-  if ran.exit_code == 0 { return false }
-  expect (ran.exit_code, ran.stdout) == (2, "") and ran.stderr.contains("hero")
-  true
-}
-
-test "a --for name is refused just when each read follows a line that sets it" (_seed: u64)
-    with scenarios {
-  with_tool(
-    () => for _ in 0..20 {
-      lines = any_use_of_hero()
-      expect is_hero_refused(lines.text) == not lines.reads_first
-    }
-  )
-}
-
-// Returns all that a trial does, but for the line that gives `hero` its value.
-fn story_with_hero(source: Str, value: lists.Whole, trial: TrialNumber) -> List<Text> {
-  procedure =
-    with_settings(source, [Setting { name: "other", value: 1 }, Setting { name: "hero", value }])
-  replay.replay(procedure, Setup { loop_limit: 8 }, trial).story
-    .filter(line => line != "hero = {value}")
-}
-
-test "a --for value that's refused makes no difference to any roll" (_seed: u64) with scenarios {
-  with_tool(
-    () => for _ in 0..5 {
-      source = any_use_of_hero().text
-      if not is_hero_refused(source) { continue }
-      for trial in 1..=20 {
-        expect story_with_hero(source, 0, trial) == story_with_hero(source, 50, trial)
-      }
-    }
-  )
-}
-
-test "a replaced default neither sets nor reads a name" with scenarios {
-  with_tool(() => {
-    expect_refusal("'hero = 30; d6' -n 1 --for hero=1", ["hero"])
-    expect_refusal("'hero = 5 * level; hero' -n 1 --for hero=1 --for level=2", ["level"])
-    expect_refusal("'level = 1; hero = level; hero' -n 1 --for hero=1 --for level=2", ["level"])
-    expect_refusal("'level = 1; hero = 5 * level; hero + d6' --for hero=10 --for level=1,2", [
-      "level",
-    ])
-    expect run_command("'level = 1; hero = level; hero' -n 1 --for level=2").exit_code == 0
-  })
-}
-
-test "a replaced default can use a name with no value as dice" with scenarios {
-  command = "'hero = dice keep highest 3; extra = size(dice); hero + extra + d6'"
-    + " --for hero=10,12 --for extra=0 --target 15 -n 1000"
-  with_tool(() => {
-    expect run_command(command) == CommandResult {
-      stdout: """
-        1,000 trials a row with seed 1. Success is the target or more.
-
-        hero  extra   Mean  Median  Target 15
-          10      0  13.51      13     35.60%
-          12      0  15.51      15     65.20%
-
-        """,
-    }
-
-    expect_mistake("'dice = 4d6; hero = size(dice); hero' --for hero=10", ["holds only a total"])
-  })
-}
-
-test "a mistake is reported ahead of a --for name that isn't read" with scenarios {
-  source = each("hero = 1; hero = 2; hero + * 3", "hero = 1; bonus", "d20 == 19-20", "heroes d6")
-  with_tool(() => {
-    expect_mistake("'{source}' --for hero=1,2", [])
-    expect run_command("'{source}' --for hero=1,2") == run_command("'{source}'")
-  })
-}
-
-test "a misspelled --for name is reported as the mistake that it causes" with scenarios {
-  with_tool(() => expect_mistake("'skill d10' --for skil=1..5", ["`skill` has no value"]))
-}
-
-test "a name that appears nowhere is refused ahead of one that's set again" with scenarios {
-  command = "'hero = 1; hero = 2; hero' --for hero=1"
-  with_tool(() => {
-    expect_refusal(command, ["--for: hero is never read, or only after a line sets it again"])
-    expect_refusal("{command} --for ogre=1", ["--for: ogre appears nowhere in the procedure"])
-  })
-}
-
-test "with --for, a mistake is shown in the user's own line" with scenarios {
-  with_tool(() => {
-    expect run_command("-f - --for x={each("1000", "1,2")} --for y=-1", "x = 3; x + y + * 3")
-      == CommandResult {
-        exit_code: 1,
-        stderr: "odds: line 1: expected a number, dice or a name, but found `*`\n"
-          + "  x = 3; x + y + * 3\n                 ^\n",
-      }
-
-    expect run_command("'x $ 1' --for x=1,2") == run_command("'x $ 1'")
-  })
 }
 
 test "the help shows --for and --target" with scenarios {
