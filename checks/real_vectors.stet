@@ -15,7 +15,7 @@ import /src/tally { Entry, Tally }
 import ./comparison { Case, Difference, compare_lanes }
 import ./procedures { Choices, any_handfuls, any_procedure }
 
-// Enough for a histogram to choose its pages and slots, and then use them.
+// Enough for a histogram to choose its pages and counters, and then use them.
 const trials = 5 * lane_count + 77
 
 type Seeded { rng: random.Rng }

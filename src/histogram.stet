@@ -1,5 +1,5 @@
 // Counts how batches of trials ended. Common results are counted a vector at a time, on pages, and
-// the rest one by one, in a slot if they have one, and otherwise in the tally.
+// the rest one by one, by a counter if they have one, and otherwise in the tally.
 part proofs/histogram
 
 import masks { Lane16 }
@@ -10,15 +10,15 @@ import ./tally { Entry, Tally }
 import ./trial { Ending, Stop }
 import ./vectors { Picks, Vector, width }
 
-// The pages and slots are emptied and chosen again after at most this many batches.
+// The pages and counters are emptied and chosen again after at most this many batches.
 const max_period = 1024
 
-const slot_count = 1024
+const counter_count = 1024
 
-// A result's slot is at its low bits. An unused one has a result that doesn't belong there.
-data Slot { result: i32, count: u32 = 0 }
+// A result's counter is at its low bits. An unused one has a result that doesn't belong there.
+data Counter { result: i32, count: u32 = 0 }
 
-inline fn slot_for(result: i32) -> Size { Int(result) & (slot_count - 1) }
+inline fn counter_for(result: i32) -> Size { Int(result) & (counter_count - 1) }
 
 pub type Histogram {
   counts: Counts = Counts {},
@@ -32,21 +32,21 @@ pub type Histogram {
 type Counts {
   tally: Tally = Tally(),
   pages: List<Page> = [],
-  slots: List<Slot> = List.filled_by(slot_count, at => Slot { result: i32(at + 1) }),
-} where slots.size == slot_count
+  counters: List<Counter> = List.filled_by(counter_count, at => Counter { result: i32(at + 1) }),
+} where counters.size == counter_count
 
 pub spec fn Histogram.count_of(self, ending: Ending) -> Int { @counts.count_of(ending) }
 
 spec fn Counts.count_of(self, ending: Ending) -> Int {
-  @tally.count_of(ending) + on_pages(@pages, ending) + in_slots(@slots, ending)
+  @tally.count_of(ending) + on_pages(@pages, ending) + in_counters(@counters, ending)
 }
 
 spec fn on_pages(all: [Page], ending: Ending) -> Int {
   if ending is :finished(value) { all.sum(page => page.count_of(value)) } else { 0 }
 }
 
-spec fn in_slots(slots: [Slot], ending: Ending) -> Int {
-  slots.sum(slot => if ending == :finished(slot.result) { Int(slot.count) } else { 0 })
+spec fn in_counters(counters: [Counter], ending: Ending) -> Int {
+  counters.sum(counter => if ending == :finished(counter.result) { Int(counter.count) } else { 0 })
 }
 
 // How many of the selected lanes have an ending, if they've all finished.
@@ -69,7 +69,7 @@ pub simd fn Histogram.add(edit self, lanes: Lanes, results: Row) {
 
   var left = lanes.finished
   add_to_pages(edit @counts.pages, results, edit left)
-  add_singly(edit @counts.slots, edit @counts.tally, lanes, results, left)
+  add_singly(edit @counts.counters, edit @counts.tally, lanes, results, left)
   add_stopped(edit @counts.tally, lanes)
 
   @batches += 1
@@ -100,17 +100,17 @@ inline fn add_to_pages(edit all: [Page], results: Row, edit left: Mask) {
 
 // This walks the groups itself, since its invariant has to say which of them are left.
 inline fn add_singly(
-  edit slots: [Slot],
+  edit counters: [Counter],
   edit counts: Tally,
   lanes: Lanes,
   results: Row,
   mask: Mask,
 ) {
-  require slots.size == slot_count
+  require counters.size == counter_count
   claim every ending: Ending {
-    counts.count_of(ending) + in_slots(slots, ending)
+    counts.count_of(ending) + in_counters(counters, ending)
       == (old counts).count_of(ending)
-        + in_slots(old slots, ending)
+        + in_counters(old counters, ending)
         + finishing(mask, results, ending)
   }
 
@@ -118,41 +118,43 @@ inline fn add_singly(
   proof all_groups(groups, mask, results)
   while groups != 0 {
     invariant every ending: Ending {
-      counts.count_of(ending) + in_slots(slots, ending) + in_groups(groups, mask, results, ending)
+      counts.count_of(ending)
+          + in_counters(counters, ending)
+          + in_groups(groups, mask, results, ending)
         == (old counts).count_of(ending)
-          + in_slots(old slots, ending)
+          + in_counters(old counters, ending)
           + finishing(mask, results, ending)
     }
 
     group: Group = groups.trailing_zeros()
     proof first_group(groups, group, mask, results)
     groups &= groups - 1
-    add_group(edit slots, edit counts, lanes, group, results[group], mask[group])
+    add_group(edit counters, edit counts, lanes, group, results[group], mask[group])
   }
 }
 
 inline fn add_group(
-  edit slots: [Slot],
+  edit counters: [Counter],
   edit counts: Tally,
   lanes: Lanes,
   group: Group,
   results: Vector,
   picks: Picks,
 ) {
-  require slots.size == slot_count
+  require counters.size == counter_count
   claim every ending: Ending {
-    counts.count_of(ending) + in_slots(slots, ending)
+    counts.count_of(ending) + in_counters(counters, ending)
       == (old counts).count_of(ending)
-        + in_slots(old slots, ending)
+        + in_counters(old counters, ending)
         + in_lanes(picks, results, ending)
   }
 
   var left = picks
   while left != 0 {
     invariant every ending: Ending {
-      counts.count_of(ending) + in_slots(slots, ending) + in_lanes(left, results, ending)
+      counts.count_of(ending) + in_counters(counters, ending) + in_lanes(left, results, ending)
         == (old counts).count_of(ending)
-          + in_slots(old slots, ending)
+          + in_counters(old counters, ending)
           + in_lanes(picks, results, ending)
     }
 
@@ -161,9 +163,9 @@ inline fn add_group(
     left &= left - 1
 
     value = results[lane]
-    edit slot = slots[slot_for(value)]
-    if slot.result == value {
-      slot.count += 1
+    edit counter = counters[counter_for(value)]
+    if counter.result == value {
+      counter.count += 1
     } else {
       first_trial = lanes.trial(group * width + lane)
       counts.add(Entry { ending: :finished(value), count: 1, first_trial })
@@ -196,16 +198,16 @@ inline fn add_stopped(edit counts: Tally, lanes: Lanes) {
   }
 }
 
-// Moves the counts from the pages and slots to the tally.
+// Moves the counts from the pages and counters to the tally.
 simd fn Counts.flush(edit self) {
   claim every page in @pages { page.batches == 0 }
-  claim every slot in @slots { slot.count == 0 }
+  claim every counter in @counters { counter.count == 0 }
   claim every ending: Ending {
     @tally.count_of(ending) == (old self).count_of(ending) and on_pages(@pages, ending) == 0
   }
 
   flush_pages(edit @pages, edit @tally)
-  flush_slots(edit @slots, edit @tally)
+  flush_counters(edit @counters, edit @tally)
 }
 
 inline fn flush_pages(edit all: [Page], edit counts: Tally) {
@@ -255,20 +257,21 @@ inline fn add_page(edit counts: Tally, page: Page) {
   }
 }
 
-inline fn flush_slots(edit slots: [Slot], edit counts: Tally) {
-  claim every slot in slots { slot.count == 0 }
+inline fn flush_counters(edit counters: [Counter], edit counts: Tally) {
+  claim every counter in counters { counter.count == 0 }
   claim every ending: Ending {
-    counts.count_of(ending) == (old counts).count_of(ending) + in_slots(old slots, ending)
+    counts.count_of(ending) == (old counts).count_of(ending) + in_counters(old counters, ending)
   }
 
-  for edit slot in slots {
-    if slot.count > 0 {
-      add_known(edit counts, slot.result, replace(edit slot.count, 0))
+  for edit counter in counters {
+    if counter.count > 0 {
+      add_known(edit counts, counter.result, replace(edit counter.count, 0))
     }
   }
 }
 
-// Pages and slots only have results whose first trial is in the tally, and this leaves that alone.
+// Pages and counters only have results whose first trial is in the tally, and this leaves that
+// alone.
 fn add_known(edit counts: Tally, value: i32, count: Int) {
   claim every ending: Ending {
     counts.count_of(ending)
@@ -296,11 +299,11 @@ fn Counts.begin_period(edit self, uncounted: Int) {
     }
   }
 
-  // Of two results that want a slot, the commoner gets it. Rare ones would only make it hard for
+  // Of two results that want a counter, the commoner gets it. Rare ones would only make it hard for
   // the processor to guess whether a result has one.
   known.sort_by(each => each.count)
   for each in known {
-    if each.count >= 5 { @slots[slot_for(each.result)].result = each.result }
+    if each.count >= 5 { @counters[counter_for(each.result)].result = each.result }
   }
 
   known.sort_by(each => each.result)

@@ -30,8 +30,8 @@ test "pages count just as the tally does" (seed: u64, spread: u8) {
   expect expect_plain_counts(4, _ => lowest +% i32(rng.below(Int(spread) + 1))) > 0
 }
 
-test "results that are far apart need no pages, and may want the same slot" {
-  gap = each(1000, slot_count / 2)
+test "results that are far apart need no pages, and may want the same counter" {
+  gap = each(1000, counter_count / 2)
   expect expect_plain_counts(4, index => i32(index % 100 * gap)) == 0
 }
 

@@ -82,7 +82,7 @@ inline fn Registers.combine(
 }
 
 // The same for the commonest operators. It's quicker, and eight times as much code.
-inline fn Registers.sweep(
+inline fn Registers.combine_by_sweep(
   edit self,
   into: Register,
   mask: Mask,
@@ -120,11 +120,11 @@ pub simd fn Registers.apply(
 
   mask = lanes.active
   overflows = match operator {
-    :add => @sweep(into, mask, left, right, (a, b) => {
+    :add => @combine_by_sweep(into, mask, left, right, (a, b) => {
       sums = vectors.add(a, b)
       (sums, wrapped(a, b, sums))
     })
-    :subtract => @sweep(into, mask, left, right, (a, b) => {
+    :subtract => @combine_by_sweep(into, mask, left, right, (a, b) => {
       differences = vectors.subtract(a, b)
       (differences, wrapped(differences, b, a))
     })
