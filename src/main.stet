@@ -129,10 +129,6 @@ fn usual_report(
   options: Options,
   questions: Questions,
 ) -> Text {
-  if options.replay is some(trial) {
-    return report.explanation(trial, replay.replay(procedure, setup, trial))
-  }
-
   spread = spread_of_run(procedure, setup, options.trials)
   var sections: List<Text> = [
     report.summary(spread, setup),
@@ -148,6 +144,23 @@ fn usual_report(
   sections.filter(section => not section.is_empty()).join("\n")
 }
 
+fn table_of_runs(
+  source: Str,
+  combinations: [List<Setting>],
+  setup: Setup,
+  trials: TrialNumber,
+  questions: Questions,
+) -> Text {
+  // No mistake or refusal depends on the values, so any is found before the first row is rolled.
+  rolled = combinations.map(settings => {
+    spread = spread_of_run(for_option.parse(source, settings), setup, trials)
+    report.for_row(settings, spread, questions)
+  })
+
+  names = combinations[0].map(setting => setting.name)
+  report.for_table(names, rolled, questions, trials, setup)
+}
+
 fn answer(
   source: Str,
   combinations: [List<Setting>],
@@ -160,18 +173,14 @@ fn answer(
     dice_limit: options.dice_limit,
   }
 
-  if combinations is [settings] {
-    return usual_report(for_option.parse(source, settings), setup, options, questions)
+  [settings] =
+    combinations else return table_of_runs(source, combinations, setup, options.trials, questions)
+  procedure = for_option.parse(source, settings)
+  if options.replay is some(trial) {
+    report.explanation(trial, replay.replay(procedure, setup, trial))
+  } else {
+    usual_report(procedure, setup, options, questions)
   }
-
-  // No mistake or refusal depends on the values, so any is found before the first row is rolled.
-  rolled = combinations.map(settings => {
-    spread = spread_of_run(for_option.parse(source, settings), setup, options.trials)
-    report.grid_row(settings, spread, questions)
-  })
-
-  names = combinations[0].map(setting => setting.name)
-  report.grid(names, rolled, questions, options.trials, setup)
 }
 
 fn main() -> u8 {

@@ -1,5 +1,5 @@
 // Words and lays out what the command prints.
-part grid
+part for_table
 
 import unicode
 import ./bands { Band, RowLimit }

@@ -29,15 +29,15 @@ test "a bar is drawn to an eighth of a character" {
 }
 
 // The rows are for n = 0, -1 and so on.
-fn grid_of(spreads: [Spread], questions: Questions) -> Text {
+fn for_table_of(spreads: [Spread], questions: Questions) -> Text {
   rows = List.filled_by(spreads.size, at => {
-    grid_row([Setting { name: "n", value: -at }], spreads[at], questions)
+    for_row([Setting { name: "n", value: -at }], spreads[at], questions)
   })
 
-  grid(["n"], rows, questions, spreads[0].trials, Setup { seed: 7 })
+  for_table(["n"], rows, questions, spreads[0].trials, Setup { seed: 7 })
 }
 
-test "a grid's columns go from easy to hard, and have every cause of stopped rolls together" {
+test "a --for table's columns go from easy to hard, and have every cause of stopped rolls together" {
   var mixed = tally.Tally()
   endings: List<trial.Ending> = [
     :finished(-3),
@@ -51,7 +51,7 @@ test "a grid's columns go from easy to hard, and have every cause of stopped rol
 
   spreads: List<Spread> = [spread_of([(5, 4000)]), Spread(mixed), spread_of([], stopped: 4000)]
   questions = Questions { goal: :at_most, rates: [12.5, 50], named: Set.of<Whole>([-3, 6]) }
-  expect grid_of(spreads, questions) == """
+  expect for_table_of(spreads, questions) == """
     4,000 trials a row with seed 7. Success is the target or less.
 
      n  Mean  Median     Want 50%   Want 12.5%  Target 6  Target -3          Stopped
@@ -62,9 +62,9 @@ test "a grid's columns go from easy to hard, and have every cause of stopped rol
     """
 }
 
-test "a grid with no stopped rolls has no column for them" {
+test "a --for table with no stopped rolls has no column for them" {
   questions = Questions { goal: :at_least, rates: [], named: Set.of<Whole>([2]) }
-  expect grid_of([spread_of([(1, 1)]), spread_of([(2, 1)])], questions) == """
+  expect for_table_of([spread_of([(1, 1)]), spread_of([(2, 1)])], questions) == """
     1 trial a row with seed 7. Success is the target or more.
 
      n  Mean  Median  Target 2

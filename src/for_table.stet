@@ -1,4 +1,4 @@
-// The table of several runs, with a row for each combination of values.
+// The table that `--for` prints, with a row for each combination of values.
 part of report
 
 type Column = mean | median | wanted(Rate) | named(Whole) | stopped
@@ -68,9 +68,9 @@ fn Column.cell(self, spread: Spread, goal: Goal) -> Text {
 }
 
 // This is all that's kept of a run, so that a table takes the memory of just its largest.
-pub type GridRow { cells: List<Text>, has_stopped: Bool }
+pub type ForRow { cells: List<Text>, has_stopped: Bool }
 
-pub fn grid_row(settings: [Setting], spread: Spread, questions: Questions) -> GridRow {
+pub fn for_row(settings: [Setting], spread: Spread, questions: Questions) -> ForRow {
   claim result.has_stopped == (rolls(spread.outcomes) < spread.trials)
   claim result.cells.size == settings.size + columns(questions).size
   claim every at, setting in settings { result.cells[at] == signed_decimal(setting.value) }
@@ -78,16 +78,16 @@ pub fn grid_row(settings: [Setting], spread: Spread, questions: Questions) -> Gr
     result.cells[settings.size + at] == column.cell(spread, questions.goal)
   }
 
-  GridRow {
+  ForRow {
     cells: settings.map(setting => "{setting.value}")
       + columns(questions).map(column => column.cell(spread, questions.goal)),
     has_stopped: not spread.stopped.is_empty(),
   }
 }
 
-pub fn grid(
+pub fn for_table(
   names: [Text],
-  rows: [GridRow],
+  rows: [ForRow],
   questions: Questions,
   trials: TrialNumber,
   setup: Setup,
