@@ -35,11 +35,12 @@ fn any_number(depth: Int) -> Text {
 }
 
 fn any_logic(depth: Int) -> Text {
-  "{one_of(["", "not "])}{any_side(depth - 1)} {one_of(["and", "or"])} {any_side(depth - 1)}"
+  left = "{one_of(["", "not "])}{any_whole_condition(depth - 1)}"
+  "{left} {one_of(["and", "or"])} {any_whole_condition(depth - 1)}"
 }
 
 // A side of `and` or `or` can't be a pool or plain numbers, so those are added to the name `zero`.
-fn any_side(depth: Int) -> Text {
+fn any_whole_condition(depth: Int) -> Text {
   match Choices.below(if depth == 0 { 4 } else { 6 }) {
     0 => one_of(["x", "y"])
     1 => "(zero + ({any_number(depth)}))"
@@ -77,7 +78,7 @@ fn any_statement(depth: Int) -> Text {
     1 => "{one_of(["p", "q"])} = {any_pool(2)}"
     2 => "if {any_number(1)} {any_block(depth)}"
     3 => "if d3 == 1 {any_block(depth)} else if {any_number(1)} {any_block(depth)} else {any_block(depth)}"
-    4 => "while d2 == 1 and {any_side(1)} {any_block(depth)}"
+    4 => "while d2 == 1 and {any_whole_condition(1)} {any_block(depth)}"
     5 => "repeat {any_atom(1)} {any_block(depth)}"
     6 => "if d6 == 1 \{ result {any_number(2)} }"
     7 => "if d{one_of([20, 150])} == 1 {any_block(depth)}"  // Whole groups of lanes wait.
@@ -87,7 +88,9 @@ fn any_statement(depth: Int) -> Text {
 }
 
 // Most attempts have to get past it, or the lines that follow would seldom be tried.
-fn any_restart_condition() -> Text { one_of(["d4 == 1", "d40 == 1", "d2 == 1 and {any_side(1)}"]) }
+fn any_restart_condition() -> Text {
+  one_of(["d4 == 1", "d40 == 1", "d2 == 1 and {any_whole_condition(1)}"])
+}
 
 fn any_block(depth: Int) -> Text { "\{ {any_statement(depth - 1)} }" }
 

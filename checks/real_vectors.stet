@@ -1,4 +1,4 @@
-// Tests run vector code a lane at a time, so test/lanes.sh builds this to try the real
+// Tests run vector code a lane at a time, so test/generated_dice.sh builds this to try the real
 // instructions. It compares generated procedures with their replays, die by die and then as whole
 // runs. For each, it saves N.dice, N.options and N.expected, which is how the command's output has
 // to begin.

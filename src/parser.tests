@@ -107,7 +107,7 @@ type Sort = pool | plain_numbers | whole_condition
 data Side { text: Text, sort: Sort }
 
 // Writes an expression with no `and` or `or`, over the numbers x and fixed, and the pool dice.
-fn any_side(depth: Int) -> Side {
+fn any_side_with_sort(depth: Int) -> Side {
   if depth == 0 or Sim.below(3) == 0 {
     sort = sim.one_of(Sort.all)
     texts: List<Text> = match sort {
@@ -119,7 +119,7 @@ fn any_side(depth: Int) -> Side {
     return Side { text: sim.one_of(texts), sort }
   }
 
-  (a, b) = (any_side(depth - 1), any_side(depth - 1))
+  (a, b) = (any_side_with_sort(depth - 1), any_side_with_sort(depth - 1))
   (text, parts): (Text, List<Sort>) = match Sim.below(4) {
     0 => return Side { text: "({a.text})", sort: a.sort }
     1 => ("{sim.one_of(["-", "not "])}({a.text})", [a.sort])
@@ -153,7 +153,7 @@ const places: List<(Text, Text)> = [
 test "`and` and `or` are pointed at just when a side is a pool or plain numbers" (
   words: [Bool; 3],
 ) {
-  sides = List.filled_by(each(2..5), _ => any_side(2))
+  sides = List.filled_by(each(2..5), _ => any_side_with_sort(2))
   is_or = words[..sides.size - 1]
   (before, after) = each(places)
   var source = "x = d4; fixed = 2; pool dice = 3d6; {before}{sides[0].text}", faulty = List<Int>()
@@ -181,7 +181,7 @@ test "`and` and `or` are pointed at just when a side is a pool or plain numbers"
 }
 
 test "any number can still follow `not`, `if` or `while`" (_seed: u8) {
-  side = any_side(2).text
+  side = any_side_with_sort(2).text
   line = each("x = not ({side})", "if {side} \{}", "while {side} \{}")
   expect complaint("x = d4; fixed = 2; pool dice = 3d6; {line}; x") == "no mistake"
 }

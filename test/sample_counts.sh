@@ -1,6 +1,7 @@
 #!/bin/sh
-# The other tests run vector code a lane at a time. On an optimized build, this checks the real
-# instructions: a run's counts have to be those of its trials, replayed one by one.
+# Checks the real vector instructions on sample procedures, using only the built command: a run's
+# counts have to be those that --replay gives for its trials, one by one. generated_dice.sh looks
+# at each die, but needs a build of its own for that.
 set -eu
 examples=$(dirname "$0")/../examples
 
