@@ -122,14 +122,21 @@ fn describe(
   if handful.largest_score(setup) > i32.max_value() { none } else { handful }
 }
 
-// No trial's score gets above this before its bonus, even on its way to being stopped.
+// No trial's score gets above this before its bonus, even on its way to being stopped. The cup
+// doesn't test for overflow, so a pool is only a handful if this fits.
 fn Handful.largest_score(self, setup: Setup) -> Int {
-  rounds = match @chain {
-    none => 1
-    some(chain) => if chain.compounds { setup.loop_limit + 1 } else { 2 }
+  most_rolls = match @chain {
+    none => setup.dice_limit
+
+    // Each die can add a roll in every round, and each round after the first is a pass.
+    some(chain) if chain.compounds => setup.dice_limit * (setup.loop_limit + 1)
+
+    // However many rounds it explodes for, a pool is within the dice limit when each begins, or
+    // `Cup.chain_round` would have stopped it. And one round can at most double it.
+    some(_) => 2 * setup.dice_limit
   }
 
-  setup.dice_limit * @sides * rounds
+  most_rolls * @sides
 }
 
 fn cut(test: FaceTest, sides: Sides) -> Cut? {

@@ -37,3 +37,9 @@ test "a pool isn't a handful if its dice have to be kept, or it could overflow" 
 
   expect handful_in(source) is none
 }
+
+test "an exploding handful has room for twice the dice limit" {
+  setup = Setup { dice_limit: 20_000 }
+  expect handful_in("d53687 explode max", setup) is not none
+  expect handful_in("d53688 explode max", setup) is none
+}

@@ -42,18 +42,26 @@ pub simd fn afresh(pool: [DiceRow], mask: Mask, edit answers: Row) {
   })
 }
 
-// Guesses whether going through the faces is quicker than sorting them. A wrong guess only costs
-// time, so faces that are 32 apart are taken for one.
+// `by_face` goes through a column twice for each face. A sort has a level for each bit of the
+// column's length, and each level is taken to cost about as much as this many faces.
+const faces_per_sort_level = 4
+
+// Faces are marked in 32 bits, so those that are 32 apart are taken for one. A lane that has marked
+// more than three quarters of the bits may have many more faces than that.
+const max_marked_faces = 24
+
+// Guesses whether going through the faces is quicker than sorting them. They're few if even the
+// highest is low, or else if no lane marks many. A wrong guess only costs time.
 inline fn has_few_faces(column: [Vector]) -> Bool {
   var highest = zero, seen = zero
   for faces in column { highest = vectors.larger(highest, faces) }
-  if vectors.largest(highest) <= 4 * column.size.bit_width() { return true }
+  if vectors.largest(highest) <= faces_per_sort_level * column.size.bit_width() { return true }
 
   for faces in column {
     seen = vectors.of(lane => seen[lane] | i32.wrap(u32(1) << Int(faces[lane] & 31)))
   }
 
-  vectors.pick(lane => u32.wrap(seen[lane]).count_ones() > 24) == 0
+  vectors.pick(lane => u32.wrap(seen[lane]).count_ones() > max_marked_faces) == 0
 }
 
 inline fn by_pair(pool: [DiceRow], dice: Size, group: Group) -> Vector {

@@ -339,16 +339,14 @@ fn Parser.negation(edit self) -> Value {
 
   left = @sum()
   comparison = @comparison() else return left
+  @refuse_range()
   right = @sum()
   chain(left.into_number(), :compare(comparison), right.into_number())
 }
 
 fn Parser.comparison(edit self) -> Comparison? {
   for comparison in Comparison.all {
-    if @eat(comparison.symbol) {
-      @refuse_range()
-      return comparison
-    }
+    if @eat(comparison.symbol) { return comparison }
   }
 
   none
@@ -438,10 +436,14 @@ fn Parser.choice(edit self) -> Choice {
 
 fn Parser.face_test(edit self) -> FaceTest {
   if @eat("max") { return :top_face }
-  if @comparison() is some(comparison) { return :compared(comparison, @atom().into_number()) }
-  if not @is_at_atom() { fail @expected("which faces, such as `6`, `>= 5` or `max`") }
+
+  comparison = @comparison()
+  if comparison is none and not @is_at_atom() {
+    fail @expected("which faces, such as `6`, `>= 5` or `max`")
+  }
+
   @refuse_range()
-  :compared(:equal, @atom().into_number())
+  :compared(comparison else :equal, @atom().into_number())
 }
 
 fn Parser.primary(edit self) -> Value {

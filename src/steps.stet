@@ -84,7 +84,9 @@ type Compiler { setup: Setup, steps: List<Step> = [], result: Register, register
 // begin new trials, which then join them.
 fn Compiler.procedure(edit self, body: [Statement], free: Register) {
   main = body.find_last_where(is_uneven_loop) else return @block(body, free)
-  if @is_costly(body[main + 1..], free) { return @block(body, free) }
+
+  // What follows a main loop runs in as few as a quarter of the lanes, so it had better be quick.
+  if @loops_or_stores_dice(body[main + 1..], free) { return @block(body, free) }
 
   before = body[..main]
   match body[main] {
@@ -109,8 +111,10 @@ fn Compiler.procedure(edit self, body: [Statement], free: Register) {
   @block(body[main + 1..], free)
 }
 
-// What follows a main loop runs in as few as a quarter of the lanes, so it had better be quick.
-fn Compiler.is_costly(self, body: [Statement], free: Register) -> Bool {
+// Only compiling a pool shows whether it's a handful, so this looks at a draft's steps. A `roll`
+// stores its dice, as a handful doesn't. A `jump` closes a loop, since each one from `leave_room`
+// has been replaced by then.
+fn Compiler.loops_or_stores_dice(self, body: [Statement], free: Register) -> Bool {
   var draft = Compiler { setup: @setup, result: @result, registers: @registers }
   draft.block(body, free)
   draft.steps.any(step => step is :roll(_, _) | :jump(_))

@@ -68,6 +68,8 @@ test "`or` finds the lanes where neither side holds, and runs the others" {
 test "a loop isn't the main one if much work follows it" {
   expect steps(`while d2 == 1 {}; 3d6`).has(:resume)
   expect not steps(`while d2 == 1 {}; 200d6 keep lowest 20`).has(:resume)
+  expect steps(`while d2 == 1 {}; if d2 == 1 { result 1 } else { result 2 }`).has(:resume)
+  expect not steps(`while d2 == 1 {}; repeat 2 {}; 0`).has(:resume)
 }
 
 // These limits are several times what a plain sum of the same length needs.
