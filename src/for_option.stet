@@ -50,8 +50,14 @@ pub fn combinations(options: [(Text, Text)]) -> List<List<Setting>> fails Refusa
 }
 
 // Gives the procedure that it would be with the settings written in, whose names have to differ.
-// A mistake comes ahead of a refusal, and neither depends on the settings' values.
-pub fn parse(source: Str, settings: [Setting]) -> Procedure fails Mistake | Refusal {
+pub fn parse(source: Str, settings: [Setting]) -> Procedure fails Mistake {
+  var reader = Parser(source)
+  write_in(edit reader, settings)
+}
+
+// The same, but if there's no mistake, this refuses a name that isn't read. Neither depends on the
+// settings' values, so checking one combination checks them all.
+pub fn parse_and_check(source: Str, settings: [Setting]) -> Procedure fails Mistake | Refusal {
   var reader = Parser(source)
   written = write_in(edit reader, settings)
   refuse_unread(reader, written, settings)
@@ -81,17 +87,13 @@ fn write_in(edit reader: Parser, settings: [Setting]) -> Procedure {
 fn find_default(source: [Token], name: Str) -> Size? {
   at = try source.find_where(token => token.text == name)
   before = source[..at]
-  after = rest_of_line(source[at + 1..])
+  after = source[at + 1..]
+  rest_of_line = after[..try after.find_where(token => token.kind is :line_end | :end)]
 
   begins_line = before.last() is not some(previous) or previous.kind is :line_end
-  is_set = begins_line and after.first()?.text == "="
+  is_set = begins_line and rest_of_line.first()?.text == "="
   depth = before.count(token => token.text == "\{") - before.count(token => token.text == "}")
-  if is_set and depth == 0 and after.all(token => token.text != name) { at } else { none }
-}
-
-fn rest_of_line(rest: [Token]) -> [Token] {
-  end = rest.find_where(token => token.kind is :line_end | :end) else panic("an `end` comes last")
-  rest[..end]
+  if is_set and depth == 0 and rest_of_line.all(token => token.text != name) { at } else { none }
 }
 
 fn replace_default(edit reader: Parser, value: Whole) -> Statement {
@@ -110,11 +112,9 @@ fn replace_default(edit reader: Parser, value: Whole) -> Statement {
 // It's still read, so that a mistake in it can't swallow what follows. But it never runs, so it may
 // use names that have no value, as numbers or as dice.
 fn discard_right_side(edit reader: Parser) {
-  words = rest_of_line(reader.tokens[reader.at..]).filter(token => token.kind is :word)
-  lenient = reader.scope.with_stand_ins(words.map(word => word.text))
-  outer = replace(edit reader.scope, lenient)
+  reader.scope.has_stand_ins = true
   _ = reader.number()
-  reader.scope = outer
+  reader.scope.has_stand_ins = false
 }
 
 // The notation has no negative numbers, only a minus sign.

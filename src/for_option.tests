@@ -35,15 +35,9 @@ test "a name has to be one that a procedure could set" {
   expect combinations([("restart", "1")]) fails :illegal_name(_)
 }
 
-// Writes the settings in, whether or not they're read.
-pub fn with_settings(source: Str, settings: [Setting]) -> Procedure {
-  var reader = Parser(source)
-  write_in(edit reader, settings)
-}
-
 // Returns the mistake's offset and message.
 pub fn complaint_with(source: Str, settings: [Setting]) -> Text {
-  _ = with_settings(source, settings) catch mistake { return "{mistake.offset}: {mistake.message}" }
+  _ = parse(source, settings) catch mistake { return "{mistake.offset}: {mistake.message}" }
   "no mistake"
 }
 
@@ -73,7 +67,7 @@ const with_x_written_in: List<(Text, Text)> = [
 test "a setting gives just the procedure that has its value written in" {
   (source, written) = each(with_x_written_in)
   value = each(0, 7, -2, 2_147_483_647, -2_147_483_647)
-  expect with_settings(source, [Setting { name: "x", value }])
+  expect parse(source, [Setting { name: "x", value }])
     == parser.parse(written.replace("@", "{value}"))
 }
 
@@ -84,10 +78,9 @@ test "names with no default are set first, in the order given" {
     Setting { name: "a", value: 3 },
   ]
 
-  expect with_settings("b = d6; a + b + c", settings)
-    == parser.parse("c = 1; a = 3; b = 2; a + b + c")
-  expect with_settings("a = 0; b = a; c = b; c", settings) == parser.parse("a = 3; b = 2; c = 1; c")
-  expect with_settings("a = b; b = 5; c", settings) == parser.parse("c = 1; b = 2; a = 3; b = 5; c")
+  expect parse("b = d6; a + b + c", settings) == parser.parse("c = 1; a = 3; b = 2; a + b + c")
+  expect parse("a = 0; b = a; c = b; c", settings) == parser.parse("a = 3; b = 2; c = 1; c")
+  expect parse("a = b; b = 5; c", settings) == parser.parse("c = 1; b = 2; a = 3; b = 5; c")
 }
 
 test "with a setting, a mistake is still pointed at in the source" {
@@ -146,9 +139,7 @@ test "in a replaced default, a name with no value can stand wherever any name co
 
   source = "{start} {right_side.replace("@", "unset")}; x"
   expect (complaint_with(source, x) == "no mistake") == could_run
-  if could_run {
-    expect with_settings(source, x) == parser.parse("{start} 7; x")
-  }
+  if could_run { expect parse(source, x) == parser.parse("{start} 7; x") }
 }
 
 test "a name is read wherever a number can stand" {
@@ -179,6 +170,6 @@ test "a name is read wherever a number can stand" {
 
   // The first pool and the first number have the same slot, which mustn't pass for a read.
   (source, x) = ("pool p = 2d6; {line}; p", Setting { name: "x", value: 1 })
-  expect parse(source.replace("@", "x"), [x]) succeeds
-  expect parse(source.replace("@", "2"), [x]) fails Refusal.absent_name(_)
+  expect parse_and_check(source.replace("@", "x"), [x]) succeeds
+  expect parse_and_check(source.replace("@", "2"), [x]) fails Refusal.absent_name(_)
 }

@@ -151,7 +151,6 @@ fn table_of_runs(
   trials: TrialNumber,
   questions: Questions,
 ) -> Text {
-  // No mistake or refusal depends on the values, so any is found before the first row is rolled.
   rolled = combinations.map(settings => {
     spread = spread_of_run(for_option.parse(source, settings), setup, trials)
     report.for_row(settings, spread, questions)
@@ -173,10 +172,10 @@ fn answer(
     dice_limit: options.dice_limit,
   }
 
-  [settings] =
-    combinations else return table_of_runs(source, combinations, setup, options.trials, questions)
-  procedure = for_option.parse(source, settings)
-  if options.replay is some(trial) {
+  procedure = for_option.parse_and_check(source, combinations[0])
+  if combinations.size > 1 {
+    table_of_runs(source, combinations, setup, options.trials, questions)
+  } else if options.replay is some(trial) {
     report.explanation(trial, replay.replay(procedure, setup, trial))
   } else {
     usual_report(procedure, setup, options, questions)

@@ -26,11 +26,16 @@ pub type Scope {
   variables: Map<Text, Variable> = Map(),  // oldest first
   pub readonly number_slots: Size = 0,
   pub readonly pool_slots: Size = 0,
+  pub has_stand_ins: Bool = false,  // for the names that have no value
 }
 
 pub fn Scope.new() -> Scope { Scope {} }
 
-pub fn Scope.get(self, name: Str) -> Variable? { @variables.get(name) }
+// A stand-in borrows the next free slots, and doesn't use them up.
+pub fn Scope.get(self, name: Str) -> Variable? {
+  if @variables.get(name) is some(variable) { return variable }
+  if @has_stand_ins { :stand_in(@number_slots, @pool_slots) } else { none }
+}
 
 pub fn Scope.add_number(edit self, name: Str) -> Slot {
   @variables[name] = :number(@number_slots)
@@ -51,20 +56,4 @@ pub fn Scope.truncate(edit self, size: Size) {
   while @variables.size > size {
     @variables.swap_remove(@variables.key_at(@variables.size - 1))
   }
-}
-
-// Returns a scope of just these names, with a stand-in for each that has no value.
-pub fn Scope.with_stand_ins(self, names: [Text]) -> Scope {
-  var other = Scope { number_slots: @number_slots, pool_slots: @pool_slots }
-  for name in names {
-    if @get(name) is some(variable) {
-      other.variables[name] = variable
-    } else {
-      other.variables[name] = :stand_in(other.number_slots, other.pool_slots)
-      other.number_slots += 1
-      other.pool_slots += 1
-    }
-  }
-
-  other
 }

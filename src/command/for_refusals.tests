@@ -1,7 +1,7 @@
 // When `--for` is refused, when it only comes close, and how it meets a mistake in the procedure.
 import server/scenarios { CommandResult, run_command }
 import /checks/uses_of_hero { any_use_of_hero }
-import /src/for_option { Setting, with_settings }
+import /src/for_option { Setting }
 import /src/lists
 import /src/main { expect_mistake, expect_refusal, with_tool }
 import /src/replay
@@ -93,7 +93,7 @@ test "a --for name is refused just when each read follows a line that sets it" (
 // Returns all that a trial does, but for the line that gives `hero` its value.
 fn story_with_hero(source: Str, value: lists.Whole, trial: TrialNumber) -> List<Text> {
   procedure =
-    with_settings(source, [Setting { name: "other", value: 1 }, Setting { name: "hero", value }])
+    for_option.parse(source, [Setting { name: "other", value: 1 }, Setting { name: "hero", value }])
   replay.replay(procedure, Setup { loop_limit: 8 }, trial).story
     .filter(line => line != "hero = {value}")
 }
